@@ -1,0 +1,135 @@
+// Keeps track of whose turn it is. Its callers choose the groups, and the rules here hold whatever
+// they choose.
+
+// A job's position in the list of all jobs.
+pub type JobId = Size
+
+// Where a job stands in the current rotation. Only a `running` job is allowed to run.
+pub type Standing = due | running | served | finished
+
+pub type Rota { pub readonly standings: List<Standing>, pub readonly rotation: Int = 0 }
+  // While any job is unfinished, at least one is allowed to run.
+  claim @standings.has(:running) or @standings.all(standing => standing == :finished)
+
+// Starts with every job running.
+pub fn Rota.new(job_count: Size) -> Rota {
+  claim result.standings.size == job_count
+  claim result.standings.all(standing => standing == :running)
+
+  Rota { standings: List.filled(job_count, Standing.running) }
+}
+
+pub fn Rota.running(self) -> List<JobId> { @jobs_where(standing => standing == :running) }
+pub fn Rota.unfinished(self) -> List<JobId> { @jobs_where(standing => standing != :finished) }
+pub fn Rota.is_last_turn(self) -> Bool { not @standings.has(:due) }
+
+fn Rota.jobs_where(self, is_wanted: fn(Standing) -> Bool) -> List<JobId> {
+  var jobs = List<JobId>()
+  for job, standing in @standings {
+    if is_wanted(standing) { jobs.push(job) }
+  }
+
+  jobs
+}
+
+// Ends the current turn and starts the next. Jobs that have the same number in `groups` share a
+// turn.
+pub fn Rota.next_turn(edit self, groups: [Int]) {
+  require groups.size == @standings.size
+  claim is_fair_step(old self, self)
+
+  // The rotation ends as soon as nobody is due, and until then each turn goes to a job that is.
+  claim (@rotation > old @rotation) == (old self).is_last_turn()
+  claim @rotation > old @rotation or every job in 0..@standings.size {
+    if @standings[job] == :running { (old @standings)[job] == :due }
+  }
+
+  claim every job in 0..@standings.size {
+    (@standings[job] == :finished) == ((old @standings)[job] == :finished)
+  }
+
+  self = after_turn(@standings, @rotation, groups)
+}
+
+// Goes on with only one of the groups that the running jobs have now been split into. The others
+// get turns of their own later in this rotation.
+pub fn Rota.split_turn(edit self, groups: [Int]) {
+  require groups.size == @standings.size
+  claim is_fair_step(old self, self) and @rotation == old @rotation
+  claim every job in 0..@standings.size {
+    @standings[job] == (old @standings)[job]
+      or ((old @standings)[job] == :running and @standings[job] == :due)
+  }
+
+  first = @standings.find(:running) else return
+  standings = List.filled_by(@standings.size, job => {
+    if @standings[job] == :running and groups[job] != groups[first] {
+      Standing.due
+    } else {
+      @standings[job]
+    }
+  })
+
+  prove standings[first] == :running
+  @standings = standings
+}
+
+// Takes a job out for good. If it was the only one running, the next turn starts.
+pub fn Rota.finish(edit self, finished: JobId, groups: [Int]) {
+  require finished < @standings.size and groups.size == @standings.size
+  claim is_fair_step(old self, self)
+  claim every job in 0..@standings.size {
+    (@standings[job] == :finished) == (job == finished or (old @standings)[job] == :finished)
+  }
+
+  var standings = copy @standings
+  standings[finished] = :finished
+  self = if standings.has(:running) {
+    Rota { standings, rotation: @rotation }
+  } else {
+    after_turn(standings, @rotation, groups)
+  }
+}
+
+fn after_turn(standings: [Standing], rotation: Int, groups: [Int]) -> Rota {
+  is_new_rotation = not standings.has(:due)
+  waiting = standings.map(standing => between_turns(standing, is_new_rotation))
+  Rota {
+    standings: with_first_group_running(waiting, groups),
+    rotation: if is_new_rotation { rotation + 1 } else { rotation },
+  }
+}
+
+table between_turns(standing: Standing, is_new_rotation: Bool) -> Standing {
+  :finished           | _     => :finished
+  :due                | _     => :due
+  :running or :served | true  => :due
+  :running or :served | false => :served
+}
+
+fn with_first_group_running(standings: [Standing], groups: [Int]) -> List<Standing> {
+  first = standings.find(:due) else return copy standings
+  started = List.filled_by(standings.size, job => {
+    if standings[job] == :due and groups[job] == groups[first] {
+      Standing.running
+    } else {
+      standings[job]
+    }
+  })
+
+  prove started[first] == :running
+  started
+}
+
+// No job is skipped. One that's due stays due until it runs or finishes, a rotation can't end
+// before then, and the next rotation owes every unfinished job a turn again.
+pub spec fn is_fair_step(before: Rota, after: Rota) -> Bool {
+  after.standings.size == before.standings.size and every job in 0..before.standings.size {
+    if after.rotation == before.rotation {
+      before.standings[job] != :due or after.standings[job] != :served
+    } else {
+      after.standings[job] == :finished
+        or (before.standings[job] != :due and after.standings[job] != :served)
+    }
+  }
+}
