@@ -1,0 +1,73 @@
+import ./helpers { second, usual }
+
+// Plays one job's seconds, and returns the windows that came of them.
+fn Turn.play(edit self, seconds: Int, each_second: Usage, growth: Int = 0) -> List<Usage> {
+  var windows = List<Usage>()
+  for _ in 0..seconds {
+    sample = Sample { usages: [each_second], resident_pages: @peak_resident_pages + growth }
+    if @observe(sample, usual) is some(window) { windows.append(window) }
+  }
+
+  windows
+}
+
+fn Turn.play_to_end(edit self, each_second: Usage, growth: Int = 0) -> Duration {
+  while not @is_over(usual) { _ = @play(1, each_second, growth) }
+  @elapsed
+}
+
+test "the first window starts where the warmup ends" {
+  var turn = Turn.new()
+  expect turn.play(5, second(0, 900)) == []
+  expect turn.play(4, second(100, 1)) == []
+  expect turn.play(1, second(100, 1)) == [Usage { time: 5s, useful_cpu: 5s, major_faults: 5 }]
+}
+
+test "faults are warmup for as long as the fetched pages stay" {
+  var turn = Turn.new()
+  expect turn.play(60, second(1, 100), growth: 100) == []
+  expect turn.warmup_cost == 60s
+  expect turn.play(5, second(1, 100)).map(window => window.major_faults) == [500]
+}
+
+test "a short stall in a long warmup isn't evidence" {
+  var turn = Turn.new()
+  expect turn.play(10, second(1, 100), growth: 100) == []
+  expect turn.play(4, second(1, 100)) == []
+  expect turn.play(10, second(1, 100), growth: 100) == []
+  expect turn.play(5, second(100, 0)).map(window => window.major_faults) == [0]
+}
+
+test "a resume in the middle of a turn starts another warmup" {
+  var turn = Turn.new()
+  _ = turn.play(9, second(1, 100))
+  resumed = Sample { usages: [second(1, 100)], resident_pages: 0, saw_resume: true }
+  expect turn.observe(resumed, usual) is none
+  expect turn.play(5, second(1, 100)) == []
+  expect turn.play(5, second(100, 0)).map(window => window.major_faults) == [0]
+}
+
+fn length_with_warmup(seconds: Int) -> Duration {
+  var turn = Turn.new()
+  _ = turn.play(seconds, second(1, 100), growth: 100)
+  turn.play_to_end(second(100, 0))
+}
+
+test length_with_warmup {
+  0   => 30s
+  3   => 30s
+  4   => 40s
+  60  => 10m
+  200 => 15m
+}
+
+test "a warmup that never ends doesn't keep the turn" {
+  var turn = Turn.new()
+  expect turn.play_to_end(second(1, 100), growth: 100) == 15m
+}
+
+test "an idle group gives up its turn, but one that's busy in the kernel doesn't" {
+  var idle = Turn.new(), copying = Turn.new()
+  expect idle.play_to_end(second(0, 0)) == 10s
+  expect copying.play_to_end(Usage { time: 1s, kernel_cpu: 300ms }) == 30s
+}

@@ -1,0 +1,43 @@
+// What a job, or a group of jobs, did over some length of time.
+import ./policy { Policy }
+
+pub data Usage {
+  time: Duration = 0s,
+  // Time in user mode. The kernel's time isn't counted as useful, since it includes moving pages.
+  useful_cpu: Duration = 0s,
+  kernel_cpu: Duration = 0s,
+  major_faults: Int = 0,
+}
+
+// The usage over this stretch of time and a later one.
+pub fn Usage.then(self, later: Usage) -> Usage {
+  Usage {
+    time: @time + later.time,
+    useful_cpu: @useful_cpu + later.useful_cpu,
+    kernel_cpu: @kernel_cpu + later.kernel_cpu,
+    major_faults: @major_faults + later.major_faults,
+  }
+}
+
+// The usage of several jobs over the same stretch of time.
+pub fn combined(usages: [Usage]) -> Usage {
+  var total = Usage {}
+  for usage in usages { total = Usage { ..total.then(usage), time: usage.time } }
+  total
+}
+
+// How many processors' worth of useful work was done. 1 is one processor, fully used.
+pub fn Usage.pace(self) -> F64 { @per_second(@useful_cpu.float_seconds()) }
+
+pub fn Usage.fault_rate(self) -> F64 { @per_second(F64(@major_faults)) }
+
+pub fn Usage.is_faulting(self, policy: Policy) -> Bool { @fault_rate() >= F64(policy.fault_rate) }
+
+// Whether it was waiting for something other than memory, which may be a job that's paused.
+pub fn Usage.is_idle(self, policy: Policy) -> Bool {
+  (@useful_cpu + @kernel_cpu) * 100 < @time and not @is_faulting(policy)
+}
+
+fn Usage.per_second(self, amount: F64) -> F64 {
+  if @time > 0s { amount / @time.float_seconds() } else { 0.0 }
+}
