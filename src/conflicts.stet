@@ -1,0 +1,85 @@
+// Learns which combinations of jobs thrash. Faults and slow progress only raise a suspicion, since
+// a job may be like that by itself. It's proved by how much better the job does alone.
+import ./policy { Policy }
+import ./rota { JobId }
+import ./usage { Usage }
+
+// Jobs change as they run, so nothing is believed for ever. These are counted in rotations.
+const first_retry_after = 4
+const baseline_lasts = 20
+const idle_baseline_lasts = 4  // It says little about what the job will do once it has work.
+
+// What's expected of a job that hasn't been measured alone.
+const ideal = Usage { time: 1s, useful_cpu: 1s }
+
+// What each job of a group did in one window.
+pub type Window = Map<JobId, Usage>
+
+data Baseline { alone: Usage, expires: Int }
+data Conflict { jobs: List<JobId>, first_proved: Int, retry_at: Int }
+
+pub type Knowledge {
+  policy: Policy,
+  rotation: Int = 0,
+  baselines: Map<JobId, Baseline> = Map(),
+  conflicts: List<Conflict> = [],
+}
+
+pub fn Knowledge.new(policy: Policy) -> Knowledge { Knowledge { policy } }
+
+pub fn Knowledge.start_rotation(edit self) {
+  rotation = @rotation + 1
+  @rotation = rotation
+  @baselines.retain((_, baseline) => rotation < baseline.expires)
+}
+
+pub fn Knowledge.note_alone(edit self, job: JobId, alone: Usage) {
+  lasts = if alone.is_idle(@policy) { idle_baseline_lasts } else { baseline_lasts }
+  @baselines[job] = Baseline { alone, expires: @rotation + lasts }
+}
+
+pub fn Knowledge.is_suspect(self, window: Window) -> Bool {
+  window.any((job, together) => {
+    is_crowded_out(together, @baselines.get(job)?.alone else ideal, window.size, @policy)
+  })
+}
+
+// Whether what `job` does alone proves that it was the group that slowed it in this window.
+pub fn Knowledge.is_proved_by(self, window: Window, job: JobId) -> Bool {
+  together = window.get(job) else return false
+  baseline = @baselines.get(job) else return false
+  is_crowded_out(together, baseline.alone, window.size, @policy)
+}
+
+// Whether a job fetches far more pages for its work than it does alone, and so gets clearly less
+// done than it would if the group's jobs just took equal turns.
+fn is_crowded_out(together: Usage, alone: Usage, group_size: Size, policy: Policy) -> Bool {
+  // Jobs that only compete for the processor are never blamed.
+  claim if result { together.is_faulting(policy) }
+
+  // These compare faults per second of useful work, without dividing by a pace that may be 0.
+  fetches_more = together.fault_rate() * alone.pace() > 2.0 * alone.fault_rate() * together.pace()
+  does_less = together.pace() * F64(group_size) < 0.8 * alone.pace()
+  together.is_faulting(policy) and fetches_more and does_less
+}
+
+// Keeps the jobs apart for as long again as they've been known to conflict, so that retries get
+// rarer. `jobs` is in order.
+pub fn Knowledge.note_conflict(edit self, jobs: [JobId]) {
+  first_proved = @conflicts.first_where(known => known.jobs == jobs)?.first_proved else @rotation
+  retry_at = @rotation + max(first_retry_after, @rotation - first_proved)
+  @conflicts.retain(known => known.jobs != jobs)
+  @conflicts.push(Conflict { jobs, first_proved, retry_at })
+}
+
+pub fn Knowledge.note_runs_well(edit self, jobs: [JobId]) {
+  @conflicts.retain(known => not known.is_within(jobs))
+}
+
+// Whether these jobs may be tried together. More jobs only need more memory, so a conflict rules
+// out every group that contains it.
+pub fn Knowledge.allows(self, jobs: [JobId]) -> Bool {
+  not @conflicts.any(known => @rotation < known.retry_at and known.is_within(jobs))
+}
+
+fn Conflict.is_within(self, jobs: [JobId]) -> Bool { @jobs.all(job => jobs.has(job)) }
