@@ -22,7 +22,7 @@ pub fn Grouping.plan_trials(edit self, unfinished: [JobId], knowledge: Knowledge
   var unpaired = unfinished.group_by(job => @settled[job]).values()
   while not unpaired.is_empty() {
     group = unpaired.remove(0)
-    at = unpaired.find_where(other => knowledge.allows(group + other)) else continue
+    at = unpaired.find_where(other => knowledge.allows((copy group) + other)) else continue
     for job in unpaired.remove(at) { @planned[job] = @settled[group[0]] }
   }
 }

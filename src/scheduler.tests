@@ -1,0 +1,119 @@
+import ./helpers { usual }
+import ./laptop { Laptop, Work }
+
+// The scheduler at work on a model laptop. It checks the rules of fairness at every second.
+type Run {
+  laptop: Laptop,
+  scheduler: Scheduler,
+  seconds: Int = 0,
+  seconds_with_a_pause: Int = 0,
+  findings: List<Finding> = [],
+  ran_this_rotation: Set<JobId> = Set(),
+}
+
+fn Run.new(works: [Work], processors: Int = 2) -> Run {
+  Run { laptop: Laptop.new(works, processors), scheduler: Scheduler.new(works.size, usual) }
+}
+
+fn Run.step(edit self) {
+  running = @scheduler.rota.running()
+  rotation = @scheduler.rota.rotation
+  expect not running.is_empty()
+  @ran_this_rotation.extend(running)
+  @seconds += 1
+  if running != @scheduler.rota.unfinished() { @seconds_with_a_pause += 1 }
+
+  @findings.append(@scheduler.observe(@laptop.run(running)))
+  if @scheduler.rota.rotation != rotation {
+    expect @scheduler.rota.unfinished().all(job => @ran_this_rotation.has(job))
+    @ran_this_rotation = Set()
+  }
+}
+
+fn Run.play(edit self, seconds: Int) {
+  for _ in 0..seconds { @step() }
+}
+
+fn Run.groups(self, verdict: Verdict) -> List<List<JobId>> {
+  Set.of(@findings.filter(found => found.verdict == verdict).map(found => found.jobs)).keys()
+}
+
+fn run_to_end(works: [Work], processors: Int = 2) -> Run {
+  var run = Run.new(works, processors)
+  while not run.laptop.is_done() { run.step() }
+  expect run.scheduler.rota.unfinished().is_empty()
+  run
+}
+
+// The time that the jobs take with no scheduler.
+fn seconds_together(works: [Work]) -> Int {
+  var laptop = Laptop.new(works), seconds = 0
+  while not laptop.is_done() {
+    _ = laptop.run(List.filled_by(works.size, job => job))
+    seconds += 1
+  }
+
+  seconds
+}
+
+fn seconds_in_a_row(works: [Work]) -> Int { works.sum(work => seconds_together([work])) }
+
+// The laptop has 10,000 pages.
+fn jobs_of(sizes: [Int], seconds: Int) -> List<Work> { sizes.map(pages => Work { pages, seconds }) }
+
+test "three jobs that can't share memory take little longer than in a row" {
+  works = jobs_of([7000, 7000, 7000], 1800)
+  run = run_to_end(works)
+  expect seconds_together(works) > 40 * seconds_in_a_row(works)
+  expect run.seconds * 100 < 115 * seconds_in_a_row(works)
+  expect run.groups(:conflict).sorted() == [[0, 1], [0, 1, 2], [0, 2], [1, 2]]
+  expect run.groups(:runs_well) == []
+}
+
+test "the two jobs that fit together share a turn, and beat running in a row" {
+  works = jobs_of([4000, 8000, 4000], 3600)
+  run = run_to_end(works)
+  expect run.groups(:runs_well) == [[0, 2]]
+  expect run.seconds * 100 < 80 * seconds_in_a_row(works)
+}
+
+test "jobs that fit are never paused, however long they warm up" {
+  run = run_to_end(jobs_of([3000, 3000, 3900], 300), processors: each(1, 2, 4))
+  expect run.seconds_with_a_pause == 0
+  expect run.groups(:suspected) == [] and run.groups(:conflict) == []
+}
+
+test "a job that's too large even alone isn't a conflict" {
+  var run = Run.new([Work { pages: 40_000, seconds: 9999 }, Work { pages: 10, seconds: 9999 }], 2)
+  run.play(600)
+  expect run.groups(:conflict) == []
+}
+
+test "a group is split when one of its jobs grows, and rejoined when it shrinks" {
+  var run = Run.new(jobs_of([3000, 3000], 99_999))
+  run.play(300)
+  expect run.seconds_with_a_pause == 0
+
+  run.laptop.resize(0, 9000)
+  run.play(600)
+  expect run.groups(:conflict) == [[0, 1]]
+
+  run.laptop.resize(0, 3000)
+  run.play(1200)
+  run.seconds_with_a_pause = 0
+  run.play(600)
+  expect run.seconds_with_a_pause == 0
+}
+
+type Thousands = Int where 1 <= it <= 9
+type Minutes = Int where 1 <= it <= 10
+type Mix = List<(Thousands, Minutes)> where 1 <= it.size <= 6
+
+test "any mix finishes in good time, and only groups that don't fit are blamed" (mix: Mix) {
+  works = mix.map(((thousands, minutes)) => Work { pages: thousands * 1000, seconds: minutes * 60 })
+  run = run_to_end(works)
+  expect run.groups(:conflict).all(group => group.sum(job => works[job].pages) > 10_000)
+
+  // Finding out that the jobs thrash takes one filling of the memory, which is 50 seconds.
+  expect run.seconds <= 60 + seconds_in_a_row(works) * 3 / 2
+}
