@@ -1,0 +1,93 @@
+// Reads the process table from /proc (see proc_pid_stat(5)).
+import io
+import unix
+
+// Linux reports processor time in hundredths of a second, whatever its own timer's rate is.
+const tick = 10ms
+
+// A pid may be reused, but not with the same start time. Ids sort from oldest to youngest.
+pub data ProcessId { start_time: Int, pid: Int }
+
+ProcessId is Ordered
+
+pub type State = active | stopped | exited
+
+pub data Counters { user_cpu: Duration = 0s, kernel_cpu: Duration = 0s, major_faults: Int = 0 }
+
+pub data Snapshot {
+  id: ProcessId,
+  name: Text = "",
+  state: State = :active,
+  parent: Int = 1,
+  session: Int = 1,
+  resident_pages: Int = 0,
+  own: Counters = Counters {},
+  reaped: Counters = Counters {},  // the totals of the children that it has waited for
+}
+
+// The processes by pid.
+pub type Table = Map<Int, Snapshot>
+
+pub fn read_table() -> Table {
+  var table = Map<Int, Snapshot>()
+
+  // The second pass finds the child of a process that forked and exited during the first.
+  for _ in 0..2 {
+    for name in io.list_names("/proc") {
+      pid = name.to_int() else continue
+      if not table.has(pid) and read_snapshot(name) is some(snapshot) { table[pid] = snapshot }
+    }
+  }
+
+  table
+}
+
+// Returns none if the process has just gone, or is hidden from this user.
+fn read_snapshot(name: Str) -> Snapshot? {
+  path: Path = "/proc/{name}/stat"
+  FileInfo.forget_causes()
+  line = io.read(path) catch e {
+    if e.reason is :missing | :denied { return none }
+    if FileInfo.take_cause(e.reason)?.name() == "ESRCH" { return none }  // It went mid-read.
+    fail e
+  }
+
+  parse_stat(line) else fail io.error(path, :invalid)
+}
+
+fn parse_stat(line: [u8]) -> Snapshot? {
+  // The name is in parentheses, and can hold any bytes, including more of those.
+  (head, some(tail)) = line.cut_last(')') else return none
+  (pid, some(name)) = head.cut('(') else return none
+  fields = Fields { words: tail.words().list() }
+  Snapshot {
+    id: ProcessId { start_time: try fields.number(22), pid: try pid.trim().to_int() },
+    name: name.utf8_lossy(),
+    state: state_of((try fields.words.first())[0], threads: try fields.number(20)),
+    parent: try fields.number(4),
+    session: try fields.number(6),
+    resident_pages: try fields.number(24),
+    own: try fields.counters(user: 14, kernel: 15, faults: 12),
+    reaped: try fields.counters(user: 16, kernel: 17, faults: 13),
+  }
+}
+
+// A process whose first thread has ended shows as a zombie, though its other threads run on.
+table state_of(letter: u8, threads: Int) -> State {
+  'T'        | _     => :stopped
+  'Z' or 'X' | 0..=1 => :exited
+  _          | _     => :active
+}
+
+// The fields after the name. They're numbered as in the manual, where the first of them is 3.
+type Fields { words: List<[u8]> }
+
+fn Fields.number(self, field: Int) -> Int? { (try @words.get(field - 3)).to_int() }
+
+fn Fields.counters(self, user: Int, kernel: Int, faults: Int) -> Counters? {
+  Counters {
+    user_cpu: tick * (try @number(user)),
+    kernel_cpu: tick * (try @number(kernel)),
+    major_faults: try @number(faults),
+  }
+}

@@ -1,0 +1,55 @@
+import system { FakeDisk }
+
+fn stat_line(pid: Int, name: Str, state: Str = "S", threads: Int = 1) -> Text {
+  "{pid} ({name}) {state} 40 41 39 0 -1 4194304 99 98 12 13 140 15 160 17 20 0 {threads} 0 8493 "
+    + "3133440 413 18446744073709551615 94185738403840 0 0 0 0 0 0 0 0 0 17 1 0 0 0 0 0\n"
+}
+
+test "each field is read from its place" {
+  expect parse_stat(stat_line(42, "lame")) == Snapshot {
+    id: ProcessId { start_time: 8493, pid: 42 },
+    name: "lame",
+    parent: 40,
+    session: 39,
+    resident_pages: 413,
+    own: Counters { user_cpu: 1400ms, kernel_cpu: 150ms, major_faults: 12 },
+    reaped: Counters { user_cpu: 1600ms, kernel_cpu: 170ms, major_faults: 13 },
+  }
+}
+
+test "no name can pass for other fields" (generated: Text) {
+  for name in [generated, "", "a) T 1 (b", "two\nlines"] {
+    snapshot = parse_stat(stat_line(42, name)) else panic("it should parse")
+    expect snapshot.name == name and snapshot.state == :active and snapshot.parent == 40
+  }
+}
+
+fn parsed_state(letter: Str, threads: Int) -> State? {
+  parse_stat(stat_line(42, "a", letter, threads))?.state
+}
+
+test parsed_state {
+  "R", 1 => :active
+  "D", 1 => :active
+  "t", 1 => :active  // A tracer stops it at every step, which isn't a pause.
+  "T", 4 => :stopped
+  "Z", 1 => :exited
+  "Z", 2 => :active
+  "X", 0 => :exited
+}
+
+test "a line that's cut short is refused" {
+  line = stat_line(42, "a")
+  expect parse_stat(line[..each(0..70)]) is none
+}
+
+test "the table skips what isn't a process, and fails on a line that it can't read"
+    with Fs, Disk, FileInfo, FileControl = FakeDisk.new() {
+  Fs.files["/proc/42/stat"] = copy stat_line(42, "a").bytes
+  Fs.files["/proc/43/gone"] = []
+  Fs.files["/proc/meminfo"] = []
+  expect read_table().keys() == [42]
+
+  Fs.files["/proc/42/stat"] = copy "42 (a)".bytes
+  expect read_table() fails io.Error { reason: :invalid, .. }
+}
