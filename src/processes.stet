@@ -14,6 +14,23 @@ pub type State = active | stopped | exited
 
 pub data Counters { user_cpu: Duration = 0s, kernel_cpu: Duration = 0s, major_faults: Int = 0 }
 
+pub fn Counters.plus(self, other: Counters) -> Counters {
+  Counters {
+    user_cpu: @user_cpu + other.user_cpu,
+    kernel_cpu: @kernel_cpu + other.kernel_cpu,
+    major_faults: @major_faults + other.major_faults,
+  }
+}
+
+// How far each counter is above the other's, if it is.
+pub fn Counters.beyond(self, other: Counters) -> Counters {
+  Counters {
+    user_cpu: max(@user_cpu - other.user_cpu, 0s),
+    kernel_cpu: max(@kernel_cpu - other.kernel_cpu, 0s),
+    major_faults: max(@major_faults - other.major_faults, 0),
+  }
+}
+
 pub data Snapshot {
   id: ProcessId,
   name: Text = "",

@@ -1,0 +1,101 @@
+// Works out which processes belong to each job, and what they've done between two looks.
+import ./processes { Counters, ProcessId, Snapshot, Table }
+import ./rota { JobId }
+import ./scheduler { Reading }
+import ./usage { Usage }
+
+pub type Job {
+  // The session that the job was started in, which still identifies a process that's orphaned.
+  session: Int?,
+  // Oldest first, so a parent comes before its children. It includes zombies, for their counters.
+  pub readonly members: List<Snapshot> = [],
+  pub readonly has_finished: Bool = false,
+  // What has been counted of vanished members, and hasn't yet shown up in a parent's totals.
+  counted_early: Counters = Counters {},
+}
+
+pub fn Job.of_session(session: Int) -> Job { Job { session } }
+
+// The job's oldest process that hasn't exited.
+pub fn Job.eldest(self) -> ProcessId? {
+  @members.first_where(member => member.state != :exited)?.id
+}
+
+// Brings every job up to date with the table, and returns what each did in the time that's passed.
+pub fn refresh(edit jobs: List<Job>, table: Table, time: Duration) -> List<Reading> {
+  var members = List.filled(jobs.size, List<Snapshot>())
+  for pid, job in owners(jobs, table) { members[job].push(table[pid]) }
+
+  var readings = List<Reading>()
+  for at, edit job in jobs {
+    readings.push(job.update(members[at].sorted_by(member => member.id), time))
+  }
+
+  readings
+}
+
+// A process stays in the job that it was first seen in. A new one joins its parent's.
+fn owners(jobs: [Job], table: Table) -> Map<Int, JobId> {
+  var owners = Map<Int, JobId>(), sessions = Map<Int, JobId>(), children = Map<Int, List<Int>>()
+  for at, job in jobs {
+    if job.has_finished { continue }
+    if job.session is some(session) { sessions[session] = at }
+    for member in job.members {
+      if table.get(member.id.pid)?.id == member.id { owners[member.id.pid] = at }
+    }
+  }
+
+  for pid, process in table {
+    children.get_or_insert(process.parent, []).push(pid)
+    if sessions.get(process.session) is some(job) { owners[pid] = job }
+  }
+
+  var unvisited = owners.keys()
+  while unvisited.pop() is some(parent) {
+    for child in children.get(parent) else continue {
+      if owners.has(child) { continue }
+      owners[child] = owners[parent]
+      unvisited.push(child)
+    }
+  }
+
+  owners
+}
+
+fn Job.update(edit self, take members: List<Snapshot>, time: Duration) -> Reading {
+  var earlier = Map.of(@members, member => (member.id, member))
+  var own = Counters {}, reaped = Counters {}, has_resumed = false
+  for member in members {
+    before = earlier.swap_remove(member.id) else Snapshot { id: member.id }
+    own = own.plus(member.own.beyond(before.own))
+    reaped = reaped.plus(member.reaped.beyond(before.reaped))
+    if before.state == :stopped and member.state != :stopped { has_resumed = true }
+  }
+
+  done = own.plus(@not_yet_counted(reaped, vanished: earlier.values()))
+  @members = members
+  @has_finished = @eldest() is none
+  Reading {
+    usage: Usage {
+      time,
+      useful_cpu: done.user_cpu,
+      kernel_cpu: done.kernel_cpu,
+      major_faults: done.major_faults,
+    },
+    resident_pages: @members.sum(member => member.resident_pages),
+    has_resumed,
+    has_finished: @has_finished,
+  }
+}
+
+// A parent's totals jump by a child's whole life when it reaps it, which is how children that live
+// between two looks are counted. But what was seen of the child mustn't count again. The jump may
+// show one look late, since the table isn't read all at once, and for an orphan it never does.
+fn Job.not_yet_counted(edit self, reaped: Counters, vanished: [Snapshot]) -> Counters {
+  var counted = Counters {}
+  for member in vanished { counted = counted.plus(member.own).plus(member.reaped) }
+
+  jump = reaped.beyond(@counted_early)
+  @counted_early = counted.beyond(jump)
+  jump.beyond(counted)
+}

@@ -1,0 +1,77 @@
+fn process(pid: Int, parent: Int, session: Int = 1, faults: Int = 0, reaped: Int = 0) -> Snapshot {
+  Snapshot {
+    id: ProcessId { start_time: pid, pid },
+    parent,
+    session,
+    own: Counters { major_faults: faults },
+    reaped: Counters { major_faults: reaped },
+  }
+}
+
+fn look(edit jobs: List<Job>, processes: [Snapshot]) -> Reading {
+  refresh(edit jobs, Map.of(processes, found => (found.id.pid, found)), 1s)[0]
+}
+
+fn faults(edit jobs: List<Job>, processes: [Snapshot]) -> Int {
+  look(edit jobs, processes).usage.major_faults
+}
+
+fn Job.pids(self) -> List<Int> { @members.map(member => member.id.pid) }
+
+test "a job has its session and all descendants, parents first, and no strangers" {
+  var jobs: List<Job> = [Job.of_session(10), Job.of_session(20)]
+  _ = look(edit jobs, [
+    process(13, 12, session: 12),
+    process(12, 10, session: 12),
+    process(11, 1, session: 10),
+    process(10, 2, session: 10),
+    process(20, 2, session: 20),
+    process(30, 2),
+    process(2, 1),
+  ])
+
+  expect jobs[0].pids() == [10, 11, 12, 13] and jobs[1].pids() == [20]
+}
+
+test "a process that leaves stays a member, but one that reuses its pid isn't" {
+  var jobs: List<Job> = [Job.of_session(10)]
+  _ = look(edit jobs, [process(10, 2, session: 10), process(11, 10, session: 11)])
+  expect not look(edit jobs, [process(11, 1, session: 11)]).has_finished
+
+  stranger = Snapshot { id: ProcessId { start_time: 500, pid: 11 } }
+  expect look(edit jobs, [stranger]).has_finished
+  expect jobs[0].pids() == []
+}
+
+test "a job of zombies has finished for good" {
+  var jobs: List<Job> = [Job.of_session(10)]
+  expect look(edit jobs, [Snapshot { ..process(10, 2, session: 10), state: :exited }]).has_finished
+  expect look(edit jobs, [process(10, 3, session: 10)]).has_finished
+}
+
+test "a child's faults count once, even if its parent's totals are a look late" {
+  var jobs: List<Job> = [Job.of_session(10)]
+  expect faults(edit jobs, [process(10, 2, 10, faults: 1), process(11, 10, faults: 900)]) == 901
+  if each(false, true) {
+    expect faults(edit jobs, [process(10, 2, 10, faults: 1)]) == 0
+  }
+
+  expect faults(edit jobs, [process(10, 2, 10, faults: 1, reaped: 905)]) == 5
+  expect faults(edit jobs, [process(10, 2, 10, faults: 3, reaped: 945)]) == 42
+}
+
+test "an orphan that vanishes doesn't hide later faults" {
+  var jobs: List<Job> = [Job.of_session(10)]
+  expect faults(edit jobs, [process(10, 2, 10), process(11, 1, 10, faults: 900)]) == 900
+  expect faults(edit jobs, [process(10, 2, 10, faults: 7)]) == 7
+  expect faults(edit jobs, [process(10, 2, 10, faults: 7)]) == 0
+  expect faults(edit jobs, [process(10, 2, 10, faults: 7, reaped: 30)]) == 30
+}
+
+test "a resume is noticed once, whoever caused it" {
+  var jobs: List<Job> = [Job.of_session(10)]
+  running = process(10, 2, session: 10)
+  expect not look(edit jobs, [Snapshot { ..running, state: :stopped }]).has_resumed
+  expect look(edit jobs, [running]).has_resumed
+  expect not look(edit jobs, [running]).has_resumed
+}
