@@ -1,0 +1,74 @@
+// Keeps the totals of a run, and words them for the user.
+import unicode
+import ./rota { JobId }
+import ./scheduler { Reading }
+import ./usage { Usage }
+
+pub type Outcome =
+  | running
+  | done
+  | exited(Int)
+  | killed(Int)
+  | hidden  // It became another user's, on a system that doesn't show their processes.
+
+data Account { title: Text, pid: Int, outcome: Outcome = :running, ran: Usage = Usage {} }
+
+pub type Summary { accounts: List<Account> = [] }
+
+pub fn Summary.new() -> Summary { Summary {} }
+
+pub fn Summary.add_job(edit self, title: Str, pid: Int) { @accounts.push(Account { title, pid }) }
+
+pub fn Summary.record(edit self, readings: [Reading]) {
+  for job, edit account in @accounts {
+    if account.outcome == :running { account.ran = account.ran.then(readings[job].usage) }
+  }
+}
+
+pub fn Summary.record_outcome(edit self, job: JobId, outcome: Outcome) {
+  @accounts[job].outcome = outcome
+}
+
+pub fn Summary.has_failure(self) -> Bool {
+  @accounts.any(account => account.outcome is :exited(_) | :killed(_) | :hidden)
+}
+
+pub fn Summary.report(self) -> Text {
+  var rows: List<List<Text>> = [["job", "result", "ran", "useful CPU", "major faults", "command"]]
+  for job, account in @accounts {
+    rows.push([
+      "{job + 1}",
+      account.result(),
+      clock_time(account.ran.time),
+      clock_time(account.ran.useful_cpu),
+      account.ran.major_faults.with_commas(),
+      account.title,
+    ])
+  }
+
+  unicode.format_table(rows, [:left, :left, :right, :right, :right])
+}
+
+fn Account.result(self) -> Text {
+  match @outcome {
+    :running => "running as pid {@pid}"
+    :done => "done"
+    :exited(code) => "exit code {code}"
+    :killed(signal) => "killed by signal {signal}"
+    :hidden => "hidden as pid {@pid}"
+  }
+}
+
+fn clock_time(time: Duration) -> Text {
+  seconds = time.seconds()
+  if time < 1m { return "{seconds}.{time.ms() % 1000 / 100}s" }
+  if time < 1h { return "{seconds / 60}m{(seconds % 60).zero_pad(2)}s" }
+  "{seconds / 3600}h{(seconds / 60 % 60).zero_pad(2)}m"
+}
+
+test clock_time {
+  0s      => "0.0s"
+  59999ms => "59.9s"
+  61s     => "1m01s"
+  1501m   => "25h01m"
+}
