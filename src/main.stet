@@ -3,6 +3,7 @@
 // Reads the command line, supervises the jobs, and prints the summary.
 import cli
 import io
+import ./guardian
 import ./policy { Policy }
 import ./supervisor { Supervisor }
 
@@ -47,6 +48,11 @@ fn supervise(options: Options) -> u8 {
 }
 
 fn main() -> u8 {
+  if Env.args() is [only] and only == guardian.argument {
+    guardian.serve()
+    return 0
+  }
+
   options = cli.read<Options>("turns") catch e { return cli.report(e) }
   supervise(options) catch e { io.report(cannot_supervise, "turns: {e}") }
 }

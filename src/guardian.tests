@@ -1,0 +1,32 @@
+import sockets { FakeSignals }
+import system { FakeStdin }
+import unix { FakeProcess }
+
+with Process, ProcessControl = FakeProcess {
+  live_pids: [10, 11, 12],
+  start_times: Map.of_pairs([(10, 100), (11, 110), (12, 120)]),
+},
+  Signals = FakeSignals.new()
+
+fn resumed() -> List<Int> {
+  expect ProcessControl.sent_signals.all(sent => sent.what == :cont)
+  ProcessControl.sent_signals.map(sent => sent.pid)
+}
+
+test "at the end of its input, it resumes what's still held, children first"
+    with Stdin = FakeStdin.new("hold 10 100\nhold 11 110\nhold 12 120\nrelease 11 110\n") {
+  serve()
+  expect resumed() == [12, 10]
+}
+
+test "it leaves alone a process that has reused a pid"
+    with Stdin = FakeStdin.new("hold 10 99\nhold 11 110\n") {
+  serve()
+  expect resumed() == [11]
+}
+
+test "it resumes what it knows of after a damaged message"
+    with Stdin = FakeStdin.new("hold 10 100\nhold 1") {
+  serve()
+  expect resumed() == [10]
+}
