@@ -3,6 +3,8 @@
 // Reads the command line, supervises the jobs, and prints the summary.
 import cli
 import io
+import sockets
+import system
 import ./guardian
 import ./policy { Policy }
 import ./supervisor { Supervisor }
@@ -26,6 +28,9 @@ Options is cli.Cli { commands as "COMMAND" }
 type Span = Duration where it >= 100ms, "has to be at least 100ms"
 type FaultRate = Int where it >= 1
 
+// If quitting takes longer than this, the program is ended and its guardian resumes the jobs.
+const grace = 30s
+
 const job_failed: u8 = 1
 const cannot_supervise: u8 = 3
 
@@ -41,10 +46,18 @@ fn Options.policy(self) -> Policy {
 
 fn supervise(options: Options) -> u8 {
   var supervisor = Supervisor.new(options.policy())
-  for command in options.commands { supervisor.start(command) }
-  supervisor.run()
-  io.write_stdout(supervisor.summary.report())
-  if supervisor.summary.has_failure() { job_failed } else { 0 }
+  var exit_code: u8 = 0
+  supervisor.run(options.commands) catch e { exit_code = report_trouble("{e}") }
+  for id in supervisor.pauser.held {
+    exit_code = report_trouble("process {id.pid} is still paused. Try: kill -CONT {id.pid}")
+  }
+
+  as_cleanup(() => io.write_stdout(supervisor.summary.report()))
+  if exit_code == 0 and supervisor.summary.has_failure() { job_failed } else { exit_code }
+}
+
+fn report_trouble(message: Str) -> u8 {
+  io.report(cannot_supervise, "turns: {system.unquoted_line(message)}")
 }
 
 fn main() -> u8 {
@@ -54,5 +67,10 @@ fn main() -> u8 {
   }
 
   options = cli.read<Options>("turns") catch e { return cli.report(e) }
-  supervise(options) catch e { io.report(cannot_supervise, "turns: {e}") }
+  (exit_code, received) = sockets.until_signal([:int, :term, :hup, :quit], grace, () => {
+    supervise(options) catch e { report_trouble("{e}") }
+  })
+
+  if received is some(signal) { Signals.exit_with_signal(signal) }
+  exit_code
 }

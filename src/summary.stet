@@ -11,7 +11,13 @@ pub type Outcome =
   | killed(Int)
   | hidden  // It became another user's, on a system that doesn't show their processes.
 
-data Account { title: Text, pid: Int, outcome: Outcome = :running, ran: Usage = Usage {} }
+data Account {
+  title: Text,
+  pid: Int,
+  outcome: Outcome = :running,
+  ran: Usage = Usage {},
+  paused: Duration = 0s,
+}
 
 pub type Summary { accounts: List<Account> = [] }
 
@@ -19,9 +25,17 @@ pub fn Summary.new() -> Summary { Summary {} }
 
 pub fn Summary.add_job(edit self, title: Str, pid: Int) { @accounts.push(Account { title, pid }) }
 
-pub fn Summary.record(edit self, readings: [Reading]) {
+pub fn Summary.record(edit self, readings: [Reading], allowed: [JobId]) {
   for job, edit account in @accounts {
-    if account.outcome == :running { account.ran = account.ran.then(readings[job].usage) }
+    if account.outcome != :running { continue }
+    used = readings[job].usage
+    if allowed.has(job) {
+      account.ran = account.ran.then(used)
+    } else {
+      // A process that hasn't stopped yet, or can't be stopped, still does some work.
+      account.ran = account.ran.then(Usage { ..used, time: 0s })
+      account.paused += used.time
+    }
   }
 }
 
@@ -34,19 +48,22 @@ pub fn Summary.has_failure(self) -> Bool {
 }
 
 pub fn Summary.report(self) -> Text {
-  var rows: List<List<Text>> = [["job", "result", "ran", "useful CPU", "major faults", "command"]]
+  var rows: List<List<Text>> = [
+    ["job", "result", "ran", "paused", "useful CPU", "major faults", "command"],
+  ]
   for job, account in @accounts {
     rows.push([
       "{job + 1}",
       account.result(),
       clock_time(account.ran.time),
+      clock_time(account.paused),
       clock_time(account.ran.useful_cpu),
       account.ran.major_faults.with_commas(),
       account.title,
     ])
   }
 
-  unicode.format_table(rows, [:left, :left, :right, :right, :right])
+  unicode.format_table(rows, [:left, :left, :right, :right, :right, :right])
 }
 
 fn Account.result(self) -> Text {

@@ -1,28 +1,55 @@
-// The main loop, which looks at the jobs several times in each window.
+// The main loop. It looks at the jobs several times in each window, asks the scheduler who should
+// run, and pauses the rest.
 import exec
 import tasks
+import unix
 import ./jobs { Job }
 import ./launch
+import ./pauser { Pauser }
 import ./policy { Policy }
 import ./processes
 import ./rota { JobId }
+import ./scheduler { Reading, Scheduler }
 import ./summary { Summary }
 
 const looks_per_window = 5
+
+// A job's eldest process may keep changing, and that mustn't make the loop spin.
+const least_wait = 10ms
 
 pub type Supervisor {
   policy: Policy,
   jobs: List<Job> = [],
   children: Map<JobId, exec.ChildId> = Map(),
+  pub readonly pauser: Pauser,
   pub readonly summary: Summary = Summary.new(),
   last_look: MonotonicTime,
+  allowed: List<JobId> = [],  // the jobs that have been allowed to run since then
 }
 
 pub fn Supervisor.new(policy: Policy) -> Supervisor {
-  Supervisor { policy, last_look: Clock.monotonic() }
+  Supervisor { policy, pauser: Pauser.start(), last_look: Clock.monotonic() }
 }
 
-pub fn Supervisor.start(edit self, command_line: Str) {
+// Starts the commands, and returns when every job has finished or this task is canceled.
+pub fn Supervisor.run(edit self, commands: [Text]) {
+  // Whether it returns or fails, it resumes everything, and pauses nothing after that.
+  claim Pauser.resume_all called
+  claim before Pauser.pause(_, _) { not Pauser.resume_all called }
+
+  {
+    for command in commands { @start(command) }
+    @rotate()
+  } catch e {
+    @pauser.resume_all()
+    if tasks.is_canceled() { return }
+    fail e
+  }
+
+  @pauser.resume_all()
+}
+
+fn Supervisor.start(edit self, command_line: Str) {
   child = launch.start(command_line)
   pid = Exec.pid(child)
   @children[@jobs.size] = child
@@ -30,23 +57,49 @@ pub fn Supervisor.start(edit self, command_line: Str) {
   @summary.add_job(command_line, pid)
 }
 
-// Returns when every job has finished.
-pub fn Supervisor.run(edit self) {
-  loop {
-    @look()
-    if @jobs.all(job => job.has_finished) { return }
-    _ = tasks.sleep(@policy.window / looks_per_window)
+fn Supervisor.rotate(edit self) {
+  var scheduler = Scheduler.new(@jobs.size, @policy)
+  @allowed = scheduler.rota.running()
+  while not tasks.is_canceled() {
+    _ = scheduler.observe(@look())
+    @allow_only(scheduler.rota.running())
+    first = @allowed.first() else return
+    @wait_for_next_look(@jobs[first])
   }
 }
 
-fn Supervisor.look(edit self) {
+fn Supervisor.look(edit self) -> List<Reading> {
   table = processes.read_table()
   now = Clock.monotonic()
   readings = jobs.refresh(edit @jobs, table, now - replace(edit @last_look, now))
-  @summary.record(readings)
+  @summary.record(readings, @allowed)
   for job, reading in readings {
     if reading.has_finished and @children.swap_remove(job) is some(child) {
       @summary.record_outcome(job, launch.collect(child))
     }
   }
+
+  readings
+}
+
+fn Supervisor.allow_only(edit self, allowed: [JobId]) {
+  var to_pause = List<processes.Snapshot>()
+  for at, job in @jobs {
+    if not allowed.has(at) { to_pause.extend(job.members) }
+  }
+
+  @pauser.pause_only(to_pause)
+  @allowed = allowed
+}
+
+// Wakes early if the running job may have finished, so that the paused ones aren't left waiting
+// with nothing running.
+fn Supervisor.wait_for_next_look(self, running: Job) {
+  eldest = running.eldest() else panic("a running job hasn't finished")
+  _ = tasks.sleep(least_wait)
+  tasks.limit_waits(@policy.window / looks_per_window - least_wait, () => {
+    if ProcessControl.wait_for_exit(eldest.pid, eldest.start_time) is :failed(_) {
+      _ = tasks.sleep(forever)  // The system can't watch it, so wait out the limit.
+    }
+  })
 }

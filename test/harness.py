@@ -1,0 +1,96 @@
+"""Helpers for the scripts that run the built program on real processes."""
+import atexit
+import glob
+import os
+import signal
+import subprocess
+import sys
+import time
+
+WORKER = os.path.join(os.path.dirname(os.path.abspath(__file__)), "worker.py")
+QUICK = "--warmup 300ms --window 500ms --min-turn 1s --max-turn 2s".split()
+started = []
+
+
+def worker(name, cpu_seconds, *rivals):
+    return f"'{sys.executable}' '{WORKER}' {name} {cpu_seconds} {' '.join(rivals)}".strip()
+
+
+def start(command, **options):
+    started.append(subprocess.Popen(command, **options))
+    return started[-1]
+
+
+def start_turns(*arguments):
+    """Its output goes to the files `out` and `err`, since jobs may keep a pipe open after it."""
+    with open("out", "w") as out, open("err", "w") as err:
+        command = [os.environ["PROGRAM"], *QUICK, *arguments]
+        return start(command, stdout=out, stderr=err, start_new_session=True,
+                     preexec_fn=restore_signals)
+
+
+def restore_signals():
+    for number in signal.SIGINT, signal.SIGHUP, signal.SIGQUIT:
+        signal.signal(number, signal.SIG_DFL)
+
+
+def read(path):
+    with open(path) as file:
+        return file.read()
+
+
+def pid_of(name):
+    wait_until(f"{name} starts", lambda: os.path.exists(f"{name}.pid"))
+    return int(read(f"{name}.pid"))
+
+
+def state(pid):
+    try:
+        return read(f"/proc/{pid}/stat").rpartition(")")[2].split()[0]
+    except OSError:
+        return "gone"
+
+
+def is_paused(pid):
+    return state(pid) == "T"
+
+
+def is_running(pid):
+    return state(pid) in ("R", "S", "D")
+
+
+def check(what, holds):
+    if not holds:
+        printed = "".join(read(path) for path in ("err", "out") if os.path.exists(path))
+        sys.exit(f"expected that {what}\n{printed}")
+
+
+def wait_until(what, holds, seconds=40):
+    deadline = time.monotonic() + seconds
+    while not holds():
+        check(what, time.monotonic() < deadline)
+        time.sleep(0.01)
+
+
+@atexit.register
+def end_everything():
+    for process in started:
+        process.kill()
+        process.wait()
+    for path in glob.glob("*.pid"):
+        pid = int(read(path))
+        try:
+            if os.readlink(f"/proc/{pid}/cwd") == os.getcwd():
+                os.kill(pid, signal.SIGKILL)
+        except OSError:
+            pass
+        os.remove(path)
+
+
+def skip_unless_faults_are_real():
+    """A folder that's kept in memory, as /tmp may be, can't give a major fault."""
+    kind = subprocess.check_output(["stat", "-f", "-c", "%T", "."], text=True).strip()
+    if kind in ("tmpfs", "ramfs"):
+        with open(os.environ["SKIP_FILE"], "w") as file:
+            file.write(f"this folder is on {kind}, which has no major faults")
+        sys.exit(0)

@@ -1,0 +1,53 @@
+#!/usr/bin/env python3
+"""However the program is ended, the jobs that it paused run on."""
+import os
+import re
+import signal
+
+from harness import *
+
+skip_unless_faults_are_real()
+
+
+def start_rivals():
+    turns = start_turns(worker("a", 60, "b") + "; true", worker("b", 60, "a") + "; true")
+    pids = [pid_of("a"), pid_of("b")]
+    pids += [os.getsid(pid) for pid in pids]  # Their shells.
+    wait_until("a job is paused", lambda: any(map(is_paused, pids)))
+    return turns, pids
+
+
+def guardian_of(turns):
+    for entry in filter(str.isdigit, os.listdir("/proc")):
+        try:
+            is_child = f"\nPPid:\t{turns.pid}\n" in read(f"/proc/{entry}/status")
+            if is_child and "--be-guardian" in read(f"/proc/{entry}/cmdline"):
+                return int(entry)
+        except OSError:
+            pass
+
+
+# The guardian is stopped, so that it can't be what resumes them.
+for number in signal.SIGINT, signal.SIGTERM, signal.SIGHUP:
+    turns, pids = start_rivals()
+    guardian = guardian_of(turns)
+    os.kill(guardian, signal.SIGSTOP)
+    os.killpg(turns.pid, number)
+    code = turns.wait(30)
+    all_run = all(map(is_running, pids))
+    os.kill(guardian, signal.SIGCONT)
+    check(f"it ends by {number.name}", code == -number)
+    check(f"every job runs after {number.name}", all_run)
+    check("the summary says so", len(re.findall(r"running as pid \d+", read("out"))) == 2)
+    end_everything()
+
+turns, pids = start_rivals()
+first = guardian_of(turns)
+os.kill(first, signal.SIGKILL)
+wait_until("the guardian is replaced", lambda: guardian_of(turns) not in (None, first))
+second = guardian_of(turns)
+paused = [pid for pid in pids if is_paused(pid)]
+wait_until("turns go on", lambda: any(is_paused(pid) for pid in pids if pid not in paused))
+os.killpg(turns.pid, signal.SIGKILL)
+wait_until("the guardian leaves", lambda: not is_running(second))
+check("every job runs after SIGKILL", all(map(is_running, pids)))

@@ -1,0 +1,47 @@
+"""A job that has real major faults, on a machine that isn't short of memory.
+
+    worker.py NAME CPU_SECONDS [RIVAL...]
+
+It computes over a mapped file, and drops the file's pages whenever a rival has just run, as the
+kernel would if they didn't both fit. So beside a rival it mostly waits for the disk.
+"""
+import mmap
+import os
+import resource
+import sys
+import time
+
+PAGES = 8
+
+name, cpu_seconds, *rivals = sys.argv[1:]
+file = os.open(f"{name}.pages", os.O_RDWR | os.O_CREAT)
+os.write(file, os.urandom(PAGES * mmap.PAGESIZE))
+os.fsync(file)
+pages = mmap.mmap(file, 0, prot=mmap.PROT_READ)
+pages.madvise(mmap.MADV_RANDOM)
+
+
+def is_running(rival):
+    try:
+        with open(f"{rival}.pid") as pid, open(f"/proc/{pid.read()}/stat") as stat:
+            return stat.read().rpartition(")")[2].split()[0] in "RSD"
+    except OSError:
+        return False
+
+
+with open(f"{name}.new", "w") as out:
+    out.write(str(os.getpid()))
+os.rename(f"{name}.new", f"{name}.pid")
+
+# The deadline ends a worker that a failed test has left behind.
+deadline = time.monotonic() + 120
+while resource.getrusage(resource.RUSAGE_SELF).ru_utime < float(cpu_seconds):
+    if time.monotonic() > deadline:
+        sys.exit(1)
+    if any(is_running(rival) for rival in rivals):
+        pages.madvise(mmap.MADV_DONTNEED)
+        os.posix_fadvise(file, 0, 0, os.POSIX_FADV_DONTNEED)
+        sum(pages[page * mmap.PAGESIZE] for page in range(PAGES))
+        time.sleep(0.04)  # An old disk would have taken this long.
+    else:
+        sum(range(100_000))
