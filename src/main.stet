@@ -52,7 +52,7 @@ fn supervise(options: Options) -> u8 {
     exit_code = report_trouble("process {id.pid} is still paused. Try: kill -CONT {id.pid}")
   }
 
-  as_cleanup(() => io.write_stdout(supervisor.summary.report()))
+  as_cleanup(() => io.write_stdout("{supervisor.summary.report()}\n{supervisor.effect.report()}"))
   if exit_code == 0 and supervisor.summary.has_failure() { job_failed } else { exit_code }
 }
 

@@ -42,6 +42,12 @@ pub fn Scheduler.new(job_count: Size, policy: Policy) -> Scheduler {
   }
 }
 
+// Whether the jobs would be running differently without a scheduler, or are being tried together
+// again after that.
+pub fn Scheduler.is_taking_turns(self) -> Bool {
+  @rota.running() != @rota.unfinished() or @grouping.is_on_trial(@rota.running())
+}
+
 // Takes a reading for every job, and returns what was learned. The rota then says who runs next.
 pub fn Scheduler.observe(edit self, readings: [Reading]) -> List<Finding> {
   require readings.size == @rota.standings.size

@@ -105,6 +105,17 @@ test "a group is split when one of its jobs grows, and rejoined when it shrinks"
   expect run.seconds_with_a_pause == 0
 }
 
+test "retrying a conflict counts as a cost of taking turns" {
+  var run = Run.new(jobs_of([7000, 7000], 99_999))
+  while not run.scheduler.is_taking_turns() { run.step() }
+  for _ in 0..3000 {
+    run.step()
+    expect run.scheduler.is_taking_turns()
+  }
+
+  expect run.findings.count(found => found.verdict == :conflict) > 1
+}
+
 type Thousands = Int where 1 <= it <= 9
 type Minutes = Int where 1 <= it <= 10
 type Mix = List<(Thousands, Minutes)> where 1 <= it.size <= 6

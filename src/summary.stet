@@ -1,8 +1,9 @@
-// Keeps the totals of a run, and words them for the user.
+// Keeps each job's totals, and words them for the user.
 import unicode
 import ./rota { JobId }
 import ./scheduler { Reading }
 import ./usage { Usage }
+import ./wording { clock_time }
 
 pub type Outcome =
   | running
@@ -74,18 +75,4 @@ fn Account.result(self) -> Text {
     :killed(signal) => "killed by signal {signal}"
     :hidden => "hidden as pid {@pid}"
   }
-}
-
-fn clock_time(time: Duration) -> Text {
-  seconds = time.seconds()
-  if time < 1m { return "{seconds}.{time.ms() % 1000 / 100}s" }
-  if time < 1h { return "{seconds / 60}m{(seconds % 60).zero_pad(2)}s" }
-  "{seconds / 3600}h{(seconds / 60 % 60).zero_pad(2)}m"
-}
-
-test clock_time {
-  0s      => "0.0s"
-  59999ms => "59.9s"
-  61s     => "1m01s"
-  1501m   => "25h01m"
 }

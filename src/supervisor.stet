@@ -3,6 +3,7 @@
 import exec
 import tasks
 import unix
+import ./effect { Effect }
 import ./jobs { Job }
 import ./launch
 import ./pauser { Pauser }
@@ -11,6 +12,7 @@ import ./processes
 import ./rota { JobId }
 import ./scheduler { Reading, Scheduler }
 import ./summary { Summary }
+import ./usage
 
 const looks_per_window = 5
 
@@ -23,6 +25,7 @@ pub type Supervisor {
   children: Map<JobId, exec.ChildId> = Map(),
   pub readonly pauser: Pauser,
   pub readonly summary: Summary = Summary.new(),
+  pub readonly effect: Effect = Effect.new(),
   last_look: MonotonicTime,
   allowed: List<JobId> = [],  // the jobs that have been allowed to run since then
 }
@@ -61,11 +64,25 @@ fn Supervisor.rotate(edit self) {
   var scheduler = Scheduler.new(@jobs.size, @policy)
   @allowed = scheduler.rota.running()
   while not tasks.is_canceled() {
-    _ = scheduler.observe(@look())
-    @allow_only(scheduler.rota.running())
+    @step(edit scheduler)
     first = @allowed.first() else return
     @wait_for_next_look(@jobs[first])
   }
+}
+
+fn Supervisor.step(edit self, edit scheduler: Scheduler) {
+  was_taking_turns = scheduler.is_taking_turns()
+  warmup_cost = scheduler.turn.warmup_cost
+  readings = @look()
+  findings = scheduler.observe(readings)
+  @allow_only(scheduler.rota.running())
+
+  if was_taking_turns {
+    @effect.record_taking_turns(usage.combined(readings.map(reading => reading.usage)))
+    if scheduler.turn.is_new() { @effect.record_turn(warmup_cost) }
+  }
+
+  for finding in findings { _ = @effect.record_finding(finding) }
 }
 
 fn Supervisor.look(edit self) -> List<Reading> {

@@ -31,6 +31,8 @@ pub fn Turn.new() -> Turn {
   Turn {}
 }
 
+pub fn Turn.is_new(self) -> Bool { @elapsed == 0s }
+
 pub fn Turn.is_warmup(self, sample: Sample, policy: Policy) -> Bool {
   claim if sample.saw_resume or @since_resume < policy.warmup { result }
 

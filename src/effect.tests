@@ -1,0 +1,38 @@
+import ./helpers { second }
+
+fn found(verdict: Verdict, take jobs: List<JobId>, cpu_percent: Int, faults: Int) -> Finding {
+  Finding { verdict, jobs, together: second(cpu_percent, faults) }
+}
+
+test "the report sets taking turns beside each group that was tried" {
+  var effect = Effect.new()
+  expect effect.record_finding(found(:suspected, [0, 1, 2], 4, 200))
+  expect effect.record_finding(found(:conflict, [0, 1, 2], 4, 200))
+  expect effect.record_finding(found(:runs_well, [0, 2], 150, 1))
+  expect not effect.record_finding(found(:runs_well, [0, 2], 198, 0))
+  effect.record_taking_turns(Usage { time: 10m, useful_cpu: 13m, major_faults: 12_000 })
+  effect.record_turn(20s)
+  effect.record_turn(40s)
+  expect effect.report() == """
+                                       useful CPU  major faults/s
+    jobs 1, 2 and 3 thrashed together          4%             200
+    jobs 1 and 3 ran well together           198%               0
+    taking turns                             130%              20
+
+    2 turns took 10m00s, of which 1m00s went on warming up.
+    Useful work went 32.5 times as fast as when jobs 1, 2 and 3 thrashed.
+
+    """
+}
+
+test "no gain is claimed without a proved conflict and a pace to compare with" {
+  var effect = Effect.new()
+  expect effect.report() == "No job was paused.\n"
+
+  _ = effect.record_finding(found(:suspected, [0, 1], 0, 200))
+  effect.record_taking_turns(second(100, 0))
+  expect effect.report().ends_with("No conflict was proved.\n")
+
+  _ = effect.record_finding(found(:conflict, [0, 1], 0, 200))
+  expect effect.report().ends_with("Together, jobs 1 and 2 did no measurable work.\n")
+}

@@ -1,0 +1,23 @@
+#!/usr/bin/env python3
+"""Finds a conflict from real major faults, and lets every job finish."""
+import re
+
+from harness import *
+
+skip_unless_faults_are_real()
+
+# The second job can't run beside either of the others.
+turns = start_turns(worker("a", 5, "b"), worker("b", 5, "a", "c"), worker("c", 5, "b"))
+check("every job finishes", turns.wait(110) == 0)
+
+out = read("out")
+check("all three conflict", "jobs 1, 2 and 3 thrashed together" in out)
+check("the first and third share a turn", "jobs 1 and 3 ran well together" in out)
+check("each was paused", len(re.findall(r"^\d +done +\S+ +(?!0\.0s)\d", out, re.M)) == 3)
+gain = re.search(r"went ([\d.]+) times as fast|did no measurable work", out)
+check("the summary shows a gain", gain and float(gain[1] or "inf") > 2)
+
+# Sharing the processors isn't thrashing.
+turns = start_turns(*(worker(name, 1) for name in "defgh"))
+check("every job finishes", turns.wait(60) == 0)
+check("none is paused", "No job was paused." in read("out"))
