@@ -7,6 +7,7 @@ import sockets
 import system
 import ./guardian
 import ./policy { Policy }
+import ./progress { Progress }
 import ./supervisor { Supervisor }
 
 // Runs jobs together, and has them take turns if they push each other out of memory.
@@ -17,12 +18,13 @@ data Options {
   min_turn: Span = 30s,        // the length of a turn whose warmup is quick
   max_turn: Span = 15m,        // the longest turn, however slow its warmup
   fault_rate: FaultRate = 10,  // the fewest major faults a second that can be thrashing
+  quiet: Bool,                 // don't report progress
 }
   where not commands.is_empty(), "name at least one job",
     min_turn <= max_turn, "--min-turn is above --max-turn",
     warmup + window < max_turn, "--max-turn has to be longer than --warmup and --window together"
 
-Options is cli.Cli { commands as "COMMAND" }
+Options is cli.Cli { commands as "COMMAND", quiet as "-q --quiet" }
 
 // Linux counts processor time in steps of 10 ms, so a shorter time can't be measured.
 type Span = Duration where it >= 100ms, "has to be at least 100ms"
@@ -45,7 +47,7 @@ fn Options.policy(self) -> Policy {
 }
 
 fn supervise(options: Options) -> u8 {
-  var supervisor = Supervisor.new(options.policy())
+  var supervisor = Supervisor.new(options.policy(), Progress.new(options.quiet))
   var exit_code: u8 = 0
   supervisor.run(options.commands) catch e { exit_code = report_trouble("{e}") }
   for id in supervisor.pauser.held {

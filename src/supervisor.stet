@@ -9,6 +9,7 @@ import ./launch
 import ./pauser { Pauser }
 import ./policy { Policy }
 import ./processes
+import ./progress { Progress }
 import ./rota { JobId }
 import ./scheduler { Reading, Scheduler }
 import ./summary { Summary }
@@ -26,12 +27,13 @@ pub type Supervisor {
   pub readonly pauser: Pauser,
   pub readonly summary: Summary = Summary.new(),
   pub readonly effect: Effect = Effect.new(),
+  progress: Progress,
   last_look: MonotonicTime,
   allowed: List<JobId> = [],  // the jobs that have been allowed to run since then
 }
 
-pub fn Supervisor.new(policy: Policy) -> Supervisor {
-  Supervisor { policy, pauser: Pauser.start(), last_look: Clock.monotonic() }
+pub fn Supervisor.new(policy: Policy, progress: Progress) -> Supervisor {
+  Supervisor { policy, pauser: Pauser.start(), progress, last_look: Clock.monotonic() }
 }
 
 // Starts the commands, and returns when every job has finished or this task is canceled.
@@ -58,6 +60,7 @@ fn Supervisor.start(edit self, command_line: Str) {
   @children[@jobs.size] = child
   @jobs.push(Job.of_session(pid))
   @summary.add_job(command_line, pid)
+  @progress.added(@jobs.size - 1, command_line, pid)
 }
 
 fn Supervisor.rotate(edit self) {
@@ -75,6 +78,7 @@ fn Supervisor.step(edit self, edit scheduler: Scheduler) {
   warmup_cost = scheduler.turn.warmup_cost
   readings = @look()
   findings = scheduler.observe(readings)
+  has_changed = @allowed != scheduler.rota.running()
   @allow_only(scheduler.rota.running())
 
   if was_taking_turns {
@@ -82,7 +86,11 @@ fn Supervisor.step(edit self, edit scheduler: Scheduler) {
     if scheduler.turn.is_new() { @effect.record_turn(warmup_cost) }
   }
 
-  for finding in findings { _ = @effect.record_finding(finding) }
+  for finding in findings {
+    if @effect.record_finding(finding) { @progress.learned(finding) }
+  }
+
+  if has_changed { @progress.switched(scheduler.rota) }
 }
 
 fn Supervisor.look(edit self) -> List<Reading> {

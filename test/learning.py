@@ -17,6 +17,10 @@ check("each was paused", len(re.findall(r"^\d +done +\S+ +(?!0\.0s)\d", out, re.
 gain = re.search(r"went ([\d.]+) times as fast|did no measurable work", out)
 check("the summary shows a gain", gain and float(gain[1] or "inf") > 2)
 
+err = read("err")
+check("it reports the conflict", "jobs 1, 2 and 3 push each other out of memory" in err)
+check("it reports the turns", "running jobs 1 and 3, with job 2 paused" in err)
+
 # Sharing the processors isn't thrashing.
 turns = start_turns(*(worker(name, 1) for name in "defgh"))
 check("every job finishes", turns.wait(60) == 0)

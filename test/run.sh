@@ -18,6 +18,10 @@ expect_exit 0 'echo printed' 'echo warned >&2'
 expect_line out '^printed$'
 expect_line err '^warned$'
 expect_line out '^1 +done .* echo printed$'
+expect_line err 'job 1 is pid [0-9]+: echo printed$'
+
+expect_exit 0 --quiet true
+test ! -s err
 
 expect_exit 1 'exit 7' 'kill -9 $$' true
 expect_line out '^1 +exit code 7 '

@@ -1,0 +1,41 @@
+// Tells the user on standard error what's happening, as it happens.
+import io
+import printf
+import ./rota { JobId, Rota }
+import ./scheduler { Finding }
+import ./wording { job_list }
+
+pub type Progress { is_quiet: Bool, started: MonotonicTime }
+
+pub fn Progress.new(is_quiet: Bool) -> Progress {
+  Progress { is_quiet, started: Clock.monotonic() }
+}
+
+pub fn Progress.added(self, job: JobId, title: Str, pid: Int) {
+  @say("{job_list([job])} is pid {pid}: {printf.replace_control_chars(title)}")
+}
+
+pub fn Progress.learned(self, finding: Finding) {
+  news = match finding.verdict {
+    :runs_well => "run well together"
+    :suspected => "may be thrashing, so each will be measured alone"
+    :conflict => "push each other out of memory"
+  }
+
+  pace = wording.pace(finding.together)
+  faults = wording.fault_rate(finding.together)
+  @say("{job_list(finding.jobs)} {news} ({pace} useful CPU, {faults} major faults/s)")
+}
+
+pub fn Progress.switched(self, rota: Rota) {
+  running = rota.running()
+  paused = rota.unfinished().filter(job => not running.has(job))
+  if running.is_empty() { return }
+  others = if paused.is_empty() { "" } else { ", with {job_list(paused)} paused" }
+  @say("running {job_list(running)}{others}")
+}
+
+fn Progress.say(self, message: Str) {
+  if @is_quiet { return }
+  io.print_error("turns: [{wording.clock_time(Clock.monotonic() - @started)}] {message}")
+}
