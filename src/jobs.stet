@@ -16,6 +16,14 @@ pub type Job {
 
 pub fn Job.of_session(session: Int) -> Job { Job { session } }
 
+// Returns a job for each process, with the descendants that it has now. What they did before now
+// isn't counted.
+pub fn of_processes(roots: [Snapshot], table: Table) -> List<Job> {
+  var jobs = roots.map(root => Job { session: none, members: [root] })
+  _ = refresh(edit jobs, table, 0s)
+  jobs
+}
+
 // The job's oldest process that hasn't exited.
 pub fn Job.eldest(self) -> ProcessId? {
   @members.first_where(member => member.state != :exited)?.id

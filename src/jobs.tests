@@ -75,3 +75,15 @@ test "a resume is noticed once, whoever caused it" {
   expect look(edit jobs, [running]).has_resumed
   expect not look(edit jobs, [running]).has_resumed
 }
+
+test "a job inside another keeps its own descendants, and what came before isn't counted" {
+  running = [
+    process(10, 2, faults: 900),
+    process(11, 10),
+    process(12, 11),
+    process(13, 10, faults: 7),
+  ]
+  var jobs = of_processes(running[..2], Map.of(running, found => (found.id.pid, found)))
+  expect faults(edit jobs, running) == 0
+  expect jobs[0].pids() == [10, 13] and jobs[1].pids() == [11, 12]
+}

@@ -5,6 +5,7 @@ import cli
 import io
 import sockets
 import system
+import ./attach
 import ./guardian
 import ./policy { Policy }
 import ./progress { Progress }
@@ -13,6 +14,7 @@ import ./supervisor { Supervisor }
 // Runs jobs together, and has them take turns if they push each other out of memory.
 data Options {
   commands: List<Text>,        // a job, as one quoted shell command
+  pids: List<Int>,             // a job that's already running, with its descendants
   warmup: Span = 5s,           // the least time after a resume in which faults are only warmup
   window: Span = 5s,           // how long to watch a warm group before judging it
   min_turn: Span = 30s,        // the length of a turn whose warmup is quick
@@ -20,11 +22,13 @@ data Options {
   fault_rate: FaultRate = 10,  // the fewest major faults a second that can be thrashing
   quiet: Bool,                 // don't report progress
 }
-  where not commands.is_empty(), "name at least one job",
+  where commands.size + pids.size > 0, "name at least one job",
     min_turn <= max_turn, "--min-turn is above --max-turn",
     warmup + window < max_turn, "--max-turn has to be longer than --warmup and --window together"
 
-Options is cli.Cli { commands as "COMMAND", quiet as "-q --quiet" }
+Options is cli.Cli {
+  commands as "COMMAND", pids as "-p --pid PID", quiet as "-q --quiet"
+}
 
 // Linux counts processor time in steps of 10 ms, so a shorter time can't be measured.
 type Span = Duration where it >= 100ms, "has to be at least 100ms"
@@ -34,6 +38,7 @@ type FaultRate = Int where it >= 1
 const grace = 30s
 
 const job_failed: u8 = 1
+const bad_usage: u8 = 2
 const cannot_supervise: u8 = 3
 
 fn Options.policy(self) -> Policy {
@@ -48,6 +53,10 @@ fn Options.policy(self) -> Policy {
 
 fn supervise(options: Options) -> u8 {
   var supervisor = Supervisor.new(options.policy(), Progress.new(options.quiet))
+  supervisor.attach(options.pids) catch attach.Refusal(refusal) {
+    return io.report(bad_usage, "turns: --pid {refusal.pid}: {refusal.reason.message}")
+  }
+
   var exit_code: u8 = 0
   supervisor.run(options.commands) catch e { exit_code = report_trouble("{e}") }
   for id in supervisor.pauser.held {

@@ -8,6 +8,7 @@ import ./wording { clock_time }
 pub type Outcome =
   | running
   | done
+  | ended  // Only a process's parent is told how it ended.
   | exited(Int)
   | killed(Int)
   | hidden  // It became another user's, on a system that doesn't show their processes.
@@ -40,6 +41,8 @@ pub fn Summary.record(edit self, readings: [Reading], allowed: [JobId]) {
   }
 }
 
+pub fn Summary.is_running(self, job: JobId) -> Bool { @accounts[job].outcome == :running }
+
 pub fn Summary.record_outcome(edit self, job: JobId, outcome: Outcome) {
   @accounts[job].outcome = outcome
 }
@@ -71,6 +74,7 @@ fn Account.result(self) -> Text {
   match @outcome {
     :running => "running as pid {@pid}"
     :done => "done"
+    :ended => "ended"
     :exited(code) => "exit code {code}"
     :killed(signal) => "killed by signal {signal}"
     :hidden => "hidden as pid {@pid}"

@@ -3,6 +3,7 @@
 import exec
 import tasks
 import unix
+import ./attach
 import ./effect { Effect }
 import ./jobs { Job }
 import ./launch
@@ -34,6 +35,19 @@ pub type Supervisor {
 
 pub fn Supervisor.new(policy: Policy, progress: Progress) -> Supervisor {
   Supervisor { policy, pauser: Pauser.start(), progress, last_look: Clock.monotonic() }
+}
+
+// Makes jobs of processes that are already running. These are the first jobs.
+pub fn Supervisor.attach(edit self, pids: [Int]) {
+  require @jobs.is_empty()
+
+  table = processes.read_table()
+  roots = attach.find_roots(pids, table, Process.pid())
+  @jobs = jobs.of_processes(roots, table)
+  for job, root in roots {
+    @summary.add_job(root.name, root.id.pid)
+    @progress.added(job, root.name, root.id.pid)
+  }
 }
 
 // Starts the commands, and returns when every job has finished or this task is canceled.
@@ -99,8 +113,9 @@ fn Supervisor.look(edit self) -> List<Reading> {
   readings = jobs.refresh(edit @jobs, table, now - replace(edit @last_look, now))
   @summary.record(readings, @allowed)
   for job, reading in readings {
-    if reading.has_finished and @children.swap_remove(job) is some(child) {
-      @summary.record_outcome(job, launch.collect(child))
+    if reading.has_finished and @summary.is_running(job) {
+      outcome = if @children.get(job) is some(child) { launch.collect(child) } else { :ended }
+      @summary.record_outcome(job, outcome)
     }
   }
 

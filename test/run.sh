@@ -28,6 +28,10 @@ expect_line out '^1 +exit code 7 '
 expect_line out '^2 +killed by signal 9 '
 expect_line out '^3 +done '
 
+expect_exit 2 --pid $$ 'touch started'
+expect_line err 'runs inside it'
+test ! -e started
+
 # A job lasts until the work that it left in the background is over.
 expect_exit 0 '(sleep 0.5; touch late) &'
 test -e late

@@ -1,0 +1,35 @@
+// Checks the processes that the user names with --pid.
+import ./processes { Snapshot, Table }
+
+pub table Reason | message: LogLine {
+  missing        | "no such process is running"
+  repeated       | "it's named twice"
+  is_ancestor    | "this program runs inside it, so it can't be paused"
+}
+
+pub data Refusal { pid: Int, reason: Reason }
+
+pub fn find_roots(pids: [Int], table: Table, own_pid: Int) -> List<Snapshot> {
+  ancestors = self_and_ancestors(own_pid, table)
+  var roots = List<Snapshot>()
+  for at, pid in pids {
+    if ancestors.has(pid) { fail Refusal { pid, reason: :is_ancestor } }
+    if pids[..at].has(pid) { fail Refusal { pid, reason: :repeated } }
+    root = table.get(pid) else fail Refusal { pid, reason: :missing }
+    if root.state == :exited { fail Refusal { pid, reason: :missing } }
+    roots.push(root)
+  }
+
+  roots
+}
+
+// Init is always among them, even if a hidden process breaks the chain.
+fn self_and_ancestors(own_pid: Int, table: Table) -> Set<Int> {
+  var found = Set.of([1]), pid = own_pid
+  while not found.has(pid) and table.get(pid) is some(process) {
+    found.add(pid)
+    pid = process.parent
+  }
+
+  found
+}

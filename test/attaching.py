@@ -1,0 +1,31 @@
+#!/usr/bin/env python3
+"""Takes turns among processes that are already running, and touches no others."""
+import re
+import signal
+import time
+
+from harness import *
+
+skip_unless_faults_are_real()
+
+a = start("exec " + worker("a", 60, "b"), shell=True)
+b = start("exec " + worker("b", 60, "a"), shell=True)
+stopped_by_hand = start(["sleep", "120"])
+bystander = start(["sleep", "120"])
+stopped_by_hand.send_signal(signal.SIGSTOP)
+wait_until("it stops", lambda: is_paused(stopped_by_hand.pid))
+
+# With so long a window, the jobs are only looked at once a second.
+slow = "--window 5s --max-turn 6s".split()
+turns = start_turns(*slow, *(f"--pid={job.pid}" for job in (a, b, stopped_by_hand)))
+wait_until("the first job runs alone", lambda: is_paused(b.pid) and is_running(a.pid))
+a.kill()
+killed_at = time.monotonic()
+wait_until("the second job runs", lambda: is_running(b.pid))
+check("it doesn't wait for the next look", time.monotonic() - killed_at < 0.8)
+
+turns.terminate()
+turns.wait(30)
+check("the first job has ended", re.search(r"^1 +ended ", read("out"), re.M))
+check("the job that was stopped by hand stays so", is_paused(stopped_by_hand.pid))
+check("the others run", is_running(b.pid) and is_running(bystander.pid))
