@@ -48,6 +48,9 @@ pub fn Scheduler.is_taking_turns(self) -> Bool {
   @rota.running() != @rota.unfinished() or @grouping.is_on_trial(@rota.running())
 }
 
+// Starts the current turn again from its warmup.
+pub fn Scheduler.restart_turn(edit self) { @turn = Turn.new() }
+
 // Takes a reading for every job, and returns what was learned. The rota then says who runs next.
 pub fn Scheduler.observe(edit self, readings: [Reading]) -> List<Finding> {
   require readings.size == @rota.standings.size

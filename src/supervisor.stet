@@ -1,6 +1,8 @@
 // The main loop. It looks at the jobs several times in each window, asks the scheduler who should
 // run, and pauses the rest.
+import error
 import exec
+import sockets
 import tasks
 import unix
 import ./attach
@@ -58,7 +60,7 @@ pub fn Supervisor.run(edit self, commands: [Text]) {
 
   {
     for command in commands { @start(command) }
-    @rotate()
+    sockets.receive_signals([:tstp], suspensions => @rotate(suspensions))
   } catch e {
     @pauser.resume_all()
     if tasks.is_canceled() { return }
@@ -77,14 +79,32 @@ fn Supervisor.start(edit self, command_line: Str) {
   @progress.added(@jobs.size - 1, command_line, pid)
 }
 
-fn Supervisor.rotate(edit self) {
+fn Supervisor.rotate(edit self, suspensions: sockets.SignalQueue) {
   var scheduler = Scheduler.new(@jobs.size, @policy)
   @allowed = scheduler.rota.running()
   while not tasks.is_canceled() {
     @step(edit scheduler)
     first = @allowed.first() else return
-    @wait_for_next_look(@jobs[first])
+    eldest = @jobs[first].eldest() else panic("a running job hasn't finished")
+    interval = @policy.window / looks_per_window
+    (_, signal) = tasks.race(() => wait_for_next_look(eldest, interval), () => suspensions.next())
+    if signal is some(:tstp) { @suspend(edit scheduler) }
   }
+}
+
+// Handles Ctrl-Z. Nobody can hand out turns while this program is stopped, so every job runs.
+fn Supervisor.suspend(edit self, edit scheduler: Scheduler) {
+  own_pid = Process.pid()
+  if own_pid == 1 { return }  // A container's first process can't be stopped from inside.
+
+  @allow_only(scheduler.rota.unfinished())
+  if ProcessControl.signal(own_pid, :stop) is :failed(reason) {
+    fail error.other("can't suspend itself: {reason}")
+  }
+
+  // What the jobs did meanwhile says nothing about the group whose turn it is.
+  _ = @look()
+  scheduler.restart_turn()
 }
 
 fn Supervisor.step(edit self, edit scheduler: Scheduler) {
@@ -132,12 +152,11 @@ fn Supervisor.allow_only(edit self, allowed: [JobId]) {
   @allowed = allowed
 }
 
-// Wakes early if the running job may have finished, so that the paused ones aren't left waiting
+// Wakes early if a running job's eldest process exits, so that the paused ones aren't left waiting
 // with nothing running.
-fn Supervisor.wait_for_next_look(self, running: Job) {
-  eldest = running.eldest() else panic("a running job hasn't finished")
+fn wait_for_next_look(eldest: processes.ProcessId, interval: Duration) {
   _ = tasks.sleep(least_wait)
-  tasks.limit_waits(@policy.window / looks_per_window - least_wait, () => {
+  tasks.limit_waits(interval - least_wait, () => {
     if ProcessControl.wait_for_exit(eldest.pid, eldest.start_time) is :failed(_) {
       _ = tasks.sleep(forever)  // The system can't watch it, so wait out the limit.
     }

@@ -1,5 +1,5 @@
 #!/usr/bin/env python3
-"""However the program is ended, the jobs that it paused run on."""
+"""However the program is ended or suspended, the jobs that it paused run on."""
 import os
 import re
 import signal
@@ -42,6 +42,12 @@ for number in signal.SIGINT, signal.SIGTERM, signal.SIGHUP:
     end_everything()
 
 turns, pids = start_rivals()
+os.killpg(turns.pid, signal.SIGTSTP)
+wait_until("Ctrl-Z suspends it", lambda: is_paused(turns.pid))
+check("every job runs meanwhile", all(map(is_running, pids)))
+os.killpg(turns.pid, signal.SIGCONT)
+wait_until("turns go on afterward", lambda: any(map(is_paused, pids)))
+
 first = guardian_of(turns)
 os.kill(first, signal.SIGKILL)
 wait_until("the guardian is replaced", lambda: guardian_of(turns) not in (None, first))
