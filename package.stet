@@ -5,3 +5,4 @@ limits src/main.stet
   may read /proc
   may run /bin/sh -c *, /proc/self/exe --be-guardian *
   only src/launch may use exec.any_program
+  nobody may use Exec.signal, ProcessControl.signal_group

@@ -5,11 +5,16 @@ import cli
 import io
 import sockets
 import system
+import unix
 import ./attach
 import ./guardian
 import ./policy { Policy }
 import ./progress { Progress }
 import ./supervisor { Supervisor }
+
+// This program never ends a process. It only pauses and resumes them.
+claim before ProcessControl.signal_exact(_, _, what) { what is :stop | :cont }
+claim before ProcessControl.signal(_, what) { what is :stop | :cont }
 
 // Runs jobs together, and has them take turns if they push each other out of memory.
 data Options {
