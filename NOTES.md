@@ -17,3 +17,28 @@
    left stopped.
 6. Jobs that run well together aren't kept apart.
 7. A costlier warmup never gets a shorter turn.
+
+## Other rules
+- Jobs are numbered from 1, with those from `--pid` first.
+- A command runs under /bin/sh in a session of its own. It shares this program's output, but has no
+  input or terminal, so it can't ask questions.
+- A job has finished when its last process has, including any that it left in the background. Its
+  result is its shell's. A job from `--pid` has only "ended", and doesn't affect the exit code.
+- A process isn't followed if it loses its parent before it's first seen, unless it's in a command's
+  session. Looks come five times in each window.
+- If one `--pid` is a descendant of another, it's a job of its own.
+- `--pid` refuses a process that this program runs inside, such as its shell or its terminal.
+- A shell whose foreground job is given to `--pid` reports it as stopped at the first pause, and the
+  job goes on in the background.
+- A process that can't be paused, such as another user's, is reported once and runs on.
+- A paused process that someone else resumes is paused again. One that someone else stops while it's
+  paused can't be told apart, and is resumed at its turn.
+- A group that's idle for a whole window gives up its turn, even before `--min-turn`, since it may be
+  waiting for a paused job. So does a group that's found to thrash.
+- A conflict is first retried after 4 rotations, and from then on after as long again as it has
+  lasted. What a job does alone is remembered for 20 rotations, or 4 if it was idle.
+- Turns don't change while a progress line is waiting to be written, as after Ctrl-S. `--quiet`
+  avoids that.
+- SIGINT, SIGTERM, SIGHUP and SIGQUIT all quit, and the program then ends by that signal.
+- No time on the command line may be under 100 ms, and `--max-turn` has to be longer than `--warmup`
+  and `--window` together.

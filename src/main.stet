@@ -1,4 +1,4 @@
-// turns [OPTIONS] COMMAND...
+// turns [OPTIONS] [--pid PID]... [COMMAND...]
 //
 // Reads the command line, supervises the jobs, and prints the summary.
 import cli
