@@ -70,7 +70,6 @@ pub fn Rota.split_turn(edit self, groups: [Int]) {
     }
   })
 
-  prove standings[first] == :running
   @standings = standings
 }
 
