@@ -90,6 +90,8 @@ fn Supervisor.rotate(edit self, suspensions: sockets.SignalQueue) {
     (_, signal) = tasks.race(() => wait_for_next_look(eldest, interval), () => suspensions.next())
     if signal is some(:tstp) { @suspend(edit scheduler) }
   }
+
+  _ = as_cleanup(() => @look())  // The summary should cover the time up to quitting.
 }
 
 // Handles Ctrl-Z. Nobody can hand out turns while this program is stopped, so every job runs.

@@ -41,6 +41,16 @@ for number in signal.SIGINT, signal.SIGTERM, signal.SIGHUP:
     check("the summary says so", len(re.findall(r"running as pid \d+", read("out"))) == 2)
     end_everything()
 
+# The next look is a minute away, but the summary knows that the second job has finished.
+turns = start_turns("--window=5m", "--max-turn=1h", worker("a", 60), "exec " + worker("b", 0.2))
+pid_of("a")
+second_job = pid_of("b")
+wait_until("the second job finishes", lambda: not is_running(second_job))
+turns.terminate()
+turns.wait(30)
+check("the summary is up to date", re.search(r"^2 +done ", read("out"), re.M))
+end_everything()
+
 turns, pids = start_rivals()
 os.killpg(turns.pid, signal.SIGTSTP)
 wait_until("Ctrl-Z suspends it", lambda: is_paused(turns.pid))
