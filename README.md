@@ -66,9 +66,9 @@ After a line for each job, the summary is like this. 100% is one processor.
   resumes, and starting that clock for each turn, are only tested.
 - The length that's worked out for a turn is within the two limits, and never falls as the warmup's
   cost rises. Measuring that cost is only tested.
-- A process is paused only after a message about it has been written to the guardian, and is then on
-  the list to resume. Whether supervising returns or fails, it sends a resume to every process on
-  that list. That nothing leaves the list too early is only tested.
+- A job's process is paused only after the call that tells the guardian of it has succeeded.
+- Pausing puts the process on a list. Whether supervising returns or fails, it sends a resume to
+  every process on that list. That nothing leaves the list too early is only tested.
 - The only signals that it sends to a process by its pid are those that pause and resume.
 
 ## What's only tested

@@ -16,6 +16,13 @@ import ./supervisor { Supervisor }
 claim before ProcessControl.signal_exact(_, _, what) { what is :stop | :cont }
 claim before ProcessControl.signal(_, what) { what is :stop | :cont }
 
+// No job's process is paused before the guardian has been told of it.
+claim before ProcessControl.signal_exact(pid, start_time, what) {
+  what == :cont or any guardian.Guardian.hold(_, id) returned _ {
+    id.pid == pid and id.start_time == start_time
+  }
+}
+
 // Runs jobs together, and has them take turns if they push each other out of memory.
 data Options {
   commands: List<Text>,        // a job, as one quoted shell command
