@@ -1,12 +1,7 @@
 # Notes
 
 ## Open questions
-- **Should quitting also end the jobs?** The spec only says that it resumes them. So they run on,
-  even those that this program started, since ending them could lose hours of work.
-- **How are jobs named?** The spec doesn't say. A job is a shell command to start, or a process
-  that's already running, along with the processes that it starts.
-- **How long is "just after a job resumes"?** It's taken to be a fixed time, and beyond that for as
-  long as the pages that the group fetches stay in memory.
+None.
 
 ## Rules that must always hold
 1. While any job is unfinished, at least one is allowed to run.
@@ -19,6 +14,7 @@
 7. A costlier warmup never gets a shorter turn.
 
 ## Other rules
+- Quitting leaves the jobs running, even those that this program started.
 - Jobs are numbered from 1, with those from `--pid` first.
 - A command runs under /bin/sh in a session of its own. It shares this program's output, but has no
   input or terminal, so it can't ask questions.
