@@ -2,6 +2,7 @@
 import atexit
 import glob
 import os
+import select
 import signal
 import subprocess
 import sys
@@ -21,11 +22,11 @@ def start(command, **options):
     return started[-1]
 
 
-def start_turns(*arguments):
-    """Its output goes to the files `out` and `err`, since jobs may keep a pipe open after it."""
+def start_turns(*arguments, stdout=None, stderr=None):
+    """By default it writes to the files `out` and `err`, since jobs may keep a pipe open."""
     with open("out", "w") as out, open("err", "w") as err:
         command = [os.environ["PROGRAM"], *QUICK, *arguments]
-        return start(command, stdout=out, stderr=err, start_new_session=True,
+        return start(command, stdout=stdout or out, stderr=stderr or err, start_new_session=True,
                      preexec_fn=restore_signals)
 
 
@@ -37,6 +38,28 @@ def restore_signals():
 def read(path):
     with open(path) as file:
         return file.read()
+
+
+def fill(writer):
+    os.set_blocking(writer, False)
+    try:
+        while True:
+            os.write(writer, b"\n")
+    except BlockingIOError:
+        os.set_blocking(writer, True)
+
+
+def full_pipe():
+    reader, writer = os.pipe()
+    fill(writer)
+    return reader, writer
+
+
+def read_until(reader, text):
+    seen = b""
+    while text.encode() not in seen:
+        check(f"{text!r} is written", select.select([reader], [], [], 10)[0])
+        seen += os.read(reader, 65536)
 
 
 def pid_of(name):
