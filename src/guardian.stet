@@ -48,6 +48,11 @@ fn Guardian.send(self, verb: Str, id: ProcessId) {
 
 // The guardian's own main. A signal that's sent to all of a user's processes mustn't end it first.
 pub fn serve() {
+  // A write may wait for its reader, so no resume comes after one.
+  claim before ProcessControl.signal_exact(_, _, _) { not Log.line called }
+  claim never uses Log except [Log.line]
+  claim never uses Stdout
+
   sockets.receive_signals([:term, :int, :hup, :quit], _ => {
     var held = Set<ProcessId>()
     io.each_stdin_line(line => apply(edit held, line)) catch e { Log.line("turns: {e}") }

@@ -58,6 +58,10 @@ pub fn Supervisor.run(edit self, commands: [Text]) {
   claim Pauser.resume_all called
   claim before Pauser.pause(_, _) { not Pauser.resume_all called }
 
+  // These wait for a reader, who may never come, so they can't be used while jobs may be paused.
+  claim never uses Log
+  claim never uses Stdout
+
   {
     for command in commands { @start(command) }
     sockets.receive_signals([:tstp], suspensions => @rotate(suspensions))
