@@ -4,10 +4,11 @@
 None.
 
 ## Rules that must always hold
-1. While any job is unfinished, at least one is allowed to run.
+1. While any job is unfinished, at least one is allowed to run, even if nobody reads the output.
 2. Every unfinished job gets a turn in each rotation.
 3. Faults just after a job resumes are warmup, and never prove a conflict.
-4. Quitting resumes everything that this program paused, however it's made to quit.
+4. Quitting resumes everything that this program paused, however it's made to quit, and without
+   waiting for a reader.
 5. Only the jobs' own processes are paused, none is ever ended, and one that someone else stopped is
    left stopped.
 6. Jobs that run well together aren't kept apart.
@@ -33,8 +34,10 @@ None.
   waiting for a paused job. So does a group that's found to thrash.
 - A conflict is first retried after 4 rotations, and from then on after as long again as it has
   lasted. What a job does alone is remembered for 20 rotations, or 4 if it was idle.
-- Turns don't change while a progress line is waiting to be written, as after Ctrl-S. `--quiet`
-  avoids that.
+- Lines that standard error can't take yet are held back, in order. Progress is dropped while 1 MB is
+  waiting, and delays the summary and the exit by a second at most.
+- Once every job has been resumed, the summary and any unread warnings wait for their reader. After a
+  signal to quit, they wait only a few seconds.
 - SIGINT, SIGTERM, SIGHUP and SIGQUIT all quit, and the program then ends by that signal.
 - No time on the command line may be under 100 ms, and `--max-turn` has to be longer than `--warmup`
   and `--window` together.

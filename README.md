@@ -16,7 +16,8 @@ processes that it starts.
 
 **Ctrl-C resumes every job and quits. The jobs run on,** and the summary gives their pids. To end one
 that `turns` started, run `kill -- -PID`. If `turns` is killed or crashes, a small guardian process
-resumes the jobs. During Ctrl-Z, they all run.
+resumes the jobs. During Ctrl-Z, they all run. Output that nobody reads, as behind a pager or after
+Ctrl-S, holds up neither the turns nor the resuming.
 
 | Option | Default | What it sets |
 |-|-|-|
@@ -69,6 +70,9 @@ After a line for each job, the summary is like this. 100% is one processor.
 - A job's process is paused only after the call that tells the guardian of it has succeeded.
 - Pausing puts the process on a list. Whether supervising returns or fails, it sends a resume to
   every process on that list. That nothing leaves the list too early is only tested.
+- The code that runs the turns, up to its last resume, makes no call that writes to standard output
+  or error. It only queues lines. That writing them holds nothing up is only tested.
+- The guardian writes nothing until it has sent its last resume.
 - The only signals that it sends to a process by its pid are those that pause and resume.
 
 ## What's only tested

@@ -54,13 +54,17 @@ pub fn serve() {
   claim never uses Stdout
 
   sockets.receive_signals([:term, :int, :hup, :quit], _ => {
-    var held = Set<ProcessId>()
-    io.each_stdin_line(line => apply(edit held, line)) catch e { Log.line("turns: {e}") }
+    var held = Set<ProcessId>(), warnings = List<LogLine>()
+    io.each_stdin_line(line => apply(edit held, line)) catch e { warnings.push("turns: {e}") }
     for id in reverse held.keys().sorted() {
       if ProcessControl.signal_exact(id.pid, id.start_time, :cont) is :failed(reason) {
-        if reason != :missing { Log.line("turns: can't resume process {id.pid}: {reason}") }
+        if reason != :missing {
+          warnings.push("turns: can't resume process {id.pid}: {reason}")
+        }
       }
     }
+
+    for warning in warnings { Log.line(warning) }
   })
 }
 

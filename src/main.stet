@@ -8,6 +8,7 @@ import system
 import unix
 import ./attach
 import ./guardian
+import ./messages
 import ./policy { Policy }
 import ./progress { Progress }
 import ./supervisor { Supervisor }
@@ -75,12 +76,24 @@ fn supervise(options: Options) -> u8 {
     exit_code = report_trouble("process {id.pid} is still paused. Try: kill -CONT {id.pid}")
   }
 
+  as_cleanup(messages.catch_up)
   as_cleanup(() => io.write_stdout("{supervisor.summary.report()}\n{supervisor.effect.report()}"))
   if exit_code == 0 and supervisor.summary.has_failure() { job_failed } else { exit_code }
 }
 
 fn report_trouble(message: Str) -> u8 {
-  io.report(cannot_supervise, "turns: {system.unquoted_line(message)}")
+  messages.warn("{system.unquoted_line(message)}")
+  cannot_supervise
+}
+
+fn supervise_until_signal(options: Options) -> u8 {
+  (exit_code, received) = sockets.until_signal([:int, :term, :hup, :quit], grace, () => {
+    supervise(options) catch e { report_trouble("{e}") }
+  })
+
+  messages.wait_for_warnings(if received is none { forever } else { messages.patience })
+  if received is some(signal) { Signals.exit_with_signal(signal) }
+  exit_code
 }
 
 fn main() -> u8 {
@@ -90,10 +103,5 @@ fn main() -> u8 {
   }
 
   options = cli.read<Options>("turns") catch e { return cli.report(e) }
-  (exit_code, received) = sockets.until_signal([:int, :term, :hup, :quit], grace, () => {
-    supervise(options) catch e { report_trouble("{e}") }
-  })
-
-  if received is some(signal) { Signals.exit_with_signal(signal) }
-  exit_code
+  messages.deliver_during(() => supervise_until_signal(options))
 }

@@ -2,6 +2,7 @@
 import system
 import unix
 import ./guardian { Guardian }
+import ./messages
 import ./processes { ProcessId, Snapshot }
 
 pub type Pauser {
@@ -91,5 +92,5 @@ fn Pauser.resume(edit self, ids: [ProcessId]) -> List<ProcessId> {
 fn Pauser.warn(edit self, verb: Str, id: ProcessId, reason: system.FsError) {
   if @refused.has(id) { return }
   @refused.add(id)
-  Log.line("turns: can't {verb} process {id.pid}: {reason}")
+  messages.warn("can't {verb} process {id.pid}: {reason}")
 }

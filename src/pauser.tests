@@ -1,11 +1,10 @@
 import exec { FakeExec, FakeStreams, Script, Scripts }
-import system { FakeLog }
 import tasks
 import unix { FakeProcess }
 import ./processes
 
 with Process, ProcessControl = FakeProcess { live_pids: [10, 11, 20, 21] }
-with Exec, Scripts = FakeExec.new(), Net = FakeStreams.new(), Log = FakeLog.new()
+with Exec, Scripts = FakeExec.new(), Net = FakeStreams.new()
 
 fn started() -> Pauser {
   Exec.register("/proc/self/exe", Script { steps: [:read_to_end] })
@@ -43,7 +42,7 @@ test "a process that can't be paused isn't held, and is reported once" {
     pauser.pause_only([process(10), process(99)])
   }
 
-  expect pauser.held.is_empty() and Log.line.calls.size == 1
+  expect pauser.held.is_empty() and messages.Outbox.add.calls.size == 1
 }
 
 test "a resume that fails doesn't stop the others, and is tried again" {

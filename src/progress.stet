@@ -1,6 +1,6 @@
 // Tells the user on standard error what's happening, as it happens.
-import io
 import printf
+import ./messages
 import ./rota { JobId, Rota }
 import ./scheduler { Finding }
 import ./wording { job_list }
@@ -37,5 +37,5 @@ pub fn Progress.switched(self, rota: Rota) {
 
 fn Progress.say(self, message: Str) {
   if @is_quiet { return }
-  io.print_error("turns: [{wording.clock_time(Clock.monotonic() - @started)}] {message}")
+  messages.inform("[{wording.clock_time(Clock.monotonic() - @started)}] {message}")
 }

@@ -9,6 +9,7 @@ import ./attach
 import ./effect { Effect }
 import ./jobs { Job }
 import ./launch
+import ./messages
 import ./pauser { Pauser }
 import ./policy { Policy }
 import ./processes
@@ -61,6 +62,8 @@ pub fn Supervisor.run(edit self, commands: [Text]) {
   // These wait for a reader, who may never come, so they can't be used while jobs may be paused.
   claim never uses Log
   claim never uses Stdout
+  claim never uses Exec.standard_stream
+  claim never uses messages.Outbox except [messages.inform, messages.warn]
 
   {
     for command in commands { @start(command) }
