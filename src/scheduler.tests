@@ -1,4 +1,4 @@
-import ./helpers { usual }
+import ./helpers { second, usual }
 import ./laptop { Laptop, Work }
 
 // The scheduler at work on a model laptop. It checks the rules of fairness at every second.
@@ -127,4 +127,40 @@ test "any mix finishes in good time, and only groups that don't fit are blamed" 
 
   // Finding out that the jobs thrash takes one filling of the memory, which is 50 seconds.
   expect run.seconds <= 60 + seconds_in_a_row(works) * 3 / 2
+}
+
+// Plays jobs that thrash beside any other. After a resume, each first spends its own number of
+// seconds on fetching its memory back. Returns the groups that ran in each second of a rotation.
+fn rotation_of_rivals(warmups: [Int], rotation: Int, policy: Policy) -> List<List<JobId>> {
+  var scheduler = Scheduler.new(warmups.size, policy), groups = List<List<JobId>>()
+  var ran_for = copy warmups
+  while scheduler.rota.rotation <= rotation {
+    running = scheduler.rota.running()
+    if scheduler.rota.rotation == rotation { groups.push(running) }
+    for job, edit seconds in ran_for {
+      seconds = if running.has(job) { seconds + 1 } else { 0 }
+    }
+
+    _ = scheduler.observe(List.filled_by(warmups.size, job => {
+      rival_reading(ran_for[job], warmups[job], is_alone: running.size == 1)
+    }))
+  }
+
+  groups
+}
+
+fn rival_reading(ran_for: Int, warmup: Int, is_alone: Bool) -> Reading {
+  if ran_for == 0 { return Reading { usage: second(0, 0) } }
+  Reading {
+    usage: if ran_for > warmup and is_alone { second(100, 0) } else { second(1, 100) },
+    resident_pages: 100 * min(ran_for, warmup),
+    has_resumed: ran_for == 1,
+  }
+}
+
+test "the job with the costliest warmup gets the longest turn, though its trial is split" {
+  groups = rotation_of_rivals([16, 8, 8], rotation: 1, policy: usual)
+  expect groups[0] == [0, 1]
+  expect groups.count(group => group.has(0)) == 160
+  expect groups.count(group => group == [1]) == 80 and groups.count(group => group == [2]) == 80
 }

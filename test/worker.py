@@ -3,15 +3,18 @@
     worker.py NAME CPU_SECONDS [RIVAL...]
 
 It computes over a mapped file, and drops the file's pages whenever a rival has just run, as the
-kernel would if they didn't both fit. So beside a rival it mostly waits for the disk.
+kernel would if they didn't both fit. So beside a rival it mostly waits for the disk. If WARMUP is set,
+it also spends that many seconds after each resume on fetching pages that stay.
 """
 import mmap
 import os
 import resource
+import signal
 import sys
 import time
 
 PAGES = 8
+WARMUP = float(os.environ.get("WARMUP", 0))
 
 name, cpu_seconds, *rivals = sys.argv[1:]
 file = os.open(f"{name}.pages", os.O_RDWR | os.O_CREAT)
@@ -29,6 +32,16 @@ def is_running(rival):
         return False
 
 
+def fetch_pages():
+    pages.madvise(mmap.MADV_DONTNEED)
+    os.posix_fadvise(file, 0, 0, os.POSIX_FADV_DONTNEED)
+    sum(pages[page * mmap.PAGESIZE] for page in range(PAGES))
+    time.sleep(0.04)  # An old disk would have taken this long.
+
+
+resumes, kept = [], []
+signal.signal(signal.SIGCONT, lambda *_: resumes.append(time.monotonic()))
+
 with open(f"{name}.new", "w") as out:
     out.write(str(os.getpid()))
 os.rename(f"{name}.new", f"{name}.pid")
@@ -38,10 +51,10 @@ deadline = time.monotonic() + 120
 while resource.getrusage(resource.RUSAGE_SELF).ru_utime < float(cpu_seconds):
     if time.monotonic() > deadline:
         sys.exit(1)
-    if any(is_running(rival) for rival in rivals):
-        pages.madvise(mmap.MADV_DONTNEED)
-        os.posix_fadvise(file, 0, 0, os.POSIX_FADV_DONTNEED)
-        sum(pages[page * mmap.PAGESIZE] for page in range(PAGES))
-        time.sleep(0.04)  # An old disk would have taken this long.
+    if resumes and time.monotonic() < resumes[-1] + WARMUP:
+        fetch_pages()
+        kept.append(b"x" * 64 * mmap.PAGESIZE)
+    elif any(is_running(rival) for rival in rivals):
+        fetch_pages()
     else:
         sum(range(100_000))

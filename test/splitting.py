@@ -1,0 +1,25 @@
+#!/usr/bin/env python3
+"""A job that warms up in a trial group keeps the turn it has earned when the group is split."""
+import time
+
+from harness import *
+
+skip_unless_faults_are_real()
+
+
+def seconds_after_first_resume(max_turn):
+    start_turns("--warmup=200ms", "--window=200ms", "--min-turn=500ms", f"--max-turn={max_turn}",
+                "WARMUP=0.3 " + worker("a", 60, "b", "c"),
+                worker("b", 60, "a", "c"), worker("c", 60, "a", "b"))
+    first = pid_of("a")
+    wait_until("the first job is paused", lambda: is_paused(first))
+    wait_until("it's resumed", lambda: is_running(first))
+    resumed_at = time.monotonic()
+    wait_until("it's paused again", lambda: is_paused(first))
+    seconds = time.monotonic() - resumed_at
+    end_everything()
+    return seconds
+
+
+check("its turn grows with its warmup", seconds_after_first_resume("5s") > 2.2)
+check("its turn is still limited", seconds_after_first_resume("1s") < 2.2)
