@@ -104,6 +104,10 @@ fn Scheduler.weigh(edit self, group: [JobId], sample: Sample) -> List<Finding> {
     result.is_empty() and identical(self, Scheduler { ..old self, turn: @turn })
   }
 
+  // Whatever is found, the turn's clock runs on, and no warmup that it has measured is lost.
+  claim @turn.elapsed == (old @turn).elapsed + sample.time()
+  claim if sample.time() >= 0s { @turn.warmup_cost >= (old @turn).warmup_cost }
+
   is_first_window = not @turn.has_been_judged
   usages = @turn.observe(sample, @policy) else return []
   if group is [job] {

@@ -164,3 +164,20 @@ test "the job with the costliest warmup gets the longest turn, though its trial 
   expect groups.count(group => group.has(0)) == 160
   expect groups.count(group => group == [1]) == 80 and groups.count(group => group == [2]) == 80
 }
+
+type Seconds = Int where 1 <= it <= 40
+type Warmups = List<Seconds> where 2 <= it.size <= 4
+type Rotation = Int where 1 <= it <= 6
+
+test "in any rotation, each job runs for ten times its warmup without a break, up to the limit" (
+  warmups: Warmups,
+  rotation: Rotation,
+  limit: Minutes,
+) {
+  groups = rotation_of_rivals(warmups, rotation, Policy { ..usual, max_turn: 1m * limit })
+  for job, warmup in warmups {
+    runs = groups.split_where(group => not group.has(job)).map(run => run.size)
+    expect runs.any(seconds => seconds >= min(10 * warmup, 60 * limit))
+    expect runs.all(seconds => seconds <= 60 * limit)
+  }
+}

@@ -13,6 +13,8 @@ pub data Sample {
   saw_resume: Bool = false,  // whether any job's process has resumed since the last look
 }
 
+pub spec fn Sample.time(self) -> Duration { usage.combined(@usages).time }
+
 pub type Turn {
   pub readonly elapsed: Duration = 0s,
   pub readonly since_resume: Duration = 0s,
@@ -54,6 +56,8 @@ pub fn Turn.observe(edit self, sample: Sample, policy: Policy) -> List<Usage>? {
   // Nothing from a warmup is returned, now or later.
   claim if (old self).is_warmup(sample, policy) { result is none and @evidence.is_empty() }
   claim if sample.saw_resume { @since_resume == 0s }
+  claim @elapsed == old @elapsed + sample.time()
+  claim if sample.time() >= 0s { @warmup_cost >= old @warmup_cost }
 
   total = usage.combined(sample.usages)
   is_warmup = @is_warmup(sample, policy)
@@ -87,6 +91,9 @@ pub fn Turn.forget_members(edit self) {
 pub fn Turn.is_over(self, policy: Policy) -> Bool {
   // No group keeps the others waiting for longer than the user allows.
   claim if @elapsed >= policy.max_turn { result }
+
+  // Short of that, a group that has work to do keeps the turn for ten times its warmup.
+  claim if result and not @is_idle { @elapsed >= min(@warmup_cost * 10, policy.max_turn) }
 
   @elapsed >= policy.max_turn
     or @is_idle
