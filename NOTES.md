@@ -12,7 +12,7 @@ None.
 5. Only the jobs' own processes are paused, none is ever ended, and one that someone else stopped is
    left stopped.
 6. Jobs that run well together aren't kept apart.
-7. A costlier warmup never gets a shorter turn.
+7. A costlier warmup never gets a shorter turn, even where its group was split.
 
 ## Other rules
 - Quitting leaves the jobs running, even those that this program started.
@@ -32,6 +32,10 @@ None.
   paused can't be told apart, and is resumed at its turn.
 - A group that's idle for a whole window gives up its turn, even before `--min-turn`, since it may be
   waiting for a paused job. So does a group that's found to thrash.
+- Jobs that run on after a split are in the same turn, for `--min-turn`, `--max-turn` and the
+  summary's count. If `--max-turn` ends it before they've been judged by themselves, they aren't
+  tried with others in the next rotation.
+- After Ctrl-Z, the current turn starts over, and its warmup is measured anew.
 - A conflict is first retried after 4 rotations, and from then on after as long again as it has
   lasted. What a job does alone is remembered for 20 rotations, or 4 if it was idle.
 - Lines that standard error can't take yet are held back, in order. Progress is dropped while 1 MB is

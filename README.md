@@ -57,7 +57,8 @@ After a line for each job, the summary is like this. 100% is one processor.
    much worse in the group. A job that faults just as badly alone proves nothing.
 4. Each rotation then tries groups two at a time, and keeps the merges that run well. A conflict is
    retried now and then, since jobs change.
-5. A turn lasts ten times as long as its warmup took, between `--min-turn` and `--max-turn`.
+5. A turn lasts ten times as long as its warmup took, between `--min-turn` and `--max-turn`. If its
+   group is split, the jobs that run on keep the turn, and the warmups before and after both count.
 
 ## What's proved
 - While any job is unfinished, the rota has at least one running.
@@ -66,7 +67,9 @@ After a line for each job, the summary is like this. 100% is one processor.
   resume, teaches it nothing and splits no group, and isn't kept for a later judgment. Noticing
   resumes, and starting that clock for each turn, are only tested.
 - The length that's worked out for a turn is within the two limits, and never falls as the warmup's
-  cost rises. Measuring that cost is only tested.
+  cost rises. Unless its group is idle, a turn isn't found to be over before ten times that cost or
+  `--max-turn`, whichever is less. Judging a group, which may split it, never sets back the turn's
+  clock or lowers that cost. Measuring the cost, and changing turns at that time, are only tested.
 - A job's process is paused only after the call that tells the guardian of it has succeeded.
 - Pausing puts the process on a list. Whether supervising returns or fails, it sends a resume to
   every process on that list. That nothing leaves the list too early is only tested.

@@ -28,10 +28,8 @@ pub fn Effect.record_taking_turns(edit self, used: Usage) {
   @taking_turns = @taking_turns.then(used)
 }
 
-pub fn Effect.record_turn(edit self, warmup_cost: Duration) {
-  @turns += 1
-  @warmup_cost += warmup_cost
-}
+pub fn Effect.record_turn(edit self) { @turns += 1 }
+pub fn Effect.record_warmup(edit self, cost: Duration) { @warmup_cost += cost }
 
 pub fn Effect.report(self) -> Text {
   if @taking_turns.time == 0s { return "No job was paused.\n" }

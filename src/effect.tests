@@ -11,8 +11,11 @@ test "the report sets taking turns beside each group that was tried" {
   expect effect.record_finding(found(:runs_well, [0, 2], 150, 1))
   expect not effect.record_finding(found(:runs_well, [0, 2], 198, 0))
   effect.record_taking_turns(Usage { time: 10m, useful_cpu: 13m, major_faults: 12_000 })
-  effect.record_turn(20s)
-  effect.record_turn(40s)
+  for cost in [20s, 40s] {
+    effect.record_warmup(cost)
+    effect.record_turn()
+  }
+
   expect effect.report() == """
                                        useful CPU  major faults/s
     jobs 1, 2 and 3 thrashed together          4%             200

@@ -30,6 +30,9 @@ pub type Scheduler {
   knowledge: Knowledge,
   // The groups that were broken up in this rotation, and haven't been proved to conflict.
   suspicions: List<Window> = [],
+  // The jobs that ran on after a split in this rotation, and haven't been judged since. They sit
+  // out the next trials, or a short --max-turn could leave them running only in groups that thrash.
+  unjudged: List<JobId> = [],
 }
 
 pub fn Scheduler.new(job_count: Size, policy: Policy) -> Scheduler {
@@ -94,7 +97,8 @@ fn Scheduler.prepare_next_turn(edit self, unfinished: [JobId]) {
   if @rota.is_last_turn() {
     @suspicions.clear()
     @knowledge.start_rotation()
-    @grouping.plan_trials(unfinished, @knowledge)
+    @grouping.plan_trials(unfinished.filter(job => not @unjudged.has(job)), @knowledge)
+    @unjudged.clear()
   }
 }
 
@@ -110,6 +114,7 @@ fn Scheduler.weigh(edit self, group: [JobId], sample: Sample) -> List<Finding> {
 
   is_first_window = not @turn.has_been_judged
   usages = @turn.observe(sample, @policy) else return []
+  @unjudged.retain(job => not group.has(job))
   if group is [job] {
     @knowledge.note_alone(job, usages[0])
 
@@ -142,7 +147,8 @@ fn Scheduler.judge(edit self, window: Window) -> Verdict {
   }
 
   @rota.split_turn(@grouping.planned)
-  @turn = Turn.new()
+  @turn.split()
+  @unjudged.extend(@rota.running())
   if is_proved { :conflict } else { :suspected }
 }
 

@@ -74,7 +74,11 @@ test "the two jobs that fit together share a turn, and beat running in a row" {
   works = jobs_of([4000, 8000, 4000], 3600)
   run = run_to_end(works)
   expect run.groups(:runs_well) == [[0, 2]]
-  expect run.seconds * 100 < 80 * seconds_in_a_row(works)
+  expect run.seconds * 100 < 81 * seconds_in_a_row(works)
+
+  // The first job's long turns alone, before the pair is found, matter less to longer jobs.
+  longer = jobs_of([4000, 8000, 4000], 7200)
+  expect run_to_end(longer).seconds * 100 < 77 * seconds_in_a_row(longer)
 }
 
 test "jobs that fit are never paused, however long they warm up" {
@@ -180,4 +184,18 @@ test "in any rotation, each job runs for ten times its warmup without a break, u
     expect runs.any(seconds => seconds >= min(10 * warmup, 60 * limit))
     expect runs.all(seconds => seconds <= 60 * limit)
   }
+}
+
+test "a job whose turn runs out just as its group is split is still measured alone" {
+  // Only the first job suffers, so the conflict can't be proved without it.
+  var scheduler = Scheduler.new(2, Policy { ..usual, min_turn: 11s, max_turn: each(11s, 19s, 20s) })
+  var verdicts = List<Verdict>()
+  for _ in 0..120 {
+    running = scheduler.rota.running()
+    first = if running == [0, 1] { second(1, 100) } else { second(100, 0) }
+    findings = scheduler.observe([Reading { usage: first }, Reading { usage: second(100, 0) }])
+    verdicts.extend(findings.map(found => found.verdict))
+  }
+
+  expect verdicts.has(:conflict)
 }

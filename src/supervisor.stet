@@ -126,7 +126,13 @@ fn Supervisor.step(edit self, edit scheduler: Scheduler) {
 
   if was_taking_turns {
     @effect.record_taking_turns(usage.combined(readings.map(reading => reading.usage)))
-    if scheduler.turn.is_new() { @effect.record_turn(warmup_cost) }
+
+    // Warmup is added look by look, since a split turn may have begun before any job was paused.
+    if scheduler.turn.is_new() {
+      @effect.record_turn()
+    } else {
+      @effect.record_warmup(scheduler.turn.warmup_cost - warmup_cost)
+    }
   }
 
   for finding in findings {

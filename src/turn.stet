@@ -18,7 +18,8 @@ pub spec fn Sample.time(self) -> Duration { usage.combined(@usages).time }
 pub type Turn {
   pub readonly elapsed: Duration = 0s,
   pub readonly since_resume: Duration = 0s,
-  // The time that the group spent fetching pages before it was first judged.
+  // The time that the group spent fetching pages before it was first judged, and again after each
+  // split.
   pub readonly warmup_cost: Duration = 0s,
   pub readonly has_been_judged: Bool = false,
   // What each job has done since the last warmup or judgment.
@@ -86,6 +87,14 @@ pub fn Turn.forget_members(edit self) {
 
   @evidence.clear()
   @peak_resident_pages = 0
+}
+
+// Goes on with only some of the group's jobs. They warm up and are judged afresh, but keep the time
+// and the warmup that the turn has had.
+pub fn Turn.split(edit self) {
+  claim @since_resume == 0s and @evidence.is_empty()
+
+  self = Turn { elapsed: @elapsed, warmup_cost: @warmup_cost }
 }
 
 pub fn Turn.is_over(self, policy: Policy) -> Bool {

@@ -71,3 +71,33 @@ test "an idle group gives up its turn, but one that's busy in the kernel doesn't
   expect idle.play_to_end(second(0, 0)) == 10s
   expect copying.play_to_end(Usage { time: 1s, kernel_cpu: 300ms }) == 30s
 }
+
+// Plays each warmup, and then a window of thrashing that splits the group.
+fn split_after(warmups: [Int]) -> Turn {
+  var turn = Turn.new()
+  for seconds in warmups {
+    _ = turn.play(seconds, second(1, 100), growth: 100)
+    expect turn.play(5, second(1, 100)).size == 1
+    turn.split()
+  }
+
+  turn
+}
+
+fn length_with_splits(before: [Int], after: Int) -> Duration {
+  var turn = split_after(before)
+  _ = turn.play(after, second(1, 100), growth: 100)
+  turn.play_to_end(second(100, 0))
+}
+
+test length_with_splits {
+  [8], 0    => 80s
+  [8], 7    => 150s
+  [8, 6], 7 => 210s
+  [60], 60  => 15m
+}
+
+test "jobs that are idle after a split give up the turn" {
+  var turn = split_after([60])
+  expect turn.play_to_end(second(0, 0)) == 75s
+}

@@ -1,5 +1,8 @@
 #!/usr/bin/env python3
 """A job that warms up in a trial group keeps the turn it has earned when the group is split."""
+import os
+import re
+import signal
 import time
 
 from harness import *
@@ -23,3 +26,13 @@ def seconds_after_first_resume(max_turn):
 
 check("its turn grows with its warmup", seconds_after_first_resume("5s") > 2.2)
 check("its turn is still limited", seconds_after_first_resume("1s") < 2.2)
+
+# The first turn's warmup comes before any job is paused, so it's no part of taking turns.
+turns = start_turns("--max-turn=1m", "WARMUP=2 " + worker("a", 60, "b"), worker("b", 60, "a"))
+os.kill(pid_of("a"), signal.SIGCONT)
+wait_until("the group is split", lambda: is_paused(pid_of("b")))
+wait_until("the conflict is proved", lambda: "push each other" in read("err"))
+turns.terminate()
+turns.wait(30)
+took, warming = map(float, re.search(r"took (\S+)s, of which (\S+)s", read("out")).groups())
+check("the summary's warmup is a part of its time", warming < took)
