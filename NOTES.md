@@ -10,7 +10,8 @@ None.
 4. Quitting resumes everything that this program paused, however it's made to quit, and without
    waiting for a reader.
 5. Only the jobs' own processes are paused, none is ever ended, and one that someone else stopped is
-   left stopped.
+   left stopped. One limit: leaving the shell of a job from `--pid` while the job is paused can end
+   it, unless it ignores SIGHUP or leads its own session. The user is warned of that at the start.
 6. Jobs that run well together aren't kept apart.
 7. A costlier warmup never gets a shorter turn, even where its group was split.
 
@@ -25,6 +26,8 @@ None.
   session. Looks come five times in each window.
 - If one `--pid` is a descendant of another, it's a job of its own.
 - `--pid` refuses a process that this program runs inside, such as its shell or its terminal.
+- The warning about leaving a shell goes by the process that `--pid` names, as it is at the start, and
+  not by its descendants. One that catches SIGHUP is warned of too.
 - A shell whose foreground job is given to `--pid` reports it as stopped at the first pause, and the
   job goes on in the background.
 - A process that can't be paused, such as another user's, is reported once and runs on.
