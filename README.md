@@ -14,6 +14,10 @@ quoted shell command:
 For a job that's already running, write `--pid 1234` in place of a command. A job includes all the
 processes that it starts.
 
+**Leaving the shell of a `--pid` job while the job is paused can end it,** even after `disown`, because
+Linux then sends it SIGHUP. Keep that shell open, or start the job under `nohup` or `setsid`. `turns`
+doesn't prevent this, but warns of each such job at the start, even with `--quiet`.
+
 **Ctrl-C resumes every job and quits. The jobs run on,** and the summary gives their pids. To end one
 that `turns` started, run `kill -- -PID`. If `turns` is killed or crashes, a small guardian process
 resumes the jobs. During Ctrl-Z, they all run. Output that nobody reads, as behind a pager or after
@@ -81,5 +85,6 @@ After a line for each job, the summary is like this. 100% is one processor.
 ## What's only tested
 That the real processes follow the rota, which processes belong to a job, and the guardian's own work
 are tested with fakes, and by the scripts in test/, which use real processes, signals and major
-faults. Finding the right groups, and finishing in good time, are tested on a model of a laptop with
+faults. Scripts also check blocked pipes, sockets and terminals, and the warning about a job's shell.
+Finding the right groups, and finishing in good time, are tested on a model of a laptop with
 a slow disk (src/laptop.tests). It hasn't been tried on a machine that's really short of memory.

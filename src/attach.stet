@@ -23,6 +23,12 @@ pub fn find_roots(pids: [Int], table: Table, own_pid: Int) -> List<Snapshot> {
   roots
 }
 
+// When a shell exits, the kernel sends SIGHUP to each process group that it leaves with a stopped
+// member, even a disowned one. A session's leader has no such shell.
+pub fn can_end_with_its_shell(process: Snapshot) -> Bool {
+  not process.ignores_hangup and process.session != process.id.pid
+}
+
 // Init is always among them, even if a hidden process breaks the chain.
 fn self_and_ancestors(own_pid: Int, table: Table) -> Set<Int> {
   var found = Set.of([1]), pid = own_pid

@@ -5,6 +5,8 @@ import unix
 // Linux reports processor time in hundredths of a second, whatever its own timer's rate is.
 const tick = 10ms
 
+const hangup_bit = 1  // SIGHUP, in a mask of signals
+
 // A pid may be reused, but not with the same start time. Ids sort from oldest to youngest.
 pub data ProcessId { start_time: Int, pid: Int }
 
@@ -37,6 +39,7 @@ pub data Snapshot {
   state: State = :active,
   parent: Int = 1,
   session: Int = 1,
+  ignores_hangup: Bool = false,
   resident_pages: Int = 0,
   own: Counters = Counters {},
   reaped: Counters = Counters {},  // the totals of the children that it has waited for
@@ -83,6 +86,7 @@ fn parse_stat(line: [u8]) -> Snapshot? {
     state: state_of((try fields.words.first())[0], threads: try fields.number(20)),
     parent: try fields.number(4),
     session: try fields.number(6),
+    ignores_hangup: ((try fields.number(33)) & hangup_bit) != 0,
     resident_pages: try fields.number(24),
     own: try fields.counters(user: 14, kernel: 15, faults: 12),
     reaped: try fields.counters(user: 16, kernel: 17, faults: 13),

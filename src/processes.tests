@@ -1,8 +1,8 @@
 import system { FakeDisk }
 
-fn stat_line(pid: Int, name: Str, state: Str = "S", threads: Int = 1) -> Text {
+fn stat_line(pid: Int, name: Str, state: Str = "S", threads: Int = 1, ignored: Int = 0) -> Text {
   "{pid} ({name}) {state} 40 41 39 0 -1 4194304 99 98 12 13 140 15 160 17 20 0 {threads} 0 8493 "
-    + "3133440 413 18446744073709551615 94185738403840 0 0 0 0 0 0 0 0 0 17 1 0 0 0 0 0\n"
+    + "3133440 413 18446744073709551615 94185738403840 0 0 0 0 0 0 {ignored} 0 0 17 1 0 0 0 0 0\n"
 }
 
 test "each field is read from its place" {
@@ -36,6 +36,17 @@ test parsed_state {
   "Z", 1 => :exited
   "Z", 2 => :active
   "X", 0 => :exited
+}
+
+fn ignores_hangup(ignored: Int) -> Bool? {
+  parse_stat(stat_line(42, "a", ignored: ignored))?.ignores_hangup
+}
+
+test ignores_hangup {
+  0 => false
+  1 => true
+  6 => false  // A script's background job ignores SIGINT and SIGQUIT.
+  7 => true
 }
 
 test "a line that's cut short is refused" {

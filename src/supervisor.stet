@@ -50,6 +50,12 @@ pub fn Supervisor.attach(edit self, pids: [Int]) {
   for job, root in roots {
     @summary.add_job(root.name, root.id.pid)
     @progress.added(job, root.name, root.id.pid)
+    if attach.can_end_with_its_shell(root) {
+      messages.warn(
+        "--pid {root.id.pid}: leaving this job's shell while the job is paused can end it. "
+          + "Keep that shell open, or start the job under nohup."
+      )
+    }
   }
 }
 
