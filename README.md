@@ -80,7 +80,7 @@ After a line for each job, the summary is like this. 100% is one processor.
 - The code that runs the turns, up to its last resume, makes no call that writes to standard output
   or error. It only queues lines. That writing them holds nothing up is only tested.
 - The guardian writes nothing until it has sent its last resume.
-- The only signals that it sends to a process by its pid are those that pause and resume.
+- The only signals that `turns` sends to a process by its pid are those that pause and resume.
 
 ## What's only tested
 That the real processes follow the rota, which processes belong to a job, and the guardian's own work
