@@ -19,8 +19,37 @@ pub fn Rota.new(job_count: Size) -> Rota {
   Rota { standings: List.filled(job_count, Standing.running) }
 }
 
-pub fn Rota.running(self) -> List<JobId> { @jobs_where(standing => standing == :running) }
-pub fn Rota.unfinished(self) -> List<JobId> { @jobs_where(standing => standing != :finished) }
+pub spec fn Rota.is_running(self, job: Int) -> Bool {
+  0 <= job < @standings.size and @standings[job] == :running
+}
+
+pub spec fn Rota.is_unfinished(self, job: Int) -> Bool {
+  0 <= job < @standings.size and @standings[job] != :finished
+}
+
+pub fn Rota.running(self) -> List<JobId> {
+  claim every job: JobId { result.has(job) == @is_running(job) }
+  claim is_ascending(result)
+
+  // Nobody is listed only once everybody has finished.
+  claim result.is_empty() == @standings.all(standing => standing == :finished)
+
+  @jobs_where(standing => standing == :running)
+}
+
+pub fn Rota.unfinished(self) -> List<JobId> {
+  claim every job: JobId { result.has(job) == @is_unfinished(job) }
+  claim is_ascending(result)
+
+  @jobs_where(standing => standing != :finished)
+}
+
+pub spec fn is_ascending(jobs: [JobId]) -> Bool {
+  every later in 0..jobs.size {
+    every earlier in 0..later { jobs[earlier] < jobs[later] }
+  }
+}
+
 pub fn Rota.is_last_turn(self) -> Bool { not @standings.has(:due) }
 
 fn Rota.jobs_where(self, is_wanted: fn(Standing) -> Bool) -> List<JobId> {
@@ -120,12 +149,14 @@ fn with_first_group_running(standings: [Standing], groups: [Int]) -> List<Standi
   started
 }
 
-// No job is skipped. One that's due stays due until it runs or finishes, a rotation can't end
-// before then, and the next rotation owes every unfinished job a turn again.
+// No job is skipped. One that's due stays due until it runs or finishes, and a rotation can't end
+// before then. One that's been served waits for the next rotation, which owes every unfinished job
+// a turn again.
 pub spec fn is_fair_step(before: Rota, after: Rota) -> Bool {
   after.standings.size == before.standings.size and every job in 0..before.standings.size {
     if after.rotation == before.rotation {
-      before.standings[job] != :due or after.standings[job] != :served
+      (before.standings[job] != :due or after.standings[job] != :served)
+        and (before.standings[job] != :served or after.standings[job] is :served | :finished)
     } else {
       after.standings[job] == :finished
         or (before.standings[job] != :due and after.standings[job] != :served)
