@@ -13,7 +13,8 @@ pub data Sample {
   saw_resume: Bool = false,  // whether any job's process has resumed since the last look
 }
 
-pub spec fn Sample.time(self) -> Duration { usage.combined(@usages).time }
+pub spec fn Sample.total(self) -> Usage { usage.combined(@usages) }
+pub spec fn Sample.time(self) -> Duration { @usages.last()?.time else 0s }
 
 pub type Turn {
   pub readonly elapsed: Duration = 0s,
@@ -25,19 +26,37 @@ pub type Turn {
   // What each job has done since the last warmup or judgment.
   pub readonly evidence: List<Usage> = [],
   peak_resident_pages: Int = 0,
-  is_idle: Bool = false,
+  pub readonly is_idle: Bool = false,  // in the latest window
 }
 
 pub fn Turn.new() -> Turn {
-  claim result.since_resume == 0s and result.evidence.is_empty()
+  claim result.is_fresh()
 
   Turn {}
+}
+
+// Both clocks are at zero, and nothing is left of an earlier turn.
+pub spec fn Turn.is_fresh(self) -> Bool { @elapsed == 0s and @warmup_cost == 0s and @is_cold() }
+
+// A whole warmup and a whole window have to pass before the group is judged.
+pub spec fn Turn.is_cold(self) -> Bool {
+  @since_resume == 0s and @evidence.is_empty() and not @has_been_judged and not @is_idle
 }
 
 pub fn Turn.is_new(self) -> Bool { @elapsed == 0s }
 
 pub fn Turn.is_warmup(self, sample: Sample, policy: Policy) -> Bool {
   claim if sample.saw_resume or @since_resume < policy.warmup { result }
+
+  // Beyond that, only faults put off a group's judgment, and they do if the fetched pages stay.
+  claim if not sample.saw_resume and @since_resume >= policy.warmup {
+    growth = sample.resident_pages - @peak_resident_pages
+    if sample.total().is_faulting(policy) {
+      if growth >= sample.total().major_faults >= 0 { result }
+    } else {
+      not result
+    }
+  }
 
   sample.saw_resume or @since_resume < policy.warmup or @is_refilling(sample, policy)
 }
@@ -52,13 +71,39 @@ fn Turn.is_refilling(self, sample: Sample, policy: Policy) -> Bool {
   total.is_faulting(policy) and growth * 4 >= total.major_faults
 }
 
+// The cost is the time of each warmup look that was faulting, until the group is judged.
+pub spec fn Turn.cost_after(self, sample: Sample, policy: Policy) -> Duration {
+  is_fetching = @is_warmup(sample, policy) and sample.total().is_faulting(policy)
+  if is_fetching and not @has_been_judged { @warmup_cost + sample.time() } else { @warmup_cost }
+}
+
 // Takes in a sample. Once there's a whole window of evidence, returns what each job did in it.
 pub fn Turn.observe(edit self, sample: Sample, policy: Policy) -> List<Usage>? {
   // Nothing from a warmup is returned, now or later.
   claim if (old self).is_warmup(sample, policy) { result is none and @evidence.is_empty() }
-  claim if sample.saw_resume { @since_resume == 0s }
+  claim @since_resume == if sample.saw_resume { 0s } else { old @since_resume + sample.time() }
   claim @elapsed == old @elapsed + sample.time()
   claim if sample.time() >= 0s { @warmup_cost >= old @warmup_cost }
+  claim @warmup_cost == (old self).cost_after(sample, policy)
+
+  // Every other look is evidence, and the group is judged as soon as there's a window of that.
+  claim if not (old self).is_warmup(sample, policy) and old @evidence.size <= sample.usages.size {
+    gathered = result else @evidence
+    gathered.size == sample.usages.size and every at, latest in sample.usages {
+      gathered[at] == ((old @evidence).get(at) else Usage {}).then(latest)
+    }
+  }
+
+  claim if @evidence.last() is some(kept) { result is none and kept.time < policy.window }
+
+  // Only a whole window judges a group, or shows that it's idle.
+  claim @has_been_judged == (old @has_been_judged or result is not none)
+  claim if result is some(usages) {
+    usage.combined(usages).time >= policy.window
+      and @is_idle == usage.combined(usages).is_idle(policy)
+  } else {
+    @is_idle == old @is_idle
+  }
 
   total = usage.combined(sample.usages)
   is_warmup = @is_warmup(sample, policy)
@@ -84,6 +129,7 @@ pub fn Turn.observe(edit self, sample: Sample, policy: Policy) -> List<Usage>? {
 // Drops what was measured of the group, because one of its jobs has left.
 pub fn Turn.forget_members(edit self) {
   claim @evidence.is_empty() and @since_resume == old @since_resume
+  claim @elapsed == old @elapsed and @warmup_cost == old @warmup_cost
 
   @evidence.clear()
   @peak_resident_pages = 0
@@ -92,7 +138,7 @@ pub fn Turn.forget_members(edit self) {
 // Goes on with only some of the group's jobs. They warm up and are judged afresh, but keep the time
 // and the warmup that the turn has had.
 pub fn Turn.split(edit self) {
-  claim @since_resume == 0s and @evidence.is_empty()
+  claim @is_cold() and @elapsed == old @elapsed and @warmup_cost == old @warmup_cost
 
   self = Turn { elapsed: @elapsed, warmup_cost: @warmup_cost }
 }
@@ -101,12 +147,19 @@ pub fn Turn.is_over(self, policy: Policy) -> Bool {
   // No group keeps the others waiting for longer than the user allows.
   claim if @elapsed >= policy.max_turn { result }
 
-  // Short of that, a group that has work to do keeps the turn for ten times its warmup.
-  claim if result and not @is_idle { @elapsed >= min(@warmup_cost * 10, policy.max_turn) }
+  // A group that has work to do keeps the turn for the time that it has earned. Once it has been
+  // judged, it keeps it no longer.
+  claim if result and not @is_idle { @elapsed >= earned(@warmup_cost, policy) }
+  claim if @is_idle or (@has_been_judged and @elapsed >= earned(@warmup_cost, policy)) { result }
 
   @elapsed >= policy.max_turn
     or @is_idle
     or (@has_been_judged and @elapsed >= length_after(@warmup_cost, policy))
+}
+
+// Ten times the warmup, within the user's limits.
+pub spec fn earned(warmup_cost: Duration, policy: Policy) -> Duration {
+  max(policy.min_turn, min(warmup_cost * 10, policy.max_turn))
 }
 
 // The length of a turn whose warmup took this long.
@@ -120,4 +173,13 @@ pub fn length_after(warmup_cost: Duration, policy: Policy) -> Duration {
 pub proof fn costlier_warmup_never_shortens_a_turn(less: Duration, more: Duration, policy: Policy) {
   require less <= more
   claim length_after(less, policy) <= length_after(more, policy)
+}
+
+// By the time that a busy turn is over, so is any whose warmup was cheaper, unless that one's group
+// has yet to be judged.
+pub proof fn cheaper_turn_ends_no_later(cheap: Turn, costly: Turn, policy: Policy) {
+  require cheap.warmup_cost <= costly.warmup_cost and cheap.elapsed >= costly.elapsed
+  require cheap.has_been_judged or not costly.has_been_judged
+  require not costly.is_idle
+  claim if costly.is_over(policy) { cheap.is_over(policy) }
 }

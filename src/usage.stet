@@ -21,6 +21,9 @@ pub fn Usage.then(self, later: Usage) -> Usage {
 
 // The usage of several jobs over the same stretch of time.
 pub fn combined(usages: [Usage]) -> Usage {
+  claim result.time == (usages.last()?.time else 0s)
+  claim result.major_faults == usages.sum(usage => usage.major_faults)
+
   var total = Usage {}
   for usage in usages { total = Usage { ..total.then(usage), time: usage.time } }
   total
@@ -35,6 +38,9 @@ pub fn Usage.is_faulting(self, policy: Policy) -> Bool { @fault_rate() >= F64(po
 
 // Whether it was waiting for something other than memory, which may be a job that's paused.
 pub fn Usage.is_idle(self, policy: Policy) -> Bool {
+  // A group that uses a hundredth of a processor, or is fetching its pages, has work to do.
+  claim if @is_faulting(policy) or @useful_cpu + @kernel_cpu > @time / 100 >= 0s { not result }
+
   (@useful_cpu + @kernel_cpu) * 100 < @time and not @is_faulting(policy)
 }
 
