@@ -66,16 +66,8 @@ fn Rota.jobs_where(self, is_wanted: fn(Standing) -> Bool) -> List<JobId> {
 pub fn Rota.next_turn(edit self, groups: [Int]) {
   require groups.size == @standings.size
   claim is_fair_step(old self, self)
-
-  // The rotation ends as soon as nobody is due, and until then each turn goes to a job that is.
-  claim (@rotation > old @rotation) == (old self).is_last_turn()
-  claim @rotation > old @rotation or every job in 0..@standings.size {
-    if @standings[job] == :running { (old @standings)[job] == :due }
-  }
-
-  claim every job in 0..@standings.size {
-    (@standings[job] == :finished) == ((old @standings)[job] == :finished)
-  }
+  claim is_next_turn(old self, self)
+  claim have_same_jobs(old self, self)
 
   self = after_turn(@standings, @rotation, groups)
 }
@@ -84,7 +76,8 @@ pub fn Rota.next_turn(edit self, groups: [Int]) {
 // get turns of their own later in this rotation.
 pub fn Rota.split_turn(edit self, groups: [Int]) {
   require groups.size == @standings.size
-  claim is_fair_step(old self, self) and @rotation == old @rotation
+  claim is_fair_step(old self, self) and is_same_turn(old self, self)
+  claim have_same_jobs(old self, self)
   claim every job in 0..@standings.size {
     @standings[job] == (old @standings)[job]
       or ((old @standings)[job] == :running and @standings[job] == :due)
@@ -108,6 +101,12 @@ pub fn Rota.finish(edit self, finished: JobId, groups: [Int]) {
   claim is_fair_step(old self, self)
   claim every job in 0..@standings.size {
     (@standings[job] == :finished) == (job == finished or (old @standings)[job] == :finished)
+  }
+
+  // The others that were running run on, and only if there are none does another start.
+  claim @rotation >= old @rotation
+  claim if any job in 0..@standings.size { job != finished and (old self).is_running(job) } {
+    @rotation == old @rotation and @standings == (old @standings).with_item_at(finished, :finished)
   }
 
   var standings = copy @standings
@@ -149,6 +148,27 @@ fn with_first_group_running(standings: [Standing], groups: [Int]) -> List<Standi
   started
 }
 
+// The rotation ends as soon as nobody is due. Until then, each turn goes to jobs that are, and
+// those that were running have been served.
+pub spec fn is_next_turn(before: Rota, after: Rota) -> Bool {
+  if not before.standings.has(:due) { return after.rotation == before.rotation + 1 }
+  after.rotation == before.rotation and every job, standing in before.standings {
+    (standing == :due or not after.is_running(job))
+      and (standing != :running or after.standings.get(job) == :served)
+  }
+}
+
+// No job has started a turn or been counted as served, though some may have left this turn.
+pub spec fn is_same_turn(before: Rota, after: Rota) -> Bool {
+  after.rotation == before.rotation and every job, standing in after.standings {
+    if standing is :running | :served { before.standings.get(job) == standing }
+  }
+}
+
+pub spec fn have_same_jobs(before: Rota, after: Rota) -> Bool {
+  every job in 0..before.standings.size { after.is_unfinished(job) == before.is_unfinished(job) }
+}
+
 // No job is skipped. One that's due stays due until it runs or finishes, and a rotation can't end
 // before then. One that's been served waits for the next rotation, which owes every unfinished job
 // a turn again.
@@ -162,4 +182,12 @@ pub spec fn is_fair_step(before: Rota, after: Rota) -> Bool {
         or (before.standings[job] != :due and after.standings[job] != :served)
     }
   }
+}
+
+// Any number of steps within a turn, and then one more, are fair as a whole.
+pub proof fn steps_join(first: Rota, second: Rota, third: Rota) {
+  require is_fair_step(first, second) and is_same_turn(first, second)
+  require is_fair_step(second, third) and have_same_jobs(second, third)
+  claim is_fair_step(first, third)
+  claim if is_same_turn(second, third) { is_same_turn(first, third) }
 }

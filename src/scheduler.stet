@@ -58,10 +58,27 @@ pub fn Scheduler.restart_turn(edit self) { @turn = Turn.new() }
 pub fn Scheduler.observe(edit self, readings: [Reading]) -> List<Finding> {
   require readings.size == @rota.standings.size
 
-  watched = @rota.running()
-  for job in @rota.unfinished() {
-    if readings[job].has_finished { @finish(job) }
+  // No job is skipped, or taken out before it has finished.
+  claim rota.is_fair_step(old @rota, @rota)
+  claim are_taken_out(readings, old @rota, @rota)
+
+  // Once the look has been weighed, the next turn starts if this one is over, and not otherwise.
+  claim (Scheduler.weigh called) == has_survivor(old @rota, readings)
+  claim every Scheduler.weigh(weighed, _, _) returned _ {
+    rota.is_same_turn(old @rota, weighed.rota)
+      and if weighed.turn.is_over(old @policy) {
+        rota.is_next_turn(weighed.rota, @rota) and @turn.is_fresh()
+      } else {
+        identical(self, weighed)
+      }
   }
+
+  // Every change of turn starts the clocks anew, including one after a job finishes.
+  claim rota.is_same_turn(old @rota, @rota) or @turn.is_fresh()
+  claim @policy == old @policy
+
+  watched = @rota.running()
+  @take_out_finished(readings)
 
   // If all that were watched have finished, the readings are from before the current turn.
   if watched.all(job => readings[job].has_finished) { return [] }
@@ -73,17 +90,58 @@ pub fn Scheduler.observe(edit self, readings: [Reading]) -> List<Finding> {
     saw_resume: readings.any(reading => reading.has_resumed),
   }
 
+  spec unweighed = @rota
   findings = @weigh(group, sample)
+  proof rota.steps_join(old @rota, unweighed, @rota)
   if @turn.is_over(@policy) {
+    spec weighed = @rota
     @prepare_next_turn(@rota.unfinished())
     @rota.next_turn(@grouping.planned)
+    proof rota.steps_join(old @rota, weighed, @rota)
   }
 
   findings
 }
 
+// Whether a job that was running has yet to finish.
+spec fn has_survivor(before: Rota, readings: [Reading]) -> Bool {
+  any job, reading in readings { before.is_running(job) and not reading.has_finished }
+}
+
+// Just the jobs that have finished leave the rota.
+pub spec fn are_taken_out(readings: [Reading], before: Rota, after: Rota) -> Bool {
+  every job, reading in readings {
+    after.is_unfinished(job) == (before.is_unfinished(job) and not reading.has_finished)
+  }
+}
+
+fn Scheduler.take_out_finished(edit self, readings: [Reading]) {
+  require readings.size == @rota.standings.size
+  claim rota.is_fair_step(old @rota, @rota) and are_taken_out(readings, old @rota, @rota)
+  claim rota.is_same_turn(old @rota, @rota) or @turn.is_fresh()
+  claim if has_survivor(old @rota, readings) { rota.is_same_turn(old @rota, @rota) }
+  claim @policy == old @policy
+
+  for job, reading in readings {
+    invariant rota.is_fair_step(old @rota, @rota) and @rota.rotation >= (old @rota).rotation
+    invariant every other in 0..readings.size {
+      @rota.is_unfinished(other)
+        == ((old @rota).is_unfinished(other) and not (other < job and readings[other].has_finished))
+    }
+
+    invariant every other in 0..readings.size {
+      if (old @rota).is_running(other) and @rota.is_unfinished(other) { @rota.is_running(other) }
+    }
+
+    invariant rota.is_same_turn(old @rota, @rota) or @turn.is_fresh()
+    invariant if has_survivor(old @rota, readings) { rota.is_same_turn(old @rota, @rota) }
+
+    if reading.has_finished and @rota.standings[job] != :finished { @finish(job) }
+  }
+}
+
 fn Scheduler.finish(edit self, job: JobId) {
-  if @rota.running() == [job] {
+  if @rota.running().all(other => other == job) {
     @prepare_next_turn(@rota.unfinished().filter(other => other != job))
   } else if @rota.standings[job] == :running {
     @turn.forget_members()
@@ -93,6 +151,8 @@ fn Scheduler.finish(edit self, job: JobId) {
 }
 
 fn Scheduler.prepare_next_turn(edit self, unfinished: [JobId]) {
+  claim @turn.is_fresh()
+
   @turn = Turn.new()
   if @rota.is_last_turn() {
     @suspicions.clear()
@@ -107,6 +167,9 @@ fn Scheduler.weigh(edit self, group: [JobId], sample: Sample) -> List<Finding> {
   claim if (old @turn).is_warmup(sample, old @policy) {
     result.is_empty() and identical(self, Scheduler { ..old self, turn: @turn })
   }
+
+  claim rota.is_fair_step(old @rota, @rota) and rota.is_same_turn(old @rota, @rota)
+  claim rota.have_same_jobs(old @rota, @rota)
 
   // Whatever is found, the turn's clock runs on, and no warmup that it has measured is lost.
   claim @turn.elapsed == (old @turn).elapsed + sample.time()
