@@ -27,7 +27,15 @@ pub type Knowledge {
 
 pub fn Knowledge.new(policy: Policy) -> Knowledge { Knowledge { policy } }
 
+// It may have forgotten what a job did alone, but it believes nothing new.
+pub spec fn Knowledge.adds_nothing_to(self, earlier: Knowledge) -> Bool {
+  @conflicts == earlier.conflicts
+    and every job, baseline in @baselines { earlier.baselines.get(job) == baseline }
+}
+
 pub fn Knowledge.start_rotation(edit self) {
+  claim @adds_nothing_to(old self)
+
   rotation = @rotation + 1
   @rotation = rotation
   @baselines.retain((_, baseline) => rotation < baseline.expires)

@@ -6,7 +6,7 @@ import ./rota { JobId }
 // Both lists give each job's group a number. That's the id of a job that is, or finished, in the
 // group, so no two groups have the same one.
 pub type Grouping {
-  settled: List<Int>,
+  pub readonly settled: List<Int>,
   // The same, with this rotation's trial merges.
   pub readonly planned: List<Int>,
 }

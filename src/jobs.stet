@@ -31,6 +31,9 @@ pub fn Job.eldest(self) -> ProcessId? {
 
 // Brings every job up to date with the table, and returns what each did in the time that's passed.
 pub fn refresh(edit jobs: List<Job>, table: Table, time: Duration) -> List<Reading> {
+  claim jobs.size == old jobs.size and result.size == jobs.size
+  claim every at, reading in result { describes(reading, (old jobs)[at], jobs[at], time) }
+
   var members = List.filled(jobs.size, List<Snapshot>())
   for pid, job in owners(jobs, table) { members[job].push(table[pid]) }
 
@@ -40,6 +43,20 @@ pub fn refresh(edit jobs: List<Job>, table: Table, time: Duration) -> List<Readi
   }
 
   readings
+}
+
+// A reading covers the whole time, reports a member that's no longer stopped, and calls the job
+// finished only once all of its members have exited.
+spec fn describes(reading: Reading, before: Job, after: Job, time: Duration) -> Bool {
+  reading.usage.time == time
+    and reading.has_finished == after.members.all(member => member.state == :exited)
+    and reading.has_resumed == shows_resume(before.members, after.members)
+}
+
+spec fn shows_resume(earlier: [Snapshot], later: [Snapshot]) -> Bool {
+  any now in later {
+    now.state != :stopped and any was in earlier { was.id == now.id and was.state == :stopped }
+  }
 }
 
 // A process stays in the job that it was first seen in. A new one joins its parent's.
@@ -71,13 +88,15 @@ fn owners(jobs: [Job], table: Table) -> Map<Int, JobId> {
 }
 
 fn Job.update(edit self, take members: List<Snapshot>, time: Duration) -> Reading {
+  claim describes(result, old self, self, time)
+
+  has_resumed = has_resumed_since(@members, members)
   var earlier = Map.of(@members, member => (member.id, member))
-  var own = Counters {}, reaped = Counters {}, has_resumed = false
+  var own = Counters {}, reaped = Counters {}
   for member in members {
     before = earlier.swap_remove(member.id) else Snapshot { id: member.id }
     own = own.plus(member.own.beyond(before.own))
     reaped = reaped.plus(member.reaped.beyond(before.reaped))
-    if before.state == :stopped and member.state != :stopped { has_resumed = true }
   }
 
   done = own.plus(@not_yet_counted(reaped, vanished: earlier.values()))
@@ -94,6 +113,13 @@ fn Job.update(edit self, take members: List<Snapshot>, time: Duration) -> Readin
     has_resumed,
     has_finished: @has_finished,
   }
+}
+
+fn has_resumed_since(earlier: [Snapshot], members: [Snapshot]) -> Bool {
+  claim result == shows_resume(earlier, members)
+
+  stopped = Set.of(earlier.filter(member => member.state == :stopped).map(member => member.id))
+  members.any(member => member.state != :stopped and stopped.has(member.id))
 }
 
 // A parent's totals jump by a child's whole life when it reaps it, which is how children that live

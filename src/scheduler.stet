@@ -36,6 +36,8 @@ pub type Scheduler {
 }
 
 pub fn Scheduler.new(job_count: Size, policy: Policy) -> Scheduler {
+  claim result.turn.is_fresh()
+
   Scheduler {
     policy,
     rota: Rota.new(job_count),
@@ -52,7 +54,11 @@ pub fn Scheduler.is_taking_turns(self) -> Bool {
 }
 
 // Starts the current turn again from its warmup.
-pub fn Scheduler.restart_turn(edit self) { @turn = Turn.new() }
+pub fn Scheduler.restart_turn(edit self) {
+  claim @turn.is_fresh() and @rota == old @rota
+
+  @turn = Turn.new()
+}
 
 // Takes a reading for every job, and returns what was learned. The rota then says who runs next.
 pub fn Scheduler.observe(edit self, readings: [Reading]) -> List<Finding> {
@@ -75,6 +81,32 @@ pub fn Scheduler.observe(edit self, readings: [Reading]) -> List<Finding> {
 
   // Every change of turn starts the clocks anew, including one after a job finishes.
   claim rota.is_same_turn(old @rota, @rota) or @turn.is_fresh()
+
+  // So does a resume of any job, for the warmup's clock.
+  claim if has_survivor(old @rota, readings) and saw_resume(readings) { @turn.since_resume == 0s }
+
+  // A look that sees a resume, or begins within --warmup of one, teaches nothing, now or later.
+  claim if saw_resume(readings) or (old @turn).since_resume < (old @policy).warmup {
+    result.is_empty()
+      and @has_learned_nothing_since(old self)
+      and (@turn.evidence.is_empty() or not (old @rota).standings.has(:running))
+  }
+
+  claim before Rota.split_turn(_, _) {
+    not saw_resume(readings) and (old @turn).since_resume >= (old @policy).warmup
+  }
+
+  // What's weighed is the readings of just the jobs that ran on, against the turn's own clocks.
+  claim Scheduler.weigh.calls.size <= 1
+  claim before Scheduler.weigh(unweighed, group, sample) {
+    unweighed.turn.has_clocks_of(old @turn)
+      and sample.saw_resume == saw_resume(readings)
+      and rota.is_ascending(group)
+      and (every job: JobId { group.has(job) == is_survivor(job, old @rota, readings) })
+      and sample.usages == group.map(job => readings[job].usage)
+      and sample.resident_pages == group.sum(job => readings[job].resident_pages)
+  }
+
   claim @policy == old @policy
 
   watched = @rota.running()
@@ -103,9 +135,23 @@ pub fn Scheduler.observe(edit self, readings: [Reading]) -> List<Finding> {
   findings
 }
 
-// Whether a job that was running has yet to finish.
+// Whether a job was running, and has yet to finish.
+spec fn is_survivor(job: Int, before: Rota, readings: [Reading]) -> Bool {
+  before.is_running(job) and job < readings.size and not readings[job].has_finished
+}
+
 spec fn has_survivor(before: Rota, readings: [Reading]) -> Bool {
-  any job, reading in readings { before.is_running(job) and not reading.has_finished }
+  any job in 0..readings.size { is_survivor(job, before, readings) }
+}
+
+spec fn saw_resume(readings: [Reading]) -> Bool {
+  any reading in readings { reading.has_resumed }
+}
+
+spec fn Scheduler.has_learned_nothing_since(self, earlier: Scheduler) -> Bool {
+  @knowledge.adds_nothing_to(earlier.knowledge)
+    and (@suspicions.is_empty() or identical(@suspicions, earlier.suspicions))
+    and @grouping.settled == earlier.grouping.settled
 }
 
 // Just the jobs that have finished leave the rota.
@@ -119,7 +165,13 @@ fn Scheduler.take_out_finished(edit self, readings: [Reading]) {
   require readings.size == @rota.standings.size
   claim rota.is_fair_step(old @rota, @rota) and are_taken_out(readings, old @rota, @rota)
   claim rota.is_same_turn(old @rota, @rota) or @turn.is_fresh()
-  claim if has_survivor(old @rota, readings) { rota.is_same_turn(old @rota, @rota) }
+  claim if has_survivor(old @rota, readings) {
+    rota.is_same_turn(old @rota, @rota) and @turn.has_clocks_of(old @turn)
+  } else {
+    @turn.is_fresh() or not (old @rota).standings.has(:running)
+  }
+
+  claim @has_learned_nothing_since(old self)
   claim @policy == old @policy
 
   for job, reading in readings {
@@ -134,7 +186,14 @@ fn Scheduler.take_out_finished(edit self, readings: [Reading]) {
     }
 
     invariant rota.is_same_turn(old @rota, @rota) or @turn.is_fresh()
-    invariant if has_survivor(old @rota, readings) { rota.is_same_turn(old @rota, @rota) }
+    invariant if has_survivor(old @rota, readings) {
+      rota.is_same_turn(old @rota, @rota) and @turn.has_clocks_of(old @turn)
+    }
+
+    invariant @turn.is_fresh()
+      or @rota.standings.has(:running)
+      or not (old @rota).standings.has(:running)
+    invariant @has_learned_nothing_since(old self)
 
     if reading.has_finished and @rota.standings[job] != :finished { @finish(job) }
   }
@@ -151,7 +210,7 @@ fn Scheduler.finish(edit self, job: JobId) {
 }
 
 fn Scheduler.prepare_next_turn(edit self, unfinished: [JobId]) {
-  claim @turn.is_fresh()
+  claim @turn.is_fresh() and @has_learned_nothing_since(old self)
 
   @turn = Turn.new()
   if @rota.is_last_turn() {
@@ -165,7 +224,9 @@ fn Scheduler.prepare_next_turn(edit self, unfinished: [JobId]) {
 fn Scheduler.weigh(edit self, group: [JobId], sample: Sample) -> List<Finding> {
   // During a warmup, nothing is learned and no group is split.
   claim if (old @turn).is_warmup(sample, old @policy) {
-    result.is_empty() and identical(self, Scheduler { ..old self, turn: @turn })
+    result.is_empty()
+      and @turn.evidence.is_empty()
+      and identical(self, Scheduler { ..old self, turn: @turn })
   }
 
   claim rota.is_fair_step(old @rota, @rota) and rota.is_same_turn(old @rota, @rota)
@@ -174,6 +235,9 @@ fn Scheduler.weigh(edit self, group: [JobId], sample: Sample) -> List<Finding> {
   // Whatever is found, the turn's clock runs on, and no warmup that it has measured is lost.
   claim @turn.elapsed == (old @turn).elapsed + sample.time()
   claim if sample.time() >= 0s { @turn.warmup_cost >= (old @turn).warmup_cost }
+  claim @turn.warmup_cost == (old @turn).cost_after(sample, old @policy)
+  claim @turn.since_resume == 0s
+    or (not sample.saw_resume and @turn.since_resume == (old @turn).since_resume + sample.time())
 
   is_first_window = not @turn.has_been_judged
   usages = @turn.observe(sample, @policy) else return []

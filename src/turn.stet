@@ -43,6 +43,12 @@ pub spec fn Turn.is_cold(self) -> Bool {
   @since_resume == 0s and @evidence.is_empty() and not @has_been_judged and not @is_idle
 }
 
+pub spec fn Turn.has_clocks_of(self, other: Turn) -> Bool {
+  @elapsed == other.elapsed
+    and @since_resume == other.since_resume
+    and @warmup_cost == other.warmup_cost
+}
+
 pub fn Turn.is_new(self) -> Bool { @elapsed == 0s }
 
 pub fn Turn.is_warmup(self, sample: Sample, policy: Policy) -> Bool {
@@ -128,8 +134,7 @@ pub fn Turn.observe(edit self, sample: Sample, policy: Policy) -> List<Usage>? {
 
 // Drops what was measured of the group, because one of its jobs has left.
 pub fn Turn.forget_members(edit self) {
-  claim @evidence.is_empty() and @since_resume == old @since_resume
-  claim @elapsed == old @elapsed and @warmup_cost == old @warmup_cost
+  claim @evidence.is_empty() and @has_clocks_of(old self)
 
   @evidence.clear()
   @peak_resident_pages = 0
