@@ -19,7 +19,7 @@ data Baseline { alone: Usage, expires: Int }
 data Conflict { jobs: List<JobId>, first_proved: Int, retry_at: Int }
 
 pub type Knowledge {
-  policy: Policy,
+  pub readonly policy: Policy,
   rotation: Int = 0,
   baselines: Map<JobId, Baseline> = Map(),
   conflicts: List<Conflict> = [],
@@ -47,6 +47,10 @@ pub fn Knowledge.note_alone(edit self, job: JobId, alone: Usage) {
 }
 
 pub fn Knowledge.is_suspect(self, window: Window) -> Bool {
+  claim if result {
+    any _, together in window { together.is_faulting(@policy) }
+  }
+
   window.any((job, together) => {
     is_crowded_out(together, @baselines.get(job)?.alone else ideal, window.size, @policy)
   })

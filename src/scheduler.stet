@@ -34,6 +34,7 @@ pub type Scheduler {
   // out the next trials, or a short --max-turn could leave them running only in groups that thrash.
   unjudged: List<JobId> = [],
 }
+  claim @knowledge.policy == @policy
 
 pub fn Scheduler.new(job_count: Size, policy: Policy) -> Scheduler {
   claim result.turn.is_fresh()
@@ -239,6 +240,16 @@ fn Scheduler.weigh(edit self, group: [JobId], sample: Sample) -> List<Finding> {
   claim @turn.since_resume == 0s
     or (not sample.saw_resume and @turn.since_resume == (old @turn).since_resume + sample.time())
 
+  // A group is split only if one of its jobs was faulting in a whole window of evidence. Otherwise
+  // the turn is left as that look made it.
+  claim Turn.observe.calls.size == 1
+  claim every Turn.observe(observed, _, _) returned window {
+    (identical(@turn, observed) and @rota == old @rota)
+      or (window is some(usages)
+        and usages.any(used => used.is_faulting(old @policy))
+        and @turn.is_cold())
+  }
+
   is_first_window = not @turn.has_been_judged
   usages = @turn.observe(sample, @policy) else return []
   @unjudged.retain(job => not group.has(job))
@@ -250,11 +261,22 @@ fn Scheduler.weigh(edit self, group: [JobId], sample: Sample) -> List<Finding> {
   }
 
   var window = Map<JobId, Usage>()
-  for at, job in group { window[job] = usages[at] }
+  for at, job in group {
+    invariant every _, used in window { usages.has(used) }
+
+    window[job] = usages[at]
+  }
+
   [finding(@judge(window), window)]
 }
 
 fn Scheduler.judge(edit self, window: Window) -> Verdict {
+  claim if result == :runs_well {
+    identical(@turn, old @turn) and @rota == old @rota
+  } else {
+    @turn.is_cold() and any _, used in window { used.is_faulting(old @policy) }
+  }
+
   group = window.keys()
   if not @knowledge.is_suspect(window) {
     @grouping.keep_trial(group)
