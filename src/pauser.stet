@@ -14,11 +14,62 @@ pub type Pauser {
 
 pub fn Pauser.start() -> Pauser { Pauser { guardian: Guardian.start() } }
 
+// Whether the system has said that it resumed the process, or that it's gone.
+pub spec fn is_resumed_or_gone(id: ProcessId) -> Bool {
+  ProcessControl.signal_exact(id.pid, id.start_time, :cont) returned :done
+    or ProcessControl.signal_exact(id.pid, id.start_time, :cont) returned :failed(:missing)
+}
+
+spec fn was_paused(id: ProcessId) -> Bool {
+  ProcessControl.signal_exact(id.pid, id.start_time, :stop) returned :done
+}
+
 // Makes `wanted` the processes that are paused. It lists parents before their children.
 //
 // Call this after every look. A child that was forked just as its parent was paused is then caught
 // the next time, and a signal that failed is sent again.
 pub fn Pauser.pause_only(edit self, wanted: [Snapshot]) {
+  // It pauses just the wanted processes that nobody has stopped already.
+  claim before Pauser.pause(_, id) {
+    any process in wanted { process.id == id and process.state == :active }
+  }
+
+  claim if succeeds {
+    every process in wanted {
+      process.state != :active
+        or ProcessControl.signal_exact(process.id.pid, process.id.start_time, :stop) called
+    }
+  }
+
+  // It resumes just the held ones that aren't wanted, and does that before it pauses any.
+  claim before ProcessControl.signal_exact(pid, start_time, what) {
+    id = ProcessId { start_time, pid }
+    what != :cont or ((old @held).has(id) and not is_among(id, wanted) and not Pauser.pause called)
+  }
+
+  claim if succeeds {
+    every id in old @held {
+      is_among(id, wanted) or ProcessControl.signal_exact(id.pid, id.start_time, :cont) called
+    }
+  }
+
+  // A process is held from when it's paused until it's resumed or gone, and at no other time.
+  claim every id: ProcessId {
+    @held.has(id) == (was_paused(id) or ((old @held).has(id) and not is_resumed_or_gone(id)))
+  }
+
+  // The guardian is never told to forget one that's still paused, and a new one is told of them
+  // all.
+  claim before Guardian.release(_, id) {
+    not was_paused(id) and (not (old @held).has(id) or is_resumed_or_gone(id))
+  }
+
+  claim if succeeds {
+    every id in old @held {
+      not Guardian.start called or Guardian.hold(@guardian, id) returned _
+    }
+  }
+
   if @guardian.has_died() {
     @guardian = Guardian.start()
     for id in @held { @guardian.hold(id) }
@@ -34,10 +85,23 @@ pub fn Pauser.pause_only(edit self, wanted: [Snapshot]) {
   }
 }
 
+pub spec fn is_among(id: ProcessId, processes: [Snapshot]) -> Bool {
+  any process in processes { process.id == id }
+}
+
 // Afterward, `held` has only the processes that the system refused to resume.
 pub fn Pauser.resume_all(edit self) {
   claim every id in old @held {
     ProcessControl.signal_exact(id.pid, id.start_time, :cont) called
+  }
+
+  claim every id: ProcessId {
+    @held.has(id) == ((old @held).has(id) and not is_resumed_or_gone(id))
+  }
+
+  claim before Guardian.release(_, id) { is_resumed_or_gone(id) }
+  claim before ProcessControl.signal_exact(pid, start_time, what) {
+    what == :cont and (old @held).has(ProcessId { start_time, pid })
   }
 
   resumed = @resume(@held.keys())
@@ -55,6 +119,9 @@ fn Pauser.pause(edit self, id: ProcessId) {
   }
 
   claim if ProcessControl.signal_exact returned :done { @held.has(id) }
+  claim every other: ProcessId {
+    @held.has(other) == ((old @held).has(other) or was_paused(other))
+  }
 
   was_held = @held.has(id)
   @guardian.hold(id)
@@ -74,6 +141,13 @@ fn Pauser.resume(edit self, ids: [ProcessId]) -> List<ProcessId> {
   claim every id in ids {
     ProcessControl.signal_exact(id.pid, id.start_time, :cont) called
   }
+
+  claim every id: ProcessId {
+    @held.has(id) == ((old @held).has(id) and not is_resumed_or_gone(id))
+  }
+
+  claim every id: ProcessId { result.has(id) == is_resumed_or_gone(id) }
+  claim ProcessControl.signal_exact(_, _, :stop) never called
 
   var resumed = List<ProcessId>()
   for id in reverse ids.sorted() {
