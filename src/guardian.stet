@@ -17,6 +17,9 @@ pub const argument = "--be-guardian"
 // A guardian that reads nothing for this long after its pipe has filled is taken to be lost.
 const patience = 30s
 
+pub type Verb = hold | release
+pub data Message { verb: Verb, id: ProcessId }
+
 pub type Guardian { child: exec.ChildId, pipe: net.ConnId }
 
 pub fn Guardian.start() -> Guardian {
@@ -37,11 +40,25 @@ pub fn Guardian.start() -> Guardian {
 }
 
 pub fn Guardian.has_died(self) -> Bool { Exec.has_ended(@child) }
-pub fn Guardian.hold(self, id: ProcessId) { @send("hold", id) }
-pub fn Guardian.release(self, id: ProcessId) { @send("release", id) }
 
-fn Guardian.send(self, verb: Str, id: ProcessId) {
-  tasks.limit_waits(patience, () => @pipe.add("{verb} {id.pid} {id.start_time}\n")) catch _ {
+pub fn Guardian.hold(self, id: ProcessId) {
+  claim if succeeds { @has_sent_only(Message { verb: :hold, id }) }
+
+  @send(Message { verb: :hold, id })
+}
+
+pub fn Guardian.release(self, id: ProcessId) {
+  claim if succeeds { @has_sent_only(Message { verb: :release, id }) }
+
+  @send(Message { verb: :release, id })
+}
+
+spec fn Guardian.has_sent_only(self, message: Message) -> Bool {
+  Guardian.send(self, message) returned _ and Guardian.send.calls.size == 1
+}
+
+fn Guardian.send(self, message: Message) {
+  tasks.limit_waits(patience, () => @pipe.add("{message.line()}\n")) catch _ {
     fail error.other("the guardian process has stopped listening")
   }
 }
@@ -53,27 +70,87 @@ pub fn serve() {
   claim never uses Log except [Log.line]
   claim never uses Stdout
 
-  sockets.receive_signals([:term, :int, :hup, :quit], _ => {
-    var held = Set<ProcessId>(), warnings = List<LogLine>()
-    io.each_stdin_line(line => apply(edit held, line)) catch e { warnings.push("turns: {e}") }
-    for id in reverse held.keys().sorted() {
-      if ProcessControl.signal_exact(id.pid, id.start_time, :cont) is :failed(reason) {
-        if reason != :missing {
-          warnings.push("turns: can't resume process {id.pid}: {reason}")
-        }
+  // It resumes every process that's still held, and signals no other.
+  claim if succeeds {
+    any read_held(_) returned held {
+      every id in held {
+        ProcessControl.signal_exact(id.pid, id.start_time, :cont) called
       }
     }
+  }
 
+  claim before ProcessControl.signal_exact(pid, start_time, what) {
+    what == :cont and any read_held(_) returned held { held.has(ProcessId { start_time, pid }) }
+  }
+
+  sockets.receive_signals([:term, :int, :hup, :quit], _ => {
+    var warnings = List<LogLine>()
+    held = read_held(edit warnings)
+    resume(held, edit warnings)
     for warning in warnings { Log.line(warning) }
   })
 }
 
-fn apply(edit held: Set<ProcessId>, line: [u8]) {
-  [verb, pid_text, start_text] = line.words().list() else fail error.other("a bad message")
+fn resume(held: Set<ProcessId>, edit warnings: List<LogLine>) {
+  claim every id in held {
+    ProcessControl.signal_exact(id.pid, id.start_time, :cont) called
+  }
+
+  for id in reverse held.keys().sorted() {
+    if ProcessControl.signal_exact(id.pid, id.start_time, :cont) is :failed(reason) {
+      if reason != :missing {
+        warnings.push("turns: can't resume process {id.pid}: {reason}")
+      }
+    }
+  }
+}
+
+// Reads messages until the pipe ends or one is damaged.
+fn read_held(edit warnings: List<LogLine>) -> Set<ProcessId> {
+  claim follows_messages(result)
+
+  var held = Set<ProcessId>()
+  {
+    var input = io.stdin()
+    while input.read_line() is some(line) {
+      invariant follows_messages(held)
+
+      message = parse(line)
+      match message.verb {
+        :hold => held.add(message.id)
+        :release => _ = held.swap_remove(message.id)
+      }
+    }
+  } catch e {
+    warnings.push("turns: {e}")
+  }
+
+  held
+}
+
+// A process is held just if the latest message about it says so.
+spec fn follows_messages(held: Set<ProcessId>) -> Bool {
+  (every id in held { parse returned Message { verb: :hold, id: id } })
+    and after parse(_) returned message {
+      held.has(message.id) == (message.verb == :hold)
+        or any parse(_) returned later { later.id == message.id }
+    }
+}
+
+fn Message.line(self) -> Text { "{@verb.name} {@id.pid} {@id.start_time}" }
+
+fn parse(line: [u8]) -> Message {
+  (word, some(numbers)) = line.cut(' ') else fail error.other("a bad message")
+  (pid_text, some(start_text)) = numbers.cut(' ') else fail error.other("a bad message")
+  if word != "hold" and word != "release" { fail error.other("a bad message") }
   (some(pid), some(start_time)) =
     (pid_text.to_int(), start_text.to_int()) else fail error.other("a bad number")
 
   if pid <= 1 { fail error.other("a bad pid") }
-  id = ProcessId { start_time, pid }
-  if verb == "hold" { held.add(id) } else { _ = held.swap_remove(id) }
+  Message { verb: if word == "hold" { :hold } else { :release }, id: ProcessId { start_time, pid } }
+}
+
+pub proof fn message_reads_back(message: Message) {
+  require message.id.pid > 1
+  claim parse(message.line()) == message by { cases message.verb }
 }

@@ -30,3 +30,9 @@ test "it resumes what it knows of after a damaged message"
   serve()
   expect resumed() == [10]
 }
+
+test "only a release takes a process off its list"
+    with Stdin = FakeStdin.new("hold 10 100\nhol 10 100\n") {
+  serve()
+  expect resumed() == [10]
+}
