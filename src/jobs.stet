@@ -34,15 +34,41 @@ pub fn refresh(edit jobs: List<Job>, table: Table, time: Duration) -> List<Readi
   claim jobs.size == old jobs.size and result.size == jobs.size
   claim every at, reading in result { describes(reading, (old jobs)[at], jobs[at], time) }
 
-  var members = List.filled(jobs.size, List<Snapshot>())
-  for pid, job in owners(jobs, table) { members[job].push(table[pid]) }
-
-  var readings = List<Reading>()
-  for at, edit job in jobs {
-    readings.push(job.update(members[at].sorted_by(member => member.id), time))
+  // No stranger is taken into a job, and no process is in two.
+  claim if processes.is_keyed_by_pid(table) {
+    are_apart(jobs) and every at, job in jobs { (old jobs)[at].accounts_for(job.members) }
   }
 
+  found = members_by_job(jobs, table)
+  var readings = List<Reading>()
+  for at, members in take found { readings.push(jobs[at].update(members, time)) }
   readings
+}
+
+pub spec fn are_apart(jobs: [Job]) -> Bool {
+  every first in 0..jobs.size {
+    every second in 0..jobs.size {
+      first == second or have_none_in_common(jobs[first].members, jobs[second].members)
+    }
+  }
+}
+
+spec fn have_none_in_common(these: [Snapshot], those: [Snapshot]) -> Bool {
+  every one in these {
+    every other in those { one.id.pid != other.id.pid }
+  }
+}
+
+// Each of these was a member already, is in the job's session, or is the child of another.
+spec fn Job.accounts_for(self, members: [Snapshot]) -> Bool {
+  every member in members {
+    @recognizes(member) or any parent in members { parent.id.pid == member.parent }
+  }
+}
+
+spec fn Job.recognizes(self, process: Snapshot) -> Bool {
+  not @has_finished
+    and (@session == process.session or any member in @members { member.id == process.id })
 }
 
 // A reading covers the whole time, reports a member that's no longer stopped, and calls the job
@@ -59,25 +85,87 @@ spec fn shows_resume(earlier: [Snapshot], later: [Snapshot]) -> Bool {
   }
 }
 
+fn members_by_job(jobs: [Job], table: Table) -> List<List<Snapshot>> {
+  claim result.size == jobs.size
+  claim if processes.is_keyed_by_pid(table) {
+    every at, members in result {
+      jobs[at].accounts_for(members) and every other in 0..result.size {
+        other == at or have_none_in_common(members, result[other])
+      }
+    }
+  }
+
+  owner_of = owners(jobs, table)
+  var members = List.filled(jobs.size, List<Snapshot>())
+  for pid, job in owner_of {
+    invariant members.size == jobs.size
+    invariant if processes.is_keyed_by_pid(table) {
+      every at, found in members {
+        every member in found {
+          owner_of.get(member.id.pid) == at and table.get(member.id.pid) == member
+        }
+      }
+    }
+
+    invariant every done, at in owner_of { _rest.has(done) or members[at].has(table[done]) }
+
+    members[job].push(table[pid])
+  }
+
+  members.map(found => found.sorted_by(member => member.id))
+}
+
+spec fn are_recognized(owners: Map<Int, JobId>, jobs: [Job], table: Table) -> Bool {
+  every pid, job in owners {
+    job < jobs.size and table.get(pid) is some(process) and jobs[job].recognizes(process)
+  }
+}
+
+spec fn are_justified(owners: Map<Int, JobId>, jobs: [Job], table: Table) -> Bool {
+  every pid, job in owners {
+    job < jobs.size
+      and table.get(pid) is some(process)
+      and (jobs[job].recognizes(process) or owners.get(process.parent) == job)
+  }
+}
+
 // A process stays in the job that it was first seen in. A new one joins its parent's.
 fn owners(jobs: [Job], table: Table) -> Map<Int, JobId> {
+  claim are_justified(result, jobs, table)
+
   var owners = Map<Int, JobId>(), sessions = Map<Int, JobId>(), children = Map<Int, List<Int>>()
   for at, job in jobs {
+    invariant are_recognized(owners, jobs, table)
+    invariant every session, owner in sessions {
+      owner < jobs.size and jobs[owner].session == session and not jobs[owner].has_finished
+    }
+
     if job.has_finished { continue }
     if job.session is some(session) { sessions[session] = at }
     for member in job.members {
+      invariant are_recognized(owners, jobs, table)
+
       if table.get(member.id.pid)?.id == member.id { owners[member.id.pid] = at }
     }
   }
 
   for pid, process in table {
+    invariant are_recognized(owners, jobs, table)
+    invariant every parent, pids in children {
+      every child in pids { table.get(child)?.parent == parent }
+    }
+
     children.get_or_insert(process.parent, []).push(pid)
     if sessions.get(process.session) is some(job) { owners[pid] = job }
   }
 
   var unvisited = owners.keys()
   while unvisited.pop() is some(parent) {
+    invariant are_justified(owners, jobs, table)
+
     for child in children.get(parent) else continue {
+      invariant are_justified(owners, jobs, table)
+
       if owners.has(child) { continue }
       owners[child] = owners[parent]
       unvisited.push(child)
@@ -88,7 +176,7 @@ fn owners(jobs: [Job], table: Table) -> Map<Int, JobId> {
 }
 
 fn Job.update(edit self, take members: List<Snapshot>, time: Duration) -> Reading {
-  claim describes(result, old self, self, time)
+  claim describes(result, old self, self, time) and @members == old members
 
   has_resumed = has_resumed_since(@members, members)
   var earlier = Map.of(@members, member => (member.id, member))

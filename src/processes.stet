@@ -48,14 +48,22 @@ pub data Snapshot {
 // The processes by pid.
 pub type Table = Map<Int, Snapshot>
 
+pub spec fn is_keyed_by_pid(table: Table) -> Bool {
+  every pid, process in table { process.id.pid == pid }
+}
+
 pub fn read_table() -> Table {
+  claim if succeeds { is_keyed_by_pid(result) }
+
   var table = Map<Int, Snapshot>()
 
   // The second pass finds the child of a process that forked and exited during the first.
   for _ in 0..2 {
     for name in io.list_names("/proc") {
       pid = name.to_int() else continue
-      if not table.has(pid) and read_snapshot(name) is some(snapshot) { table[pid] = snapshot }
+      if not table.has(pid) and read_snapshot(name) is some(snapshot) {
+        table[snapshot.id.pid] = snapshot
+      }
     }
   }
 
