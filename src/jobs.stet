@@ -24,6 +24,10 @@ pub fn of_processes(roots: [Snapshot], table: Table) -> List<Job> {
   jobs
 }
 
+pub spec fn Job.has(self, id: ProcessId) -> Bool {
+  any member in @members { member.id == id }
+}
+
 // The job's oldest process that hasn't exited.
 pub fn Job.eldest(self) -> ProcessId? {
   @members.first_where(member => member.state != :exited)?.id

@@ -20,7 +20,14 @@ pub spec fn is_resumed_or_gone(id: ProcessId) -> Bool {
     or ProcessControl.signal_exact(id.pid, id.start_time, :cont) returned :failed(:missing)
 }
 
-spec fn was_paused(id: ProcessId) -> Bool {
+pub spec fn was_sent(id: ProcessId, what: unix.SignalKind) -> Bool {
+  ProcessControl.signal_exact(id.pid, id.start_time, what) called
+}
+
+// Whether the system refused to resume the process, though it hasn't gone.
+pub spec fn is_stuck(id: ProcessId) -> Bool { was_sent(id, :cont) and not is_resumed_or_gone(id) }
+
+pub spec fn was_paused(id: ProcessId) -> Bool {
   ProcessControl.signal_exact(id.pid, id.start_time, :stop) returned :done
 }
 
@@ -30,15 +37,9 @@ spec fn was_paused(id: ProcessId) -> Bool {
 // the next time, and a signal that failed is sent again.
 pub fn Pauser.pause_only(edit self, wanted: [Snapshot]) {
   // It pauses just the wanted processes that nobody has stopped already.
-  claim before Pauser.pause(_, id) {
-    any process in wanted { process.id == id and process.state == :active }
-  }
-
+  claim before Pauser.pause(_, id) { is_active_among(id, wanted) }
   claim if succeeds {
-    every process in wanted {
-      process.state != :active
-        or ProcessControl.signal_exact(process.id.pid, process.id.start_time, :stop) called
-    }
+    every id: ProcessId { was_sent(id, :stop) == is_active_among(id, wanted) }
   }
 
   // It resumes just the held ones that aren't wanted, and does that before it pauses any.
@@ -48,9 +49,7 @@ pub fn Pauser.pause_only(edit self, wanted: [Snapshot]) {
   }
 
   claim if succeeds {
-    every id in old @held {
-      is_among(id, wanted) or ProcessControl.signal_exact(id.pid, id.start_time, :cont) called
-    }
+    every id in old @held { is_among(id, wanted) or was_sent(id, :cont) }
   }
 
   // A process is held from when it's paused until it's resumed or gone, and at no other time.
@@ -89,11 +88,13 @@ pub spec fn is_among(id: ProcessId, processes: [Snapshot]) -> Bool {
   any process in processes { process.id == id }
 }
 
+spec fn is_active_among(id: ProcessId, processes: [Snapshot]) -> Bool {
+  any process in processes { process.id == id and process.state == :active }
+}
+
 // Afterward, `held` has only the processes that the system refused to resume.
 pub fn Pauser.resume_all(edit self) {
-  claim every id in old @held {
-    ProcessControl.signal_exact(id.pid, id.start_time, :cont) called
-  }
+  claim every id in old @held { was_sent(id, :cont) }
 
   claim every id: ProcessId {
     @held.has(id) == ((old @held).has(id) and not is_resumed_or_gone(id))
@@ -138,9 +139,7 @@ fn Pauser.pause(edit self, id: ProcessId) {
 // Returns the ones that are no longer held. Children go first, so that a shell doesn't wake up to
 // find its child stopped.
 fn Pauser.resume(edit self, ids: [ProcessId]) -> List<ProcessId> {
-  claim every id in ids {
-    ProcessControl.signal_exact(id.pid, id.start_time, :cont) called
-  }
+  claim every id in ids { was_sent(id, :cont) }
 
   claim every id: ProcessId {
     @held.has(id) == ((old @held).has(id) and not is_resumed_or_gone(id))

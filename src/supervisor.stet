@@ -12,7 +12,7 @@ import ./launch
 import ./messages
 import ./pauser { Pauser }
 import ./policy { Policy }
-import ./processes
+import ./processes { ProcessId }
 import ./progress { Progress }
 import ./rota { JobId }
 import ./scheduler { Reading, Scheduler }
@@ -123,6 +123,31 @@ fn Supervisor.suspend(edit self, edit scheduler: Scheduler) {
 }
 
 fn Supervisor.step(edit self, edit scheduler: Scheduler) {
+  // The scheduler is given each look once, and its answer is carried out.
+  claim before Scheduler.observe(given, readings) {
+    identical(given, old scheduler) and last jobs.refresh returned seen and seen == readings
+  }
+
+  claim if succeeds { jobs.refresh.calls.size == 1 }
+  claim if succeeds {
+    any Scheduler.observe(answered, _) returned _ { identical(answered, scheduler) }
+  }
+
+  claim if succeeds {
+    every job: JobId { @allowed.has(job) == scheduler.rota.is_running(job) }
+  }
+
+  claim if succeeds { @has_paused_just_the_others() and @has_freed_the_allowed() }
+
+  // Some job with a live process is allowed to run, unless all have finished.
+  claim if succeeds {
+    every job in 0..@jobs.size {
+      if scheduler.rota.is_unfinished(job) {
+        not @allowed.is_empty() and @jobs[job].eldest() is not none
+      }
+    }
+  }
+
   was_taking_turns = scheduler.is_taking_turns()
   warmup_cost = scheduler.turn.warmup_cost
   readings = @look()
@@ -149,6 +174,11 @@ fn Supervisor.step(edit self, edit scheduler: Scheduler) {
 }
 
 fn Supervisor.look(edit self) -> List<Reading> {
+  claim if succeeds { jobs.are_apart(@jobs) and result.size == @jobs.size }
+  claim if succeeds {
+    every job, reading in result { reading.has_finished == (@jobs[job].eldest() is none) }
+  }
+
   table = processes.read_table()
   now = Clock.monotonic()
   readings = jobs.refresh(edit @jobs, table, now - replace(edit @last_look, now))
@@ -164,18 +194,60 @@ fn Supervisor.look(edit self) -> List<Reading> {
 }
 
 fn Supervisor.allow_only(edit self, allowed: [JobId]) {
-  var to_pause = List<processes.Snapshot>()
-  for at, job in @jobs {
-    if not allowed.has(at) { to_pause.extend(job.members) }
+  claim before ProcessControl.signal_exact(pid, start_time, what) {
+    what == :cont or should_pause(ProcessId { start_time, pid }, old @jobs, allowed)
   }
 
-  @pauser.pause_only(to_pause)
+  claim if succeeds { @allowed == allowed and @has_paused_just_the_others() }
+  claim if succeeds and jobs.are_apart(@jobs) { @has_freed_the_allowed() }
+
+  @pauser.pause_only(members_of_others(@jobs, allowed))
   @allowed = allowed
+}
+
+fn members_of_others(all: [Job], allowed: [JobId]) -> List<processes.Snapshot> {
+  claim every at, job in all {
+    allowed.has(at) or every member in job.members { result.has(member) }
+  }
+
+  claim every member in result {
+    any at, job in all { not allowed.has(at) and job.members.has(member) }
+  }
+
+  var members = List<processes.Snapshot>()
+  for at, job in all {
+    if not allowed.has(at) { members.extend(job.members) }
+  }
+
+  members
+}
+
+// Whether the process is in a job that isn't allowed to run, and nobody has stopped it already.
+spec fn should_pause(id: ProcessId, all: [Job], allowed: [JobId]) -> Bool {
+  any at, job in all {
+    not allowed.has(at)
+      and any member in job.members { member.id == id and member.state == :active }
+  }
+}
+
+spec fn Supervisor.has_paused_just_the_others(self) -> Bool {
+  every id: ProcessId {
+    pauser.was_sent(id, :stop) == should_pause(id, @jobs, @allowed)
+  }
+}
+
+// No process of an allowed job is held, unless the system has just refused to resume it.
+spec fn Supervisor.has_freed_the_allowed(self) -> Bool {
+  every at, job in @jobs {
+    every id in @pauser.held {
+      if @allowed.has(at) and job.has(id) { pauser.is_stuck(id) }
+    }
+  }
 }
 
 // Wakes early if a running job's eldest process exits, so that the paused ones aren't left waiting
 // with nothing running.
-fn wait_for_next_look(eldest: processes.ProcessId, interval: Duration) {
+fn wait_for_next_look(eldest: ProcessId, interval: Duration) {
   _ = tasks.sleep(least_wait)
   tasks.limit_waits(interval - least_wait, () => {
     if ProcessControl.wait_for_exit(eldest.pid, eldest.start_time) is :failed(_) {
