@@ -9,6 +9,7 @@ import unix
 import ./attach
 import ./guardian
 import ./messages
+import ./pauser { Pauser }
 import ./policy { Policy }
 import ./progress { Progress }
 import ./supervisor { Supervisor }
@@ -16,6 +17,19 @@ import ./supervisor { Supervisor }
 // This program never ends a process. It only pauses and resumes them.
 claim before ProcessControl.signal_exact(_, _, what) { what is :stop | :cont }
 claim before ProcessControl.signal(_, what) { what is :stop | :cont }
+
+// A job is signaled, and the guardian told to forget it, only by the functions whose claims say
+// when. The one other signal is the program's own Ctrl-Z.
+claim never uses ProcessControl.signal_exact except [
+  Pauser.pause_only,
+  Pauser.resume_all,
+  guardian.serve,
+]
+
+claim never uses guardian.Guardian.release except [Pauser.pause_only, Pauser.resume_all]
+claim never uses Pauser.pause_only except [Supervisor.step, Supervisor.suspend]
+claim never uses Pauser.pause_only except [Supervisor.run]
+claim before ProcessControl.signal(pid, _) { Process.pid returned pid }
 
 // No job's process is paused before the guardian has been told of it.
 claim before ProcessControl.signal_exact(pid, start_time, what) {

@@ -12,7 +12,11 @@ pub type Pauser {
   refused: Set<ProcessId> = Set(),  // those that the user has been warned about
 }
 
-pub fn Pauser.start() -> Pauser { Pauser { guardian: Guardian.start() } }
+pub fn Pauser.start() -> Pauser {
+  claim if succeeds { result.held.is_empty() }
+
+  Pauser { guardian: Guardian.start() }
+}
 
 // Whether the system has said that it resumed the process, or that it's gone.
 pub spec fn is_resumed_or_gone(id: ProcessId) -> Bool {
@@ -29,6 +33,18 @@ pub spec fn is_stuck(id: ProcessId) -> Bool { was_sent(id, :cont) and not is_res
 
 pub spec fn was_paused(id: ProcessId) -> Bool {
   ProcessControl.signal_exact(id.pid, id.start_time, :stop) returned :done
+}
+
+// Every pause so far is still on the list, or else has been undone since.
+pub spec fn Pauser.has_lost_no_pause(self) -> Bool {
+  after ProcessControl.signal_exact(pid, start_time, what) returned :done {
+    id = ProcessId { start_time, pid }
+    what != :stop or @held.has(id) or is_resumed_or_gone(id)
+  }
+}
+
+pub spec fn Pauser.accounts_for(self, earlier: Pauser) -> Bool {
+  every id in earlier.held { @held.has(id) or is_resumed_or_gone(id) }
 }
 
 // Makes `wanted` the processes that are paused. It lists parents before their children.
@@ -119,6 +135,7 @@ fn Pauser.pause(edit self, id: ProcessId) {
     pid == id.pid and start_time == id.start_time and Guardian.hold(_, id) returned _
   }
 
+  claim before ProcessControl.signal_exact(_, _, _) { not Guardian.release called }
   claim if ProcessControl.signal_exact returned :done { @held.has(id) }
   claim every other: ProcessId {
     @held.has(other) == ((old @held).has(other) or was_paused(other))

@@ -64,6 +64,12 @@ pub fn Supervisor.run(edit self, commands: [Text]) {
   // Whether it returns or fails, it resumes everything, and pauses nothing after that.
   claim Pauser.resume_all called
   claim before Pauser.pause(_, _) { not Pauser.resume_all called }
+  claim after ProcessControl.signal_exact(pid, start_time, what) returned :done {
+    what != :stop or ProcessControl.signal_exact(pid, start_time, :cont) called
+  }
+
+  // So `held` is left with every process that the system wouldn't resume.
+  claim @pauser.has_lost_no_pause()
 
   // These wait for a reader, who may never come, so they can't be used while jobs may be paused.
   claim never uses Log
@@ -93,14 +99,24 @@ fn Supervisor.start(edit self, command_line: Str) {
 }
 
 fn Supervisor.rotate(edit self, suspensions: sockets.SignalQueue) {
+  claim @pauser.has_lost_no_pause()
+  claim never uses Scheduler.restart_turn except [Supervisor.suspend]
+
+  // Each wait follows a step, and is limited to a fifth of a window.
+  claim before wait(_, interval, _) {
+    Supervisor.step.calls.size == wait.calls.size + 1 and interval == (old @policy).window / 5
+  }
+
   var scheduler = Scheduler.new(@jobs.size, @policy)
   @allowed = scheduler.rota.running()
   while not tasks.is_canceled() {
+    invariant @pauser.has_lost_no_pause()
+    invariant Supervisor.step.calls.size == wait.calls.size
+
     @step(edit scheduler)
     first = @allowed.first() else return
     eldest = @jobs[first].eldest() else panic("a running job hasn't finished")
-    interval = @policy.window / looks_per_window
-    (_, signal) = tasks.race(() => wait_for_next_look(eldest, interval), () => suspensions.next())
+    signal = wait(eldest, @policy.window / looks_per_window, suspensions)
     if signal is some(:tstp) { @suspend(edit scheduler) }
   }
 
@@ -109,10 +125,22 @@ fn Supervisor.rotate(edit self, suspensions: sockets.SignalQueue) {
 
 // Handles Ctrl-Z. Nobody can hand out turns while this program is stopped, so every job runs.
 fn Supervisor.suspend(edit self, edit scheduler: Scheduler) {
+  claim @pauser.has_lost_no_pause() and @pauser.accounts_for(old @pauser)
+
+  // It resumes everything before it stops, and afterward the same turn starts from its warmup.
+  claim before ProcessControl.signal(_, _) {
+    every id in (old @pauser).held { pauser.was_sent(id, :cont) }
+  }
+
+  claim ProcessControl.signal_exact(_, _, :stop) never called
+  claim scheduler.rota == (old scheduler).rota
+  claim if succeeds and ProcessControl.signal called { scheduler.turn.is_fresh() }
+
   own_pid = Process.pid()
   if own_pid == 1 { return }  // A container's first process can't be stopped from inside.
 
-  @allow_only(scheduler.rota.unfinished())
+  @pauser.pause_only([])
+  @allowed = scheduler.rota.unfinished()
   if ProcessControl.signal(own_pid, :stop) is :failed(reason) {
     fail error.other("can't suspend itself: {reason}")
   }
@@ -123,6 +151,8 @@ fn Supervisor.suspend(edit self, edit scheduler: Scheduler) {
 }
 
 fn Supervisor.step(edit self, edit scheduler: Scheduler) {
+  claim @pauser.has_lost_no_pause() and @pauser.accounts_for(old @pauser)
+
   // The scheduler is given each look once, and its answer is carried out.
   claim before Scheduler.observe(given, readings) {
     identical(given, old scheduler) and last jobs.refresh returned seen and seen == readings
@@ -198,6 +228,7 @@ fn Supervisor.allow_only(edit self, allowed: [JobId]) {
     what == :cont or should_pause(ProcessId { start_time, pid }, old @jobs, allowed)
   }
 
+  claim @pauser.has_lost_no_pause() and @pauser.accounts_for(old @pauser)
   claim if succeeds { @allowed == allowed and @has_paused_just_the_others() }
   claim if succeeds and jobs.are_apart(@jobs) { @has_freed_the_allowed() }
 
@@ -243,6 +274,12 @@ spec fn Supervisor.has_freed_the_allowed(self) -> Bool {
       if @allowed.has(at) and job.has(id) { pauser.is_stuck(id) }
     }
   }
+}
+
+// Returns the signal, if one cut the wait short.
+fn wait(eldest: ProcessId, interval: Duration, signals: sockets.SignalQueue) -> unix.SignalKind? {
+  (_, signal) = tasks.race(() => wait_for_next_look(eldest, interval), () => signals.next())
+  signal
 }
 
 // Wakes early if a running job's eldest process exits, so that the paused ones aren't left waiting
