@@ -43,6 +43,8 @@ None.
   lasted. What a job does alone is remembered for 20 rotations, or 4 if it was idle.
 - Lines that standard error can't take yet are held back, in order. Progress is dropped while 1 MB is
   waiting, and delays the summary and the exit by a second at most.
+- In the background under `stty tostop`, standard error counts as unread until the program is back in
+  the foreground, since a write would suspend it with jobs paused.
 - Once every job has been resumed, the summary and any unread warnings wait for their reader. After a
   signal to quit, they wait only a few seconds.
 - SIGINT, SIGTERM, SIGHUP and SIGQUIT all quit, and the program then ends by that signal.

@@ -1,13 +1,18 @@
 // Holds lines for standard error, and writes them from a task of its own. So only that task waits
 // when nobody is reading, as behind a pager or after Ctrl-S.
 import exec
+import net
 import tasks
+import unix
 
 // Memory is short, so progress is dropped while this much is waiting. Warnings never are.
 const max_backlog_bytes = 1_000_000
 
 // How long a reader is given to catch up, where something else is waiting to happen.
 pub const patience = 1s
+
+// Nothing tells a running program that it has been brought to the foreground.
+const foreground_check = 200ms
 
 const changed = tasks.Notify.new()
 
@@ -54,11 +59,23 @@ fn write_lines() {
   stream = Exec.standard_stream(:error)
   while changed.wait_for_item(() => Outbox.oldest()) is :ok(line) {
     if stream is :ok(conn) {
+      while would_suspend_writer(conn) {
+        if tasks.sleep(foreground_check) != :woke { return }
+      }
+
       conn.add(line.text) catch _ {}
     }
 
     Outbox.remove_oldest()
   }
+}
+
+// Under `stty tostop`, a write from the background stops this whole program by SIGTTOU, which it
+// can't catch, and the paused jobs would get no more turns.
+fn would_suspend_writer(terminal: net.Conn) -> Bool {
+  :ok(modes) = Exec.modes(terminal) else return false
+  :ok(foreground) = Exec.foreground(terminal) else return false
+  modes.has(:tostop) and foreground != Process.identity().process_group
 }
 
 // Waits briefly for all the lines so far, so that what's printed next comes after them.

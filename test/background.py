@@ -1,0 +1,29 @@
+#!/usr/bin/env python3
+"""Turns go on in the background under `stty tostop`, where a write would suspend the program."""
+import fcntl
+import os
+import pty
+import shlex
+import termios
+
+from harness import *
+
+skip_unless_faults_are_real()
+
+keyboard, terminal = pty.openpty()
+start(["/bin/sh", "-i"], stdin=terminal, stdout=terminal, stderr=terminal, start_new_session=True,
+      preexec_fn=lambda: fcntl.ioctl(0, termios.TIOCSCTTY, 0))
+
+command = shlex.join([os.environ["PROGRAM"], *QUICK, worker("a", 60, "b"), worker("b", 60, "a")])
+os.write(keyboard, f"stty tostop; {command} & echo $! > new; mv new turns.pid; fg\n".encode())
+turns, a, b = pid_of("turns"), pid_of("a"), pid_of("b")
+read_until(keyboard, "running job 1, with job 2 paused")
+
+os.write(keyboard, b"\x1a")
+wait_until("Ctrl-Z suspends it", lambda: is_paused(turns))
+os.write(keyboard, b"bg\n")
+for running, paused in (a, b), (b, a), (a, b):
+    wait_until("turns go on", lambda: is_running(running) and is_paused(paused), seconds=10)
+
+os.write(keyboard, b"fg\n")
+read_until(keyboard, "running job 2, with job 1 paused")
