@@ -37,6 +37,7 @@ pub data Snapshot {
   id: ProcessId,
   name: Text = "",
   state: State = :active,
+  has_first_thread_ended: Bool = false,  // If so, only the others show whether it's stopped.
   parent: Int = 1,
   session: Int = 1,
   ignores_hangup: Bool = false,
@@ -70,17 +71,37 @@ pub fn read_table() -> Table {
   table
 }
 
-// Returns none if the process has just gone, or is hidden from this user.
 fn read_snapshot(name: Str) -> Snapshot? {
-  path: Path = "/proc/{name}/stat"
+  var snapshot = try read_stat("/proc/{name}/stat")
+  if snapshot.has_first_thread_ended and snapshot.state == :active and has_stopped_thread(name) {
+    snapshot.state = :stopped
+  }
+
+  snapshot
+}
+
+fn has_stopped_thread(name: Str) -> Bool {
+  threads = unless_gone(() => io.list_names("/proc/{name}/task")) else return false
+  for thread in threads {
+    if read_stat("/proc/{name}/task/{thread}/stat")?.state == :stopped { return true }
+  }
+
+  false
+}
+
+fn read_stat(path: Path) -> Snapshot? {
+  line = try unless_gone(() => io.read(path))
+  parse_stat(line) else fail io.error(path, :invalid)
+}
+
+// Returns none if the process has just gone, or is hidden from this user.
+fn unless_gone<T>(read_it: fn() -> T fails io.Error) -> T? {
   FileInfo.forget_causes()
-  line = io.read(path) catch e {
+  read_it() catch e {
     if e.reason is :missing | :denied { return none }
     if FileInfo.take_cause(e.reason)?.name() == "ESRCH" { return none }  // It went mid-read.
     fail e
   }
-
-  parse_stat(line) else fail io.error(path, :invalid)
 }
 
 fn parse_stat(line: [u8]) -> Snapshot? {
@@ -88,10 +109,12 @@ fn parse_stat(line: [u8]) -> Snapshot? {
   (head, some(tail)) = line.cut_last(')') else return none
   (pid, some(name)) = head.cut('(') else return none
   fields = Fields { words: tail.words().list() }
+  letter = (try fields.words.first())[0]
   Snapshot {
     id: ProcessId { start_time: try fields.number(22), pid: try pid.trim().to_int() },
     name: name.utf8_lossy(),
-    state: state_of((try fields.words.first())[0], threads: try fields.number(20)),
+    state: state_of(letter, threads: try fields.number(20)),
+    has_first_thread_ended: letter is 'Z' | 'X',
     parent: try fields.number(4),
     session: try fields.number(6),
     ignores_hangup: ((try fields.number(33)) & hangup_bit) != 0,

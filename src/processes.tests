@@ -64,3 +64,17 @@ test "the table skips what isn't a process, and fails on a line that it can't re
   Fs.files["/proc/42/stat"] = copy "42 (a)".bytes
   expect read_table() fails io.Error { reason: :invalid, .. }
 }
+
+test "a process whose first thread has ended is stopped if its other threads are"
+    with Fs, Disk, FileInfo, FileControl = FakeDisk.new() {
+  first = stat_line(42, "a", "Z", threads: 2)
+  Fs.files["/proc/42/stat"] = copy first.bytes
+  expect read_table()[42].state == :active  // Its threads went before they could be listed.
+
+  Fs.files["/proc/42/task/42/stat"] = copy first.bytes
+  Fs.files["/proc/42/task/43/stat"] = copy stat_line(43, "a", "S", threads: 2).bytes
+  expect read_table()[42].state == :active
+
+  Fs.files["/proc/42/task/43/stat"] = copy stat_line(43, "a", "T", threads: 2).bytes
+  expect read_table()[42].state == :stopped
+}
