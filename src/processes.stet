@@ -62,8 +62,8 @@ pub fn read_table() -> Table {
   for _ in 0..2 {
     for name in io.list_names("/proc") {
       pid = name.to_int() else continue
-      if not table.has(pid) and read_snapshot(name) is some(snapshot) {
-        table[snapshot.id.pid] = snapshot
+      if not table.has(pid) and read_snapshot(name) is some(snapshot) and snapshot.id.pid == pid {
+        table[pid] = snapshot
       }
     }
   }
@@ -118,7 +118,7 @@ fn parse_stat(line: [u8]) -> Snapshot? {
     parent: try fields.number(4),
     session: try fields.number(6),
     ignores_hangup: ((try fields.number(33)) & hangup_bit) != 0,
-    resident_pages: try fields.number(24),
+    resident_pages: try fields.count(24),
     own: try fields.counters(user: 14, kernel: 15, faults: 12),
     reaped: try fields.counters(user: 16, kernel: 17, faults: 13),
   }
@@ -135,11 +135,12 @@ table state_of(letter: u8, threads: Int) -> State {
 type Fields { words: List<[u8]> }
 
 fn Fields.number(self, field: Int) -> Int? { (try @words.get(field - 3)).to_int() }
+fn Fields.count(self, field: Int) -> Size? { Size.of(try @number(field)) }
 
 fn Fields.counters(self, user: Int, kernel: Int, faults: Int) -> Counters? {
   Counters {
     user_cpu: tick * (try @number(user)),
     kernel_cpu: tick * (try @number(kernel)),
-    major_faults: try @number(faults),
+    major_faults: try @count(faults),
   }
 }

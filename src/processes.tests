@@ -78,3 +78,12 @@ test "a process whose first thread has ended is stopped if its other threads are
   Fs.files["/proc/42/task/43/stat"] = copy stat_line(43, "a", "T", threads: 2).bytes
   expect read_table()[42].state == :stopped
 }
+
+test "a line that's about another pid is skipped, and an impossible count is refused"
+    with Fs, Disk, FileInfo, FileControl = FakeDisk.new() {
+  Fs.files["/proc/42/stat"] = copy stat_line(0, "a").bytes
+  expect read_table().is_empty()
+
+  count = each(Int.min_value(), Int.max_value())
+  expect parse_stat(stat_line(42, "a").replace(each(" 12 ", " 413 "), " {count} ")) is none
+}

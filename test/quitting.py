@@ -2,11 +2,13 @@
 """However the program is ended or suspended, the jobs that it paused run on."""
 import os
 import re
+import resource
 import signal
 
 from harness import *
 
 skip_unless_faults_are_real()
+resource.setrlimit(resource.RLIMIT_CORE, (0, 0))  # SIGQUIT would dump core.
 
 
 def start_rivals():
@@ -28,7 +30,7 @@ def guardian_of(turns):
 
 
 # The guardian is stopped, so that it can't be what resumes them.
-for number in signal.SIGINT, signal.SIGTERM, signal.SIGHUP:
+for number in signal.SIGINT, signal.SIGTERM, signal.SIGHUP, signal.SIGQUIT:
     turns, pids = start_rivals()
     guardian = guardian_of(turns)
     os.kill(guardian, signal.SIGSTOP)
@@ -40,6 +42,13 @@ for number in signal.SIGINT, signal.SIGTERM, signal.SIGHUP:
     check(f"every job runs after {number.name}", all_run)
     check("the summary says so", len(re.findall(r"running as pid \d+", read("out"))) == 2)
     end_everything()
+
+# The first guardian starts before the jobs do. If they inherited its pipe, that would never end.
+turns, pids = start_rivals()
+turns.kill()
+turns.wait(30)
+wait_until("every job runs after SIGKILL", lambda: all(map(is_running, pids)), seconds=10)
+end_everything()
 
 # The next look is a minute away, but the summary knows that the second job has finished.
 turns = start_turns("--window=5m", "--max-turn=1h", worker("a", 60), "exec " + worker("b", 0.2))

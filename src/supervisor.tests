@@ -1,0 +1,226 @@
+// The whole loop on a fake machine, whose processes thrash whenever two jobs run at once.
+import exec { FakeExec, FakeStreams, Script, Scripts }
+import sim
+import sockets { FakeSignals }
+import system { FakeDisk }
+import unix { FakeProcess }
+
+with Process, ProcessControl = FakeProcess { live_pids: [own_pid], own_pid }
+with Exec, Scripts = FakeExec.new(), Net = FakeStreams.new()
+with Fs, Disk, FileInfo, FileControl = FakeDisk.new(), Signals = FakeSignals.new()
+
+const quick = Policy { warmup: 200ms, window: 500ms, min_turn: 1s, max_turn: 3s, fault_rate: 10 }
+const tick = 100ms
+
+// A job's pids are in the same hundred as its root's.
+const roots = [100, 200, 300]
+const stopped_by_hand = 299
+const bystander = 400
+const own_pid = 500
+
+data Task { parent: Int, is_stopped: Bool = false, cpu_ticks: Int = 0, faults: Int = 0 }
+type Computer { tasks: Map<Int, Task> = Map(), signals_seen: Int = 0, forks: Int = 0 }
+
+fn Computer.new() -> Computer {
+  var computer = Computer {}
+  for root in roots {
+    computer.tasks[root] = Task { parent: 1 }
+    computer.fork(root)
+  }
+
+  computer.tasks[stopped_by_hand] = Task { parent: 200, is_stopped: true }
+  computer.tasks[bystander] = Task { parent: 1 }
+  computer.publish()
+  computer
+}
+
+fn Computer.fork(edit self, root: Int) {
+  if @tasks.get(root)?.is_stopped != false { return }
+  @forks += 1
+  @tasks[root + @forks] = Task { parent: root }
+}
+
+fn Computer.end(edit self, pids: [Int]) {
+  for pid in pids { _ = Fs.files.swap_remove("/proc/{pid}/stat") }
+  @tasks.retain((pid, _) => not pids.has(pid))
+}
+
+fn Computer.publish(self) {
+  ProcessControl.live_pids = @tasks.keys() + [own_pid]
+  for pid, task in @tasks {
+    state = if task.is_stopped { "T" } else { "R" }
+    line = "{pid} (a) {state} {task.parent} 1 1 0 -1 0 0 0 {task.faults} 0 {task.cpu_ticks} 0 0 0 "
+      + "20 0 1 0 {pid} 0 9 0 0 0 0 0 0 0 0 1"
+
+    Fs.files["/proc/{pid}/stat"] = line.into_bytes()
+  }
+}
+
+fn Computer.take_signals(edit self) {
+  signals = copy ProcessControl.sent_signals
+  for sent in signals[@signals_seen..] {
+    expect sent.pid != bystander and sent.pid != stopped_by_hand
+    if edit @tasks.get(sent.pid) is some(task) { task.is_stopped = sent.what == :stop }
+  }
+
+  @signals_seen = signals.size
+}
+
+fn Computer.pids_of(self, root: Int) -> List<Int> {
+  @tasks.keys().filter(pid => root <= pid < root + 100 and pid != stopped_by_hand)
+}
+
+fn Computer.paused(self) -> List<Int> {
+  @tasks.keys().filter(pid => @tasks[pid].is_stopped and pid != stopped_by_hand)
+}
+
+fn Computer.running_jobs(self) -> List<Int> {
+  roots.filter(root => @pids_of(root).any(pid => not @tasks[pid].is_stopped))
+}
+
+// Returns the jobs that ran in each tick.
+fn Computer.play(edit self, ticks: Int) -> List<List<Int>> {
+  var groups = List<List<Int>>()
+  for _ in 0..ticks {
+    running = @running_jobs()
+    for _, edit task in @tasks {
+      if task.is_stopped { continue }
+      if running.size > 1 { task.faults += 10 } else { task.cpu_ticks += 10 }
+    }
+
+    groups.push(running)
+    @publish()
+    _ = tasks.sleep(tick)
+    @take_signals()
+  }
+
+  groups
+}
+
+// Supervises the jobs until `act` returns, and then quits. However that ends, nothing stays paused.
+fn supervise(act: fn(edit Computer)) {
+  Exec.register("/proc/self/exe", Script { steps: [:read_to_end] })
+  var computer = Computer.new()
+  (_, has_failed) = tasks.race(
+    () => {
+      _ = tasks.sleep(tick / 2)  // The ticks come between the looks.
+      act(edit computer)
+    },
+    () => {
+      run_supervisor() catch _ { return true }
+      false
+    },
+  )
+
+  computer.take_signals()
+  expect computer.paused() == []
+  if has_failed { fail error.other("supervising failed") }
+}
+
+// Otherwise each call of a fake takes 2 ms, and a look takes about a tick.
+fn look_instantly() { sim.set_max_delay(0ms) }
+
+fn run_supervisor() {
+  var supervisor = Supervisor.new(quick, Progress.new(true))
+  supervisor.attach(roots)
+  supervisor.run([])
+}
+
+test "jobs that thrash together then run alone, in order, for a turn each" {
+  look_instantly()
+  supervise((edit computer) => {
+    stretches = computer.play(33).chunks_by(group => group).map(run => (run[0], run.size))
+    expect stretches == [([100, 200, 300], 7), ([100], 13), ([200], 10), ([300], 3)]
+  })
+}
+
+test "a failure to read the process table resumes every job" {
+  look_instantly()
+  expect supervise((edit computer) => {
+    _ = computer.play(10)
+    expect computer.running_jobs() == [100]
+    Fs.files["/proc/600/stat"] = copy "damaged".bytes
+    _ = computer.play(10)
+  }) fails
+}
+
+test "Ctrl-Z resumes every job before the program stops, and the same turn goes on afterward" {
+  look_instantly()
+  supervise((edit computer) => {
+    _ = computer.play(10)
+    earlier = computer.signals_seen
+    Signals.after(10ms, :tstp)
+
+    // The fake doesn't stop the program, and shows it the resumes at the next tick.
+    expect computer.play(3) == [[100], [100, 200, 300], [100]]
+    expect ProcessControl.sent_signals[earlier..][..5].map(sent => (sent.what, sent.pid))
+      == [(:cont, 303), (:cont, 300), (:cont, 202), (:cont, 200), (:stop, own_pid)]
+  })
+}
+
+test "a job that's left with only a process stopped by hand gives up its turn after one window" {
+  look_instantly()
+  supervise((edit computer) => {
+    _ = computer.play(8)
+    computer.end(computer.pids_of(100) + computer.pids_of(200))
+    expect computer.play(10).find([300]) == 8  // That's a look, the warmup and the window.
+  })
+}
+
+type OneOfThree = Int where 0 <= it < 3
+type Ticks = Int where 0 <= it <= 12
+type Happening = forks | root_exits | job_exits | resumed_by_hand
+data Event { delay: Ticks, job: OneOfThree, what: Happening }
+type Events = List<Event> where it.size <= 6
+
+fn Computer.undergo(edit self, root: Int, what: Happening) {
+  match what {
+    :forks => @fork(root)
+    :root_exits => @end([root])
+    :job_exits => @end(@pids_of(root))
+    :resumed_by_hand => for pid in @pids_of(root) { @tasks[pid].is_stopped = false }
+  }
+}
+
+fn Computer.expect_rules(self) {
+  // One job runs with all of its processes, or two do on trial. But the turn may belong to a job
+  // whose last process was stopped by hand.
+  running = @running_jobs()
+  expect running.size is 1 | 2 or (running == [] and @pids_of(200) == [])
+  expect running.all(root => not @pids_of(root).any(pid => @tasks[pid].is_stopped))
+
+  told = Exec.stdin_of(0)
+  for pid in @paused() {
+    expect told.lines().last_where(line => line.ends_with(" {pid}")) == "hold {pid} {pid}"
+  }
+}
+
+test "whatever the jobs do, one of them runs, and the guardian knows of the rest" (events: Events) {
+  look_instantly()
+  supervise((edit computer) => {
+    _ = computer.play(8)
+    for event in events {
+      for _ in 0..event.delay {
+        _ = computer.play(1)
+        computer.expect_rules()
+      }
+
+      computer.undergo(roots[event.job], event.what)
+      _ = computer.play(2)
+      computer.expect_rules()
+    }
+  })
+}
+
+test "every job gets its turn, even if things happen in the middle of a look" (events: Events) {
+  supervise((edit computer) => {
+    _ = computer.play(8)
+    for event in events {
+      _ = computer.play(event.delay)
+      computer.undergo(roots[event.job], event.what)
+    }
+
+    ran = computer.play(70).flatten()  // This is over two of the longest turns.
+    expect roots.all(root => ran.has(root) or computer.pids_of(root) == [])
+  })
+}
