@@ -27,7 +27,8 @@ claim never uses ProcessControl.signal_exact except [
 ]
 
 claim never uses guardian.Guardian.release except [Pauser.pause_only, Pauser.resume_all]
-claim never uses Pauser.pause_only except [Supervisor.step, Supervisor.suspend]
+claim never uses Supervisor.allow_only except [Supervisor.step]
+claim never uses Pauser.pause_only except [Supervisor.allow_only, Supervisor.suspend]
 claim never uses Pauser.pause_only except [Supervisor.run]
 claim before ProcessControl.signal(pid, _) { Process.pid returned pid }
 

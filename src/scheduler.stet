@@ -80,6 +80,18 @@ pub fn Scheduler.observe(edit self, readings: [Reading]) -> List<Finding> {
       }
   }
 
+  // Unless a window shows that they're idle, jobs never lose their turn before --min-turn.
+  claim if has_survivor(old @rota, readings) and not rota.is_same_turn(old @rota, @rota) {
+    (any reading in readings {
+      (old @turn).elapsed + reading.usage.time >= (old @policy).min_turn
+    }) or any Scheduler.weigh(weighed, _, _) returned _ { weighed.turn.is_idle }
+  }
+
+  // No turn is left running that has reached --max-turn.
+  claim if has_survivor(old @rota, readings) {
+    @turn.is_fresh() or @turn.elapsed < @policy.max_turn
+  }
+
   // Every change of turn starts the clocks anew, including one after a job finishes.
   claim rota.is_same_turn(old @rota, @rota) or @turn.is_fresh()
 
@@ -97,10 +109,10 @@ pub fn Scheduler.observe(edit self, readings: [Reading]) -> List<Finding> {
     not saw_resume(readings) and (old @turn).since_resume >= (old @policy).warmup
   }
 
-  // What's weighed is the readings of just the jobs that ran on, against the turn's own clocks.
+  // What's weighed is the readings of just the jobs that ran on, in the turn that they had.
   claim Scheduler.weigh.calls.size <= 1
   claim before Scheduler.weigh(unweighed, group, sample) {
-    unweighed.turn.has_clocks_of(old @turn)
+    unweighed.turn.is_as_far_on_as(old @turn)
       and sample.saw_resume == saw_resume(readings)
       and rota.is_ascending(group)
       and (every job: JobId { group.has(job) == is_survivor(job, old @rota, readings) })
@@ -167,7 +179,7 @@ fn Scheduler.take_out_finished(edit self, readings: [Reading]) {
   claim rota.is_fair_step(old @rota, @rota) and are_taken_out(readings, old @rota, @rota)
   claim rota.is_same_turn(old @rota, @rota) or @turn.is_fresh()
   claim if has_survivor(old @rota, readings) {
-    rota.is_same_turn(old @rota, @rota) and @turn.has_clocks_of(old @turn)
+    rota.is_same_turn(old @rota, @rota) and @turn.is_as_far_on_as(old @turn)
   } else {
     @turn.is_fresh() or not (old @rota).standings.has(:running)
   }
@@ -188,7 +200,7 @@ fn Scheduler.take_out_finished(edit self, readings: [Reading]) {
 
     invariant rota.is_same_turn(old @rota, @rota) or @turn.is_fresh()
     invariant if has_survivor(old @rota, readings) {
-      rota.is_same_turn(old @rota, @rota) and @turn.has_clocks_of(old @turn)
+      rota.is_same_turn(old @rota, @rota) and @turn.is_as_far_on_as(old @turn)
     }
 
     invariant @turn.is_fresh()
@@ -243,6 +255,10 @@ fn Scheduler.weigh(edit self, group: [JobId], sample: Sample) -> List<Finding> {
   // A group is split only if one of its jobs was faulting in a whole window of evidence. Otherwise
   // the turn is left as that look made it.
   claim Turn.observe.calls.size == 1
+  claim before Turn.observe(unobserved, given, policy) {
+    identical(unobserved, old @turn) and given == sample and policy == old @policy
+  }
+
   claim every Turn.observe(observed, _, _) returned window {
     (identical(@turn, observed) and @rota == old @rota)
       or (window is some(usages)

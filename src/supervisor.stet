@@ -100,6 +100,7 @@ fn Supervisor.start(edit self, command_line: Str) {
 
 fn Supervisor.rotate(edit self, suspensions: sockets.SignalQueue) {
   claim @pauser.has_lost_no_pause()
+  claim never uses Scheduler.observe except [Supervisor.step]
   claim never uses Scheduler.restart_turn except [Supervisor.suspend]
 
   // Each wait follows a step, and is limited to a fifth of a window.

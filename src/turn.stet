@@ -43,10 +43,12 @@ pub spec fn Turn.is_cold(self) -> Bool {
   @since_resume == 0s and @evidence.is_empty() and not @has_been_judged and not @is_idle
 }
 
-pub spec fn Turn.has_clocks_of(self, other: Turn) -> Bool {
+pub spec fn Turn.is_as_far_on_as(self, other: Turn) -> Bool {
   @elapsed == other.elapsed
     and @since_resume == other.since_resume
     and @warmup_cost == other.warmup_cost
+    and @has_been_judged == other.has_been_judged
+    and @is_idle == other.is_idle
 }
 
 pub fn Turn.is_new(self) -> Bool { @elapsed == 0s }
@@ -134,7 +136,7 @@ pub fn Turn.observe(edit self, sample: Sample, policy: Policy) -> List<Usage>? {
 
 // Drops what was measured of the group, because one of its jobs has left.
 pub fn Turn.forget_members(edit self) {
-  claim @evidence.is_empty() and @has_clocks_of(old self)
+  claim @evidence.is_empty() and @is_as_far_on_as(old self)
 
   @evidence.clear()
   @peak_resident_pages = 0
