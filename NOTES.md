@@ -1,7 +1,9 @@
 # Notes
 
 ## Open questions
-None.
+- Does rule 7 cover a turn that's only long because its group hasn't been judged yet? A job whose
+  processes keep being stopped and resumed, as under `cpulimit`, keeps its turn until `--max-turn`, and so
+  can outlast a job with a costlier warmup. It's taken not to: no turn is shorter than it has earned.
 
 ## Rules that must always hold
 1. While any job is unfinished, at least one is allowed to run, even if nobody reads the output.
@@ -35,6 +37,8 @@ None.
   paused can't be told apart, and is resumed at its turn.
 - A group that's idle for a whole window gives up its turn, even before `--min-turn`, since it may be
   waiting for a paused job. So does a group that's found to thrash.
+- A turn goes on until its group has been judged on one whole window, up to `--max-turn`. Each resume
+  of any job's process puts that off, however cheap the warmup was.
 - Jobs that run on after a split are in the same turn, for `--min-turn`, `--max-turn` and the
   summary's count. If `--max-turn` ends it before they've been judged by themselves, they aren't
   tried with others in the next rotation.

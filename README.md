@@ -21,7 +21,8 @@ doesn't prevent this, but warns of each such job at the start, even with `--quie
 **Ctrl-C resumes every job and quits. The jobs run on,** and the summary gives their pids. To end one
 that `turns` started, run `kill -- -PID`. If `turns` is killed or crashes, a small guardian process
 resumes the jobs. During Ctrl-Z, they all run. Output that nobody reads, as behind a pager or after
-Ctrl-S, holds up neither the turns nor the resuming.
+Ctrl-S, holds up neither the turns nor the resuming. But `kill -STOP` on `turns` can't be caught, and
+leaves the paused jobs waiting until it's continued.
 
 | Option | Default | What it sets |
 |-|-|-|
@@ -65,26 +66,68 @@ After a line for each job, the summary is like this. 100% is one processor.
    group is split, the jobs that run on keep the turn, and the warmups before and after both count.
 
 ## What's proved
-- While any job is unfinished, the rota has at least one running.
-- A rotation can't end until every unfinished job has had a turn in it.
-- A look at the jobs that sees a resume, or covers any of the first `--warmup` of a turn or after a
-  resume, teaches it nothing and splits no group, and isn't kept for a later judgment. Noticing
-  resumes, and starting that clock for each turn, are only tested.
-- The length that's worked out for a turn is within the two limits, and never falls as the warmup's
-  cost rises. Unless its group is idle, a turn isn't found to be over before ten times that cost or
-  `--max-turn`, whichever is less. Judging a group, which may split it, never sets back the turn's
-  clock or lowers that cost. Measuring the cost, and changing turns at that time, are only tested.
-- A job's process is paused only after the call that tells the guardian of it has succeeded.
-- Pausing puts the process on a list. Whether supervising returns or fails, it sends a resume to
-  every process on that list. That nothing leaves the list too early is only tested.
+The proofs start from what a look at /proc found, and stop at the signals that are sent. The system may
+refuse one, which is then reported. They don't rule out a crash, after which the guardian resumes the
+jobs.
+
+**Somebody runs, and only the others are paused**
+- After each round of the main loop, a job with a live process has the turn, unless all have finished.
+- A round that doesn't fail sends a pause to just the other jobs' processes that it saw running. It
+  leaves no process of a running job paused by `turns`, unless the system refused to resume it. Its
+  resumes come before its pauses.
+- A process is only in a job if it was before, is in the job's session, or is the child of a member.
+  None is in two jobs. That every such process is found is only tested.
+- The only signals that `turns` sends to a process by its pid are those that pause and resume, and it
+  only resumes what it paused.
+
+**Every job gets a turn**
+- A rotation can't end until every unfinished job has had a turn in it, and a job that has had its
+  turn waits for the next. A job is only dropped once all of its known processes have exited.
+- The next turn starts at the first look that finds this one over, or all of its jobs finished, and
+  never sooner.
+
+**Warmup proves nothing**
+- A process that was stopped at one look, and isn't at the next, counts as a resume. One that someone
+  else both stops and resumes between two looks isn't noticed.
+- The warmup's clock starts anew at each such resume, each split, each change of turn, including one
+  after a job finishes, and after Ctrl-Z.
+- A look that sees a resume, or begins in the first `--warmup` on that clock, teaches it nothing and
+  splits no group, and isn't kept for a later judgment. The same goes for a faulting look whose
+  fetched pages all add to the most that the group has held.
+- A group is only split if one of its jobs was faulting over a whole window after that.
+
+**Turns grow with their warmup**
+- A warmup's cost is the time of its faulting looks, until the group is first judged. A split keeps
+  that cost and the turn's clock, and adds the next warmup.
+- A turn is over at `--max-turn`, when a whole window shows that its group is idle, or once the group
+  has been judged and has had both `--min-turn` and ten times that cost. It's over at no other time.
+- So a busy turn with a costlier warmup never ends before a cheaper one does, unless the cheaper one's
+  group is still waiting to be judged, as when resumes keep restarting its warmup.
+
+**Quitting resumes everything**
+- Whether supervising returns or fails, every pause that worked is followed by a resume. Everything
+  that's paused is also sent one before Ctrl-Z stops `turns`.
+- A process stays on the list of paused ones until the system says that it's resumed or gone.
+- The guardian is told of a process before it's paused, and told to forget it only once it's resumed
+  or gone, or the pause failed. A new guardian is told of all that are paused, or supervising fails.
+- The guardian reads each message as it was written, and resumes just the processes whose latest
+  message was to hold them. Getting messages down the pipe, and its ending with `turns`, are only tested.
 - The code that runs the turns, up to its last resume, makes no call that writes to standard output
   or error. It only queues lines. That writing them holds nothing up is only tested.
 - The guardian writes nothing until it has sent its last resume.
-- The only signals that `turns` sends to a process by its pid are those that pause and resume.
 
 ## What's only tested
-That the real processes follow the rota, which processes belong to a job, and the guardian's own work
-are tested with fakes, and by the scripts in test/, which use real processes, signals and major
-faults. Scripts also check blocked pipes, sockets and terminals, and the warning about a job's shell.
-Finding the right groups, and finishing in good time, are tested on a model of a laptop with
-a slow disk (src/laptop.tests). It hasn't been tried on a machine that's really short of memory.
+- Reading /proc, counting each job's faults and time, and the rate that makes a look "faulting".
+- That looks come on time, and that the loop goes on until every job has finished. The whole loop runs
+  on a fake machine whose processes fork, exit and are resumed by hand (src/supervisor.tests).
+- Finding the right groups, bringing jobs that run well back together, and finishing in good time, on
+  a model of a laptop with a slow disk (src/laptop.tests).
+- The summary's numbers, and the exit codes.
+- That real processes obey. The scripts in test/ use real signals and major faults, and also check
+  blocked pipes, sockets and terminals, `stty tostop`, and the warning about a job's shell.
+
+It hasn't been tried on a machine that's really short of memory.
+
+## What's checked at run time
+The command line's limits, and any index or sum that the compiler couldn't prove safe. One of the
+latter that fails is a crash.
