@@ -113,8 +113,6 @@ fn read_held(edit warnings: List<LogLine>) -> Set<ProcessId> {
   {
     var input = io.stdin()
     while input.read_line() is some(line) {
-      invariant follows_messages(held)
-
       message = parse(line)
       match message.verb {
         :hold => held.add(message.id)

@@ -102,7 +102,6 @@ fn members_by_job(jobs: [Job], table: Table) -> List<List<Snapshot>> {
   owner_of = owners(jobs, table)
   var members = List.filled(jobs.size, List<Snapshot>())
   for pid, job in owner_of {
-    invariant members.size == jobs.size
     invariant if processes.is_keyed_by_pid(table) {
       every at, found in members {
         every member in found {

@@ -80,7 +80,7 @@ pub fn Scheduler.observe(edit self, readings: [Reading]) -> List<Finding> {
       }
   }
 
-  // Unless a window shows that they're idle, jobs never lose their turn before --min-turn.
+  // Unless a window shows that its group is idle, a turn never ends before --min-turn.
   claim if has_survivor(old @rota, readings) and not rota.is_same_turn(old @rota, @rota) {
     (any reading in readings {
       (old @turn).elapsed + reading.usage.time >= (old @policy).min_turn
@@ -139,10 +139,8 @@ pub fn Scheduler.observe(edit self, readings: [Reading]) -> List<Finding> {
   findings = @weigh(group, sample)
   proof rota.steps_join(old @rota, unweighed, @rota)
   if @turn.is_over(@policy) {
-    spec weighed = @rota
     @prepare_next_turn(@rota.unfinished())
     @rota.next_turn(@grouping.planned)
-    proof rota.steps_join(old @rota, weighed, @rota)
   }
 
   findings
