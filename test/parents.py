@@ -1,0 +1,22 @@
+#!/usr/bin/env python3
+"""A job's own processes aren't upset by each other's pauses."""
+from harness import *
+
+skip_unless_faults_are_real()
+
+
+def beside_a_rival(command):
+    return start_turns(worker("a", 3, "b"), command)
+
+
+# With job control, a shell that sees its command stop goes on to the next one. Whether it sees that
+# is a race, so there are several such shells, each waiting for the next.
+with open("step0", "w") as file:
+    file.write(worker("b", 3, "a"))
+for depth in range(1, 9):
+    with open(f"step{depth}", "w") as file:
+        file.write(f"set -m; bash step{depth - 1}; echo $? >> results")
+
+check("the jobs finish", beside_a_rival("bash step8").wait(60) == 0)
+check("they took turns", "running job 1, with job 2 paused" in read("err"))
+check("each shell waited for its command to end", read("results").split() == ["0"] * 8)
