@@ -7,3 +7,15 @@ pub const usual = Policy { warmup: 5s, window: 5s, min_turn: 30s, max_turn: 15m,
 pub fn second(cpu_percent: Int, major_faults: Int) -> Usage {
   Usage { time: 1s, useful_cpu: 10ms * cpu_percent, major_faults }
 }
+
+// A line of /proc/PID/stat.
+pub fn stat_line(
+  pid: Int,
+  name: Str,
+  state: Str = "S",
+  threads: Int = 1,
+  ignored: Int = 0,
+) -> Text {
+  "{pid} ({name}) {state} 40 41 39 0 -1 4194304 99 98 12 13 140 15 160 17 20 0 {threads} 0 8493 "
+    + "3133440 413 18446744073709551615 94185738403840 0 0 0 0 0 0 {ignored} 0 0 17 1 0 0 0 0 0\n"
+}

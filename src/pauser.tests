@@ -1,10 +1,14 @@
 import exec { FakeExec, FakeStreams, Script, Scripts }
+import sim
+import system { FakeDisk }
 import tasks
 import unix { FakeProcess }
+import ./helpers { stat_line }
 import ./processes
 
 with Process, ProcessControl = FakeProcess { live_pids: [10, 11, 20, 21] }
 with Exec, Scripts = FakeExec.new(), Net = FakeStreams.new()
+with Fs, Disk, FileInfo, FileControl = FakeDisk.new()
 
 fn started() -> Pauser {
   Exec.register("/proc/self/exe", Script { steps: [:read_to_end] })
@@ -63,4 +67,56 @@ test "a guardian that dies is replaced, and the new one is told what's held" {
   _ = tasks.sleep(2s)
   pauser.pause_only([process(10, :stopped)])
   expect Exec.stdin_of(1) == "hold 10 10\n"
+}
+
+// The processes of a job, whose pids count up from `first_pid`. Each has an earlier one as its
+// parent, or else none in the job, and stops only some time after it's sent a pause.
+const first_pid = 10
+
+type Steps = Int where 1 <= it <= 3
+type Millis = Int where 0 <= it <= 50
+data Relative { steps_to_parent: Steps, time_to_stop: Millis }
+type Family = List<Relative> where it.size <= 5
+
+fn snapshots(family: [Relative]) -> List<Snapshot> {
+  List.filled_by(family.size, at => {
+    Snapshot { ..process(first_pid + at), parent: first_pid + at - family[at].steps_to_parent }
+  })
+}
+
+fn publish(pid: Int, state: Str) {
+  Fs.files["/proc/{pid}/stat"] = stat_line(pid, "a", state).into_bytes()
+}
+
+// Plays the kernel until the whole family has stopped.
+fn stop_when_told(family: [Relative]) {
+  var stops_at = Map<Int, Int>(), signals_seen = 0, now = 0
+  while stops_at.count((_, time) => time < now) < family.size {
+    sent = copy ProcessControl.sent_signals
+    for signal in sent[signals_seen..] {
+      relative = family[signal.pid - first_pid]
+      parent = signal.pid - relative.steps_to_parent
+      expect parent < first_pid or (stops_at.get(parent) is some(time) and time < now)
+      stops_at[signal.pid] = now + relative.time_to_stop
+    }
+
+    signals_seen = sent.size
+    for pid, time in stops_at {
+      if time == now { publish(pid, "T") }
+    }
+
+    _ = tasks.sleep(1ms)
+    now += 1
+  }
+}
+
+test "no process of a job can tell that its child was paused" (family: Family) {
+  sim.set_max_delay(0ms)
+  wanted = snapshots(family)
+  ProcessControl.live_pids = wanted.map(relative => relative.id.pid)
+  for relative in wanted { publish(relative.id.pid, "R") }
+
+  var pauser = started()
+  _ = tasks.all(() => pauser.pause_only(wanted), () => stop_when_told(family))
+  expect pauser.held.size == family.size
 }

@@ -1,9 +1,5 @@
 import system { FakeDisk }
-
-fn stat_line(pid: Int, name: Str, state: Str = "S", threads: Int = 1, ignored: Int = 0) -> Text {
-  "{pid} ({name}) {state} 40 41 39 0 -1 4194304 99 98 12 13 140 15 160 17 20 0 {threads} 0 8493 "
-    + "3133440 413 18446744073709551615 94185738403840 0 0 0 0 0 0 {ignored} 0 0 17 1 0 0 0 0 0\n"
-}
+import ./helpers { stat_line }
 
 test "each field is read from its place" {
   expect parse_stat(stat_line(42, "lame")) == Snapshot {
