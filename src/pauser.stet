@@ -1,9 +1,14 @@
 // Pauses and resumes processes, and remembers which ones it owes a resume.
 import system
+import tasks
 import unix
 import ./guardian { Guardian }
 import ./messages
 import ./processes { ProcessId, Snapshot }
+
+// How long a parent is given to obey its pause. It never will if someone else has resumed it.
+const stop_patience = 1s
+const stop_check = 1ms
 
 pub type Pauser {
   guardian: Guardian,
@@ -94,9 +99,41 @@ pub fn Pauser.pause_only(edit self, wanted: [Snapshot]) {
   ids = Set.of(wanted.map(process => process.id))
   for id in @resume(@held.difference(ids).keys()) { @guardian.release(id) }
 
-  // One that's stopped already may be someone else's to resume.
-  for process in wanted {
-    if process.state == :active { @pause(process.id) }
+  var unprepared = Map.of(wanted, process => (process.id.pid, process))
+  in_order = by_generation(wanted)
+  for at, process in in_order {
+    invariant every done in in_order[..at] { done.state != :active or was_sent(done.id, :stop) }
+
+    // One that's stopped already may be someone else's to resume.
+    if process.state != :active { continue }
+    if unprepared.swap_remove(process.parent) is some(parent) and @held.has(parent.id) {
+      hide_pauses_from(parent)
+    }
+
+    @pause(process.id)
+  }
+}
+
+// Puts every job's parents before any children, so that they can all be stopping at once.
+fn by_generation(family: [Snapshot]) -> List<Snapshot> {
+  claim every process: Snapshot { result.has(process) == family.has(process) }
+
+  var depths = Map<Int, Int>()
+  for process in family {
+    depths[process.id.pid] = (depths.get(process.parent) else 0) + 1
+  }
+
+  family.sorted_by(process => depths[process.id.pid])
+}
+
+// Keeps a parent that has been paused from learning that its children are about to be. A shell with
+// job control would go on to its next command.
+fn hide_pauses_from(parent: Snapshot) {
+  // A signal wakes its process, which takes one more look at its children before it stops. One
+  // that's waiting for the disk doesn't.
+  deadline = Clock.monotonic() + stop_patience
+  while Clock.monotonic() < deadline and processes.read_one(parent.id.pid)?.is_runnable == true {
+    if tasks.sleep(stop_check) != :woke { return }
   }
 }
 

@@ -120,3 +120,29 @@ test "no process of a job can tell that its child was paused" (family: Family) {
   _ = tasks.all(() => pauser.pause_only(wanted), () => stop_when_told(family))
   expect pauser.held.size == family.size
 }
+
+fn seconds_spent_on_parent(state: Str) -> Int {
+  publish(10, state)
+  var pauser = started()
+  began = Clock.monotonic()
+  pauser.pause_only([process(10), Snapshot { ..process(11), parent: 10 }])
+  expect signals() == "stop 10, stop 11"
+  (Clock.monotonic() - began).seconds()
+}
+
+test "a parent that doesn't stop holds up its child's pause for a second at most" {
+  (state, seconds) = each(("R", 1), ("D", 0), ("t", 0))
+  expect seconds_spent_on_parent(state) == seconds
+}
+
+test "every job's parent is paused before any of them is waited for" {
+  var pauser = started()
+  pauser.pause_only([
+    process(10),
+    Snapshot { ..process(11), parent: 10 },
+    process(20),
+    Snapshot { ..process(21), parent: 20 },
+  ])
+
+  expect signals() == "stop 10, stop 20, stop 11, stop 21"
+}

@@ -37,6 +37,7 @@ pub data Snapshot {
   id: ProcessId,
   name: Text = "",
   state: State = :active,
+  is_runnable: Bool = false,             // It has a processor, or is only waiting for one.
   has_first_thread_ended: Bool = false,  // If so, only the others show whether it's stopped.
   parent: Int = 1,
   session: Int = 1,
@@ -70,6 +71,9 @@ pub fn read_table() -> Table {
 
   table
 }
+
+// Returns none if the process has gone.
+pub fn read_one(pid: Int) -> Snapshot? { read_snapshot("{pid}") }
 
 fn read_snapshot(name: Str) -> Snapshot? {
   var snapshot = try read_stat("/proc/{name}/stat")
@@ -114,6 +118,7 @@ fn parse_stat(line: [u8]) -> Snapshot? {
     id: ProcessId { start_time: try fields.number(22), pid: try pid.trim().to_int() },
     name: name.utf8_lossy(),
     state: state_of(letter, threads: try fields.number(20)),
+    is_runnable: letter == 'R',
     has_first_thread_ended: letter is 'Z' | 'X',
     parent: try fields.number(4),
     session: try fields.number(6),
