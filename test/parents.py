@@ -1,5 +1,8 @@
 #!/usr/bin/env python3
 """A job's own processes aren't upset by each other's pauses."""
+import shutil
+import signal
+
 from harness import *
 
 skip_unless_faults_are_real()
@@ -20,3 +23,15 @@ for depth in range(1, 9):
 check("the jobs finish", beside_a_rival("bash step8").wait(60) == 0)
 check("they took turns", "running job 1, with job 2 paused" in read("err"))
 check("each shell waited for its command to end", read("results").split() == ["0"] * 8)
+
+# When `script` hears that its command has stopped, it stops itself, and waits for a shell's `fg`.
+if shutil.which("script"):
+    recorded = "echo $$ > new; mv new script.pid; exec script -qec 'bash step0' /dev/null"
+    for ending in None, signal.SIGTERM, signal.SIGKILL:
+        end_everything()
+        turns = beside_a_rival(recorded)
+        script, b = pid_of("script"), pid_of("b")
+        wait_until("the job is paused", lambda: is_paused(script) and is_paused(b))
+        if ending:
+            turns.send_signal(ending)
+        wait_until("the job under script finishes", lambda: state(script) in ("Z", "gone"), 30)
