@@ -73,9 +73,17 @@ test "a guardian that dies is replaced, and the new one is told what's held" {
 // parent, or else none in the job, and stops only some time after it's sent a pause.
 const first_pid = 10
 
+// What a process does with SIGCHLD, as masks of signals.
+table Hearing | blocked: Int | caught: Int {
+  nothing     | 0            | 0
+  handles     | 0            | 0x10000
+  defers      | 0x10000      | 0x10000
+  reads       | 0x10000      | 0
+}
+
 type Steps = Int where 1 <= it <= 3
 type Millis = Int where 0 <= it <= 50
-data Relative { steps_to_parent: Steps, time_to_stop: Millis }
+data Relative { steps_to_parent: Steps, time_to_stop: Millis, hearing: Hearing }
 type Family = List<Relative> where it.size <= 5
 
 fn snapshots(family: [Relative]) -> List<Snapshot> {
@@ -84,25 +92,37 @@ fn snapshots(family: [Relative]) -> List<Snapshot> {
   })
 }
 
-fn publish(pid: Int, state: Str) {
-  Fs.files["/proc/{pid}/stat"] = stat_line(pid, "a", state).into_bytes()
+fn publish(pid: Int, state: Str, hearing: Hearing = :nothing) {
+  line = stat_line(pid, "a", state, blocked: hearing.blocked, caught: hearing.caught)
+  Fs.files["/proc/{pid}/stat"] = line.into_bytes()
 }
 
-// Plays the kernel until the whole family has stopped.
+// Plays the kernel until the whole family has stopped. It keeps only the first SIGCHLD that a
+// process hasn't taken, and one that reads that message mustn't find a child's stop in it.
 fn stop_when_told(family: [Relative]) {
-  var stops_at = Map<Int, Int>(), signals_seen = 0, now = 0
+  var stops_at = Map<Int, Int>(), has_message = Set<Int>(), signals_seen = 0, now = 0
   while stops_at.count((_, time) => time < now) < family.size {
     sent = copy ProcessControl.sent_signals
     for signal in sent[signals_seen..] {
       relative = family[signal.pid - first_pid]
+      if signal.what == :chld {
+        expect relative.hearing == :reads and stops_at[signal.pid] < now
+        has_message.add(signal.pid)
+        continue
+      }
+
       parent = signal.pid - relative.steps_to_parent
-      expect parent < first_pid or (stops_at.get(parent) is some(time) and time < now)
+      if parent >= first_pid {
+        expect stops_at.get(parent) is some(time) and time < now
+        expect family[parent - first_pid].hearing != :reads or has_message.has(parent)
+      }
+
       stops_at[signal.pid] = now + relative.time_to_stop
     }
 
     signals_seen = sent.size
     for pid, time in stops_at {
-      if time == now { publish(pid, "T") }
+      if time == now { publish(pid, "T", family[pid - first_pid].hearing) }
     }
 
     _ = tasks.sleep(1ms)
@@ -114,7 +134,7 @@ test "no process of a job can tell that its child was paused" (family: Family) {
   sim.set_max_delay(0ms)
   wanted = snapshots(family)
   ProcessControl.live_pids = wanted.map(relative => relative.id.pid)
-  for relative in wanted { publish(relative.id.pid, "R") }
+  for at, relative in family { publish(first_pid + at, "R", relative.hearing) }
 
   var pauser = started()
   _ = tasks.all(() => pauser.pause_only(wanted), () => stop_when_told(family))
