@@ -32,6 +32,9 @@
   not by its descendants. One that catches SIGHUP is warned of too.
 - A shell whose foreground job is given to `--pid` reports it as stopped at the first pause, and the
   job goes on in the background.
+- A job's processes don't see each other stop. A parent gets up to a second to stop before its children
+  are paused, and one that reads SIGCHLD as a message, as `script` does, is sent an empty one first.
+  Such a parent isn't told if its child is killed during the pause, and may then wait for ever.
 - A process that can't be paused, such as another user's, is reported once and runs on.
 - A paused process that someone else resumes is paused again. One that someone else stops while it's
   paused can't be told apart, and is resumed at its turn.

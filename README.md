@@ -77,8 +77,8 @@ jobs.
   resumes come before its pauses.
 - A process is only in a job if it was before, is in the job's session, or is the child of a member.
   None is in two jobs. That every such process is found is only tested.
-- The only signals that `turns` sends to a process by its pid are those that pause and resume, and it
-  only resumes what it paused.
+- The only signals that `turns` sends to a process by its pid are those that pause and resume, and a
+  SIGCHLD to one that it has paused. It only resumes what it paused.
 
 **Every job gets a turn**
 - A rotation can't end until every unfinished job has had a turn in it, and a job that has had its
@@ -122,6 +122,7 @@ jobs.
   on a fake machine whose processes fork, exit and are resumed by hand (src/supervisor.tests).
 - Finding the right groups, bringing jobs that run well back together, and finishing in good time, on
   a model of a laptop with a slow disk (src/laptop.tests).
+- That a job's processes don't notice each other's pauses.
 - The summary's numbers, and the exit codes.
 - That real processes obey. The scripts in test/ use real signals and major faults, and also check
   blocked pipes, sockets and terminals, `stty tostop`, and the warning about a job's shell.

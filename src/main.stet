@@ -14,8 +14,9 @@ import ./policy { Policy }
 import ./progress { Progress }
 import ./supervisor { Supervisor }
 
-// This program never ends a process. It only pauses and resumes them.
-claim before ProcessControl.signal_exact(_, _, what) { what is :stop | :cont }
+// This program never ends a process. It only pauses and resumes them, and tells a paused parent
+// that a child has changed.
+claim before ProcessControl.signal_exact(_, _, what) { what is :stop | :cont | :chld }
 claim before ProcessControl.signal(_, what) { what is :stop | :cont }
 
 // A job is signaled, and the guardian told to forget it, only by the functions whose claims say
@@ -34,7 +35,7 @@ claim before ProcessControl.signal(pid, _) { Process.pid returned pid }
 
 // No job's process is paused before the guardian has been told of it.
 claim before ProcessControl.signal_exact(pid, start_time, what) {
-  what == :cont or any guardian.Guardian.hold(_, id) returned _ {
+  what != :stop or any guardian.Guardian.hold(_, id) returned _ {
     id.pid == pid and id.start_time == start_time
   }
 }

@@ -73,6 +73,12 @@ pub fn Pauser.pause_only(edit self, wanted: [Snapshot]) {
     every id in old @held { is_among(id, wanted) or was_sent(id, :cont) }
   }
 
+  // Any other signal is a SIGCHLD, for a process that this program has paused.
+  claim before ProcessControl.signal_exact(pid, start_time, what) {
+    id = ProcessId { start_time, pid }
+    what is :stop | :cont or (what == :chld and ((old @held).has(id) or was_paused(id)))
+  }
+
   // A process is held from when it's paused until it's resumed or gone, and at no other time.
   claim every id: ProcessId {
     @held.has(id) == (was_paused(id) or ((old @held).has(id) and not is_resumed_or_gone(id)))
@@ -107,7 +113,7 @@ pub fn Pauser.pause_only(edit self, wanted: [Snapshot]) {
     // One that's stopped already may be someone else's to resume.
     if process.state != :active { continue }
     if unprepared.swap_remove(process.parent) is some(parent) and @held.has(parent.id) {
-      hide_pauses_from(parent)
+      hide_pauses_from(parent.id)
     }
 
     @pause(process.id)
@@ -127,13 +133,23 @@ fn by_generation(family: [Snapshot]) -> List<Snapshot> {
 }
 
 // Keeps a parent that has been paused from learning that its children are about to be. A shell with
-// job control would go on to its next command.
-fn hide_pauses_from(parent: Snapshot) {
-  // A signal wakes its process, which takes one more look at its children before it stops. One
-  // that's waiting for the disk doesn't.
+// job control would go on to its next command, and `script` would stop itself for good.
+fn hide_pauses_from(parent: ProcessId) {
+  // The kernel keeps only the first SIGCHLD that's waiting, so this one, which says nothing, takes
+  // the place of the one that would say that a child has stopped.
+  if wait_until_still(parent)?.reads_child_signal == true {
+    _ = ProcessControl.signal_exact(parent.pid, parent.start_time, :chld)
+  }
+}
+
+// A pause wakes its process, which takes one more look at its children before it stops. One that's
+// waiting for the disk doesn't. Returns the process as it then is, unless it has gone.
+fn wait_until_still(id: ProcessId) -> Snapshot? {
   deadline = Clock.monotonic() + stop_patience
-  while Clock.monotonic() < deadline and processes.read_one(parent.id.pid)?.is_runnable == true {
-    if tasks.sleep(stop_check) != :woke { return }
+  loop {
+    process = try processes.read_one(id.pid)
+    if not process.is_runnable or Clock.monotonic() >= deadline { return process }
+    if tasks.sleep(stop_check) != :woke { return process }
   }
 }
 

@@ -5,7 +5,9 @@ import unix
 // Linux reports processor time in hundredths of a second, whatever its own timer's rate is.
 const tick = 10ms
 
-const hangup_bit = 1  // SIGHUP, in a mask of signals
+// SIGHUP and SIGCHLD, in a mask of signals.
+const hangup_bit = 1
+const child_bit = 1 << 16
 
 // A pid may be reused, but not with the same start time. Ids sort from oldest to youngest.
 pub data ProcessId { start_time: Int, pid: Int }
@@ -42,6 +44,8 @@ pub data Snapshot {
   parent: Int = 1,
   session: Int = 1,
   ignores_hangup: Bool = false,
+  // It blocks SIGCHLD and has no handler for it, as one does that takes it from a signalfd.
+  reads_child_signal: Bool = false,
   resident_pages: Int = 0,
   own: Counters = Counters {},
   reaped: Counters = Counters {},  // the totals of the children that it has waited for
@@ -122,7 +126,9 @@ fn parse_stat(line: [u8]) -> Snapshot? {
     has_first_thread_ended: letter is 'Z' | 'X',
     parent: try fields.number(4),
     session: try fields.number(6),
-    ignores_hangup: ((try fields.number(33)) & hangup_bit) != 0,
+    ignores_hangup: try fields.has_bit(33, hangup_bit),
+    reads_child_signal: (try fields.has_bit(32, child_bit))
+      and not (try fields.has_bit(34, child_bit)),
     resident_pages: try fields.count(24),
     own: try fields.counters(user: 14, kernel: 15, faults: 12),
     reaped: try fields.counters(user: 16, kernel: 17, faults: 13),
@@ -141,6 +147,7 @@ type Fields { words: List<[u8]> }
 
 fn Fields.number(self, field: Int) -> Int? { (try @words.get(field - 3)).to_int() }
 fn Fields.count(self, field: Int) -> Size? { Size.of(try @number(field)) }
+fn Fields.has_bit(self, field: Int, bit: Int) -> Bool? { ((try @number(field)) & bit) != 0 }
 
 fn Fields.counters(self, user: Int, kernel: Int, faults: Int) -> Counters? {
   Counters {

@@ -226,7 +226,7 @@ fn Supervisor.look(edit self) -> List<Reading> {
 
 fn Supervisor.allow_only(edit self, allowed: [JobId]) {
   claim before ProcessControl.signal_exact(pid, start_time, what) {
-    what == :cont or should_pause(ProcessId { start_time, pid }, old @jobs, allowed)
+    what != :stop or should_pause(ProcessId { start_time, pid }, old @jobs, allowed)
   }
 
   claim @pauser.has_lost_no_pause() and @pauser.accounts_for(old @pauser)

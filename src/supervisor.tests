@@ -51,7 +51,7 @@ fn Computer.publish(self) {
     // This is only written once a tick, and a process that showed as "R" would be waited for.
     state = if task.is_stopped { "T" } else { "D" }
     line = "{pid} (a) {state} {task.parent} 1 1 0 -1 0 0 0 {task.faults} 0 {task.cpu_ticks} 0 0 0 "
-      + "20 0 1 0 {pid} 0 9 0 0 0 0 0 0 0 0 1"
+      + "20 0 1 0 {pid} 0 9 0 0 0 0 0 0 0 0 1 0"
 
     Fs.files["/proc/{pid}/stat"] = line.into_bytes()
   }

@@ -1,5 +1,6 @@
 #!/usr/bin/env python3
 """A job's own processes aren't upset by each other's pauses."""
+import os
 import shutil
 import signal
 
@@ -34,4 +35,6 @@ if shutil.which("script"):
         wait_until("the job is paused", lambda: is_paused(script) and is_paused(b))
         if ending:
             turns.send_signal(ending)
+            turns.wait(30)
+            os.kill(pid_of("a"), signal.SIGKILL)  # Or the two would now thrash.
         wait_until("the job under script finishes", lambda: state(script) in ("Z", "gone"), 30)
