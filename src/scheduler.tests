@@ -11,8 +11,8 @@ type Run {
   ran_this_rotation: Set<JobId> = Set(),
 }
 
-fn Run.new(works: [Work], processors: Int = 2) -> Run {
-  Run { laptop: Laptop.new(works, processors), scheduler: Scheduler.new(works.size, usual) }
+fn Run.new(works: [Work], processors: Int = 2, policy: Policy = usual) -> Run {
+  Run { laptop: Laptop.new(works, processors), scheduler: Scheduler.new(works.size, policy) }
 }
 
 fn Run.step(edit self) {
@@ -32,6 +32,11 @@ fn Run.step(edit self) {
 
 fn Run.play(edit self, seconds: Int) {
   for _ in 0..seconds { @step() }
+}
+
+fn Run.finishes_within(edit self, seconds: Int) -> Bool {
+  while not @laptop.is_done() and @seconds < seconds { @step() }
+  @laptop.is_done()
 }
 
 fn Run.groups(self, verdict: Verdict) -> List<List<JobId>> {
@@ -198,4 +203,11 @@ test "a job whose turn runs out just as its group is split is still measured alo
   }
 
   expect verdicts.has(:conflict)
+}
+
+test "jobs finish though every trial of two is still warming up at --max-turn" {
+  // One job fetches its pages in 35 seconds, and two fill the memory in 50.
+  works = jobs_of([7000, 7000, 7000, 7000], 600)
+  var run = Run.new(works, policy: Policy { ..usual, max_turn: 50s })
+  expect run.finishes_within(7 * seconds_in_a_row(works))
 }
