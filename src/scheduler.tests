@@ -211,3 +211,17 @@ test "jobs finish though every trial of two is still warming up at --max-turn" {
   var run = Run.new(works, policy: Policy { ..usual, max_turn: 50s })
   expect run.finishes_within(7 * seconds_in_a_row(works))
 }
+
+type Spare = Int where 10 <= it <= 40
+
+test "if each job has time to work in a turn alone, any mix finishes" (mix: Mix, spare: Spare) {
+  works = mix.map(((thousands, minutes)) => Work { pages: thousands * 1000, seconds: minutes * 10 })
+  fetching = works.map(work => work.pages / 200).max() else panic("a mix has a job")
+  limit = max(fetching + spare, 30)
+  var run = Run.new(works, policy: Policy { ..usual, max_turn: 1s * limit })
+
+  // Each job gets at least the spare seconds from a turn alone. As many turns again may be lost to
+  // trials, besides the first few.
+  turns_alone = works.sum(work => work.seconds.ceil_div(spare))
+  expect run.finishes_within(limit * (2 * turns_alone + works.size + 2))
+}
