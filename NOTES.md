@@ -45,6 +45,7 @@
 - Jobs that run on after a split are in the same turn, for `--min-turn`, `--max-turn` and the
   summary's count. If `--max-turn` ends it before they've been judged by themselves, they aren't
   tried with others in the next rotation.
+- Nor are the jobs of a trial that `--max-turn` ends before it's judged, unless no other job is waiting.
 - After Ctrl-Z, the current turn starts over, and its warmup is measured anew.
 - A conflict is first retried after 4 rotations, and from then on after as long again as it has
   lasted. What a job does alone is remembered for 20 rotations, or 4 if it was idle.

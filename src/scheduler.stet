@@ -30,8 +30,8 @@ pub type Scheduler {
   knowledge: Knowledge,
   // The groups that were broken up in this rotation, and haven't been proved to conflict.
   suspicions: List<Window> = [],
-  // The jobs that ran on after a split in this rotation, and haven't been judged since. They sit
-  // out the next trials, or a short --max-turn could leave them running only in groups that thrash.
+  // The jobs of this rotation whose trial, or whose time after a split, brought no judgment. They
+  // sit out the next trials, or a short --max-turn could leave them only in groups that thrash.
   unjudged: List<JobId> = [],
 }
   claim @knowledge.policy == @policy
@@ -139,6 +139,7 @@ pub fn Scheduler.observe(edit self, readings: [Reading]) -> List<Finding> {
   findings = @weigh(group, sample)
   proof rota.steps_join(old @rota, unweighed, @rota)
   if @turn.is_over(@policy) {
+    @note_unjudged_trial()
     @prepare_next_turn(@rota.unfinished())
     @rota.next_turn(@grouping.planned)
   }
@@ -218,6 +219,12 @@ fn Scheduler.finish(edit self, job: JobId) {
   }
 
   @rota.finish(job, @grouping.planned)
+}
+
+// A trial of all the jobs needs no rest, since it goes on in the next turn without a pause.
+fn Scheduler.note_unjudged_trial(edit self) {
+  group = @rota.running()
+  if @grouping.is_on_trial(group) and group != @rota.unfinished() { @unjudged.extend(group) }
 }
 
 fn Scheduler.prepare_next_turn(edit self, unfinished: [JobId]) {
