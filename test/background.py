@@ -10,10 +10,15 @@ from harness import *
 
 skip_unless_faults_are_real()
 
-keyboard, terminal = pty.openpty()
-start(["/bin/sh", "-i"], stdin=terminal, stdout=terminal, stderr=terminal, start_new_session=True,
-      preexec_fn=lambda: fcntl.ioctl(0, termios.TIOCSCTTY, 0))
 
+def start_shell():
+    keyboard, terminal = pty.openpty()
+    start(["/bin/sh", "-i"], stdin=terminal, stdout=terminal, stderr=terminal,
+          start_new_session=True, preexec_fn=lambda: fcntl.ioctl(0, termios.TIOCSCTTY, 0))
+    return keyboard
+
+
+keyboard = start_shell()
 command = shlex.join([os.environ["PROGRAM"], *QUICK, worker("a", 60, "b"), worker("b", 60, "a")])
 os.write(keyboard, f"stty tostop; {command} & echo $! > new; mv new turns.pid; fg\n".encode())
 turns, a, b = pid_of("turns"), pid_of("a"), pid_of("b")
@@ -27,3 +32,18 @@ for running, paused in (a, b), (b, a), (a, b):
 
 os.write(keyboard, b"fg\n")
 read_until(keyboard, "running job 2, with job 1 paused")
+
+# When another program in its pipeline writes, the kernel stops the whole pipeline.
+end_everything()
+keyboard = start_shell()
+named = "sh -c 'echo $$ > new; mv new turns.pid; exec \"$@\"' sh"
+os.write(keyboard, f"stty tostop; {named} {command} 2>&1 | cat\n".encode())
+turns, a, b = pid_of("turns"), pid_of("a"), pid_of("b")
+read_until(keyboard, "running job 1, with job 2 paused")
+
+os.write(keyboard, b"\x1a")
+wait_until("Ctrl-Z suspends it", lambda: is_paused(turns))
+os.write(keyboard, b"bg\n")
+wait_until("it's stopped with a job paused",
+           lambda: is_paused(turns) and (is_paused(a) or is_paused(b)))
+wait_until("every job runs meanwhile", lambda: is_running(a) and is_running(b), seconds=10)
