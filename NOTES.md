@@ -47,6 +47,8 @@
   tried with others in the next rotation.
 - Nor are the jobs of a trial that `--max-turn` ends before it's judged, unless no other job is waiting.
 - After Ctrl-Z, the current turn starts over, and its warmup is measured anew.
+- If the program is stopped any other way, the guardian resumes the jobs within about a second. That
+  time still counts toward the current turn, and the summary has the other jobs as paused during it.
 - A conflict is first retried after 4 rotations, and from then on after as long again as it has
   lasted. What a job does alone is remembered for 20 rotations, or 4 if it was idle.
 - Lines that standard error can't take yet are held back, in order. Progress is dropped while 1 MB is

@@ -20,9 +20,8 @@ doesn't prevent this, but warns of each such job at the start, even with `--quie
 
 **Ctrl-C resumes every job and quits. The jobs run on,** and the summary gives their pids. To end one
 that `turns` started, run `kill -- -PID`. If `turns` is killed or crashes, a small guardian process
-resumes the jobs. During Ctrl-Z, they all run. Output that nobody reads, as behind a pager or after
-Ctrl-S, holds up neither the turns nor the resuming. But `kill -STOP` on `turns` can't be caught, and
-leaves the paused jobs waiting until it's continued.
+resumes the jobs. While `turns` is stopped, by Ctrl-Z or any other way, they all run. Output that nobody
+reads, as behind a pager or after Ctrl-S, holds up neither the turns nor the resuming.
 
 | Option | Default | What it sets |
 |-|-|-|
@@ -111,7 +110,8 @@ jobs.
 - The guardian is told of a process before it's paused, and told to forget it only once it's resumed
   or gone, or the pause failed. A new guardian is told of all that are paused, or supervising fails.
 - The guardian reads each message as it was written, and resumes just the processes whose latest
-  message was to hold them. Getting messages down the pipe, and its ending with `turns`, are only tested.
+  message was to hold them. Getting messages down the pipe, and noticing that `turns` has ended or
+  been stopped, are only tested.
 - The code that runs the turns, up to its last resume, makes no call that writes to standard output
   or error. It only queues lines. That writing them holds nothing up is only tested.
 - The guardian writes nothing until it has sent its last resume.

@@ -2,7 +2,8 @@
 // kernel may well kill this program, which then gets no chance to clean up.
 //
 // The guardian reads "hold PID START" and "release PID START" from a pipe. The pipe ends however
-// this program does, and the guardian then resumes all that's still held.
+// this program does, and the guardian then resumes all that's still held. It also does that if it
+// finds this program stopped.
 import error
 import exec
 import io
@@ -16,6 +17,9 @@ pub const argument = "--be-guardian"
 
 // A guardian that reads nothing for this long after its pipe has filled is taken to be lost.
 const patience = 30s
+
+// Nothing tells a child that its parent has been stopped.
+const stop_check = 1s
 
 pub type Verb = hold | release
 pub data Message { verb: Verb, id: ProcessId }
@@ -70,7 +74,7 @@ pub fn serve() {
   claim never uses Log except [Log.line]
   claim never uses Stdout
 
-  // It resumes every process that's still held, and signals no other.
+  // In the end it resumes every process that's still held.
   claim if succeeds {
     any read_held(_) returned held {
       every id in held {
@@ -79,8 +83,11 @@ pub fn serve() {
     }
   }
 
-  claim before ProcessControl.signal_exact(pid, start_time, what) {
-    what == :cont and any read_held(_) returned held { held.has(ProcessId { start_time, pid }) }
+  // It signals no other, and none before the end unless it has found this program stopped.
+  claim before ProcessControl.signal_exact(_, _, what) { what == :cont }
+  claim never uses ProcessControl.signal_exact except [resume]
+  claim before resume(held, _) {
+    follows_messages(held) and (read_held returned _ or last is_parent_stopped returned true)
   }
 
   sockets.receive_signals([:term, :int, :hup, :quit], _ => {
@@ -94,6 +101,10 @@ pub fn serve() {
 fn resume(held: Set<ProcessId>, edit warnings: List<LogLine>) {
   claim every id in held {
     ProcessControl.signal_exact(id.pid, id.start_time, :cont) called
+  }
+
+  claim before ProcessControl.signal_exact(pid, start_time, what) {
+    what == :cont and held.has(ProcessId { start_time, pid })
   }
 
   for id in reverse held.keys().sorted() {
@@ -113,17 +124,37 @@ fn read_held(edit warnings: List<LogLine>) -> Set<ProcessId> {
   {
     var input = io.stdin()
     while input.read_line() is some(line) {
+      invariant follows_messages(held)
+
       message = parse(line)
       match message.verb {
         :hold => held.add(message.id)
         :release => _ = held.swap_remove(message.id)
       }
+
+      // This program pauses them again when it's continued, and so sends more messages.
+      if not held.is_empty() and is_stopped_before_more(edit input) { resume(held, edit warnings) }
     }
   } catch e {
     warnings.push("turns: {e}")
   }
 
   held
+}
+
+// Waits until there's more to read, or this program is found stopped.
+fn is_stopped_before_more(edit input: io.Reader) -> Bool {
+  while tasks.within(stop_check, () => input.fill(1) catch _ { 0 }) is :cut_short(0) {
+    if is_parent_stopped() { return true }
+  }
+
+  false
+}
+
+// A failure to look mustn't end the guardian, and it looks again soon.
+fn is_parent_stopped() -> Bool {
+  parent = processes.read_one(Process.identity().parent) catch _ { return false }
+  parent?.state == :stopped
 }
 
 // A process is held just if the latest message about it says so.

@@ -1,12 +1,16 @@
 import sockets { FakeSignals }
-import system { FakeStdin }
+import system { FakeDisk, FakeStdin }
 import unix { FakeProcess }
+import ./helpers { stat_line }
 
 with Process, ProcessControl = FakeProcess {
+  parent: 9,
   live_pids: [10, 11, 12],
   start_times: Map.of_pairs([(10, 100), (11, 110), (12, 120)]),
 },
   Signals = FakeSignals.new()
+
+with Fs, Disk, FileInfo, FileControl = FakeDisk.new()
 
 fn resumed() -> List<Int> {
   expect ProcessControl.sent_signals.all(sent => sent.what == :cont)
@@ -35,4 +39,13 @@ test "only a release takes a process off its list"
     with Stdin = FakeStdin.new("hold 10 100\nhol 10 100\n") {
   serve()
   expect resumed() == [10]
+}
+
+test "it resumes what's held once while this program is stopped, and stays on watch"
+    with Stdin = FakeStdin.new("hold 10 100\nhold 11 110\nrelease 11 110\n") {
+  (state, meanwhile) = each(("T", 1), ("S", 0))
+  Fs.files["/proc/9/stat"] = stat_line(9, "turns", state).into_bytes()
+  Stdin.after(1m, "hold 12 120\n")
+  serve()
+  expect resumed() == List.filled(meanwhile, 10) + [12, 10]
 }

@@ -109,6 +109,7 @@ pub fn Pauser.pause_only(edit self, wanted: [Snapshot]) {
   in_order = by_generation(wanted)
   for at, process in in_order {
     invariant every done in in_order[..at] { done.state != :active or was_sent(done.id, :stop) }
+    invariant every id in @held { (old @held).has(id) or was_paused(id) }
 
     // One that's stopped already may be someone else's to resume.
     if process.state != :active { continue }
@@ -135,6 +136,10 @@ fn by_generation(family: [Snapshot]) -> List<Snapshot> {
 // Keeps a parent that has been paused from learning that its children are about to be. A shell with
 // job control would go on to its next command, and `script` would stop itself for good.
 fn hide_pauses_from(parent: ProcessId) {
+  claim before ProcessControl.signal_exact(pid, start_time, what) {
+    what == :chld and ProcessId { start_time, pid } == parent
+  }
+
   // The kernel keeps only the first SIGCHLD that's waiting, so this one, which says nothing, takes
   // the place of the one that would say that a child has stopped.
   if wait_until_still(parent)?.reads_child_signal == true {
@@ -184,6 +189,7 @@ pub fn Pauser.resume_all(edit self) {
 
 fn Pauser.pause(edit self, id: ProcessId) {
   // A process is only paused once both this program and the guardian owe it a resume.
+  claim before ProcessControl.signal_exact(_, _, what) { what == :stop }
   claim before ProcessControl.signal_exact(pid, start_time, _) {
     pid == id.pid and start_time == id.start_time and Guardian.hold(_, id) returned _
   }
