@@ -36,3 +36,12 @@ turns.terminate()
 turns.wait(30)
 took, warming = map(float, re.search(r"took (\S+)s, of which (\S+)s", read("out")).groups())
 check("the summary's warmup is a part of its time", warming < took)
+
+# The next look is a second away.
+end_everything()
+turns = start_turns("--window=5s", "--max-turn=1m", worker("a", 60, "b"), worker("b", 60, "a"))
+second = pid_of("b")
+wait_until("the group is split", lambda: is_paused(second))
+turns.terminate()
+turns.wait(30)
+check("the summary has the turn that quitting cut short", "\n1 turn took " in read("out"))
