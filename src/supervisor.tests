@@ -4,6 +4,7 @@ import sim
 import sockets { FakeSignals }
 import system { FakeDisk }
 import unix { FakeProcess }
+import ./wording
 
 with Process, ProcessControl = FakeProcess { live_pids: [own_pid], own_pid }
 with Exec, Scripts = FakeExec.new(), Net = FakeStreams.new()
@@ -99,32 +100,32 @@ fn Computer.play(edit self, ticks: Int) -> List<List<Int>> {
 }
 
 // Supervises the jobs until `act` returns, and then quits. However that ends, nothing stays paused.
-fn supervise(act: fn(edit Computer)) {
+fn supervise(act: fn(edit Computer)) { _ = effect_of(act) }
+
+fn effect_of(act: fn(edit Computer)) -> Text {
   Exec.register("/proc/self/exe", Script { steps: [:read_to_end] })
   var computer = Computer.new()
-  (_, has_failed) = tasks.race(
+  (_, report) = tasks.race(
     () => {
       _ = tasks.sleep(tick / 2)  // The ticks come between the looks.
       act(edit computer)
     },
-    () => {
-      run_supervisor() catch _ { return true }
-      false
-    },
+    () => some(run_supervisor()) catch _ { none },
   )
 
   computer.take_signals()
   expect computer.paused() == []
-  if has_failed { fail error.other("supervising failed") }
+  report else fail error.other("supervising failed")
 }
 
 // Otherwise each call of a fake takes 2 ms, and a look takes about a tick.
 fn look_instantly() { sim.set_max_delay(0ms) }
 
-fn run_supervisor() {
+fn run_supervisor() -> Text {
   var supervisor = Supervisor.new(quick, Progress.new(true))
   supervisor.attach(roots)
   supervisor.run([])
+  supervisor.effect.report()
 }
 
 test "jobs that thrash together then run alone, in order, for a turn each" {
@@ -133,6 +134,21 @@ test "jobs that thrash together then run alone, in order, for a turn each" {
     stretches = computer.play(33).chunks_by(group => group).map(run => (run[0], run.size))
     expect stretches == [([100, 200, 300], 7), ([100], 13), ([200], 10), ([300], 3)]
   })
+}
+
+test "whenever it quits, the summary has every turn so far, and all of their time" {
+  look_instantly()
+  ticks = each(1..40)
+  report = effect_of((edit computer) => { _ = computer.play(ticks) })
+
+  // The turns begin after these ticks, and it quits half a tick after the last.
+  turns = [7, 20, 30].count(start => start <= ticks)
+  if turns == 0 {
+    expect report == "No job was paused.\n"
+  } else {
+    time = wording.clock_time(tick * (ticks - 7))
+    expect report.contains("\n{turns.with_noun("turn", "turns")} took {time},")
+  }
 }
 
 test "a failure to read the process table resumes every job" {
