@@ -32,7 +32,7 @@ pub fn Effect.record_turn(edit self) { @turns += 1 }
 pub fn Effect.record_warmup(edit self, cost: Duration) { @warmup_cost += cost }
 
 pub fn Effect.report(self) -> Text {
-  if @taking_turns.time == 0s { return "No job was paused.\n" }
+  if @turns == 0 { return "No job was paused.\n" }
 
   var rows: List<List<Text>> = [["", "useful CPU", "major faults/s"]]
   for jobs, finding in @latest {

@@ -33,6 +33,7 @@ test "no gain is claimed without a proved conflict and a pace to compare with" {
   expect effect.report() == "No job was paused.\n"
 
   _ = effect.record_finding(found(:suspected, [0, 1], 0, 200))
+  effect.record_turn()
   effect.record_taking_turns(second(100, 0))
   expect effect.report().ends_with("No conflict was proved.\n")
 

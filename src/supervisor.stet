@@ -121,7 +121,9 @@ fn Supervisor.rotate(edit self, suspensions: sockets.SignalQueue) {
     if signal is some(:tstp) { @suspend(edit scheduler) }
   }
 
-  _ = as_cleanup(() => @look())  // The summary should cover the time up to quitting.
+  // The summary should cover the time up to quitting.
+  readings = as_cleanup(() => @look())
+  if scheduler.is_taking_turns() { @effect.record_taking_turns(all_used(readings)) }
 }
 
 // Handles Ctrl-Z. Nobody can hand out turns while this program is stopped, so every job runs.
@@ -187,14 +189,17 @@ fn Supervisor.step(edit self, edit scheduler: Scheduler) {
   @allow_only(scheduler.rota.running())
 
   if was_taking_turns {
-    @effect.record_taking_turns(usage.combined(readings.map(reading => reading.usage)))
+    @effect.record_taking_turns(all_used(readings))
 
     // Warmup is added look by look, since a split turn may have begun before any job was paused.
-    if scheduler.turn.is_new() {
-      @effect.record_turn()
-    } else {
+    if not scheduler.turn.is_new() {
       @effect.record_warmup(scheduler.turn.warmup_cost - warmup_cost)
     }
+  }
+
+  // A turn is counted as it begins, since quitting may cut it short.
+  if scheduler.is_taking_turns() and (scheduler.turn.is_new() or not was_taking_turns) {
+    @effect.record_turn()
   }
 
   for finding in findings {
@@ -202,6 +207,10 @@ fn Supervisor.step(edit self, edit scheduler: Scheduler) {
   }
 
   if has_changed { @progress.switched(scheduler.rota) }
+}
+
+fn all_used(readings: [Reading]) -> usage.Usage {
+  usage.combined(readings.map(reading => reading.usage))
 }
 
 fn Supervisor.look(edit self) -> List<Reading> {
