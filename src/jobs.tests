@@ -87,3 +87,9 @@ test "a job inside another keeps its own descendants, and what came before isn't
   expect faults(edit jobs, running) == 0
   expect jobs[0].pids() == [10, 13] and jobs[1].pids() == [11, 12]
 }
+
+test "a job isn't credited with the work of a job inside it, when it reaps that" {
+  running = [process(10, 2), process(11, 10, faults: 900)]
+  var jobs = of_processes(running, Map.of(running, found => (found.id.pid, found)))
+  expect faults(edit jobs, [process(10, 2, reaped: 900)]) == 0
+}
