@@ -93,3 +93,36 @@ test "a job isn't credited with the work of a job inside it, when it reaps that"
   var jobs = of_processes(running, Map.of(running, found => (found.id.pid, found)))
   expect faults(edit jobs, [process(10, 2, reaped: 900)]) == 0
 }
+
+type Faults = Int where 0 <= it <= 1000
+type Ending = reaped_at_once | zombie_at_first | with_its_parent
+data Link { is_root: Bool, earlier: Faults, later: Faults, ending: Ending }
+type Chain = List<Link> where 1 <= it.size <= 5
+
+fn total_faults(edit jobs: List<Job>, processes: [Snapshot]) -> Int {
+  readings = refresh(edit jobs, Map.of(processes, found => (found.id.pid, found)), 1s)
+  readings.sum(reading => reading.usage.major_faults)
+}
+
+// Each process is the child of the one before, and they end from the youngest up.
+test "however jobs are nested, each fault since the start counts once" (chain: Chain) {
+  var running =
+    List.filled_by(chain.size, at => process(10 + at, 9 + at, faults: chain[at].earlier))
+  roots = running.filter(found => found.id.pid == 10 or chain[found.id.pid - 10].is_root)
+  var jobs = of_processes(roots, Map.of(running, found => (found.id.pid, found)))
+  for at, link in chain { running[at].own.major_faults += link.later }
+
+  var counted = total_faults(edit jobs, running)
+  for at in reverse 1..chain.size {
+    if chain[at].ending == :zombie_at_first {
+      running[at].state = :exited
+      for _ in 0..2 { counted += total_faults(edit jobs, running) }
+    }
+
+    child = running.remove(at)
+    running[at - 1].reaped = child.own.plus(child.reaped)
+    if chain[at].ending != :with_its_parent { counted += total_faults(edit jobs, running) }
+  }
+
+  expect counted + total_faults(edit jobs, running) == chain.sum(link => link.later)
+}
