@@ -44,9 +44,34 @@ pub fn refresh(edit jobs: List<Job>, table: Table, time: Duration) -> List<Readi
   }
 
   found = members_by_job(jobs, table)
+  inherited = inheritances(jobs, found)
   var readings = List<Reading>()
-  for at, members in take found { readings.push(jobs[at].update(members, time)) }
+  for at, members in take found { readings.push(jobs[at].update(members, inherited[at], time)) }
   readings
+}
+
+// A process's totals pass to its nearest ancestor that's left, which may be in a job around its
+// own. Returns, for each job, what was last seen of the processes whose totals now come to it.
+fn inheritances(jobs: [Job], found: [List<Snapshot>]) -> List<List<Snapshot>> {
+  var job_of = Map<Int, JobId>(), departed = Map<Int, Snapshot>()
+  for at, members in found {
+    for member in members { job_of[member.id.pid] = at }
+  }
+
+  for at, job in jobs {
+    for member in job.members {
+      if job_of.get(member.id.pid) != at { departed[member.id.pid] = member }
+    }
+  }
+
+  var inherited = List.filled(jobs.size, List<Snapshot>())
+  for _, process in departed {
+    var ancestor = process.parent
+    for _ in 0..departed.size { ancestor = departed.get(ancestor)?.parent else break }
+    if job_of.get(ancestor) is some(heir) { inherited[heir].push(process) }
+  }
+
+  inherited
 }
 
 pub spec fn are_apart(jobs: [Job]) -> Bool {
@@ -178,11 +203,19 @@ fn owners(jobs: [Job], table: Table) -> Map<Int, JobId> {
   owners
 }
 
-fn Job.update(edit self, take members: List<Snapshot>, time: Duration) -> Reading {
+// What's `inherited` has been counted already, by this job or another.
+fn Job.update(
+  edit self,
+  take members: List<Snapshot>,
+  inherited: [Snapshot],
+  time: Duration,
+) -> Reading {
   claim describes(result, old self, self, time) and @members == old members
 
   has_resumed = has_resumed_since(@members, members)
   var earlier = Map.of(@members, member => (member.id, member))
+  for process in inherited { earlier[process.id] = process }
+
   var own = Counters {}, reaped = Counters {}
   for member in members {
     before = earlier.swap_remove(member.id) else Snapshot { id: member.id }
