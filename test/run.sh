@@ -32,6 +32,10 @@ expect_exit 2 --pid $$ 'touch started'
 expect_line err 'runs inside it'
 test ! -e started
 
+# A command gets the descriptors that it would from the shell.
+expect_exit 0 'echo passed >&3' 3> third
+expect_line third '^passed$'
+
 # A job lasts until the work that it left in the background is over.
 expect_exit 0 '(sleep 0.5; touch late) &'
 test -e late
