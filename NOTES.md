@@ -20,8 +20,8 @@
 ## Other rules
 - Quitting leaves the jobs running, even those that this program started.
 - Jobs are numbered from 1, with those from `--pid` first.
-- A command runs under /bin/sh in a session of its own. It shares this program's output, but has no
-  input or terminal, so it can't ask questions.
+- A command runs under /bin/sh in a session of its own. It shares this program's output and any
+  extra descriptors, but has no input or terminal, so it can't ask questions.
 - A job has finished when its last process has, including any that it left in the background. Its
   result is its shell's. A job from `--pid` has only "ended", and doesn't affect the exit code.
 - A process isn't followed if it loses its parent before it's first seen, unless it's in a command's

@@ -6,7 +6,13 @@ import ./summary { Outcome }
 // The command gets a session of its own. So it doesn't get this program's Ctrl-C, and the kernel
 // doesn't hang up on it if this program dies while it's paused.
 pub fn start(command_line: Str) -> exec.ChildId {
-  options = exec.Start { output: :inherit, error: :inherit, group: :new_session }
+  options = exec.Start {
+    output: :inherit,
+    error: :inherit,
+    passes_inherited_fds: true,
+    group: :new_session,
+  }
+
   match exec.start_detached(exec.any_program("/bin/sh", ["-c", "--", command_line]), options) {
     :started(child) => child
     :not_runnable => fail error.other("can't run /bin/sh")
