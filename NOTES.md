@@ -1,9 +1,16 @@
 # Notes
 
 ## Open questions
-- Does rule 7 cover a turn that's only long because its group hasn't been judged yet? A job whose
-  processes keep being stopped and resumed, as under `cpulimit`, keeps its turn until `--max-turn`, and so
-  can outlast a job with a costlier warmup. It's taken not to: no turn is shorter than it has earned.
+- Should a job that keeps being stopped and resumed, as under `cpulimit`, be left out of judgments?
+  Today each of its resumes restarts the warmup for its whole group. So that group is never judged,
+  and its other jobs can thrash unnoticed. It also keeps its turn until `--max-turn`, and so can
+  outlast a costlier warmup. Rule 3 is taken to come first, and rule 7 not to cover that.
+- Should `--pid` refuse a shell's foreground command, or warn of it? Today the shell sees it stop at the
+  first pause, and goes on to any next command while it's unfinished. Only the README warns of that.
+- Should `--max-turn` give way, or bring a warning, when a job's own warmup is longer? Today it's kept
+  without a word, and such jobs spend their turns on fetching pages, and get almost nothing done.
+- Should a `--pid` job that leads its own session include the whole session, as a command does? Today
+  a process that's orphaned before it's first seen is left out, and the job may be called ended early.
 
 ## Rules that must always hold
 1. While any job is unfinished, at least one is allowed to run, even if nobody reads the output.

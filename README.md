@@ -18,10 +18,14 @@ processes that it starts.
 Linux then sends it SIGHUP. Keep that shell open, or start the job under `nohup` or `setsid`. `turns`
 doesn't prevent this, but warns of each such job at the start, even with `--quiet`.
 
+**A shell sees its foreground command stop when that's given to `--pid`,** and goes on to the next one, as
+in `make-books; upload-books`. Give `turns` that shell's pid, or the whole line as a command.
+
 **Ctrl-C resumes every job and quits. The jobs run on,** and the summary gives their pids. To end one
 that `turns` started, run `kill -- -PID`. If `turns` is killed or crashes, a small guardian process
-resumes the jobs. While `turns` is stopped, by Ctrl-Z or any other way, they all run. Output that nobody
-reads, as behind a pager or after Ctrl-S, holds up neither the turns nor the resuming.
+resumes the jobs, unless it's killed at the same time. While `turns` is stopped, by Ctrl-Z or any other
+way, they all run. Output that nobody reads, as behind a pager or after Ctrl-S, holds up neither the
+turns nor the resuming.
 
 | Option | Default | What it sets |
 |-|-|-|
@@ -71,17 +75,18 @@ jobs.
 
 **Somebody runs, and only the others are paused**
 - After each round of the main loop, a job with a live process has the turn, unless all have finished.
+  That process may be idle, or stopped by someone else.
 - A round that doesn't fail sends a pause to just the other jobs' processes that it saw running. It
   leaves no process of a running job paused by `turns`, unless the system refused to resume it. Its
   resumes come before its pauses.
 - A process is only in a job if it was before, is in the job's session, or is the child of a member.
-  None is in two jobs. That every such process is found is only tested.
+  None is in two jobs. That every such process is found, and kept, is only tested.
 - The only signals that `turns` sends to a process by its pid are those that pause and resume, and a
   SIGCHLD to one that it has paused. It only resumes what it paused.
 
 **Every job gets a turn**
 - A rotation can't end until every unfinished job has had a turn in it, and a job that has had its
-  turn waits for the next. A job is only dropped once all of its known processes have exited.
+  turn waits for the next. A job is only dropped at a look that finds no live process in it.
 - The next turn starts at the first look that finds this one over, or all of its jobs finished, and
   never sooner.
 
@@ -120,8 +125,9 @@ jobs.
 - Reading /proc, counting each job's faults and time, and the rate that makes a look "faulting".
 - That looks come on time, and that the loop goes on until every job has finished. The whole loop runs
   on a fake machine whose processes fork, exit and are resumed by hand (src/supervisor.tests).
-- Finding the right groups, bringing jobs that run well back together, and finishing in good time, on
-  a model of a laptop with a slow disk (src/laptop.tests).
+- That thrashing is noticed at all, that the right groups are found, that jobs which run well are
+  brought back together, and that turns get work done. These are tried on a model of a laptop with a
+  slow disk (src/laptop.tests).
 - That a job's processes don't notice each other's pauses.
 - The summary's numbers, and the exit codes.
 - That real processes obey. The scripts in test/ use real signals and major faults, and also check
