@@ -18,8 +18,8 @@ processes that it starts.
 Linux then sends it SIGHUP. Keep that shell open, or start the job under `nohup` or `setsid`. `turns`
 doesn't prevent this, but warns of each such job at the start, even with `--quiet`.
 
-**A shell sees its foreground command stop when that's given to `--pid`,** and goes on to the next one, as
-in `make-books; upload-books`. Give `turns` that shell's pid, or the whole line as a command.
+**A shell sees its foreground command stop when that's given to `--pid`,** and goes on to the next one,
+as in `make-books; upload-books`. Give `turns` that shell's pid, or the whole line as a command.
 
 **Ctrl-C resumes every job and quits. The jobs run on,** and the summary gives their pids. To end one
 that `turns` started, run `kill -- -PID`. If `turns` is killed or crashes, a small guardian process
