@@ -4,7 +4,7 @@
 
 It computes over a mapped file, and drops the file's pages whenever a rival has just run, as the
 kernel would if they didn't both fit. So beside a rival it mostly waits for the disk. If WARMUP is set,
-it also spends that many seconds after each resume on fetching pages that stay.
+it also spends that many seconds after each resume on fetching pages, which stay unless STAYS is 0.
 """
 import mmap
 import os
@@ -15,6 +15,7 @@ import time
 
 PAGES = 8
 WARMUP = float(os.environ.get("WARMUP", 0))
+STAYS = os.environ.get("STAYS") != "0"
 
 name, cpu_seconds, *rivals = sys.argv[1:]
 file = os.open(f"{name}.pages", os.O_RDWR | os.O_CREAT)
@@ -53,7 +54,8 @@ while resource.getrusage(resource.RUSAGE_SELF).ru_utime < float(cpu_seconds):
         sys.exit(1)
     if resumes and time.monotonic() < resumes[-1] + WARMUP:
         fetch_pages()
-        kept.append(b"x" * 64 * mmap.PAGESIZE)
+        if STAYS:
+            kept.append(b"x" * 64 * mmap.PAGESIZE)
     elif any(is_running(rival) for rival in rivals):
         fetch_pages()
     else:
