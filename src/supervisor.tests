@@ -16,6 +16,7 @@ const tick = 100ms
 // A job's pids are in the same hundred as its root's.
 const roots = [100, 200, 300]
 const stopped_by_hand = 299
+const limited = 298  // It's too small to push anyone's pages out.
 const bystander = 400
 const own_pid = 500
 
@@ -77,7 +78,7 @@ fn Computer.paused(self) -> List<Int> {
 }
 
 fn Computer.running_jobs(self) -> List<Int> {
-  roots.filter(root => @pids_of(root).any(pid => not @tasks[pid].is_stopped))
+  roots.filter(root => @pids_of(root).any(pid => pid != limited and not @tasks[pid].is_stopped))
 }
 
 // Returns the jobs that ran in each tick.
@@ -239,5 +240,42 @@ test "every job gets its turn, even if things happen in the middle of a look" (e
 
     ran = computer.play(70).flatten()  // This is over two of the longest turns.
     expect roots.all(root => ran.has(root) or computer.pids_of(root) == [])
+  })
+}
+
+type Stretch = Int where 1 <= it <= 8
+data Limiter { starts_at: Ticks, stops_for: Stretch, runs_for: Stretch, is_in_the_job: Bool }
+
+// Stops and resumes a process of the second job. From outside, it does so even during a pause.
+fn Computer.play_limited(edit self, ticks: Int, limiter: Limiter) -> List<List<Int>> {
+  @tasks[limited] = Task { parent: 200 }
+  var groups = List<List<Int>>(), clock = -limiter.starts_at
+  for _ in 0..ticks {
+    if not (limiter.is_in_the_job and @tasks[200].is_stopped) {
+      phase = clock % (limiter.stops_for + limiter.runs_for)
+      if clock >= 0 and phase == 0 { @tasks[limited].is_stopped = true }
+      if phase == limiter.stops_for { @tasks[limited].is_stopped = false }
+      clock += 1
+    }
+
+    groups.append(@play(1))
+  }
+
+  @end([limited])
+  groups
+}
+
+test "however a job is stopped and resumed, each group is judged and gives up its turn" (
+  limiter: Limiter,
+) {
+  look_instantly()
+  supervise((edit computer) => {
+    stretches = computer.play_limited(75, limiter).chunks_by(group => group)
+    expect stretches.first_items(4).map(run => run[0]) == [[100, 200, 300], [100], [200], [300]]
+
+    // A warmup and a window take 7 ticks, after the look that sees a resume. One resume may put
+    // them off. The first job alone has earned a longer turn, by its faults in the first warmup.
+    expect stretches[0].size <= 2 * 7
+    expect stretches[2].size <= 2 * (1 + 7) and stretches[3].size <= 2 * (1 + 7)
   })
 }
