@@ -1,10 +1,6 @@
 # Notes
 
 ## Open questions
-- Should a job that keeps being stopped and resumed, as under `cpulimit`, be left out of judgments?
-  Today each of its resumes restarts the warmup for its whole group. So that group is never judged,
-  and its other jobs can thrash unnoticed. It also keeps its turn until `--max-turn`, and so can
-  outlast a costlier warmup. Rule 3 is taken to come first, and rule 7 not to cover that.
 - Should `--pid` refuse a shell's foreground command, or warn of it? Today the shell sees it stop at the
   first pause, and goes on to any next command while it's unfinished. Only the README warns of that.
 - Should `--max-turn` give way, or bring a warning, when a job's own warmup is longer? Today it's kept
@@ -15,7 +11,8 @@
 ## Rules that must always hold
 1. While any job is unfinished, at least one is allowed to run, even if nobody reads the output.
 2. Every unfinished job gets a turn in each rotation.
-3. Faults just after a job resumes are warmup, and never prove a conflict.
+3. A job's own faults just after it resumes never prove a conflict, whoever resumed it. Nor do the
+   other jobs' faults at that time, unless the resumed job is restless (see README.md).
 4. Quitting resumes everything that this program paused, however it's made to quit, and without
    waiting for a reader.
 5. Only the jobs' own processes are paused, none is ever ended, and one that someone else stopped is
@@ -23,6 +20,8 @@
    it, unless it ignores SIGHUP or leads its own session. The user is warned of that at the start.
 6. Jobs that run well together aren't kept apart.
 7. A costlier warmup never gets a shorter turn, even where its group was split.
+8. A job that keeps being stopped and resumed can't keep the others from being judged, or hold its
+   turn until `--max-turn` by that alone.
 
 ## Other rules
 - Quitting leaves the jobs running, even those that this program started.
@@ -48,7 +47,11 @@
 - A group that's idle for a whole window gives up its turn, even before `--min-turn`, since it may be
   waiting for a paused job. So does a group that's found to thrash.
 - A turn goes on until its group has been judged on one whole window, up to `--max-turn`. Each resume
-  of any job's process puts that off, however cheap the warmup was.
+  of a job that isn't restless puts that off, however cheap the warmup was.
+- The resume that makes a job restless is the first that doesn't restart the warmup. The guardian's
+  resumes count as someone else's, and those that begin a turn don't.
+- A job stays restless through a split, but not through Ctrl-Z. What it does alone meanwhile isn't
+  remembered, and proves no earlier suspicion. Pages that it fetches and keeps are still warmup.
 - Jobs that run on after a split are in the same turn, for `--min-turn`, `--max-turn` and the
   summary's count. If `--max-turn` ends it before they've been judged by themselves, they aren't
   tried with others in the next rotation.

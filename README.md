@@ -67,6 +67,11 @@ After a line for each job, the summary is like this. 100% is one processor.
    retried now and then, since jobs change.
 5. A turn lasts ten times as long as its warmup took, between `--min-turn` and `--max-turn`. If its
    group is split, the jobs that run on keep the turn, and the warmups before and after both count.
+6. When someone else resumes a job's process, the running group's warmup restarts. If they resume that
+   job again before the group is next judged, as `cpulimit` does, the job is *restless* until the turn
+   ends, whether it's running or paused. Its resumes then restart nothing, and its own faults are no
+   evidence, though other jobs' faults can prove a conflict with it. **So thrashing that shows only in
+   a restless job isn't noticed.**
 
 ## What's proved
 The proofs start from what a look at /proc found, and stop at the signals that are sent. The system may
@@ -93,12 +98,15 @@ jobs.
 **Warmup proves nothing**
 - A process that was stopped at one look, and isn't at the next, counts as a resume. One that someone
   else both stops and resumes between two looks isn't noticed.
-- The warmup's clock starts anew at each such resume, each split, each change of turn, including one
-  after a job finishes, and after Ctrl-Z.
-- A look that sees a resume, or begins in the first `--warmup` on that clock, teaches it nothing and
-  splits no group, and isn't kept for a later judgment. The same goes for a faulting look whose
+- A job is restless just from when someone else has resumed it twice in a turn, with no judgment
+  between, to that turn's end. Telling `turns`' own resumes from the others' is partly only tested.
+- The warmup's clock starts anew at each resume of a job that isn't restless, each split, each change
+  of turn, including one after a job finishes, and after Ctrl-Z. A restless job's resume isn't counted.
+- A look that sees such a resume, or begins in the first `--warmup` on that clock, teaches it nothing
+  and splits no group, and isn't kept for a later judgment. The same goes for a faulting look whose
   fetched pages all add to the most that the group has held.
-- A group is only split if one of its jobs was faulting over a whole window after that.
+- A group is only split if one of its jobs that isn't restless was faulting over a whole window after
+  that. What a job did in a window in which it was restless never proves a conflict.
 
 **Turns grow with their warmup**
 - A warmup's cost is the time of its faulting looks, until the group is first judged. A split keeps
@@ -106,7 +114,7 @@ jobs.
 - A turn is over at `--max-turn`, when a whole window shows that its group is idle, or once the group
   has been judged and has had both `--min-turn` and ten times that cost. It's over at no other time.
 - So a busy turn with a costlier warmup never ends before a cheaper one does, unless the cheaper one's
-  group is still waiting to be judged, as when resumes keep restarting its warmup.
+  group is still waiting to be judged, as when a resume has restarted its warmup.
 
 **Quitting resumes everything**
 - Whether supervising returns or fails, every pause that worked is followed by a resume. Everything
@@ -128,6 +136,7 @@ jobs.
 - That thrashing is noticed at all, that the right groups are found, that jobs which run well are
   brought back together, and that turns get work done. These are tried on a model of a laptop with a
   slow disk (src/laptop.tests).
+- That a group with a restless job is judged in good time, and gives up its turn.
 - That a job's processes don't notice each other's pauses.
 - The summary's numbers, and the exit codes.
 - That real processes obey. The scripts in test/ use real signals and major faults, and also check

@@ -13,7 +13,12 @@ const idle_baseline_lasts = 4  // It says little about what the job will do once
 const ideal = Usage { time: 1s, useful_cpu: 1s }
 
 // What each job of a group did in one window.
-pub type Window = Map<JobId, Usage>
+pub data Window {
+  usages: Map<JobId, Usage>,
+  restless: Set<JobId> = Set(),  // Their faults may all be warmup, so they're no evidence.
+}
+
+pub fn Window.jobs(self) -> List<JobId> { @usages.keys() }
 
 data Baseline { alone: Usage, expires: Int }
 data Conflict { jobs: List<JobId>, first_proved: Int, retry_at: Int }
@@ -48,19 +53,25 @@ pub fn Knowledge.note_alone(edit self, job: JobId, alone: Usage) {
 
 pub fn Knowledge.is_suspect(self, window: Window) -> Bool {
   claim if result {
-    any _, together in window { together.is_faulting(@policy) }
+    any job, together in window.usages {
+      not window.restless.has(job) and together.is_faulting(@policy)
+    }
   }
 
-  window.any((job, together) => {
-    is_crowded_out(together, @baselines.get(job)?.alone else ideal, window.size, @policy)
+  window.usages.any((job, together) => {
+    alone = @baselines.get(job)?.alone else ideal
+    not window.restless.has(job) and is_crowded_out(together, alone, window.usages.size, @policy)
   })
 }
 
 // Whether what `job` does alone proves that it was the group that slowed it in this window.
 pub fn Knowledge.is_proved_by(self, window: Window, job: JobId) -> Bool {
-  together = window.get(job) else return false
+  claim if window.restless.has(job) { not result }
+
+  if window.restless.has(job) { return false }
+  together = window.usages.get(job) else return false
   baseline = @baselines.get(job) else return false
-  is_crowded_out(together, baseline.alone, window.size, @policy)
+  is_crowded_out(together, baseline.alone, window.usages.size, @policy)
 }
 
 // Whether a job fetches far more pages for its work than it does alone, and so gets clearly less

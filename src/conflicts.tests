@@ -17,7 +17,9 @@ test crowds_out_one_of_two {
   (100, 50), (400, 0) => true   // It has four threads.
 }
 
-fn thrashing_pair() -> Window { Map.of_pairs([(0, second(2, 50)), (1, second(100, 0))]) }
+fn thrashing_pair() -> Window {
+  Window { usages: Map.of_pairs([(0, second(2, 50)), (1, second(100, 0))]) }
+}
 
 test "a suspicion is only proved by a job that does better alone" {
   var knowledge = Knowledge.new(usual)
@@ -28,6 +30,15 @@ test "a suspicion is only proved by a job that does better alone" {
   knowledge.note_alone(1, second(100, 0))
   expect knowledge.is_proved_by(thrashing_pair(), 0)
   expect not knowledge.is_proved_by(thrashing_pair(), 1)
+}
+
+test "a restless job's faults are no evidence, but another's count against it" {
+  var knowledge = Knowledge.new(usual)
+  knowledge.note_alone(0, second(100, 0))
+  restless = each(0, 1)
+  window = Window { ..thrashing_pair(), restless: Set.of([restless]) }
+  expect knowledge.is_suspect(window) == (restless == 1)
+  expect knowledge.is_proved_by(window, 0) == (restless == 1)
 }
 
 // Counts the rotations that start before the condition holds.

@@ -34,9 +34,15 @@ pub fn Job.eldest(self) -> ProcessId? {
 }
 
 // Brings every job up to date with the table, and returns what each did in the time that's passed.
-pub fn refresh(edit jobs: List<Job>, table: Table, time: Duration) -> List<Reading> {
+// `released` has the processes that this program has resumed in that time.
+pub fn refresh(
+  edit jobs: List<Job>,
+  table: Table,
+  time: Duration,
+  released: Set<ProcessId> = Set(),
+) -> List<Reading> {
   claim jobs.size == old jobs.size and result.size == jobs.size
-  claim every at, reading in result { describes(reading, (old jobs)[at], jobs[at], time) }
+  claim every at, reading in result { describes(reading, (old jobs)[at], jobs[at], time, released) }
 
   // No stranger is taken into a job, and no process is in two.
   claim if processes.is_keyed_by_pid(table) {
@@ -46,7 +52,10 @@ pub fn refresh(edit jobs: List<Job>, table: Table, time: Duration) -> List<Readi
   found = members_by_job(jobs, table)
   inherited = inheritances(jobs, found)
   var readings = List<Reading>()
-  for at, members in take found { readings.push(jobs[at].update(members, inherited[at], time)) }
+  for at, members in take found {
+    readings.push(jobs[at].update(members, inherited[at], time, released))
+  }
+
   readings
 }
 
@@ -100,18 +109,25 @@ spec fn Job.recognizes(self, process: Snapshot) -> Bool {
     and (@session == process.session or any member in @members { member.id == process.id })
 }
 
-// A reading covers the whole time, reports a member that's no longer stopped, and calls the job
-// finished only once all of its members have exited.
-spec fn describes(reading: Reading, before: Job, after: Job, time: Duration) -> Bool {
+// A reading covers the whole time, reports a member that's no longer stopped and whether this
+// program resumed it, and calls the job finished only once all of its members have exited.
+spec fn describes(
+  reading: Reading,
+  before: Job,
+  after: Job,
+  time: Duration,
+  released: Set<ProcessId>,
+) -> Bool {
   reading.usage.time == time
     and reading.has_finished == after.members.all(member => member.state == :exited)
-    and reading.has_resumed == shows_resume(before.members, after.members)
+    and reading.has_resumed == (any now in after.members { has_resumed(now, before.members) })
+    and reading.was_disturbed == any now in after.members {
+      has_resumed(now, before.members) and not released.has(now.id)
+    }
 }
 
-spec fn shows_resume(earlier: [Snapshot], later: [Snapshot]) -> Bool {
-  any now in later {
-    now.state != :stopped and any was in earlier { was.id == now.id and was.state == :stopped }
-  }
+spec fn has_resumed(now: Snapshot, earlier: [Snapshot]) -> Bool {
+  now.state != :stopped and any was in earlier { was.id == now.id and was.state == :stopped }
 }
 
 fn members_by_job(jobs: [Job], table: Table) -> List<List<Snapshot>> {
@@ -209,10 +225,11 @@ fn Job.update(
   take members: List<Snapshot>,
   inherited: [Snapshot],
   time: Duration,
+  released: Set<ProcessId>,
 ) -> Reading {
-  claim describes(result, old self, self, time) and @members == old members
+  claim describes(result, old self, self, time, released) and @members == old members
 
-  has_resumed = has_resumed_since(@members, members)
+  resumed = resumed_since(@members, members)
   var earlier = Map.of(@members, member => (member.id, member))
   for process in inherited { earlier[process.id] = process }
 
@@ -234,16 +251,19 @@ fn Job.update(
       major_faults: done.major_faults,
     },
     resident_pages: @members.sum(member => member.resident_pages),
-    has_resumed,
+    has_resumed: not resumed.is_empty(),
+    was_disturbed: resumed.any(member => not released.has(member.id)),
     has_finished: @has_finished,
   }
 }
 
-fn has_resumed_since(earlier: [Snapshot], members: [Snapshot]) -> Bool {
-  claim result == shows_resume(earlier, members)
+fn resumed_since(earlier: [Snapshot], members: [Snapshot]) -> List<Snapshot> {
+  claim every now: Snapshot {
+    result.has(now) == (members.has(now) and has_resumed(now, earlier))
+  }
 
   stopped = Set.of(earlier.filter(member => member.state == :stopped).map(member => member.id))
-  members.any(member => member.state != :stopped and stopped.has(member.id))
+  members.filter(member => member.state != :stopped and stopped.has(member.id))
 }
 
 // A parent's totals jump by a child's whole life when it reaps it, which is how children that live

@@ -76,6 +76,17 @@ test "a resume is noticed once, whoever caused it" {
   expect not look(edit jobs, [running]).has_resumed
 }
 
+test "a job is disturbed unless this program made every one of its resumes" {
+  running = [process(10, 2, session: 10), process(11, 10, session: 10)]
+  var jobs: List<Job> = [Job.of_session(10)]
+  _ = look(edit jobs, running.map(found => Snapshot { ..found, state: :stopped }))
+
+  own = each(0..=2)
+  released = Set.of(running[..own].map(found => found.id))
+  reading = refresh(edit jobs, Map.of(running, found => (found.id.pid, found)), 1s, released)[0]
+  expect reading.has_resumed and reading.was_disturbed == (own < 2)
+}
+
 test "a job inside another keeps its own descendants, and what came before isn't counted" {
   running = [
     process(10, 2, faults: 900),

@@ -14,6 +14,7 @@ pub data Reading {
   usage: Usage,
   resident_pages: Int = 0,
   has_resumed: Bool = false,
+  was_disturbed: Bool = false,  // whether such a resume was someone else's doing
   has_finished: Bool = false,
 }
 
@@ -95,29 +96,41 @@ pub fn Scheduler.observe(edit self, readings: [Reading]) -> List<Finding> {
   // Every change of turn starts the clocks anew, including one after a job finishes.
   claim rota.is_same_turn(old @rota, @rota) or @turn.is_fresh()
 
-  // So does a resume of any job, for the warmup's clock.
-  claim if has_survivor(old @rota, readings) and saw_resume(readings) { @turn.since_resume == 0s }
+  // So does a resume of any job that isn't restless, for the warmup's clock.
+  claim if has_survivor(old @rota, readings) and saw_resume(old @turn, readings) {
+    @turn.since_resume == 0s
+  }
 
-  // A look that sees a resume, or begins within --warmup of one, teaches nothing, now or later.
-  claim if saw_resume(readings) or (old @turn).since_resume < (old @policy).warmup {
+  // A look that sees such a resume, or begins within --warmup of one, teaches nothing, now or
+  // later.
+  claim if saw_resume(old @turn, readings) or (old @turn).since_resume < (old @policy).warmup {
     result.is_empty()
       and @has_learned_nothing_since(old self)
       and (@turn.evidence.is_empty() or not (old @rota).standings.has(:running))
   }
 
   claim before Rota.split_turn(_, _) {
-    not saw_resume(readings) and (old @turn).since_resume >= (old @policy).warmup
+    not saw_resume(old @turn, readings) and (old @turn).since_resume >= (old @policy).warmup
   }
 
   // What's weighed is the readings of just the jobs that ran on, in the turn that they had.
   claim Scheduler.weigh.calls.size <= 1
   claim before Scheduler.weigh(unweighed, group, sample) {
     unweighed.turn.is_as_far_on_as(old @turn)
-      and sample.saw_resume == saw_resume(readings)
+      and sample.saw_resume == saw_resume(old @turn, readings)
       and rota.is_ascending(group)
       and (every job: JobId { group.has(job) == is_survivor(job, old @rota, readings) })
       and sample.usages == group.map(job => readings[job].usage)
       and sample.resident_pages == group.sum(job => readings[job].resident_pages)
+  }
+
+  // Just the jobs that someone else has resumed twice with no judgment between are restless.
+  claim before Scheduler.weigh(unweighed, _, _) {
+    every job: JobId {
+      unweighed.turn.restless.has(job) == is_restless(job, old @turn, readings)
+        and unweighed.turn.disturbed.has(job)
+          == ((old @turn).disturbed.has(job) or was_disturbed(job, readings))
+    }
   }
 
   claim @policy == old @policy
@@ -128,11 +141,13 @@ pub fn Scheduler.observe(edit self, readings: [Reading]) -> List<Finding> {
   // If all that were watched have finished, the readings are from before the current turn.
   if watched.all(job => readings[job].has_finished) { return [] }
 
+  @turn.note_resumes(disturbed_jobs(readings))
   group = @rota.running()
   sample = Sample {
     usages: group.map(job => readings[job].usage),
     resident_pages: group.sum(job => readings[job].resident_pages),
-    saw_resume: readings.any(reading => reading.has_resumed),
+    saw_resume: has_steady_resume(readings, @turn.restless),
+    restless_faults: restless_faults(group, @turn.restless, readings),
   }
 
   spec unweighed = @rota
@@ -147,6 +162,31 @@ pub fn Scheduler.observe(edit self, readings: [Reading]) -> List<Finding> {
   findings
 }
 
+fn disturbed_jobs(readings: [Reading]) -> Set<JobId> {
+  claim every job: JobId { result.has(job) == was_disturbed(job, readings) }
+
+  var jobs = Set<JobId>()
+  for job, reading in readings {
+    if reading.was_disturbed { jobs.add(job) }
+  }
+
+  jobs
+}
+
+fn has_steady_resume(readings: [Reading], restless: Set<JobId>) -> Bool {
+  claim result == any job, reading in readings { reading.has_resumed and not restless.has(job) }
+
+  for job, reading in readings {
+    if reading.has_resumed and not restless.has(job) { return true }
+  }
+
+  false
+}
+
+fn restless_faults(group: [JobId], restless: Set<JobId>, readings: [Reading]) -> Size {
+  group.sum(job => if restless.has(job) { readings[job].usage.major_faults } else { 0 })
+}
+
 // Whether a job was running, and has yet to finish.
 spec fn is_survivor(job: Int, before: Rota, readings: [Reading]) -> Bool {
   before.is_running(job) and job < readings.size and not readings[job].has_finished
@@ -156,8 +196,18 @@ spec fn has_survivor(before: Rota, readings: [Reading]) -> Bool {
   any job in 0..readings.size { is_survivor(job, before, readings) }
 }
 
-spec fn saw_resume(readings: [Reading]) -> Bool {
-  any reading in readings { reading.has_resumed }
+spec fn was_disturbed(job: JobId, readings: [Reading]) -> Bool {
+  job < readings.size and readings[job].was_disturbed
+}
+
+spec fn is_restless(job: JobId, before: Turn, readings: [Reading]) -> Bool {
+  before.restless.has(job) or (before.disturbed.has(job) and was_disturbed(job, readings))
+}
+
+spec fn saw_resume(before: Turn, readings: [Reading]) -> Bool {
+  any job, reading in readings {
+    reading.has_resumed and not is_restless(job, before, readings)
+  }
 }
 
 spec fn Scheduler.has_learned_nothing_since(self, earlier: Scheduler) -> Bool {
@@ -178,7 +228,9 @@ fn Scheduler.take_out_finished(edit self, readings: [Reading]) {
   claim rota.is_fair_step(old @rota, @rota) and are_taken_out(readings, old @rota, @rota)
   claim rota.is_same_turn(old @rota, @rota) or @turn.is_fresh()
   claim if has_survivor(old @rota, readings) {
-    rota.is_same_turn(old @rota, @rota) and @turn.is_as_far_on_as(old @turn)
+    rota.is_same_turn(old @rota, @rota)
+      and @turn.is_as_far_on_as(old @turn)
+      and @turn.has_same_resumes_as(old @turn)
   } else {
     @turn.is_fresh() or not (old @rota).standings.has(:running)
   }
@@ -199,7 +251,9 @@ fn Scheduler.take_out_finished(edit self, readings: [Reading]) {
 
     invariant rota.is_same_turn(old @rota, @rota) or @turn.is_fresh()
     invariant if has_survivor(old @rota, readings) {
-      rota.is_same_turn(old @rota, @rota) and @turn.is_as_far_on_as(old @turn)
+      rota.is_same_turn(old @rota, @rota)
+        and @turn.is_as_far_on_as(old @turn)
+        and @turn.has_same_resumes_as(old @turn)
     }
 
     invariant @turn.is_fresh()
@@ -256,9 +310,10 @@ fn Scheduler.weigh(edit self, group: [JobId], sample: Sample) -> List<Finding> {
   claim @turn.warmup_cost == (old @turn).cost_after(sample, old @policy)
   claim @turn.since_resume == 0s
     or (not sample.saw_resume and @turn.since_resume == (old @turn).since_resume + sample.time())
+  claim identical(@turn.restless, (old @turn).restless)
 
-  // A group is split only if one of its jobs was faulting in a whole window of evidence. Otherwise
-  // the turn is left as that look made it.
+  // A group is split only if a job that isn't restless was faulting in a whole window of evidence.
+  // Otherwise the turn is left as that look made it.
   claim Turn.observe.calls.size == 1
   claim before Turn.observe(unobserved, given, policy) {
     identical(unobserved, old @turn) and given == sample and policy == old @policy
@@ -267,25 +322,36 @@ fn Scheduler.weigh(edit self, group: [JobId], sample: Sample) -> List<Finding> {
   claim every Turn.observe(observed, _, _) returned window {
     (identical(@turn, observed) and @rota == old @rota)
       or (window is some(usages)
-        and usages.any(used => used.is_faulting(old @policy))
+        and (any at, job in group {
+          not @turn.restless.has(job) and at < usages.size and usages[at].is_faulting(old @policy)
+        })
         and @turn.is_cold())
+  }
+
+  // Nothing is learned from what a restless job does alone.
+  claim if group is [job] and (old @turn).restless.has(job) {
+    result.is_empty() and @has_learned_nothing_since(old self)
   }
 
   is_first_window = not @turn.has_been_judged
   usages = @turn.observe(sample, @policy) else return []
   @unjudged.retain(job => not group.has(job))
   if group is [job] {
+    if @turn.restless.has(job) { return [] }
     @knowledge.note_alone(job, usages[0])
 
     // By a later window, the job may have gone on to different work.
     return if is_first_window { @prove_suspicions(job) } else { [] }
   }
 
-  var window = Map<JobId, Usage>()
+  var window = Window { usages: Map(), restless: @turn.restless }
   for at, job in group {
-    invariant every _, used in window { usages.has(used) }
+    invariant identical(window.restless, @turn.restless)
+    invariant every member, used in window.usages {
+      any place in 0..at { group[place] == member and usages.get(place) == used }
+    }
 
-    window[job] = usages[at]
+    window.usages[job] = usages[at]
   }
 
   [finding(@judge(window), window)]
@@ -295,10 +361,12 @@ fn Scheduler.judge(edit self, window: Window) -> Verdict {
   claim if result == :runs_well {
     identical(@turn, old @turn) and @rota == old @rota
   } else {
-    @turn.is_cold() and any _, used in window { used.is_faulting(old @policy) }
+    @turn.is_cold() and any job, used in window.usages {
+      not window.restless.has(job) and used.is_faulting(old @policy)
+    }
   }
 
-  group = window.keys()
+  group = window.jobs()
   if not @knowledge.is_suspect(window) {
     @grouping.keep_trial(group)
     @knowledge.note_runs_well(group)
@@ -326,7 +394,7 @@ fn Scheduler.prove_suspicions(edit self, job: JobId) -> List<Finding> {
   var findings = List<Finding>()
   for window in replace(edit @suspicions, []) {
     if @knowledge.is_proved_by(window, job) {
-      @knowledge.note_conflict(window.keys())
+      @knowledge.note_conflict(window.jobs())
       findings.push(finding(:conflict, window))
     } else {
       @suspicions.push(window)
@@ -337,5 +405,5 @@ fn Scheduler.prove_suspicions(edit self, job: JobId) -> List<Finding> {
 }
 
 fn finding(verdict: Verdict, window: Window) -> Finding {
-  Finding { verdict, jobs: window.keys(), together: usage.combined(window.values()) }
+  Finding { verdict, jobs: window.jobs(), together: usage.combined(window.usages.values()) }
 }

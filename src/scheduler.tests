@@ -225,3 +225,80 @@ test "if each job has time to work in a turn alone, any mix finishes" (mix: Mix,
   turns_alone = works.sum(work => work.seconds.ceil_div(spare))
   expect run.finishes_within(limit * (2 * turns_alone + works.size + 2))
 }
+
+const calm = Reading { usage: second(100, 0) }
+const thrashing = Reading { usage: second(1, 100) }
+
+fn Reading.disturbed_if(self, is_disturbed: Bool) -> Reading {
+  Reading { ..self, has_resumed: is_disturbed, was_disturbed: is_disturbed }
+}
+
+// Someone else resumes one of two calm jobs in each of these seconds. Returns the seconds in which
+// the group is judged. A warmup and a window take 5 seconds each, and a turn takes 30.
+fn judged_at(first_resumes: [Int], second_resumes: [Int]) -> List<Int> {
+  var scheduler = Scheduler.new(2, usual), judged = List<Int>()
+  for now in 1..=45 {
+    readings = [first_resumes, second_resumes].map(resumes => calm.disturbed_if(resumes.has(now)))
+    if not scheduler.observe(readings).is_empty() { judged.push(now) }
+  }
+
+  judged
+}
+
+test judged_at {
+  [], []                 => [10, 15, 20, 25, 30, 40, 45]
+  [5], []                => [15, 20, 25, 30, 40, 45]
+  [5, 14, 21], []        => [15, 20, 25, 30, 40, 45]  // It stays restless after a judgment,
+  [5, 14, 21, 33], []    => [15, 20, 25, 30, 43]      // but not into the next turn.
+  [5, 16], []            => [15, 26, 40, 45]          // A judgment came between the two.
+  [5], [8]               => [18, 23, 28, 40, 45]      // Each job has a count of its own.
+  [5, 6, 9], [8, 10, 20] => [18, 23, 28, 40, 45]
+}
+
+test "a restless job that's paused doesn't keep the running one from being judged" {
+  var scheduler = Scheduler.new(2, usual), verdicts = List<Verdict>()
+  for _ in 0..21 {
+    first = if scheduler.rota.running() == [0, 1] { thrashing } else { calm }
+    findings = scheduler.observe([first, calm.disturbed_if(true)])
+    verdicts.extend(findings.map(found => found.verdict))
+  }
+
+  expect verdicts == [:suspected, :conflict]
+}
+
+test "a restless job's turn is as long as its measured warmup earns" {
+  var scheduler = Scheduler.new(1, usual), seconds = 0
+  fetching = each(0, 8, 20)
+  while scheduler.rota.rotation == 0 {
+    seconds += 1
+    reading = Reading { ..thrashing, resident_pages: 100 * min(seconds, fetching) }
+    _ = scheduler.observe([reading.disturbed_if(true)])
+  }
+
+  // The first resume's look and the 5 seconds after it are warmup in any case.
+  expect seconds == 10 * max(fetching, 6)
+}
+
+test "a restless job's faults don't turn another's slow warmup into evidence" {
+  var scheduler = Scheduler.new(2, usual)
+  for seconds in 1..60 {
+    refilling = Reading { ..thrashing, resident_pages: 100 * seconds }
+    restless = Reading { usage: second(1, 9000) }.disturbed_if(true)
+    expect scheduler.observe([refilling, restless]) == []
+  }
+}
+
+type Gap = Int where 1 <= it <= 14
+type Gaps = List<Gap> where it.size <= 40
+
+test "faults just after a resume split no group, however the resumes are spaced" (gaps: Gaps) {
+  var scheduler = Scheduler.new(2, usual)
+  for gap in gaps {
+    for since_resume in 0..gap {
+      first = if since_resume <= 5 { thrashing } else { calm }
+      findings = scheduler.observe([first.disturbed_if(since_resume == 0), calm])
+      expect findings.all(found => found.verdict == :runs_well)
+      expect scheduler.rota.running() == [0, 1]
+    }
+  }
+}

@@ -33,7 +33,8 @@ pub type Supervisor {
   pub readonly effect: Effect = Effect.new(),
   progress: Progress,
   last_look: MonotonicTime,
-  allowed: List<JobId> = [],  // the jobs that have been allowed to run since then
+  allowed: List<JobId> = [],         // the jobs that have been allowed to run since then
+  released: Set<ProcessId> = Set(),  // the processes that were resumed for their turn since then
 }
 
 pub fn Supervisor.new(policy: Policy, progress: Progress) -> Supervisor {
@@ -221,7 +222,8 @@ fn Supervisor.look(edit self) -> List<Reading> {
 
   table = processes.read_table()
   now = Clock.monotonic()
-  readings = jobs.refresh(edit @jobs, table, now - replace(edit @last_look, now))
+  readings = jobs.refresh(edit @jobs, table, now - replace(edit @last_look, now), @released)
+  @released.clear()
   @summary.record(readings, @allowed)
   for job, reading in readings {
     if reading.has_finished and @summary.is_running(job) {
@@ -242,7 +244,16 @@ fn Supervisor.allow_only(edit self, allowed: [JobId]) {
   claim if succeeds { @allowed == allowed and @has_paused_just_the_others() }
   claim if succeeds and jobs.are_apart(@jobs) { @has_freed_the_allowed() }
 
+  // Every resume of its own is noted, so that it isn't taken for someone else's.
+  claim if succeeds {
+    every id: ProcessId {
+      @released.has(id) == ((old @pauser).held.has(id) and not @pauser.held.has(id))
+    }
+  }
+
+  held = @pauser.held
   @pauser.pause_only(members_of_others(@jobs, allowed))
+  @released = held.difference(@pauser.held)
   @allowed = allowed
 }
 

@@ -279,3 +279,15 @@ test "however a job is stopped and resumed, each group is judged and gives up it
     expect stretches[2].size <= 2 * (1 + 7) and stretches[3].size <= 2 * (1 + 7)
   })
 }
+
+test "the resume that begins a turn doesn't count toward making its job restless" {
+  look_instantly()
+  supervise((edit computer) => {
+    _ = computer.play(22)
+    expect computer.running_jobs() == [200]
+
+    // So this first resume by someone else puts off the judgment, and the end of the turn.
+    limiter = Limiter { starts_at: 0, stops_for: 3, runs_for: 8, is_in_the_job: true }
+    expect computer.play_limited(12, limiter).find([300]) == 11
+  })
+}

@@ -1,6 +1,7 @@
 // Follows one group through one turn. It tells warmup from evidence, and decides how long the turn
 // lasts.
 import ./policy { Policy }
+import ./rota { JobId }
 import ./usage { Usage }
 
 // A turn lasts this many times as long as its warmup, so a tenth of it at most is lost to that.
@@ -8,9 +9,10 @@ const turn_per_warmup = 10
 
 // One look at the running group.
 pub data Sample {
-  usages: List<Usage>,       // what each of its jobs has done since the last look
-  resident_pages: Int,       // how much all of them have in memory now
-  saw_resume: Bool = false,  // whether any job's process has resumed since the last look
+  usages: List<Usage>,        // what each of its jobs has done since the last look
+  resident_pages: Int,        // how much all of them have in memory now
+  saw_resume: Bool = false,   // whether a job that isn't restless has resumed since the last look
+  restless_faults: Size = 0,  // how many of the major faults were those of restless jobs
 }
 
 pub spec fn Sample.total(self) -> Usage { usage.combined(@usages) }
@@ -27,6 +29,11 @@ pub type Turn {
   pub readonly evidence: List<Usage> = [],
   peak_resident_pages: Int = 0,
   pub readonly is_idle: Bool = false,  // in the latest window
+  // The jobs that someone else has resumed since the group was last judged.
+  pub readonly disturbed: Set<JobId> = Set(),
+  // Those that were then resumed again, as under cpulimit. Waiting out each of their warmups could
+  // take for ever, so their faults are set aside instead, for the rest of the turn.
+  pub readonly restless: Set<JobId> = Set(),
 }
 
 pub fn Turn.new() -> Turn {
@@ -36,7 +43,13 @@ pub fn Turn.new() -> Turn {
 }
 
 // Both clocks are at zero, and nothing is left of an earlier turn.
-pub spec fn Turn.is_fresh(self) -> Bool { @elapsed == 0s and @warmup_cost == 0s and @is_cold() }
+pub spec fn Turn.is_fresh(self) -> Bool {
+  @elapsed == 0s
+    and @warmup_cost == 0s
+    and @is_cold()
+    and @disturbed.is_empty()
+    and @restless.is_empty()
+}
 
 // A whole warmup and a whole window have to pass before the group is judged.
 pub spec fn Turn.is_cold(self) -> Bool {
@@ -52,6 +65,24 @@ pub spec fn Turn.is_as_far_on_as(self, other: Turn) -> Bool {
 }
 
 pub fn Turn.is_new(self) -> Bool { @elapsed == 0s }
+
+pub spec fn Turn.has_same_resumes_as(self, other: Turn) -> Bool {
+  identical(@disturbed, other.disturbed) and identical(@restless, other.restless)
+}
+
+// Takes note of the jobs that someone else has resumed since the last look.
+pub fn Turn.note_resumes(edit self, jobs: Set<JobId>) {
+  claim every job: JobId {
+    @disturbed.has(job) == ((old @disturbed).has(job) or jobs.has(job))
+      and @restless.has(job)
+        == ((old @restless).has(job) or ((old @disturbed).has(job) and jobs.has(job)))
+  }
+
+  claim identical(self, Turn { ..old self, disturbed: @disturbed, restless: @restless })
+
+  @restless.add_all(jobs.intersection(@disturbed))
+  @disturbed.add_all(jobs)
+}
 
 pub fn Turn.is_warmup(self, sample: Sample, policy: Policy) -> Bool {
   claim if sample.saw_resume or @since_resume < policy.warmup { result }
@@ -75,8 +106,12 @@ fn Turn.is_refilling(self, sample: Sample, policy: Policy) -> Bool {
   total = usage.combined(sample.usages)
   growth = sample.resident_pages - @peak_resident_pages
 
+  // A restless job's faults mustn't make the others' refilling look like thrashing.
+  steady = Usage { ..total, major_faults: total.major_faults - sample.restless_faults }
+  fetched = if steady.is_faulting(policy) { steady.major_faults } else { total.major_faults }
+
   // Some of the fetched pages only replace the group's own stale ones, so a quarter is enough.
-  total.is_faulting(policy) and growth * 4 >= total.major_faults
+  total.is_faulting(policy) and growth * 4 >= fetched
 }
 
 // The cost is the time of each warmup look that was faulting, until the group is judged.
@@ -113,6 +148,10 @@ pub fn Turn.observe(edit self, sample: Sample, policy: Policy) -> List<Usage>? {
     @is_idle == old @is_idle
   }
 
+  // A judgment forgets single resumes, but not who's restless.
+  claim identical(@restless, old @restless)
+  claim if result is none { identical(@disturbed, old @disturbed) } else { @disturbed.is_empty() }
+
   total = usage.combined(sample.usages)
   is_warmup = @is_warmup(sample, policy)
   @elapsed += total.time
@@ -130,13 +169,14 @@ pub fn Turn.observe(edit self, sample: Sample, policy: Policy) -> List<Usage>? {
   if window.time < policy.window { return none }
 
   @has_been_judged = true
+  @disturbed.clear()
   @is_idle = window.is_idle(policy)
   replace(edit @evidence, [])
 }
 
 // Drops what was measured of the group, because one of its jobs has left.
 pub fn Turn.forget_members(edit self) {
-  claim @evidence.is_empty() and @is_as_far_on_as(old self)
+  claim @evidence.is_empty() and @is_as_far_on_as(old self) and @has_same_resumes_as(old self)
 
   @evidence.clear()
   @peak_resident_pages = 0
@@ -146,8 +186,9 @@ pub fn Turn.forget_members(edit self) {
 // and the warmup that the turn has had.
 pub fn Turn.split(edit self) {
   claim @is_cold() and @elapsed == old @elapsed and @warmup_cost == old @warmup_cost
+  claim identical(@restless, old @restless) and @disturbed.is_empty()
 
-  self = Turn { elapsed: @elapsed, warmup_cost: @warmup_cost }
+  self = Turn { elapsed: @elapsed, warmup_cost: @warmup_cost, restless: @restless }
 }
 
 pub fn Turn.is_over(self, policy: Policy) -> Bool {
