@@ -1,0 +1,18 @@
+#!/usr/bin/env python3
+"""A --pid that leads its own session includes that whole session."""
+import subprocess
+
+from harness import *
+
+skip_unless_faults_are_real()
+
+script = start(f"({worker('a', 60, 'b')} &); read line", shell=True, stdin=subprocess.PIPE,
+               start_new_session=True)
+a = pid_of("a")
+turns = start_turns(f"--pid={script.pid}", worker("b", 60, "a"))
+wait_until("it has attached", lambda: "job 2 is pid" in read("err"))
+script.communicate()
+wait_until("the worker that was left behind is paused", lambda: is_paused(a), seconds=20)
+turns.terminate()
+turns.wait(30)
+check("the job hasn't ended", "ended" not in read("out"))
