@@ -137,3 +137,44 @@ test "however jobs are nested, each fault since the start counts once" (chain: C
 
   expect counted + total_faults(edit jobs, running) == chain.sum(link => link.later)
 }
+
+type Earlier = Int where 0 <= it <= 3
+data Birth { parent: Earlier, leads_session: Bool, is_orphan: Bool, is_root: Bool }
+type Births = List<Birth> where 1 <= it.size <= 8
+
+// Each process is forked by one of the few before it, or else by a stranger.
+fn family(births: Births) -> List<Snapshot> {
+  var born: List<Snapshot> = []
+  for at, birth in births {
+    parent = born.get(at - 1 - birth.parent) else process(2, 1)
+    session = if birth.leads_session { 10 + at } else { parent.session }
+    born.push(process(10 + at, if birth.is_orphan { 1 } else { parent.id.pid }, session))
+  }
+
+  born
+}
+
+// The nearest root at or above the process, or else the root that leads a session on the way up.
+fn root_over(found: Snapshot, table: Table, roots: [Snapshot]) -> Int? {
+  if roots.has(found) { return found.id.pid }
+  if table.get(found.parent) is some(parent) { return root_over(parent, table, roots) }
+  roots.first_where(root => root.id.pid == found.session)?.id.pid
+}
+
+test "a --pid job has its descendants and any session that it leads, but for the jobs inside it" (
+  births: Births,
+  born_later: Earlier,
+) {
+  everyone = family(births)
+  at_first = everyone.first_items(max(everyone.size - born_later, 1))
+  roots = at_first.filter(found => births[found.id.pid - 10].is_root)
+  var jobs = of_processes(roots, Map.of(at_first, found => (found.id.pid, found)))
+  table = Map.of(everyone, found => (found.id.pid, found))
+  for _ in 0..2 {
+    _ = refresh(edit jobs, table, 1s)
+    for at, root in roots {
+      wanted = everyone.filter(found => root_over(found, table, roots) == root.id.pid)
+      expect jobs[at].pids() == wanted.map(found => found.id.pid)
+    }
+  }
+}
