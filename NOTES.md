@@ -5,8 +5,6 @@
   first pause, and goes on to any next command while it's unfinished. Only the README warns of that.
 - Should `--max-turn` give way, or bring a warning, when a job's own warmup is longer? Today it's kept
   without a word, and such jobs spend their turns on fetching pages, and get almost nothing done.
-- Should a `--pid` job that leads its own session include the whole session, as a command does? Today
-  a process that's orphaned before it's first seen is left out, and the job may be called ended early.
 
 ## Rules that must always hold
 1. While any job is unfinished, at least one is allowed to run, even if nobody reads the output.
@@ -15,9 +13,10 @@
    other jobs' faults at that time, unless the resumed job is restless (see README.md).
 4. Quitting resumes everything that this program paused, however it's made to quit, and without
    waiting for a reader.
-5. Only the jobs' own processes are paused, none is ever ended, and one that someone else stopped is
-   left stopped. One limit: leaving the shell of a job from `--pid` while the job is paused can end
-   it, unless it ignores SIGHUP or leads its own session. The user is warned of that at the start.
+5. Only the jobs' own processes are paused, and never this program. None is ever ended, and one that
+   someone else stopped is left stopped. One limit: leaving the shell of a job from `--pid` while the
+   job is paused can end it, unless it ignores SIGHUP or leads its own session. The user is warned of
+   that at the start.
 6. Jobs that run well together aren't kept apart.
 7. A costlier warmup never gets a shorter turn, even where its group was split.
 8. A job that keeps being stopped and resumed can't keep the others from being judged, or hold its
@@ -30,10 +29,12 @@
   extra descriptors, but has no input or terminal, so it can't ask questions.
 - A job has finished when its last process has, including any that it left in the background. Its
   result is its shell's. A job from `--pid` has only "ended", and doesn't affect the exit code.
-- A process isn't followed if it loses its parent before it's first seen, unless it's in a command's
-  session. Looks come five times in each window.
-- If one `--pid` is a descendant of another, it's a job of its own.
-- `--pid` refuses a process that this program runs inside, such as its shell or its terminal.
+- Looks come five times in each window.
+- If one `--pid` is a descendant of another, or in its session, it's a job of its own. An orphan that
+  it leaves before that's first seen goes to the job that leads the session.
+- Whether a `--pid` leads its session goes by the start. The session is followed until it's empty.
+- `--pid` refuses a process that this program runs inside, such as its shell or its terminal, or the
+  leader of a session that this program or one of its ancestors is in.
 - The warning about leaving a shell goes by the process that `--pid` names, as it is at the start, and
   not by its descendants. One that catches SIGHUP is warned of too.
 - A shell whose foreground job is given to `--pid` reports it as stopped at the first pause, and the

@@ -12,7 +12,9 @@ quoted shell command:
     turns './make-books.sh' './encode-recordings.sh' './make-thumbnails.sh'
 
 For a job that's already running, write `--pid 1234` in place of a command. A job includes all the
-processes that it starts.
+processes that it starts. If that process leads its own session, as under `setsid`, the job includes
+the whole session, as a command does. **If it doesn't, a process that loses its parent before `turns`
+has seen it is left out,** and the job may be called ended while that one runs on.
 
 **Leaving the shell of a `--pid` job while the job is paused can end it,** even after `disown`, because
 Linux then sends it SIGHUP. Keep that shell open, or start the job under `nohup` or `setsid`. `turns`
@@ -85,7 +87,8 @@ jobs.
   leaves no process of a running job paused by `turns`, unless the system refused to resume it. Its
   resumes come before its pauses.
 - A process is only in a job if it was before, is in the job's session, or is the child of a member.
-  None is in two jobs. That every such process is found, and kept, is only tested.
+  None is in two jobs. That every such process is found and kept, and that `turns` itself is never
+  one, is only tested.
 - The only signals that `turns` sends to a process by its pid are those that pause and resume, and a
   SIGCHLD to one that it has paused. It only resumes what it paused.
 

@@ -11,12 +11,16 @@ pub data Refusal { pid: Int, reason: Reason }
 
 pub fn find_roots(pids: [Int], table: Table, own_pid: Int) -> List<Snapshot> {
   ancestors = self_and_ancestors(own_pid, table)
+
+  // A session's leader brings that whole session into its job, with all of its descendants.
+  own_sessions = ancestors.filter_map(pid => table.get(pid)?.session)
   var roots = List<Snapshot>()
   for at, pid in pids {
     if ancestors.has(pid) { fail Refusal { pid, reason: :is_ancestor } }
     if pids[..at].has(pid) { fail Refusal { pid, reason: :repeated } }
     root = table.get(pid) else fail Refusal { pid, reason: :missing }
     if root.state == :exited { fail Refusal { pid, reason: :missing } }
+    if own_sessions.has(pid) { fail Refusal { pid, reason: :is_ancestor } }
     roots.push(root)
   }
 
@@ -26,7 +30,7 @@ pub fn find_roots(pids: [Int], table: Table, own_pid: Int) -> List<Snapshot> {
 // When a shell exits, the kernel sends SIGHUP to each process group that it leaves with a stopped
 // member, even a disowned one. A session's leader has no such shell.
 pub fn can_end_with_its_shell(process: Snapshot) -> Bool {
-  not process.ignores_hangup and process.session != process.id.pid
+  not process.ignores_hangup and not process.leads_session()
 }
 
 // Init is always among them, even if a hidden process breaks the chain.

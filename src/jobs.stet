@@ -5,8 +5,9 @@ import ./scheduler { Reading }
 import ./usage { Usage }
 
 pub type Job {
-  // The session that the job was started in, which still identifies a process that's orphaned.
+  // The session that the job leads, which still identifies a process that's orphaned.
   session: Int?,
+  leader: ProcessId? = none,  // of that session, if it's from --pid
   // Oldest first, so a parent comes before its children. It includes zombies, for their counters.
   pub readonly members: List<Snapshot> = [],
   pub readonly has_finished: Bool = false,
@@ -16,10 +17,14 @@ pub type Job {
 
 pub fn Job.of_session(session: Int) -> Job { Job { session } }
 
-// Returns a job for each process, with the descendants that it has now. What they did before now
-// isn't counted.
+// Returns a job for each process, with the descendants that it has now, and any session that it
+// leads. What they did before now isn't counted.
 pub fn of_processes(roots: [Snapshot], table: Table) -> List<Job> {
-  var jobs = roots.map(root => Job { session: none, members: [root] })
+  var jobs = roots.map(root => {
+    leader = if root.leads_session() { some(root.id) } else { none }
+    Job { session: leader?.pid, leader, members: [root] }
+  })
+
   _ = refresh(edit jobs, table, 0s)
   jobs
 }
@@ -49,6 +54,10 @@ pub fn refresh(
     are_apart(jobs) and every at, job in jobs { (old jobs)[at].accounts_for(job.members) }
   }
 
+  for edit job in jobs {
+    if job.has_lost_its_session(table) { job.session = none }
+  }
+
   found = members_by_job(jobs, table)
   inherited = inheritances(jobs, found)
   var readings = List<Reading>()
@@ -59,8 +68,17 @@ pub fn refresh(
   readings
 }
 
+// Once a session is empty, a stranger may get its number. That can't happen to a command's, whose
+// shell is only reaped when the job has finished.
+fn Job.has_lost_its_session(self, table: Table) -> Bool {
+  leader = @leader else return false
+  if table.get(leader.pid) is some(process) { return process.id != leader }
+  not table.any((_, process) => process.session == leader.pid)
+}
+
 // A process's totals pass to its nearest ancestor that's left, which may be in a job around its
-// own. Returns, for each job, what was last seen of the processes whose totals now come to it.
+// own. So may the process itself, as a zombie. Returns, for each job, what was last seen of the
+// processes whose totals now come to it.
 fn inheritances(jobs: [Job], found: [List<Snapshot>]) -> List<List<Snapshot>> {
   var job_of = Map<Int, JobId>(), departed = Map<Int, Snapshot>()
   for at, members in found {
@@ -77,7 +95,8 @@ fn inheritances(jobs: [Job], found: [List<Snapshot>]) -> List<List<Snapshot>> {
   for _, process in departed {
     var ancestor = process.parent
     for _ in 0..departed.size { ancestor = departed.get(ancestor)?.parent else break }
-    if job_of.get(ancestor) is some(heir) { inherited[heir].push(process) }
+    heir = job_of.get(process.id.pid) else job_of.get(ancestor) else continue
+    inherited[heir].push(process)
   }
 
   inherited
@@ -173,7 +192,8 @@ spec fn are_justified(owners: Map<Int, JobId>, jobs: [Job], table: Table) -> Boo
   }
 }
 
-// A process stays in the job that it was first seen in. A new one joins its parent's.
+// A process stays in the job that it was first seen in. A new one joins its parent's, unless it's
+// in a job's session and its parent isn't.
 fn owners(jobs: [Job], table: Table) -> Map<Int, JobId> {
   claim are_justified(result, jobs, table)
 
@@ -200,6 +220,7 @@ fn owners(jobs: [Job], table: Table) -> Map<Int, JobId> {
     }
 
     children.get_or_insert(process.parent, []).push(pid)
+    if owners.has(pid) or table.get(process.parent)?.session == process.session { continue }
     if sessions.get(process.session) is some(job) { owners[pid] = job }
   }
 

@@ -1,3 +1,5 @@
+import ./attach
+
 fn process(pid: Int, parent: Int, session: Int = 1, faults: Int = 0, reaped: Int = 0) -> Snapshot {
   Snapshot {
     id: ProcessId { start_time: pid, pid },
@@ -176,5 +178,60 @@ test "a --pid job has its descendants and any session that it leads, but for the
       wanted = everyone.filter(found => root_over(found, table, roots) == root.id.pid)
       expect jobs[at].pids() == wanted.map(found => found.id.pid)
     }
+  }
+}
+
+test "no --pid is accepted whose job would have this program in it, and any other is" (
+  births: Births,
+  from_last: Earlier,
+) {
+  everyone = family(births)
+  table = Map.of(everyone, found => (found.id.pid, found))
+  own = everyone[max(everyone.size - 1 - from_last, 0)].id.pid
+  for root in everyone {
+    accepted = attach.find_roots([root.id.pid], table, own) catch _ { [] }
+    expect accepted.is_empty() == of_processes([root], table)[0].pids().has(own)
+  }
+}
+
+fn attached(roots: [Snapshot], others: [Snapshot] = []) -> List<Job> {
+  of_processes(roots, Map.of((copy roots) + others, found => (found.id.pid, found)))
+}
+
+test "a session's orphan is in its job, even if another job adopts it" {
+  running = [process(10, 2), process(11, 10, session: 11)]
+  var jobs = attached(running)
+  _ = look(edit jobs, running + [process(12, 10, session: 11)])
+  expect jobs[0].pids() == [10] and jobs[1].pids() == [11, 12]
+}
+
+test "a session outlives its leader" {
+  var jobs = attached([process(10, 2, session: 10)])
+  for pid in [11, 12] {
+    expect not look(edit jobs, [process(pid, 1, session: 10)]).has_finished
+    expect jobs[0].pids() == [pid]
+  }
+}
+
+test "a stranger's session isn't taken for a --pid job's that had the same number" {
+  daemon = process(11, 10, session: 11)
+  var jobs = attached([process(10, 2, session: 10)], [daemon])
+  stranger = if each(false, true) {
+    Snapshot { id: ProcessId { start_time: 500, pid: 10 }, session: 10 }
+  } else {
+    _ = look(edit jobs, [daemon])
+    process(12, 1, session: 10)
+  }
+
+  _ = look(edit jobs, [daemon, stranger])
+  expect jobs[0].pids() == [11]
+}
+
+test "a job isn't credited with the work of an orphaned job in its session, when that ends" {
+  leader = process(10, 2, session: 10)
+  orphan = process(11, 1, session: 10, faults: 900)
+  var jobs = attached([leader, orphan])
+  for _ in 0..3 {
+    expect faults(edit jobs, [leader, Snapshot { ..orphan, state: :exited }]) == 0
   }
 }

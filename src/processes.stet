@@ -51,6 +51,8 @@ pub data Snapshot {
   reaped: Counters = Counters {},  // the totals of the children that it has waited for
 }
 
+pub fn Snapshot.leads_session(self) -> Bool { @session == @id.pid }
+
 // The processes by pid.
 pub type Table = Map<Int, Snapshot>
 
