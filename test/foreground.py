@@ -1,0 +1,39 @@
+#!/usr/bin/env python3
+"""Warns at the start of each --pid that's a shell's foreground command, and of no other."""
+import fcntl
+import os
+import pty
+import re
+import signal
+import termios
+
+from harness import *
+
+keyboard, terminal = pty.openpty()
+shell = start(["bash", "--norc", "+o", "history", "-i"], stdin=terminal, stdout=terminal,
+              stderr=terminal, start_new_session=True,
+              preexec_fn=lambda: fcntl.ioctl(0, termios.TIOCSCTTY, 0))
+
+with open("job", "w") as file:
+    file.write('echo $$ > $1.new; mv $1.new $1.pid; [ -z "$2" ] || sh job $2; exec sleep 120')
+
+os.write(keyboard, b"sh job behind & sh job first child; sh job second\n")
+behind, first, child = pid_of("behind"), pid_of("first"), pid_of("child")
+
+for options in [], ["--quiet"]:
+    turns = start_turns(*options, *(f"--pid={pid}" for pid in (shell.pid, behind, first, child)))
+    wait_until("it warns", lambda: "foreground" in read("err"), seconds=10)
+    turns.terminate()
+    turns.wait(30)
+    lines = [line for line in read("err").splitlines() if "foreground" in line]
+    check("there's one such line", len(lines) == 1)
+    pattern = rf"--pid {first}: .*foreground command.* next command .*first pause.* {shell.pid} "
+    check("it names the command, and the shell to use instead", re.search(pattern, lines[0]))
+    check("it still warns of leaving the shell", f"--pid {first}: leaving" in read("err"))
+    check("all are supervised", read("out").count("running as pid") == 4)
+
+turns = start_turns("--quiet", f"--pid={first}")
+wait_until("it warns", lambda: "foreground" in read("err"), seconds=10)
+os.killpg(first, signal.SIGKILL)
+pid_of("second")
+check("the exit code is unchanged", turns.wait(30) == 0)
