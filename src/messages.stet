@@ -17,7 +17,7 @@ const foreground_check = 200ms
 const changed = tasks.Notify.new()
 
 type Kind = progress | warning
-data Line { kind: Kind, text: Text }
+pub data Line { kind: Kind, text: Text }
 
 type Backlog {
   lines: Deque<Line> = Deque(),  // oldest first, including one that's being written

@@ -291,3 +291,36 @@ test "the resume that begins a turn doesn't count toward making its job restless
     expect computer.play_limited(12, limiter).find([300]) == 11
   })
 }
+
+fn warnings_about(topic: Str) -> List<Text> {
+  lines = messages.Outbox.add.calls.map(call => call.args.line.text)
+  lines.filter(line => line.contains(topic))
+}
+
+fn add_process(pid: Int, parent: Int, group: Int, session: Int, foreground: Int) {
+  line = "{pid} (a) S {parent} {group} {session} 0 {foreground} 0 0 0 0 0 0 0 0 0 "
+    + "20 0 1 0 {pid} 0 9 0 0 0 0 0 0 0 0 1 0"
+
+  Fs.files["/proc/{pid}/stat"] = line.into_bytes()
+}
+
+test "a --pid is warned of just if its parent has put it in the terminal's foreground" {
+  // A group or a session outside this pid namespace shows as 0, and no terminal as -1.
+  group = each(0, 100, 101)
+  foreground = each(-1, 0, 100, 101)
+  parent = each(100, 99)  // The second has gone.
+  session = each(100, 101)
+  add_process(100, parent: 1, group: 100, session: 100, foreground: foreground)
+  add_process(101, parent, group, session, foreground)
+
+  Exec.register("/proc/self/exe", Script { steps: [:read_to_end] })
+  var supervisor = Supervisor.new(quick, Progress.new(true))
+  supervisor.attach([101])
+
+  warnings = warnings_about("foreground")
+  if (group, foreground, parent, session) == (101, 101, 100, 100) {
+    expect warnings is [line] and line.contains("--pid 101: ") and line.contains("--pid 100 ")
+  } else {
+    expect warnings == []
+  }
+}
