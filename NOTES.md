@@ -1,8 +1,6 @@
 # Notes
 
 ## Open questions
-- Should `--pid` refuse a shell's foreground command, or warn of it? Today the shell sees it stop at the
-  first pause, and goes on to any next command while it's unfinished. Only the README warns of that.
 - Should `--max-turn` give way, or bring a warning, when a job's own warmup is longer? Today it's kept
   without a word, and such jobs spend their turns on fetching pages, and get almost nothing done.
 
@@ -38,7 +36,7 @@
 - The warning about leaving a shell goes by the process that `--pid` names, as it is at the start, and
   not by its descendants. One that catches SIGHUP is warned of too.
 - A shell whose foreground job is given to `--pid` reports it as stopped at the first pause, and the
-  job goes on in the background.
+  job goes on in the background. The warning names the shell's pid even if that's given too.
 - A job's processes don't see each other stop. A parent gets up to a second to stop before its children
   are paused, and one that reads SIGCHLD as a message, as `script` does, is sent an empty one first.
   Such a parent isn't told if its child is killed during the pause, and may then wait for ever.

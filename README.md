@@ -22,6 +22,8 @@ doesn't prevent this, but warns of each such job at the start, even with `--quie
 
 **A shell sees its foreground command stop when that's given to `--pid`,** and goes on to the next one,
 as in `make-books; upload-books`. Give `turns` that shell's pid, or the whole line as a command.
+`turns` warns of each such job at the start, even with `--quiet`, and still supervises it. A shell with
+no terminal, such as a script's under `set -m`, isn't warned of.
 
 **Ctrl-C resumes every job and quits. The jobs run on,** and the summary gives their pids. To end one
 that `turns` started, run `kill -- -PID`. If `turns` is killed or crashes, a small guardian process
@@ -143,7 +145,7 @@ jobs.
 - That a job's processes don't notice each other's pauses.
 - The summary's numbers, and the exit codes.
 - That real processes obey. The scripts in test/ use real signals and major faults, and also check
-  blocked pipes, sockets and terminals, `stty tostop`, and the warning about a job's shell.
+  blocked pipes, sockets and terminals, `stty tostop`, and the warnings about a job's shell.
 
 It hasn't been tried on a machine that's really short of memory.
 

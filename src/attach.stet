@@ -33,6 +33,13 @@ pub fn can_end_with_its_shell(process: Snapshot) -> Bool {
   not process.ignores_hangup and not process.leads_session()
 }
 
+// A shell with job control puts its command in a foreground group of its own, and takes a pause of
+// that for Ctrl-Z.
+pub fn is_foreground_command(process: Snapshot, table: Table) -> Bool {
+  parent = table.get(process.parent) else return false
+  process.is_in_foreground and parent.session == process.session and parent.group != process.group
+}
+
 // Init is always among them, even if a hidden process breaks the chain.
 fn self_and_ancestors(own_pid: Int, table: Table) -> Set<Int> {
   var found = Set.of([1]), pid = own_pid

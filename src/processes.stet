@@ -42,7 +42,9 @@ pub data Snapshot {
   is_runnable: Bool = false,             // It has a processor, or is only waiting for one.
   has_first_thread_ended: Bool = false,  // If so, only the others show whether it's stopped.
   parent: Int = 1,
+  group: Int = 1,
   session: Int = 1,
+  is_in_foreground: Bool = false,  // Its group is its terminal's foreground process group.
   ignores_hangup: Bool = false,
   // It blocks SIGCHLD and has no handler for it, as one does that takes it from a signalfd.
   reads_child_signal: Bool = false,
@@ -120,6 +122,7 @@ fn parse_stat(line: [u8]) -> Snapshot? {
   (pid, some(name)) = head.cut('(') else return none
   fields = Fields { words: tail.words().list() }
   letter = (try fields.words.first())[0]
+  group = try fields.number(5)  // Any group outside this pid namespace shows as 0.
   Snapshot {
     id: ProcessId { start_time: try fields.number(22), pid: try pid.trim().to_int() },
     name: name.utf8_lossy(),
@@ -127,7 +130,9 @@ fn parse_stat(line: [u8]) -> Snapshot? {
     is_runnable: letter == 'R',
     has_first_thread_ended: letter is 'Z' | 'X',
     parent: try fields.number(4),
+    group,
     session: try fields.number(6),
+    is_in_foreground: (try fields.number(8)) == group and group > 0,
     ignores_hangup: try fields.has_bit(33, hangup_bit),
     reads_child_signal: (try fields.has_bit(32, child_bit))
       and not (try fields.has_bit(34, child_bit)),

@@ -6,6 +6,7 @@ test "each field is read from its place" {
     id: ProcessId { start_time: 8493, pid: 42 },
     name: "lame",
     parent: 40,
+    group: 41,
     session: 39,
     resident_pages: 413,
     own: Counters { user_cpu: 1400ms, kernel_cpu: 150ms, major_faults: 12 },

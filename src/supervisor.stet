@@ -57,6 +57,13 @@ pub fn Supervisor.attach(edit self, pids: [Int]) {
           + "Keep that shell open, or start the job under nohup."
       )
     }
+
+    if attach.is_foreground_command(root, table) {
+      messages.warn(
+        "--pid {root.id.pid}: this is a foreground command, so its shell will go on to the next "
+          + "command at the first pause. Use --pid {root.parent} instead."
+      )
+    }
   }
 }
 
