@@ -20,7 +20,15 @@ const limited = 298  // It's too small to push anyone's pages out.
 const bystander = 400
 const own_pid = 500
 
-data Task { parent: Int, is_stopped: Bool = false, cpu_ticks: Int = 0, faults: Int = 0 }
+data Task {
+  parent: Int,
+  is_stopped: Bool = false,
+  cpu_ticks: Int = 0,
+  faults: Int = 0,
+  warmup: Int = 0,   // the ticks that it takes to fetch its memory back after a pause
+  missing: Int = 0,  // how many of those are left
+}
+
 type Computer { tasks: Map<Int, Task> = Map(), signals_seen: Int = 0, forks: Int = 0 }
 
 fn Computer.new() -> Computer {
@@ -53,7 +61,7 @@ fn Computer.publish(self) {
     // This is only written once a tick, and a process that showed as "R" would be waited for.
     state = if task.is_stopped { "T" } else { "D" }
     line = "{pid} (a) {state} {task.parent} 1 1 0 -1 0 0 0 {task.faults} 0 {task.cpu_ticks} 0 0 0 "
-      + "20 0 1 0 {pid} 0 9 0 0 0 0 0 0 0 0 1 0"
+      + "20 0 1 0 {pid} 0 {9 + 100 * (task.warmup - task.missing)} 0 0 0 0 0 0 0 0 1 0"
 
     Fs.files["/proc/{pid}/stat"] = line.into_bytes()
   }
@@ -87,8 +95,14 @@ fn Computer.play(edit self, ticks: Int) -> List<List<Int>> {
   for _ in 0..ticks {
     running = @running_jobs()
     for _, edit task in @tasks {
-      if task.is_stopped { continue }
-      if running.size > 1 { task.faults += 10 } else { task.cpu_ticks += 10 }
+      if task.is_stopped {
+        task.missing = task.warmup
+      } else if task.missing > 0 or running.size > 1 {
+        task.faults += 10
+        task.missing = max(task.missing - 1, 0)
+      } else {
+        task.cpu_ticks += 10
+      }
     }
 
     groups.push(running)
@@ -322,5 +336,26 @@ test "a --pid is warned of just if its parent has put it in the terminal's foreg
     expect warnings is [line] and line.contains("--pid 101: ") and line.contains("--pid 100 ")
   } else {
     expect warnings == []
+  }
+}
+
+type Warmup = Int where 0 <= it <= 45
+
+test "just the jobs whose warmup fills a whole turn are warned of, once each" (
+  warmups: [Warmup; 3],
+) {
+  look_instantly()
+  supervise((edit computer) => {
+    for job, root in roots {
+      for pid in computer.pids_of(root) { computer.tasks[pid].warmup = warmups[job] }
+    }
+
+    _ = computer.play(240)  // By then, each job has had a turn to itself.
+  })
+
+  warnings = warnings_about("longer --max-turn")
+  for job, warmup in warmups {
+    wanted = if tick * warmup >= quick.max_turn { 1 } else { 0 }
+    expect warnings.count(line => line.contains("job {job + 1} ")) == wanted
   }
 }
