@@ -1,8 +1,7 @@
 # Notes
 
 ## Open questions
-- Should `--max-turn` give way, or bring a warning, when a job's own warmup is longer? Today it's kept
-  without a word, and such jobs spend their turns on fetching pages, and get almost nothing done.
+None.
 
 ## Rules that must always hold
 1. While any job is unfinished, at least one is allowed to run, even if nobody reads the output.
@@ -55,6 +54,8 @@
   summary's count. If `--max-turn` ends it before they've been judged by themselves, they aren't
   tried with others in the next rotation.
 - Nor are the jobs of a trial that `--max-turn` ends before it's judged, unless no other job is waiting.
+- A job is "still fetching its memory back" if it hasn't been judged in this turn, its memory grew with
+  its faults in the last half window, and it has used under half a processor since.
 - After Ctrl-Z, the current turn starts over, and its warmup is measured anew.
 - If the program is stopped any other way, the guardian resumes the jobs within about a second. That
   time still counts toward the current turn, and the summary has the other jobs as paused during it.

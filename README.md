@@ -40,6 +40,10 @@ turns nor the resuming.
 | `--fault-rate` | 10 | The fewest major faults a second that can be thrashing |
 | `--quiet` | | No progress on standard error |
 
+If `--max-turn` ends a turn that one job had to itself, with others paused, while that job is still
+fetching its memory back, `turns` suggests a longer one. It does so once for each job, even with
+`--quiet`. Neither this warning nor those about a job's shell change the exit code.
+
 It exits with 0 if every command succeeded, 1 if one didn't, 2 for a wrong command line, and 3 if it
 couldn't go on supervising or couldn't print the summary.
 
@@ -143,7 +147,7 @@ jobs.
   slow disk (src/laptop.tests).
 - That a group with a restless job is judged in good time, and gives up its turn.
 - That a job's processes don't notice each other's pauses.
-- The summary's numbers, and the exit codes.
+- The summary's numbers, the exit codes, and when each warning is given.
 - That real processes obey. The scripts in test/ use real signals and major faults, and also check
   blocked pipes, sockets and terminals, `stty tostop`, and the warnings about a job's shell.
 

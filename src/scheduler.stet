@@ -34,6 +34,8 @@ pub type Scheduler {
   // The jobs of this rotation whose trial, or whose time after a split, brought no judgment. They
   // sit out the next trials, or a short --max-turn could leave them only in groups that thrash.
   unjudged: List<JobId> = [],
+  // The jobs that have spent a whole turn alone on fetching their memory, while others waited.
+  pub readonly short_of_time: Set<JobId> = Set(),
 }
   claim @knowledge.policy == @policy
 
@@ -155,6 +157,7 @@ pub fn Scheduler.observe(edit self, readings: [Reading]) -> List<Finding> {
   proof rota.steps_join(old @rota, unweighed, @rota)
   if @turn.is_over(@policy) {
     @note_unjudged_trial()
+    @note_short_turn()
     @prepare_next_turn(@rota.unfinished())
     @rota.next_turn(@grouping.planned)
   }
@@ -279,6 +282,12 @@ fn Scheduler.finish(edit self, job: JobId) {
 fn Scheduler.note_unjudged_trial(edit self) {
   group = @rota.running()
   if @grouping.is_on_trial(group) and group != @rota.unfinished() { @unjudged.extend(group) }
+}
+
+fn Scheduler.note_short_turn(edit self) {
+  if @turn.is_too_short(@policy) and @rota.running() != @rota.unfinished() {
+    @short_of_time.extend(@rota.running())
+  }
 }
 
 fn Scheduler.prepare_next_turn(edit self, unfinished: [JobId]) {

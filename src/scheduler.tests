@@ -302,3 +302,25 @@ test "faults just after a resume split no group, however the resumes are spaced"
     }
   }
 }
+
+// Every job that runs is fetching its memory back for good, once they've all thrashed for a while.
+// The second job finishes in that second. Returns who's short of time after the first turn.
+fn short_after_first_turn(job_count: Size, thrashes_for: Int, finishes_at: Int) -> List<JobId> {
+  var scheduler = Scheduler.new(job_count, Policy { ..usual, max_turn: 1m })
+  for now in 1..=60 {
+    fetching = Reading { ..thrashing, resident_pages: 100 * max(now - thrashes_for, 0) }
+    _ = scheduler.observe(List.filled_by(job_count, job => {
+      Reading { ..fetching, has_finished: job == 1 and now >= finishes_at }
+    }))
+  }
+
+  expect scheduler.turn.is_new()
+  scheduler.short_of_time.keys()
+}
+
+test short_after_first_turn {
+  1, 0, 99  => []  // Nobody is paused.
+  2, 0, 99  => []
+  2, 0, 30  => []
+  2, 10, 99 => []  // It only ran alone after a split.
+}

@@ -18,6 +18,7 @@ import ./rota { JobId }
 import ./scheduler { Reading, Scheduler }
 import ./summary { Summary }
 import ./usage
+import ./wording
 
 const looks_per_window = 5
 
@@ -191,6 +192,7 @@ fn Supervisor.step(edit self, edit scheduler: Scheduler) {
 
   was_taking_turns = scheduler.is_taking_turns()
   warmup_cost = scheduler.turn.warmup_cost
+  already_warned = scheduler.short_of_time
   readings = @look()
   findings = scheduler.observe(readings)
   has_changed = @allowed != scheduler.rota.running()
@@ -212,6 +214,13 @@ fn Supervisor.step(edit self, edit scheduler: Scheduler) {
 
   for finding in findings {
     if @effect.record_finding(finding) { @progress.learned(finding) }
+  }
+
+  for job in scheduler.short_of_time.difference(already_warned) {
+    messages.warn(
+      "{wording.job_list([job])} was still fetching its memory back when its turn ended, so it "
+        + "gets little work done. Try a longer --max-turn."
+    )
   }
 
   if has_changed { @progress.switched(scheduler.rota) }

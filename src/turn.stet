@@ -28,6 +28,9 @@ pub type Turn {
   // What each job has done since the last warmup or judgment.
   pub readonly evidence: List<Usage> = [],
   peak_resident_pages: Int = 0,
+  // What the group has done since the latest look at which it was refilling its memory.
+  since_refill: Usage? = none,
+  has_been_shared: Bool = false,       // by more than one job
   pub readonly is_idle: Bool = false,  // in the latest window
   // The jobs that someone else has resumed since the group was last judged.
   pub readonly disturbed: Set<JobId> = Set(),
@@ -154,6 +157,13 @@ pub fn Turn.observe(edit self, sample: Sample, policy: Policy) -> List<Usage>? {
 
   total = usage.combined(sample.usages)
   is_warmup = @is_warmup(sample, policy)
+  @since_refill = if @is_refilling(sample, policy) {
+    Usage {}
+  } else {
+    @since_refill.map(used => used.then(total))
+  }
+
+  if sample.usages.size > 1 { @has_been_shared = true }
   @elapsed += total.time
   @since_resume = if sample.saw_resume { 0s } else { @since_resume + total.time }
   @peak_resident_pages = max(@peak_resident_pages, sample.resident_pages)
@@ -188,7 +198,12 @@ pub fn Turn.split(edit self) {
   claim @is_cold() and @elapsed == old @elapsed and @warmup_cost == old @warmup_cost
   claim identical(@restless, old @restless) and @disturbed.is_empty()
 
-  self = Turn { elapsed: @elapsed, warmup_cost: @warmup_cost, restless: @restless }
+  self = Turn {
+    elapsed: @elapsed,
+    warmup_cost: @warmup_cost,
+    has_been_shared: true,
+    restless: @restless,
+  }
 }
 
 pub fn Turn.is_over(self, policy: Policy) -> Bool {
@@ -203,6 +218,15 @@ pub fn Turn.is_over(self, policy: Policy) -> Bool {
   @elapsed >= policy.max_turn
     or @is_idle
     or (@has_been_judged and @elapsed >= length_after(@warmup_cost, policy))
+}
+
+// Whether one job has had the turn to itself up to --max-turn, and is still fetching its memory.
+pub fn Turn.is_too_short(self, policy: Policy) -> Bool {
+  if @elapsed < policy.max_turn or @has_been_shared or @has_been_judged { return false }
+  lull = @since_refill else return false
+
+  // A slow disk may bring nothing for a look or two, but the job doesn't get to work meanwhile.
+  lull.time < policy.window / 2 and lull.pace() < 0.5
 }
 
 // Ten times the warmup, within the user's limits.

@@ -101,3 +101,20 @@ test "jobs that are idle after a split give up the turn" {
   var turn = split_after([60])
   expect turn.play_to_end(second(0, 0)) == 75s
 }
+
+// Plays a turn of one minute, which ends with some other seconds after those spent fetching.
+fn is_too_short_with(other_seconds: Int, cpu_percent: Int, major_faults: Int) -> Bool {
+  var turn = Turn.new()
+  _ = turn.play(60 - other_seconds, second(1, 100), growth: 100)
+  _ = turn.play(other_seconds, second(cpu_percent, major_faults))
+  turn.is_too_short(Policy { ..usual, max_turn: 1m })
+}
+
+test is_too_short_with {
+  0, 0, 0    => true
+  2, 0, 0    => true  // The disk has stalled.
+  2, 1, 100  => true
+  1, 100, 0  => false  // It has got to work, though it hasn't been judged.
+  3, 0, 0    => false
+  60, 1, 100 => false  // It's too large even alone, and more time wouldn't help.
+}

@@ -17,7 +17,8 @@ turns = start_turns("--quiet", "--warmup=200ms", "--window=200ms", "--min-turn=5
 a, b = pid_of("a"), pid_of("b")
 wait_until("both jobs are named", lambda: warned() == ["1", "2"], seconds=20)
 for running, paused in [(a, b), (b, a)] * 2:
-    wait_until("--max-turn still holds", lambda: is_running(running) and is_paused(paused), seconds=10)
+    wait_until("--max-turn still holds", lambda: is_running(running) and is_paused(paused),
+               seconds=10)
 
 turns.terminate()
 turns.wait(30)
