@@ -1,7 +1,11 @@
 # Notes
 
 ## Open questions
-None.
+- Should a job stay restless into the next turn, if `--max-turn` ended this one unjudged? Today its
+  first resume in each turn restarts the warmup, as the ticket says. So rule 8 needs a `--max-turn` with
+  room for a second warmup and window, for each such job. The default has plenty.
+- Should a restless job's growing memory still put off its group's judgment? Today it does, like any
+  job's, since that's how its warmup is measured. It lasts only while the group holds more than before.
 
 ## Rules that must always hold
 1. While any job is unfinished, at least one is allowed to run, even if nobody reads the output.
@@ -49,7 +53,7 @@ None.
 - The resume that makes a job restless is the first that doesn't restart the warmup. The guardian's
   resumes count as someone else's, and those that begin a turn don't.
 - A job stays restless through a split, but not through Ctrl-Z. What it does alone meanwhile isn't
-  remembered, and proves no earlier suspicion. Pages that it fetches and keeps are still warmup.
+  remembered, and proves no earlier suspicion.
 - Jobs that run on after a split are in the same turn, for `--min-turn`, `--max-turn` and the
   summary's count. If `--max-turn` ends it before they've been judged by themselves, they aren't
   tried with others in the next rotation.

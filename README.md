@@ -115,7 +115,8 @@ jobs.
   and splits no group, and isn't kept for a later judgment. The same goes for a faulting look whose
   fetched pages all add to the most that the group has held.
 - A group is only split if one of its jobs that isn't restless was faulting over a whole window after
-  that. What a job did in a window in which it was restless never proves a conflict.
+  that. Nothing is learned from a restless job that runs alone. That its faults in a group prove no
+  conflict later on is partly only tested.
 
 **Turns grow with their warmup**
 - A warmup's cost is the time of its faulting looks, until the group is first judged. A split keeps

@@ -324,3 +324,14 @@ test short_after_first_turn {
   2, 0, 30  => []
   2, 10, 99 => []  // It only ran alone after a split.
 }
+
+test "what a job did while it was restless proves nothing, even once it's steady and alone" {
+  var scheduler = Scheduler.new(2, usual), verdicts = List<Verdict>()
+  while scheduler.rota.rotation == 0 {
+    // The first job is as slow alone, so only the second could prove the suspicion.
+    other = if scheduler.rota.running() == [0, 1] { thrashing.disturbed_if(true) } else { calm }
+    verdicts.extend(scheduler.observe([thrashing, other]).map(found => found.verdict))
+  }
+
+  expect verdicts == [:suspected]
+}
