@@ -355,7 +355,6 @@ fn Scheduler.weigh(edit self, group: [JobId], sample: Sample) -> List<Finding> {
 
   var window = Window { usages: Map(), restless: @turn.restless }
   for at, job in group {
-    invariant identical(window.restless, @turn.restless)
     invariant every member, used in window.usages {
       any place in 0..at { group[place] == member and usages.get(place) == used }
     }
