@@ -50,6 +50,8 @@
   waiting for a paused job. So does a group that's found to thrash.
 - A turn goes on until its group has been judged on one whole window, up to `--max-turn`. Each resume
   of a job that isn't restless puts that off, however cheap the warmup was.
+- Linux's count of a process's memory wavers by some tens of pages. A new high in it looks like growth,
+  so on a slow disk it can start a faulting group's window again.
 - The resume that makes a job restless is the first that doesn't restart the warmup. The guardian's
   resumes count as someone else's, and those that begin a turn don't.
 - A job stays restless through a split, but not through Ctrl-Z. What it does alone meanwhile isn't

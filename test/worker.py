@@ -5,6 +5,7 @@
 It computes over a mapped file, and drops the file's pages whenever a rival has just run, as the
 kernel would if they didn't both fit. So beside a rival it mostly waits for the disk. If WARMUP is set,
 it also spends that many seconds after each resume on fetching pages, which stay unless STAYS is 0.
+If UNTIL is set, it works on past CPU_SECONDS until there's a file of that name.
 """
 import mmap
 import os
@@ -16,6 +17,7 @@ import time
 PAGES = 8
 WARMUP = float(os.environ.get("WARMUP", 0))
 STAYS = os.environ.get("STAYS") != "0"
+UNTIL = os.environ.get("UNTIL")
 
 name, cpu_seconds, *rivals = sys.argv[1:]
 file = os.open(f"{name}.pages", os.O_RDWR | os.O_CREAT)
@@ -31,6 +33,11 @@ def is_running(rival):
             return stat.read().rpartition(")")[2].split()[0] in "RSD"
     except OSError:
         return False
+
+
+def is_done():
+    has_worked = resource.getrusage(resource.RUSAGE_SELF).ru_utime >= float(cpu_seconds)
+    return has_worked and (UNTIL is None or os.path.exists(UNTIL))
 
 
 def fetch_pages():
@@ -49,7 +56,7 @@ os.rename(f"{name}.new", f"{name}.pid")
 
 # The deadline ends a worker that a failed test has left behind.
 deadline = time.monotonic() + 120
-while resource.getrusage(resource.RUSAGE_SELF).ru_utime < float(cpu_seconds):
+while not is_done():
     if time.monotonic() > deadline:
         sys.exit(1)
     if resumes and time.monotonic() < resumes[-1] + WARMUP:
