@@ -51,7 +51,8 @@ To see it work where there's plenty of memory, try these jobs, which drop their 
 rival runs. From the project's folder:
 
     mkdir -p tmp/demo && cd tmp/demo && job='python3 ../../test/worker.py'
-    turns --warmup 300ms --window 500ms --min-turn 1s "$job a 5 b" "$job b 5 a c" "$job c 5 b"
+    turns --warmup 300ms --window 500ms --min-turn 1s --max-turn 2s \
+        "$job a 5 b" "$job b 5 a c" "$job c 5 b"
 
 After a line for each job, the summary is like this. 100% is one processor.
 
