@@ -1,15 +1,15 @@
 # Notes
 
 ## Open questions
-- Should a job stay restless into the next turn, if `--max-turn` ended this one unjudged? Today its
-  first resume in each turn restarts the warmup, as the ticket says. So rule 8 needs a `--max-turn` with
-  room for a second warmup and window, for each such job. The default has plenty.
-- Should a restless job's growing memory still put off its group's judgment? Today it does, like any
-  job's, since that's how its warmup is measured. It lasts only while the group holds more than before.
+- What if a group is never judged while added jobs wait for that? The ticket has them wait, but rule 2
+  outranks it. So if `--max-turn` ends the group's next turn unjudged too, they get turns of their own.
+- Should a group that ran well stay whole when it thrashes with a newcomer? Today it's treated as any
+  merge is: it stays whole if what a job did alone proves the conflict, and otherwise each job is
+  measured alone.
 
 ## Rules that must always hold
 1. While any job is unfinished, at least one is allowed to run, even if nobody reads the output.
-2. Every unfinished job gets a turn in each rotation.
+2. Every unfinished job gets a turn in each rotation that begins after it was added.
 3. A job's own faults just after it resumes never prove a conflict, whoever resumed it. Nor do the
    other jobs' faults at that time, unless the resumed job is restless (see README.md).
 4. Quitting resumes everything that this program paused, however it's made to quit, and without
@@ -22,15 +22,24 @@
 7. A costlier warmup never gets a shorter turn, even where its group was split.
 8. A job that keeps being stopped and resumed can't keep the others from being judged, or hold its
    turn until `--max-turn` by that alone.
+9. An add is all or nothing, even as the run is ending: either the run accepts all of its jobs, or the
+   caller fails, with no command run and no process paused.
+10. However often jobs are added, every rotation ends, every job gets its turns, and thrashing is still
+    noticed.
+11. No caller, however slow, stopped or garbled, holds up the turns or quitting.
+12. Only the run's own user can reach it.
 
 ## Other rules
 - Quitting leaves the jobs running, even those that this program started.
-- Jobs are numbered from 1, with those from `--pid` first.
+- Jobs are numbered from 1, with those from `--pid` first. Each add goes on from there in the same way.
 - A command runs under /bin/sh in a session of its own. It shares this program's output and any
   extra descriptors, but has no input or terminal, so it can't ask questions.
 - A job has finished when its last process has, including any that it left in the background. Its
   result is its shell's. A job from `--pid` has only "ended", and doesn't affect the exit code.
-- Looks come five times in each window.
+- Looks come five times in each window. An add brings the next one forward, but not to within 100 ms of
+  the last. A run with no unfinished job doesn't look.
+- A job stays restless only until its turn ends, so rule 8 needs a `--max-turn` with room for a second
+  warmup and window, for each such job. Its growing memory puts off its group's judgment, like any job's.
 - If one `--pid` is a descendant of another, or in its session, it's a job of its own. An orphan that
   it leaves before that's first seen goes to the job that leads the session.
 - Whether a `--pid` leads its session goes by the start. The session is followed until it's empty.
@@ -76,3 +85,25 @@
 - SIGINT, SIGTERM, SIGHUP and SIGQUIT all quit, and the program then ends by that signal.
 - No time on the command line may be under 100 ms, and `--max-turn` has to be longer than `--warmup`
   and `--window` together.
+
+## Other rules of `--listen`, `--add` and `--status`
+- PATH is a Unix socket with mode 0600. Only such a socket of this user's, with nobody listening, is
+  taken for what a killed run left. A link isn't followed. If PATH has been replaced by the time the
+  run ends, it's left alone.
+- A caller says "no run" if another user is listening at PATH. Time that the caller itself spends
+  stopped, as in a paused job, doesn't count toward its 5 seconds.
+- A run serves as many callers at once as its limit on open files allows, at three files each. Others
+  wait for a place, or say "no run".
+- An added command's shell is started first, and runs nothing until the run has accepted it. If the add
+  fails, the caller kills that shell, which was never a job.
+- `--add` exits with 2 if a `--pid` is refused. The run's guardian counts as the run.
+- Jobs that are added when none is unfinished start a group, as a run's first jobs do. That isn't the
+  one add that may join it.
+- Joining keeps the turn's clock, and adds the new warmup to its cost, as a split does.
+- Jobs that wait for a judgment don't count as taking turns, for the summary or for the next add.
+- An added command's result is "ended" if its caller had gone and it was reaped before the next look,
+  or if it had become another user's. The caller's own exit code doesn't depend on that.
+- `--status` shows the latest look. The summary at the end calls every unfinished job "running", since
+  all have been resumed.
+- "No longer supervised" is a warning, so it's given even with `--quiet`. The caller then looks at its
+  jobs five times a second.
