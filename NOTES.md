@@ -100,6 +100,8 @@
 - Jobs that are added when none is unfinished start a group, as a run's first jobs do. That isn't the
   one add that may join it.
 - Joining keeps the turn's clock, and adds the new warmup to its cost, as a split does.
+- If an added job ends before its group is judged, and `--max-turn` then ends the turn unjudged, the
+  rest aren't tried with others in the next rotation.
 - Jobs that wait for a judgment don't count as taking turns, for the summary or for the next add.
 - An added command's result is "ended" if its caller had gone and it was reaped before the next look,
   or if it had become another user's. The caller's own exit code doesn't depend on that.

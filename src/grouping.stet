@@ -16,6 +16,19 @@ pub fn Grouping.new(job_count: Size) -> Grouping {
   Grouping { settled: List.filled(job_count, 0), planned: List.filled(job_count, 0) }
 }
 
+// Adds a job after the last, in a group of its own.
+pub fn Grouping.add(edit self) {
+  @planned.push(@settled.size)
+  @settled.push(@settled.size)
+}
+
+pub fn Grouping.join(edit self, jobs: [JobId], member: JobId) {
+  for job in jobs {
+    @settled[job] = @settled[member]
+    @planned[job] = @planned[member]
+  }
+}
+
 // Pairs each group with the first other one that it isn't known to conflict with.
 pub fn Grouping.plan_trials(edit self, unfinished: [JobId], knowledge: Knowledge) {
   @planned = copy @settled

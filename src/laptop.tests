@@ -20,6 +20,7 @@ pub fn Laptop.new(works: [Work], processors: Int = 2) -> Laptop {
   Laptop { tasks: works.map(work => Task { work }), processors }
 }
 
+pub fn Laptop.add(edit self, work: Work) { @tasks.push(Task { work }) }
 pub fn Laptop.is_done(self) -> Bool { @tasks.all(task => task.is_done()) }
 
 pub fn Laptop.resize(edit self, job: Int, pages: Int) {

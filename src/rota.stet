@@ -4,8 +4,9 @@
 // A job's position in the list of all jobs.
 pub type JobId = Size
 
-// Where a job stands in the current rotation. Only a `running` job is allowed to run.
-pub type Standing = due | running | served | finished
+// Where a job stands in the current rotation. Only a `running` job is allowed to run. A `newcomer`
+// was added during this rotation, and is first owed a turn in the next.
+pub type Standing = newcomer | due | running | served | finished
 
 pub type Rota { pub readonly standings: List<Standing>, pub readonly rotation: Int = 0 }
   // While any job is unfinished, at least one is allowed to run.
@@ -95,6 +96,38 @@ pub fn Rota.split_turn(edit self, groups: [Int]) {
   @standings = standings
 }
 
+// Adds jobs after the last. They start at once if there's nobody else to run.
+pub fn Rota.add(edit self, count: Size) {
+  claim @rotation == old @rotation and @standings.size == old @standings.size + count
+  claim every job, standing in @standings {
+    first = if (old @standings).has(:running) { Standing.newcomer } else { Standing.running }
+    standing == ((old @standings).get(job) else first)
+  }
+
+  standing = if @standings.has(:running) { Standing.newcomer } else { Standing.running }
+  @standings.grow_by(count, standing)
+}
+
+// Lets these jobs share the current turn, unless they've had one in this rotation.
+pub fn Rota.join(edit self, jobs: [JobId]) {
+  claim is_fair_step(old self, self) and have_same_jobs(old self, self)
+  claim @rotation == old @rotation
+  claim every job, standing in old @standings {
+    @standings[job]
+      == if jobs.has(job) and standing is :newcomer | :due { :running } else { standing }
+  }
+
+  standings = List.filled_by(@standings.size, job => {
+    if jobs.has(job) and @standings[job] is :newcomer | :due {
+      Standing.running
+    } else {
+      @standings[job]
+    }
+  })
+
+  @standings = standings
+}
+
 // Takes a job out for good. If it was the only one running, the next turn starts.
 pub fn Rota.finish(edit self, finished: JobId, groups: [Int]) {
   require finished < @standings.size and groups.size == @standings.size
@@ -130,7 +163,8 @@ fn after_turn(standings: [Standing], rotation: Int, groups: [Int]) -> Rota {
 table between_turns(standing: Standing, is_new_rotation: Bool) -> Standing {
   :finished           | _     => :finished
   :due                | _     => :due
-  :running or :served | true  => :due
+  _                   | true  => :due
+  :newcomer           | false => :newcomer
   :running or :served | false => :served
 }
 
@@ -171,15 +205,16 @@ pub spec fn have_same_jobs(before: Rota, after: Rota) -> Bool {
 
 // No job is skipped. One that's due stays due until it runs or finishes, and a rotation can't end
 // before then. One that's been served waits for the next rotation, which owes every unfinished job
-// a turn again.
+// a turn, newcomers too.
 pub spec fn is_fair_step(before: Rota, after: Rota) -> Bool {
   after.standings.size == before.standings.size and every job in 0..before.standings.size {
     if after.rotation == before.rotation {
       (before.standings[job] != :due or after.standings[job] != :served)
+        and (before.standings[job] == :newcomer or after.standings[job] != :newcomer)
         and (before.standings[job] != :served or after.standings[job] is :served | :finished)
     } else {
       after.standings[job] == :finished
-        or (before.standings[job] != :due and after.standings[job] != :served)
+        or (before.standings[job] != :due and after.standings[job] is :due | :running)
     }
   }
 }

@@ -52,3 +52,21 @@ test "whatever the groups are, somebody runs and no rotation skips a job" (steps
     expect rota.running().all(job => unfinished.has(job))
   }
 }
+
+test "a newcomer waits for the next rotation, unless it joins a turn or nobody else can run" {
+  groups = [0, 1, 2, 3]
+  var rota = Rota.new(0)
+  rota.add(2)
+  expect rota.running() == [0, 1]
+
+  rota.split_turn(groups[..2])
+  rota.add(2)
+  rota.next_turn(groups)
+  expect rota.running() == [1] and rota.is_last_turn()
+
+  rota.join([0, 3])
+  expect rota.running() == [1, 3]
+
+  rota.next_turn(groups)
+  expect rota.standings == [:running, :due, :due, :due]
+}

@@ -2,6 +2,7 @@
 //
 // All jobs start together. A group that seems to thrash is broken up, and each job's turn alone
 // shows whether the group was to blame. Later rotations merge the groups that run well together.
+// Jobs that are added later join the running group, unless the others are taking turns.
 import ./conflicts { Knowledge, Window }
 import ./grouping { Grouping }
 import ./policy { Policy }
@@ -31,11 +32,17 @@ pub type Scheduler {
   knowledge: Knowledge,
   // The groups that were broken up in this rotation, and haven't been proved to conflict.
   suspicions: List<Window> = [],
-  // The jobs of this rotation whose trial, or whose time after a split, brought no judgment. They
-  // sit out the next trials, or a short --max-turn could leave them only in groups that thrash.
-  unjudged: List<JobId> = [],
+  // The jobs of this rotation whose trial, or whose time after a split or after an added job's end,
+  // brought no judgment. They sit out the next trials, or a short --max-turn could leave them only
+  // in groups that thrash.
+  unjudged: Set<JobId> = Set(),
   // The jobs that have spent a whole turn alone on fetching their memory, while others waited.
   pub readonly short_of_time: Set<JobId> = Set(),
+  first_added: JobId,  // This job and the later ones weren't there at the start.
+  // The jobs of the one add that has joined the running group since it was last judged.
+  joined: List<JobId> = [],
+  // The jobs of later adds, which are paused until that judgment.
+  pub readonly waiting: Set<JobId> = Set(),
 }
   claim @knowledge.policy == @policy
 
@@ -48,13 +55,50 @@ pub fn Scheduler.new(job_count: Size, policy: Policy) -> Scheduler {
     turn: Turn.new(),
     grouping: Grouping.new(job_count),
     knowledge: Knowledge.new(policy),
+    first_added: job_count,
   }
 }
 
 // Whether the jobs would be running differently without a scheduler, or are being tried together
-// again after that.
+// again after that. Jobs that are only waiting to join the running group don't count.
 pub fn Scheduler.is_taking_turns(self) -> Bool {
-  @rota.running() != @rota.unfinished() or @grouping.is_on_trial(@rota.running())
+  @rota.unfinished().any(job => @rota.standings[job] != :running and not @waiting.has(job))
+    or @grouping.is_on_trial(@rota.running())
+}
+
+// Takes in the jobs of one add, numbered on from the last.
+pub fn Scheduler.add(edit self, count: Size) {
+  first = @rota.standings.size
+  @rota.add(count)
+  for job in first..first + count {
+    @grouping.add()
+    @waiting.add(job)
+  }
+
+  @place_waiting()
+}
+
+// Finds a place for the added jobs, unless they have to wait on. Call this after each look.
+pub fn Scheduler.place_waiting(edit self) {
+  unfinished = @rota.unfinished()
+  jobs = unfinished.filter(job => @waiting.has(job))
+  if jobs.size == unfinished.size {
+    @join(jobs)
+    @joined.clear()  // They're a new group, which one add may still join.
+  } else if not jobs.is_empty() and not @is_taking_turns() {
+    if not @joined.is_empty() { return }
+    @join(jobs)
+    @joined = jobs
+  }
+
+  @waiting.clear()
+}
+
+fn Scheduler.join(edit self, jobs: [JobId]) {
+  member = @rota.running().first() else return
+  @grouping.join(jobs, member)
+  @rota.join(jobs)
+  if @rota.running() != [member] { @turn.join() }  // A lone newcomer has a fresh turn already.
 }
 
 // Starts the current turn again from its warmup.
@@ -273,6 +317,9 @@ fn Scheduler.finish(edit self, job: JobId) {
     @prepare_next_turn(@rota.unfinished().filter(other => other != job))
   } else if @rota.standings[job] == :running {
     @turn.forget_members()
+
+    // That starts the window again, and there may be a new job to do so in every trial.
+    if job >= @first_added and not @turn.has_been_judged { @unjudged.extend(@rota.running()) }
   }
 
   @rota.finish(job, @grouping.planned)
@@ -297,7 +344,8 @@ fn Scheduler.prepare_next_turn(edit self, unfinished: [JobId]) {
   if @rota.is_last_turn() {
     @suspicions.clear()
     @knowledge.start_rotation()
-    @grouping.plan_trials(unfinished.filter(job => not @unjudged.has(job)), @knowledge)
+    rested = unfinished.filter(job => not @unjudged.has(job) and not @waiting.has(job))
+    @grouping.plan_trials(rested, @knowledge)
     @unjudged.clear()
   }
 }
@@ -345,6 +393,7 @@ fn Scheduler.weigh(edit self, group: [JobId], sample: Sample) -> List<Finding> {
   is_first_window = not @turn.has_been_judged
   usages = @turn.observe(sample, @policy) else return []
   @unjudged.retain(job => not group.has(job))
+  joined = replace(edit @joined, []).filter(job => group.has(job))
   if group is [job] {
     if @turn.restless.has(job) { return [] }
     @knowledge.note_alone(job, usages[0])
@@ -362,10 +411,11 @@ fn Scheduler.weigh(edit self, group: [JobId], sample: Sample) -> List<Finding> {
     window.usages[job] = usages[at]
   }
 
-  [finding(@judge(window), window)]
+  [finding(@judge(window, joined), window)]
 }
 
-fn Scheduler.judge(edit self, window: Window) -> Verdict {
+// The jobs that have just `joined` the group are on trial in it, like the halves of a merge.
+fn Scheduler.judge(edit self, window: Window, joined: [JobId]) -> Verdict {
   claim if result == :runs_well {
     identical(@turn, old @turn) and @rota == old @rota
   } else {
@@ -382,11 +432,12 @@ fn Scheduler.judge(edit self, window: Window) -> Verdict {
   }
 
   // A group that used to run well has a job that has changed, so its jobs are measured again.
-  is_proved =
-    @grouping.is_on_trial(group) and group.any(job => @knowledge.is_proved_by(window, job))
+  is_trial = @grouping.is_on_trial(group) or not joined.is_empty()
+  is_proved = is_trial and group.any(job => @knowledge.is_proved_by(window, job))
   if is_proved {
     @knowledge.note_conflict(group)
     @grouping.undo_trial(group)
+    @grouping.break_up(joined)
   } else {
     @suspicions.push(window)
     @grouping.break_up(group)

@@ -9,6 +9,7 @@ type Run {
   seconds_with_a_pause: Int = 0,
   findings: List<Finding> = [],
   ran_this_rotation: Set<JobId> = Set(),
+  added: Set<JobId> = Set(),  // in this rotation
 }
 
 fn Run.new(works: [Work], processors: Int = 2, policy: Policy = usual) -> Run {
@@ -24,10 +25,21 @@ fn Run.step(edit self) {
   if running != @scheduler.rota.unfinished() { @seconds_with_a_pause += 1 }
 
   @findings.append(@scheduler.observe(@laptop.run(running)))
+  @scheduler.place_waiting()
   if @scheduler.rota.rotation != rotation {
-    expect @scheduler.rota.unfinished().all(job => @ran_this_rotation.has(job))
+    expect @scheduler.rota.unfinished().all(job => @ran_this_rotation.has(job) or @added.has(job))
     @ran_this_rotation = Set()
+    @added = Set()
   }
+}
+
+fn Run.add(edit self, works: [Work]) {
+  for at, work in works {
+    @laptop.add(work)
+    @added.add(@scheduler.rota.standings.size + at)
+  }
+
+  @scheduler.add(works.size)
 }
 
 fn Run.play(edit self, seconds: Int) {
@@ -334,4 +346,172 @@ test "what a job did while it was restless proves nothing, even once it's steady
   }
 
   expect verdicts == [:suspected]
+}
+
+// Plays jobs that run well together, but for the rivals, which thrash beside each other.
+fn Scheduler.play(edit self, seconds: Int, rivals: [JobId] = []) -> List<Finding> {
+  var findings = List<Finding>()
+  for _ in 0..seconds {
+    crowd = @rota.running().filter(job => rivals.has(job))
+    findings.append(@observe(List.filled_by(@rota.standings.size, job => {
+      if crowd.size > 1 and crowd.has(job) { thrashing } else { calm }
+    })))
+
+    @place_waiting()
+  }
+
+  findings
+}
+
+test "one add joins the running group, and later ones wait for its judgment as one add" {
+  var scheduler = Scheduler.new(1, usual)
+  _ = scheduler.play(each(0, 3, 9, 12, 25))
+  scheduler.add(2)
+  scheduler.add(1)
+  expect scheduler.play(9) == []
+  scheduler.add(1)
+  expect scheduler.rota.running() == [0, 1, 2] and not scheduler.is_taking_turns()
+
+  expect scheduler.play(1).map(found => found.jobs) == [[0, 1, 2]]
+  scheduler.add(1)
+  expect scheduler.play(9) == [] and scheduler.rota.running() == [0, 1, 2, 3, 4]
+  expect scheduler.play(1).map(found => found.jobs) == [[0, 1, 2, 3, 4]]
+  expect scheduler.rota.running() == [0, 1, 2, 3, 4, 5]
+}
+
+test "while jobs take turns, an add changes nothing until the next rotation" {
+  var scheduler = Scheduler.new(2, usual)
+  _ = scheduler.play(each(10..200), rivals: [0, 1])
+  var without = copy scheduler
+  scheduler.add(2)
+  rotation = scheduler.rota.rotation
+  while without.rota.rotation == rotation {
+    expect scheduler.rota.running() == without.rota.running() and scheduler.turn == without.turn
+    expect scheduler.play(1, rivals: [0, 1]) == without.play(1, rivals: [0, 1])
+  }
+
+  // The first two are still known to conflict, so each is tried with a newcomer.
+  if rotation < 3 {
+    expect scheduler.rota.running() == [0, 2]
+    _ = scheduler.play(30, rivals: [0, 1])
+    expect scheduler.rota.running() == [1, 3]
+  }
+}
+
+test "jobs that waited for a group that's then split have their first turn in the next rotation" {
+  var scheduler = Scheduler.new(1, usual), groups = List<List<JobId>>()
+  scheduler.add(1)
+  scheduler.add(1)
+  while scheduler.rota.rotation == 0 {
+    groups.push_unique(scheduler.rota.running())
+    _ = scheduler.play(1, rivals: [0, 1])
+  }
+
+  expect groups == [[0, 1], [0], [1]] and scheduler.rota.running() == [0, 2]
+}
+
+test "a newcomer that's proved to conflict leaves the group as it was" {
+  var scheduler = Scheduler.new(1, usual)
+  _ = scheduler.play(10)
+  scheduler.add(1)
+  _ = scheduler.play(10)
+  scheduler.add(1)
+  expect scheduler.play(10, rivals: [0, 2]).map(found => found.verdict) == [:conflict]
+  expect scheduler.rota.running() == [0, 1]
+}
+
+test "jobs that wait get turns even if the group is never judged" {
+  var scheduler = Scheduler.new(1, Policy { ..usual, max_turn: 1m })
+  scheduler.add(1)
+  scheduler.add(1)
+  for now in 1..=120 {
+    expect scheduler.rota.running() == [0, 1]
+    _ = scheduler.observe(List.filled(3, Reading { ..thrashing, resident_pages: 100 * now }))
+    scheduler.place_waiting()
+  }
+
+  expect scheduler.rota.running() == [2]
+}
+
+test "jobs that find nobody else unfinished start together, and one add may join them" {
+  var scheduler = Scheduler.new(0, usual)
+  for count in [2, 1, 1, 1] { scheduler.add(count) }
+  expect scheduler.rota.running() == [0, 1, 2]
+
+  _ = scheduler.observe(List.filled_by(5, job => Reading { ..calm, has_finished: job < 3 }))
+  scheduler.place_waiting()
+  for count in [1, 1] { scheduler.add(count) }
+  expect scheduler.rota.running() == [3, 4, 5] and not scheduler.is_taking_turns()
+}
+
+data Arrival { gap: Gap, thousands: Thousands, seconds: Seconds }
+type Arrivals = List<Arrival> where 1 <= it.size <= 12
+
+test "whenever jobs arrive, all finish, and only groups that don't fit are blamed" (
+  arrivals: Arrivals,
+) {
+  works =
+    arrivals.map(arrival => Work { pages: arrival.thousands * 1000, seconds: arrival.seconds })
+  var run = Run.new([])
+  for at, arrival in arrivals {
+    run.add([works[at]])
+    for _ in 0..arrival.gap * 5 {
+      if not run.laptop.is_done() { run.step() }
+    }
+  }
+
+  expect run.finishes_within(60 + seconds_in_a_row(works) * 2)
+  expect run.groups(:conflict).all(group => group.sum(job => works[job].pages) > 10_000)
+}
+
+type Lives = List<Gap> where 1 <= it.size <= 8
+type Limit = Int where 11 <= it <= 40
+
+// Two jobs begin to thrash after a while, and a short job is added after each gap, for good.
+// Returns how long the two ran together from then on, before that was noticed.
+fn thrashing_among_adds(gap: Gap, lives: Lives, calm_for: Seconds, limit: Limit) -> Int {
+  var scheduler = Scheduler.new(2, Policy { ..usual, min_turn: 11s, max_turn: 1s * limit })
+  var left: List<Int> = [9999, 9999], thrashed = 0, rotation_began = 0, owed = 2
+  for now in 0..999 {
+    if now % gap == 0 {
+      left.push(lives[left.size % lives.size])
+      scheduler.add(1)
+    }
+
+    running = scheduler.rota.running()
+    rotation = scheduler.rota.rotation
+    owed = max(owed, running.size)  // If the group is split, those that joined it get turns too.
+    for job in running { left[job] -= 1 }
+    is_thrashing = now >= calm_for and running.has(0) and running.has(1)
+    if is_thrashing { thrashed += 1 }
+    findings = scheduler.observe(List.filled_by(left.size, job => {
+      reading = if is_thrashing and job < 2 { thrashing } else { calm }
+      Reading { ..reading, has_finished: left[job] == 0 }
+    }))
+
+    if findings.any(found => found.verdict != :runs_well) { return thrashed }
+    scheduler.place_waiting()
+    if scheduler.rota.rotation != rotation {
+      rotation_began = now
+      owed = scheduler.rota.unfinished().size
+    }
+
+    expect now - rotation_began <= owed * limit
+  }
+
+  panic("the thrashing wasn't noticed")
+}
+
+test "however often short jobs are added, rotations end and thrashing is noticed" (
+  gap: Gap,
+  lives: Lives,
+  calm_for: Seconds,
+  limit: Limit,
+) {
+  // The jobs that end may spoil this turn and the next. The one after takes a warmup and a window.
+  expect thrashing_among_adds(gap, lives, calm_for, limit) <= 5 + 2 * limit + 10
+}
+
+test "a newcomer that ends in every trial doesn't keep the others from being judged" {
+  expect thrashing_among_adds(gap: each(1..=9), lives: [11, 1, 9], calm_for: 19, limit: 12) <= 39
 }

@@ -22,7 +22,7 @@ pub type Turn {
   pub readonly elapsed: Duration = 0s,
   pub readonly since_resume: Duration = 0s,
   // The time that the group spent fetching pages before it was first judged, and again after each
-  // split.
+  // split or join.
   pub readonly warmup_cost: Duration = 0s,
   pub readonly has_been_judged: Bool = false,
   // What each job has done since the last warmup or judgment.
@@ -204,6 +204,16 @@ pub fn Turn.split(edit self) {
     has_been_shared: true,
     restless: @restless,
   }
+}
+
+// Goes on with more jobs in the group. As after a split, it warms up and is judged afresh.
+pub fn Turn.join(edit self) {
+  claim @is_cold() and @elapsed == old @elapsed and @warmup_cost == old @warmup_cost
+  claim @has_same_resumes_as(old self)
+
+  disturbed = @disturbed
+  @split()
+  @disturbed = disturbed
 }
 
 pub fn Turn.is_over(self, policy: Policy) -> Bool {
