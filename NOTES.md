@@ -92,8 +92,8 @@
   run ends, it's left alone.
 - A caller says "no run" if another user is listening at PATH. Time that the caller itself spends
   stopped, as in a paused job, doesn't count toward its 5 seconds.
-- A run serves as many callers at once as its limit on open files allows, at three files each. Others
-  wait for a place, or say "no run".
+- A run serves as many callers at once as its limit on open files allows. Others wait for a place, or
+  say "no run".
 - An added command's shell is started first, and runs nothing until the run has accepted it. If the add
   fails, the caller kills that shell, which was never a job.
 - `--add` exits with 2 if a `--pid` is refused. The run's guardian counts as the run.

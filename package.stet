@@ -3,6 +3,9 @@ stet 55 sha384:26ddffcae810c9e652173bd82c143449b901fbec22662ef3d37be99e9c436ea6b
 // All that this program may access. If its code needs more, stet check says what to add.
 limits src/main.stet
   may read /proc
+  may edit $--listen
+  may listen on $--listen
+  may connect to $--status
   may run /bin/sh -c *, /proc/self/exe --be-guardian *
   only src/launch may use exec.any_program
   nobody may use Exec.signal, ProcessControl.signal_group

@@ -1,12 +1,15 @@
 // turns [OPTIONS] [--pid PID]... [COMMAND...]
+// turns --status PATH
 //
-// Reads the command line, supervises the jobs, and prints the summary.
+// Reads the command line, supervises the jobs, and prints the summary. Or it calls another run.
 import cli
 import io
 import sockets
 import system
 import unix
 import ./attach
+import ./caller
+import ./door { Door }
 import ./guardian
 import ./messages
 import ./pauser { Pauser }
@@ -50,14 +53,24 @@ data Options {
   max_turn: Span = 15m,        // the longest turn, however slow its warmup
   fault_rate: FaultRate = 10,  // the fewest major faults a second that can be thrashing
   quiet: Bool,                 // don't report progress
+  listen: cli.File?,           // let --add and --status reach this run at PATH
+  status: cli.File?,           // print the summary so far of the run at PATH
 }
-  where commands.size + pids.size > 0, "name at least one job",
+  where commands.size + pids.size > 0 or listen is not none or status is not none,
+    "name at least one job",
     min_turn <= max_turn, "--min-turn is above --max-turn",
     warmup + window < max_turn, "--max-turn has to be longer than --warmup and --window together"
 
 Options is cli.Cli {
-  commands as "COMMAND", pids as "-p --pid PID", quiet as "-q --quiet"
+  commands as "COMMAND",
+  pids as "-p --pid PID",
+  quiet as "-q --quiet",
+  listen as "--listen PATH",
+  status as "--status PATH"
 }
+
+// All that may be given with --status.
+data StatusOptions is cli.Cli { status: Text }
 
 // Linux counts processor time in steps of 10 ms, so a shorter time can't be measured.
 type Span = Duration where it >= 100ms, "has to be at least 100ms"
@@ -81,20 +94,54 @@ fn Options.policy(self) -> Policy {
 }
 
 fn supervise(options: Options) -> u8 {
+  var door: Door? = none
+  if options.listen is some(file) {
+    door = Door.open(file.path()) catch e {
+      return io.report(bad_usage, "turns: --listen {file}: {e.reason}")
+    }
+  }
+
   var supervisor = Supervisor.new(options.policy(), Progress.new(options.quiet))
   supervisor.attach(options.pids) catch attach.Refusal(refusal) {
     return io.report(bad_usage, "turns: --pid {refusal.pid}: {refusal.reason.message}")
   }
 
   var exit_code: u8 = 0
-  supervisor.run(options.commands) catch e { exit_code = report_trouble("{e}") }
+  run(edit supervisor, options.commands, door) catch e { exit_code = report_trouble("{e}") }
   for id in supervisor.pauser.held {
     exit_code = report_trouble("process {id.pid} is still paused. Try: kill -CONT {id.pid}")
   }
 
   as_cleanup(messages.catch_up)
-  as_cleanup(() => io.write_stdout("{supervisor.summary.report()}\n{supervisor.effect.report()}"))
+  as_cleanup(() => io.write_stdout(supervisor.report(paused: [])))
   if exit_code == 0 and supervisor.summary.has_failure() { job_failed } else { exit_code }
+}
+
+// The door closes as soon as this ends, since the summary may wait for its reader.
+fn run(edit supervisor: Supervisor, commands: [Text], take door: Door?) {
+  open = door else return supervisor.run(commands)
+  open.serve_during(commands.size, () => supervisor.run(commands, is_listening: true))
+}
+
+fn print_status(file: cli.File) -> u8 {
+  if not has_only<StatusOptions>() {
+    return cli.report(cli.invalid("turns", "--status takes only a path"))
+  }
+
+  summary = caller.ask_for_summary(file.path()) catch _ { return report_no_run(file) }
+  io.write_stdout(summary) catch e { return io.report(cannot_supervise, "turns: {e}") }
+  0
+}
+
+// An option that's given its default value can only be noticed by reading the command line again.
+fn has_only<T: cli.Cli + Owned>() -> Bool {
+  arguments = Env.args()
+  _ = cli.parse<T>("turns", arguments.map(argument => argument[..])) catch _ { return false }
+  true
+}
+
+fn report_no_run(file: cli.File) -> u8 {
+  io.report(cannot_supervise, "turns: no run answers at {file}")
 }
 
 fn report_trouble(message: Str) -> u8 {
@@ -119,5 +166,6 @@ fn main() -> u8 {
   }
 
   options = cli.read<Options>("turns") catch e { return cli.report(e) }
+  if options.status is some(file) { return print_status(file) }
   messages.deliver_during(() => supervise_until_signal(options))
 }

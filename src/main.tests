@@ -19,3 +19,8 @@ test "a wrong command line starts nothing" with scenarios {
   expect refusal("--min-turn 1h true").contains("--min-turn is above --max-turn")
   expect refusal("--warmup 15m true").contains("--max-turn has to be longer")
 }
+
+test "--status takes nothing but its path" with scenarios {
+  extra = each("true", "--quiet", "--pid 7", "--window 5s", "--listen other")
+  expect refusal("--status door {extra}").contains("--status takes only a path")
+}

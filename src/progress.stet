@@ -29,7 +29,7 @@ pub fn Progress.learned(self, finding: Finding) {
 
 pub fn Progress.switched(self, rota: Rota) {
   running = rota.running()
-  paused = rota.unfinished().filter(job => not running.has(job))
+  paused = rota.paused()
   if running.is_empty() { return }
   others = if paused.is_empty() { "" } else { ", with {job_list(paused)} paused" }
   @say("running {job_list(running)}{others}")

@@ -45,6 +45,10 @@ pub fn Rota.unfinished(self) -> List<JobId> {
   @jobs_where(standing => standing != :finished)
 }
 
+pub fn Rota.paused(self) -> List<JobId> {
+  @jobs_where(standing => standing is :newcomer | :due | :served)
+}
+
 pub spec fn is_ascending(jobs: [JobId]) -> Bool {
   every later in 0..jobs.size {
     every earlier in 0..later { jobs[earlier] < jobs[later] }

@@ -51,14 +51,14 @@ pub fn Summary.has_failure(self) -> Bool {
   @accounts.any(account => account.outcome is :exited(_) | :killed(_) | :hidden)
 }
 
-pub fn Summary.report(self) -> Text {
+pub fn Summary.report(self, paused: [JobId]) -> Text {
   var rows: List<List<Text>> = [
     ["job", "result", "ran", "paused", "useful CPU", "major faults", "command"],
   ]
   for job, account in @accounts {
     rows.push([
       "{job + 1}",
-      account.result(),
+      account.result(is_paused: paused.has(job)),
       clock_time(account.ran.time),
       clock_time(account.paused),
       clock_time(account.ran.useful_cpu),
@@ -70,8 +70,9 @@ pub fn Summary.report(self) -> Text {
   unicode.format_table(rows, [:left, :left, :right, :right, :right, :right])
 }
 
-fn Account.result(self) -> Text {
+fn Account.result(self, is_paused: Bool) -> Text {
   match @outcome {
+    :running if is_paused => "paused as pid {@pid}"
     :running => "running as pid {@pid}"
     :done => "done"
     :ended => "ended"

@@ -6,6 +6,7 @@ import sockets
 import tasks
 import unix
 import ./attach
+import ./door { Desk }
 import ./effect { Effect }
 import ./jobs { Job }
 import ./launch
@@ -68,8 +69,13 @@ pub fn Supervisor.attach(edit self, pids: [Int]) {
   }
 }
 
-// Starts the commands, and returns when every job has finished or this task is canceled.
-pub fn Supervisor.run(edit self, commands: [Text]) {
+pub fn Supervisor.report(self, paused: [JobId]) -> Text {
+  "{@summary.report(paused)}\n{@effect.report()}"
+}
+
+// Starts the commands, and returns when every job has finished or this task is canceled. A run that
+// begins with no jobs waits for some, and only a cancel ends it.
+pub fn Supervisor.run(edit self, commands: [Text], is_listening: Bool = false) {
   // Whether it returns or fails, it resumes everything, and pauses nothing after that.
   claim Pauser.resume_all called
   claim before Pauser.pause(_, _) { not Pauser.resume_all called }
@@ -88,7 +94,7 @@ pub fn Supervisor.run(edit self, commands: [Text]) {
 
   {
     for command in commands { @start(command) }
-    sockets.receive_signals([:tstp], suspensions => @rotate(suspensions))
+    sockets.receive_signals([:tstp], suspensions => @rotate(suspensions, is_listening))
   } catch e {
     @pauser.resume_all()
     if tasks.is_canceled() { return }
@@ -107,16 +113,17 @@ fn Supervisor.start(edit self, command_line: Str) {
   @progress.added(@jobs.size - 1, command_line, pid)
 }
 
-fn Supervisor.rotate(edit self, suspensions: sockets.SignalQueue) {
+fn Supervisor.rotate(edit self, suspensions: sockets.SignalQueue, is_listening: Bool) {
   claim @pauser.has_lost_no_pause()
   claim never uses Scheduler.observe except [Supervisor.step]
   claim never uses Scheduler.restart_turn except [Supervisor.suspend]
 
-  // Each wait follows a step, and is limited to a fifth of a window.
+  // Each wait follows a step, and is limited to a fifth of a window while any job is unfinished.
   claim before wait(_, interval, _) {
     Supervisor.step.calls.size == wait.calls.size + 1 and interval == (old @policy).window / 5
   }
 
+  stays = @jobs.is_empty()
   var scheduler = Scheduler.new(@jobs.size, @policy)
   @allowed = scheduler.rota.running()
   while not tasks.is_canceled() {
@@ -124,8 +131,12 @@ fn Supervisor.rotate(edit self, suspensions: sockets.SignalQueue) {
     invariant Supervisor.step.calls.size == wait.calls.size
 
     @step(edit scheduler)
-    first = @allowed.first() else return
-    eldest = @jobs[first].eldest() else panic("a running job hasn't finished")
+    if is_listening { Desk.post_summary(@report(scheduler.rota.paused())) }
+    if @allowed.is_empty() and not stays { return }
+    eldest = @allowed.first().map(first => {
+      @jobs[first].eldest() else panic("a running job hasn't finished")
+    })
+
     signal = wait(eldest, @policy.window / looks_per_window, suspensions)
     if signal is some(:tstp) { @suspend(edit scheduler) }
   }
@@ -314,14 +325,19 @@ spec fn Supervisor.has_freed_the_allowed(self) -> Bool {
 }
 
 // Returns the signal, if one cut the wait short.
-fn wait(eldest: ProcessId, interval: Duration, signals: sockets.SignalQueue) -> unix.SignalKind? {
+fn wait(eldest: ProcessId?, interval: Duration, signals: sockets.SignalQueue) -> unix.SignalKind? {
   (_, signal) = tasks.race(() => wait_for_next_look(eldest, interval), () => signals.next())
   signal
 }
 
 // Wakes early if a running job's eldest process exits, so that the paused ones aren't left waiting
 // with nothing running.
-fn wait_for_next_look(eldest: ProcessId, interval: Duration) {
+fn wait_for_next_look(running: ProcessId?, interval: Duration) {
+  eldest = running else {
+    _ = tasks.sleep(forever)
+    return
+  }
+
   _ = tasks.sleep(least_wait)
   tasks.limit_waits(interval - least_wait, () => {
     if ProcessControl.wait_for_exit(eldest.pid, eldest.start_time) is :failed(_) {

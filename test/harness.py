@@ -2,6 +2,7 @@
 import atexit
 import glob
 import os
+import re
 import select
 import signal
 import subprocess
@@ -28,6 +29,22 @@ def start_turns(*arguments, stdout=None, stderr=None):
         command = [os.environ["PROGRAM"], *QUICK, *arguments]
         return start(command, stdout=stdout or out, stderr=stderr or err, start_new_session=True,
                      preexec_fn=restore_signals)
+
+
+def call(*arguments, **options):
+    command = [os.environ["PROGRAM"], *arguments]
+    return subprocess.run(command, capture_output=True, text=True, timeout=20, **options)
+
+
+def listen(*arguments):
+    turns = start_turns("--listen", "door", *arguments)
+    wait_until("it listens", lambda: call("--status", "door").returncode == 0)
+    return turns
+
+
+def row(job):
+    """The job's line in the summary so far, if it has one."""
+    return "".join(re.findall(rf"^{job} (?!turn).*", call("--status", "door").stdout, re.M))
 
 
 def restore_signals():
