@@ -1,13 +1,23 @@
-// Checks the processes that the user names with --pid.
-import ./processes { Snapshot, Table }
+// Checks the processes that the user names with --pid, and those that a caller adds.
+import json { Json }
+import ./jobs { Job }
+import ./messages
+import ./processes { ProcessId, Snapshot, Table }
 
 pub table Reason | message: LogLine {
   missing        | "no such process is running"
   repeated       | "it's named twice"
   is_ancestor    | "this program runs inside it, so it can't be paused"
+  has_the_run    | "the program that's listening runs inside it, so it can't be paused"
+  is_taken       | "it's already in one of the run's jobs"
 }
 
 pub data Refusal { pid: Int, reason: Reason }
+
+pub Refusal is Json
+
+// The first process of a job that's to be added, with its command unless it's from --pid.
+pub data Root { id: ProcessId, command: Text? = none }
 
 pub fn find_roots(pids: [Int], table: Table, own_pid: Int) -> List<Snapshot> {
   ancestors = self_and_ancestors(own_pid, table)
@@ -27,15 +37,78 @@ pub fn find_roots(pids: [Int], table: Table, own_pid: Int) -> List<Snapshot> {
   roots
 }
 
+// Returns the run's jobs with one more for each root. They have to be up to date with the table.
+pub fn add_roots(
+  current: [Job],
+  roots: [Root],
+  table: Table,
+  own_pid: Int,
+  guardian_pid: Int,
+) -> List<Job> {
+  claim if succeeds { result.size == current.size + roots.size }
+  claim if succeeds and processes.is_keyed_by_pid(table) { jobs.are_apart(result) }
+
+  // Every new job has a live process, and so has every other that had one.
+  claim if succeeds {
+    every at, job in result {
+      if at >= current.size or current[at].eldest() is not none { job.eldest() is not none }
+    }
+  }
+
+  found = find_roots(roots.map(root => root.id.pid), table, own_pid) catch Refusal(refusal) {
+    fail if refusal.reason == :is_ancestor {
+      Refusal { ..refusal, reason: :has_the_run }
+    } else {
+      refusal
+    }
+  }
+
+  taken = Set.of(current.flat_map(job => job.members.map(member => member.id)))
+  for at, root in roots {
+    pid = root.id.pid
+    if pid == guardian_pid { fail Refusal { pid, reason: :has_the_run } }
+    if found[at].id != root.id { fail Refusal { pid, reason: :missing } }
+
+    // A command's shell starts out in the job that its caller is in, if any.
+    if root.command is none and taken.has(root.id) { fail Refusal { pid, reason: :is_taken } }
+  }
+
+  all = jobs.with_processes(current, found, table)
+  for at, job in all {
+    eldest = if at < current.size { current[at].eldest() } else { roots[at - current.size].id }
+    if eldest is some(lost) and job.eldest() is none {
+      fail Refusal { pid: lost.pid, reason: :is_taken }
+    }
+  }
+
+  all
+}
+
+pub fn warn_of_shell(root: Snapshot, table: Table) {
+  if can_end_with_its_shell(root) {
+    messages.warn(
+      "--pid {root.id.pid}: leaving this job's shell while the job is paused can end it. "
+        + "Keep that shell open, or start the job under nohup."
+    )
+  }
+
+  if is_foreground_command(root, table) {
+    messages.warn(
+      "--pid {root.id.pid}: this is a foreground command, so its shell will go on to the next "
+        + "command at the first pause. Use --pid {root.parent} instead."
+    )
+  }
+}
+
 // When a shell exits, the kernel sends SIGHUP to each process group that it leaves with a stopped
 // member, even a disowned one. A session's leader has no such shell.
-pub fn can_end_with_its_shell(process: Snapshot) -> Bool {
+fn can_end_with_its_shell(process: Snapshot) -> Bool {
   not process.ignores_hangup and not process.leads_session()
 }
 
 // A shell with job control puts its command in a foreground group of its own, and takes a pause of
 // that for Ctrl-Z.
-pub fn is_foreground_command(process: Snapshot, table: Table) -> Bool {
+fn is_foreground_command(process: Snapshot, table: Table) -> Bool {
   parent = table.get(process.parent) else return false
   process.is_in_foreground and parent.session == process.session and parent.group != process.group
 }

@@ -7,7 +7,7 @@ import ./usage { Usage }
 pub type Job {
   // The session that the job leads, which still identifies a process that's orphaned.
   session: Int?,
-  leader: ProcessId? = none,  // of that session, if it's from --pid
+  leader: ProcessId? = none,  // of that session, unless it's this program's child
   // Oldest first, so a parent comes before its children. It includes zombies, for their counters.
   pub readonly members: List<Snapshot> = [],
   pub readonly has_finished: Bool = false,
@@ -20,12 +20,25 @@ pub fn Job.of_session(session: Int) -> Job { Job { session } }
 // Returns a job for each process, with the descendants that it has now, and any session that it
 // leads. What they did before now isn't counted.
 pub fn of_processes(roots: [Snapshot], table: Table) -> List<Job> {
-  var jobs = roots.map(root => {
-    leader = if root.leads_session() { some(root.id) } else { none }
-    Job { session: leader?.pid, leader, members: [root] }
-  })
-
+  var jobs = roots.map(root => Job.of_process(root))
   _ = refresh(edit jobs, table, 0s)
+  jobs
+}
+
+fn Job.of_process(root: Snapshot) -> Job {
+  leader = if root.leads_session() { some(root.id) } else { none }
+  Job { session: leader?.pid, leader, members: [root] }
+}
+
+// The same, after some earlier jobs, which were last refreshed from this table. Those keep all of
+// their processes but the roots.
+pub fn with_processes(earlier: [Job], roots: [Snapshot], table: Table) -> List<Job> {
+  claim result.size == earlier.size + roots.size
+  claim if processes.is_keyed_by_pid(table) { are_apart(result) }
+
+  var jobs = (copy earlier) + roots.map(root => Job.of_process(root))
+  found = members_by_job(jobs, table)
+  for at, members in found { jobs[at].members = members }
   jobs
 }
 
@@ -68,10 +81,11 @@ pub fn refresh(
   readings
 }
 
-// Once a session is empty, a stranger may get its number. That can't happen to a command's, whose
-// shell is only reaped when the job has finished.
+// Once a session is empty, a stranger may get its number. That can't happen to a child's, which
+// is only reaped when the job has finished.
 fn Job.has_lost_its_session(self, table: Table) -> Bool {
   leader = @leader else return false
+  if @session is none { return false }
   if table.get(leader.pid) is some(process) { return process.id != leader }
   not table.any((_, process) => process.session == leader.pid)
 }
@@ -192,8 +206,8 @@ spec fn are_justified(owners: Map<Int, JobId>, jobs: [Job], table: Table) -> Boo
   }
 }
 
-// A process stays in the job that it was first seen in. A new one joins its parent's, unless it's
-// in a job's session and its parent isn't.
+// A process stays in the job that it was first seen in, unless it's made the root of a later one. A
+// new one joins its parent's, unless it's in a job's session and its parent isn't.
 fn owners(jobs: [Job], table: Table) -> Map<Int, JobId> {
   claim are_justified(result, jobs, table)
 

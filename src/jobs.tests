@@ -235,3 +235,12 @@ test "a job isn't credited with the work of an orphaned job in its session, when
     expect faults(edit jobs, [leader, Snapshot { ..orphan, state: :exited }]) == 0
   }
 }
+
+test "adding a job counts nothing that came before, and nothing of the others twice" {
+  var jobs = attached([process(10, 2)], [process(11, 10, faults: 900)])
+  running = [process(10, 2), process(20, 2, faults: 50), process(21, 20, faults: 60)]
+  expect total_faults(edit jobs, running) == 0  // The parent's totals are a look late.
+
+  jobs = with_processes(jobs, [running[1]], Map.of(running, found => (found.id.pid, found)))
+  expect total_faults(edit jobs, [process(10, 2, reaped: 905), running[1], running[2]]) == 5
+}

@@ -1,5 +1,6 @@
 // Reads the process table from /proc (see proc_pid_stat(5)).
 import io
+import json { Json }
 import unix
 
 // Linux reports processor time in hundredths of a second, whatever its own timer's rate is.
@@ -13,6 +14,7 @@ const child_bit = 1 << 16
 pub data ProcessId { start_time: Int, pid: Int }
 
 ProcessId is Ordered
+pub ProcessId is Json
 
 pub type State = active | stopped | exited
 

@@ -53,19 +53,7 @@ pub fn Supervisor.attach(edit self, pids: [Int]) {
   for job, root in roots {
     @summary.add_job(root.name, root.id.pid)
     @progress.added(job, root.name, root.id.pid)
-    if attach.can_end_with_its_shell(root) {
-      messages.warn(
-        "--pid {root.id.pid}: leaving this job's shell while the job is paused can end it. "
-          + "Keep that shell open, or start the job under nohup."
-      )
-    }
-
-    if attach.is_foreground_command(root, table) {
-      messages.warn(
-        "--pid {root.id.pid}: this is a foreground command, so its shell will go on to the next "
-          + "command at the first pause. Use --pid {root.parent} instead."
-      )
-    }
+    attach.warn_of_shell(root, table)
   }
 }
 
