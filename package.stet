@@ -5,7 +5,7 @@ limits src/main.stet
   may read /proc
   may edit $--listen
   may listen on $--listen
-  may connect to $--status
+  may connect to $--add, $--status
   may run /bin/sh -c *, /proc/self/exe --be-guardian *
   only src/launch may use exec.any_program
   nobody may use Exec.signal, ProcessControl.signal_group

@@ -19,6 +19,8 @@ pub Refusal is Json
 // The first process of a job that's to be added, with its command unless it's from --pid.
 pub data Root { id: ProcessId, command: Text? = none }
 
+pub fn Root.title(self, table: Table) -> Text { @command else table[@id.pid].name }
+
 pub fn find_roots(pids: [Int], table: Table, own_pid: Int) -> List<Snapshot> {
   ancestors = self_and_ancestors(own_pid, table)
 

@@ -3,28 +3,98 @@ import net
 import streams
 import system
 import tasks
-import ./protocol { Call }
+import unix
+import ./attach { Root }
+import ./jobs { Job }
+import ./messages
+import ./processes { ProcessId }
+import ./progress { Progress }
+import ./protocol { Call, Reply }
+import ./rota { JobId }
 
 const patience = 5s
 
 // A caller inside a job is paused with it, and a pause uses up only one of these parts.
 const patience_parts = 20
 
+// How often it looks at its jobs, once there's no run to do that.
+const look_interval = 200ms
+
 pub data NoRun {}
+
+type Line { conn: net.Conn, reader: streams.LineReader }
+
+fn Line.open(path: Path, call: Call) -> Line {
+  conn = net.connect_at(path) catch _ { fail NoRun {} }
+  if not protocol.is_own_user(conn) { fail NoRun {} }
+  conn.add(protocol.encode(call)) catch _ { fail NoRun {} }
+  Line { conn, reader: streams.LineReader.new(system.no_limit) }
+}
+
+fn Line.next(edit self) -> Reply? { protocol.next<Reply>(@conn, edit @reader) }
 
 pub fn ask_for_summary(path: Path) -> Text {
   with_patience(() => {
-    line = connect(path)
-    line.add(protocol.encode(Call.status)) catch _ { fail NoRun {} }
-    var reader = streams.LineReader.new(system.no_limit)
-    protocol.next<Text>(line, edit reader) else fail NoRun {}
+    var line = Line.open(path, :status)
+    protocol.next<Text>(line.conn, edit line.reader) else fail NoRun {}
   })
 }
 
-fn connect(path: Path) -> net.Conn {
-  line = net.connect_at(path) catch _ { fail NoRun {} }
-  if not protocol.is_own_user(line) { fail NoRun {} }
-  line
+// Gives the run these jobs, and waits until they've finished.
+pub fn add(path: Path, pids: [Int], progress: Progress) {
+  table = processes.read_table()
+  found = attach.find_roots(pids, table, Process.pid())
+  roots = found.map(process => Root { id: process.id })
+
+  var (line, first) = apply(path, roots)
+  for at, root in roots { progress.added(first + at, root.title(table), root.id.pid) }
+  for process in found { attach.warn_of_shell(process, table) }
+
+  var live = roots.map(root => root.id)
+  while line.next() is some(:processes(latest)) {
+    if latest.is_empty() { return }
+    live = latest
+  }
+
+  messages.warn("the run has ended, so the added jobs are no longer supervised")
+  wait_alone(jobs.of_processes(found, table), live)
+}
+
+// Returns the first of the new jobs. If this fails, the run will never take them in.
+fn apply(path: Path, roots: [Root]) -> (Line, JobId) {
+  var (line, reply) = with_patience(() => {
+    var opened = Line.open(path, :add(roots))
+    answer = opened.next()
+    (opened, answer)
+  })
+
+  // The order of these matters (see protocol.stet).
+  if reply is none {
+    Net.shutdown(line.conn)
+    if Net.peek(line.conn) == :has_input {
+      reply = tasks.uncanceled(forever, () => with_patience(() => line.next()))
+    }
+  }
+
+  if reply is not some(:deciding) { fail NoRun {} }
+  match tasks.uncanceled(forever, () => line.next()) {
+    some(:accepted(first)) => (line, first)
+    some(:refused(refusal)) => fail refusal
+    else => fail NoRun {}
+  }
+}
+
+// The jobs as they began give their sessions, and the run last saw these processes in them.
+fn wait_alone(began: [Job], last_seen: [ProcessId]) {
+  var table = processes.read_table(), followed = copy began
+  _ = jobs.refresh(edit followed, table, 0s)
+  known = Set.of(followed.flat_map(job => job.live_processes()))
+  strays = last_seen.filter(id => table.get(id.pid)?.id == id and not known.has(id))
+  followed = jobs.with_processes(followed, strays.map(id => table[id.pid]), table)
+  while jobs.refresh(edit followed, table, 0s).any(reading => not reading.has_finished) {
+    if tasks.sleep(look_interval) != :woke { return }
+    table = processes.read_table()
+  }
 }
 
 // Cancels the work if the run takes too long over it.

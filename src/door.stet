@@ -6,8 +6,11 @@ import net
 import streams
 import tasks
 import unix
+import ./desk
 import ./messages
-import ./protocol { Call }
+import ./processes { ProcessId }
+import ./protocol { Call, Reply }
+import ./rota { JobId }
 
 // Only its owner can connect to a socket of this mode.
 const private_mode = 0x180
@@ -19,19 +22,8 @@ const spare_files = 32
 // Linux allows a command line of 6 MB at most, and JSON may take six bytes for each.
 const max_call_bytes = 40 << 20
 
-const changed = tasks.Notify.new()
-
-type Papers { summary: Text? = none }
-
-pub shared port Desk = Papers { post_summary, latest_summary }
-default Desk = Papers {}
-
-fn Papers.post_summary(edit self, take summary: Text) {
-  @summary = summary
-  changed.wake_all()
-}
-
-fn Papers.latest_summary(self) -> Text? { @summary }
+// The time that the callers' tasks get to pass on that the last jobs have finished.
+const last_word = 100ms
 
 pub data Unavailable { reason: LogLine }
 
@@ -78,9 +70,13 @@ fn remove(path: Path, socket: unix.Metadata) {
 
 // Serves callers for as long as `work` runs. That may start so many children.
 pub fn Door.serve_during<E>(self, children: Size, work: fn() fails E) {
-  tasks.cancel_when(work, () => {
-    tasks.workers(max_tasks: most_callers(children), () => @listener.next_client(), serve)
-  })
+  tasks.cancel_when(
+    () => {
+      work()
+      _ = tasks.sleep(last_word)
+    },
+    () => tasks.workers(max_tasks: most_callers(children), () => @listener.next_client(), serve),
+  )
 }
 
 fn most_callers(children: Size) -> Int {
@@ -93,10 +89,22 @@ fn serve(take line: net.Conn) {
   if not protocol.is_own_user(line) { return }
   var reader = streams.LineReader.new(max_call_bytes)
   call = protocol.next<Call>(line, edit reader) else return
-  match call {
-    :status => {
-      :ok(summary) = changed.wait_for_item(() => Desk.latest_summary()) else return
+  match take call {
+    :status => if desk.wait_for_summary() is some(summary) {
       line.add(protocol.encode(summary)) catch _ {}
     }
+    :add(roots) => if desk.apply(line.id(), roots) is some(first) {
+      send_processes(line, first, roots.size) catch _ {}
+    }
+  }
+}
+
+// A caller that's stopped gets the rest whenever it goes on.
+fn send_processes(line: net.Conn, first: JobId, count: Size) {
+  var sent: List<ProcessId>? = none
+  while desk.wait_for_change(first, count, sent) is some(live) {
+    tasks.idle_write_timeout(forever, () => line.add(protocol.encode(Reply.processes(live))))
+    if live.is_empty() { return }
+    sent = live
   }
 }

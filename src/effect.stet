@@ -12,6 +12,7 @@ pub type Effect {
   taking_turns: Usage = Usage {},
   turns: Int = 0,
   warmup_cost: Duration = 0s,
+  has_paused_a_newcomer: Bool = false,  // until the running group was judged
 }
 
 pub fn Effect.new() -> Effect { Effect {} }
@@ -29,10 +30,17 @@ pub fn Effect.record_taking_turns(edit self, used: Usage) {
 }
 
 pub fn Effect.record_turn(edit self) { @turns += 1 }
+pub fn Effect.record_wait(edit self) { @has_paused_a_newcomer = true }
 pub fn Effect.record_warmup(edit self, cost: Duration) { @warmup_cost += cost }
 
 pub fn Effect.report(self) -> Text {
-  if @turns == 0 { return "No job was paused.\n" }
+  if @turns == 0 {
+    return if @has_paused_a_newcomer {
+      "No jobs had to take turns.\n"
+    } else {
+      "No job was paused.\n"
+    }
+  }
 
   var rows: List<List<Text>> = [["", "useful CPU", "major faults/s"]]
   for jobs, finding in @latest {

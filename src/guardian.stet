@@ -43,6 +43,7 @@ pub fn Guardian.start() -> Guardian {
   Guardian { child, pipe: Exec.stream(child, :input) else panic("the input is a pipe") }
 }
 
+pub fn Guardian.pid(self) -> Int { Exec.pid(@child) }
 pub fn Guardian.has_died(self) -> Bool { Exec.has_ended(@child) }
 
 pub fn Guardian.hold(self, id: ProcessId) {

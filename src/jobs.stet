@@ -51,6 +51,10 @@ pub fn Job.eldest(self) -> ProcessId? {
   @members.first_where(member => member.state != :exited)?.id
 }
 
+pub fn Job.live_processes(self) -> List<ProcessId> {
+  @members.filter(member => member.state != :exited).map(member => member.id)
+}
+
 // Brings every job up to date with the table, and returns what each did in the time that's passed.
 // `released` has the processes that this program has resumed in that time.
 pub fn refresh(

@@ -1,4 +1,5 @@
 // turns [OPTIONS] [--pid PID]... [COMMAND...]
+// turns --add PATH [--quiet] [--pid PID]... [COMMAND...]
 // turns --status PATH
 //
 // Reads the command line, supervises the jobs, and prints the summary. Or it calls another run.
@@ -54,6 +55,7 @@ data Options {
   fault_rate: FaultRate = 10,  // the fewest major faults a second that can be thrashing
   quiet: Bool,                 // don't report progress
   listen: cli.File?,           // let --add and --status reach this run at PATH
+  add: cli.File?,              // give the jobs to the run at PATH, and wait for them
   status: cli.File?,           // print the summary so far of the run at PATH
 }
   where commands.size + pids.size > 0 or listen is not none or status is not none,
@@ -66,10 +68,15 @@ Options is cli.Cli {
   pids as "-p --pid PID",
   quiet as "-q --quiet",
   listen as "--listen PATH",
+  add as "--add PATH",
   status as "--status PATH"
 }
 
-// All that may be given with --status.
+// All that may be given with --add, and with --status.
+data AddOptions { add: Text, pids: List<Int>, quiet: Bool }
+
+AddOptions is cli.Cli { pids as "-p --pid PID", quiet as "-q --quiet" }
+
 data StatusOptions is cli.Cli { status: Text }
 
 // Linux counts processor time in steps of 10 ms, so a shorter time can't be measured.
@@ -102,9 +109,7 @@ fn supervise(options: Options) -> u8 {
   }
 
   var supervisor = Supervisor.new(options.policy(), Progress.new(options.quiet))
-  supervisor.attach(options.pids) catch attach.Refusal(refusal) {
-    return io.report(bad_usage, "turns: --pid {refusal.pid}: {refusal.reason.message}")
-  }
+  supervisor.attach(options.pids) catch attach.Refusal(refusal) { return report_refusal(refusal) }
 
   var exit_code: u8 = 0
   run(edit supervisor, options.commands, door) catch e { exit_code = report_trouble("{e}") }
@@ -123,6 +128,29 @@ fn run(edit supervisor: Supervisor, commands: [Text], take door: Door?) {
   open.serve_during(commands.size, () => supervisor.run(commands, is_listening: true))
 }
 
+fn add_jobs(file: cli.File, options: Options) -> u8 {
+  if not has_only<AddOptions>() {
+    return cli.report(cli.invalid("turns", "--add takes only a path, --quiet and jobs"))
+  }
+
+  messages.deliver_during(() => {
+    exit_code: u8 = {
+      caller.add(file.path(), options.pids, Progress.new(options.quiet))
+      0
+    } catch e {
+      match e {
+        attach.Refusal(refusal) => report_refusal(refusal)
+        caller.NoRun(_) => report_no_run(file)
+        else => report_trouble("{e}")
+      }
+    }
+
+    messages.catch_up()
+    messages.wait_for_warnings(forever)
+    exit_code
+  })
+}
+
 fn print_status(file: cli.File) -> u8 {
   if not has_only<StatusOptions>() {
     return cli.report(cli.invalid("turns", "--status takes only a path"))
@@ -138,6 +166,10 @@ fn has_only<T: cli.Cli + Owned>() -> Bool {
   arguments = Env.args()
   _ = cli.parse<T>("turns", arguments.map(argument => argument[..])) catch _ { return false }
   true
+}
+
+fn report_refusal(refusal: attach.Refusal) -> u8 {
+  io.report(bad_usage, "turns: --pid {refusal.pid}: {refusal.reason.message}")
 }
 
 fn report_no_run(file: cli.File) -> u8 {
@@ -167,5 +199,6 @@ fn main() -> u8 {
 
   options = cli.read<Options>("turns") catch e { return cli.report(e) }
   if options.status is some(file) { return print_status(file) }
+  if options.add is some(file) { return add_jobs(file, options) }
   messages.deliver_during(() => supervise_until_signal(options))
 }

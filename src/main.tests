@@ -24,3 +24,9 @@ test "--status takes nothing but its path" with scenarios {
   extra = each("true", "--quiet", "--pid 7", "--window 5s", "--listen other")
   expect refusal("--status door {extra}").contains("--status takes only a path")
 }
+
+test "--add takes jobs and --quiet, and nothing else" with scenarios {
+  extra = each("--window 5s", "--min-turn 1s", "--fault-rate 10", "--listen other")
+  expect refusal("--add door --pid 7 {extra}").contains("--add takes only")
+  expect refusal("--add door --quiet").contains("name at least one job")
+}

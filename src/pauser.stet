@@ -23,6 +23,8 @@ pub fn Pauser.start() -> Pauser {
   Pauser { guardian: Guardian.start() }
 }
 
+pub fn Pauser.guardian_pid(self) -> Int { @guardian.pid() }
+
 // Whether the system has said that it resumed the process, or that it's gone.
 pub spec fn is_resumed_or_gone(id: ProcessId) -> Bool {
   ProcessControl.signal_exact(id.pid, id.start_time, :cont) returned :done

@@ -13,9 +13,12 @@ pub type Outcome =
   | killed(Int)
   | hidden  // It became another user's, on a system that doesn't show their processes.
 
+pub fn Outcome.is_failure(self) -> Bool { self is :exited(_) | :killed(_) | :hidden }
+
 data Account {
   title: Text,
   pid: Int,
+  is_added: Bool,
   outcome: Outcome = :running,
   ran: Usage = Usage {},
   paused: Duration = 0s,
@@ -25,7 +28,9 @@ pub type Summary { accounts: List<Account> = [] }
 
 pub fn Summary.new() -> Summary { Summary {} }
 
-pub fn Summary.add_job(edit self, title: Str, pid: Int) { @accounts.push(Account { title, pid }) }
+pub fn Summary.add_job(edit self, title: Str, pid: Int, is_added: Bool = false) {
+  @accounts.push(Account { title, pid, is_added })
+}
 
 pub fn Summary.record(edit self, readings: [Reading], allowed: [JobId]) {
   for job, edit account in @accounts {
@@ -47,8 +52,9 @@ pub fn Summary.record_outcome(edit self, job: JobId, outcome: Outcome) {
   @accounts[job].outcome = outcome
 }
 
+// An added job's failure is its caller's.
 pub fn Summary.has_failure(self) -> Bool {
-  @accounts.any(account => account.outcome is :exited(_) | :killed(_) | :hidden)
+  @accounts.any(account => not account.is_added and account.outcome.is_failure())
 }
 
 pub fn Summary.report(self, paused: [JobId]) -> Text {

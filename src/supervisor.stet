@@ -6,14 +6,14 @@ import sockets
 import tasks
 import unix
 import ./attach
-import ./door { Desk }
+import ./desk { Application, Bulletin, Desk }
 import ./effect { Effect }
 import ./jobs { Job }
 import ./launch
 import ./messages
 import ./pauser { Pauser }
 import ./policy { Policy }
-import ./processes { ProcessId }
+import ./processes { ProcessId, Table }
 import ./progress { Progress }
 import ./rota { JobId }
 import ./scheduler { Reading, Scheduler }
@@ -25,6 +25,9 @@ const looks_per_window = 5
 
 // A job's eldest process may keep changing, and that mustn't make the loop spin.
 const least_wait = 10ms
+
+// Nor may a flood of adds, which would also leave the looks too short to measure anything.
+const least_wait_to_add = 100ms
 
 pub type Supervisor {
   policy: Policy,
@@ -119,7 +122,7 @@ fn Supervisor.rotate(edit self, suspensions: sockets.SignalQueue, is_listening: 
     invariant Supervisor.step.calls.size == wait.calls.size
 
     @step(edit scheduler)
-    if is_listening { Desk.post_summary(@report(scheduler.rota.paused())) }
+    if is_listening { @post_bulletin(scheduler.rota.paused()) }
     if @allowed.is_empty() and not stays { return }
     eldest = @allowed.first().map(first => {
       @jobs[first].eldest() else panic("a running job hasn't finished")
@@ -130,8 +133,15 @@ fn Supervisor.rotate(edit self, suspensions: sockets.SignalQueue, is_listening: 
   }
 
   // The summary should cover the time up to quitting.
-  readings = as_cleanup(() => @look())
+  readings = as_cleanup(() => @look(processes.read_table()))
   if scheduler.is_taking_turns() { @effect.record_taking_turns(all_used(readings)) }
+}
+
+fn Supervisor.post_bulletin(self, paused: [JobId]) {
+  Desk.post(Bulletin {
+    summary: @report(paused),
+    processes: @jobs.map(job => job.live_processes()),
+  })
 }
 
 // Handles Ctrl-Z. Nobody can hand out turns while this program is stopped, so every job runs.
@@ -157,7 +167,7 @@ fn Supervisor.suspend(edit self, edit scheduler: Scheduler) {
   }
 
   // What the jobs did meanwhile says nothing about the group whose turn it is.
-  _ = @look()
+  _ = @look(processes.read_table())
   scheduler.restart_turn()
 }
 
@@ -192,8 +202,13 @@ fn Supervisor.step(edit self, edit scheduler: Scheduler) {
   was_taking_turns = scheduler.is_taking_turns()
   warmup_cost = scheduler.turn.warmup_cost
   already_warned = scheduler.short_of_time
-  readings = @look()
+  applications = Desk.take_applications()  // The table has to be newer than their processes.
+  table = processes.read_table()
+  readings = @look(table)
   findings = scheduler.observe(readings)
+  scheduler.place_waiting()
+  for application in applications { @admit(application, table, edit scheduler) }
+
   has_changed = @allowed != scheduler.rota.running()
   @allow_only(scheduler.rota.running())
 
@@ -211,6 +226,8 @@ fn Supervisor.step(edit self, edit scheduler: Scheduler) {
     @effect.record_turn()
   }
 
+  if not scheduler.waiting.is_empty() { @effect.record_wait() }
+
   for finding in findings {
     if @effect.record_finding(finding) { @progress.learned(finding) }
   }
@@ -225,17 +242,35 @@ fn Supervisor.step(edit self, edit scheduler: Scheduler) {
   if has_changed { @progress.switched(scheduler.rota) }
 }
 
+// Takes in all the jobs of an add, or none of them. The table is that of the latest look.
+fn Supervisor.admit(edit self, application: Application, table: Table, edit scheduler: Scheduler) {
+  roots = application.roots
+  all = attach.add_roots(@jobs, roots, table, Process.pid(), @pauser.guardian_pid()) catch e {
+    return application.refuse(e)
+  }
+
+  first = @jobs.size
+  if not application.accept(first) { return }
+  @jobs = all
+  scheduler.add(roots.size)
+  for at, root in roots {
+    title = root.title(table)
+    @summary.add_job(title, root.id.pid, is_added: true)
+    @progress.added(first + at, title, root.id.pid)
+  }
+}
+
 fn all_used(readings: [Reading]) -> usage.Usage {
   usage.combined(readings.map(reading => reading.usage))
 }
 
-fn Supervisor.look(edit self) -> List<Reading> {
+fn Supervisor.look(edit self, table: Table) -> List<Reading> {
+  proved require processes.is_keyed_by_pid(table)
   claim if succeeds { jobs.are_apart(@jobs) and result.size == @jobs.size }
   claim if succeeds {
     every job, reading in result { reading.has_finished == (@jobs[job].eldest() is none) }
   }
 
-  table = processes.read_table()
   now = Clock.monotonic()
   readings = jobs.refresh(edit @jobs, table, now - replace(edit @last_look, now), @released)
   @released.clear()
@@ -314,8 +349,14 @@ spec fn Supervisor.has_freed_the_allowed(self) -> Bool {
 
 // Returns the signal, if one cut the wait short.
 fn wait(eldest: ProcessId?, interval: Duration, signals: sockets.SignalQueue) -> unix.SignalKind? {
-  (_, signal) = tasks.race(() => wait_for_next_look(eldest, interval), () => signals.next())
+  (_, _, signal) =
+    tasks.race(() => wait_for_next_look(eldest, interval), wait_for_add, () => signals.next())
   signal
+}
+
+fn wait_for_add() {
+  _ = tasks.sleep(least_wait_to_add)
+  desk.wait_for_application()
 }
 
 // Wakes early if a running job's eldest process exits, so that the paused ones aren't left waiting

@@ -42,6 +42,22 @@ def listen(*arguments):
     return turns
 
 
+def start_add(*arguments, log="add", **options):
+    with open(f"{log}.out", "w") as out, open(f"{log}.err", "w") as err:
+        command = [os.environ["PROGRAM"], "--add", "door", *arguments]
+        return start(command, stdout=out, stderr=err, preexec_fn=restore_signals, **options)
+
+
+def guardian_of(turns):
+    for entry in filter(str.isdigit, os.listdir("/proc")):
+        try:
+            is_child = f"\nPPid:\t{turns.pid}\n" in read(f"/proc/{entry}/status")
+            if is_child and "--be-guardian" in read(f"/proc/{entry}/cmdline"):
+                return int(entry)
+        except OSError:
+            pass
+
+
 def row(job):
     """The job's line in the summary so far, if it has one."""
     return "".join(re.findall(rf"^{job} (?!turn).*", call("--status", "door").stdout, re.M))

@@ -19,16 +19,6 @@ def start_rivals():
     return turns, pids
 
 
-def guardian_of(turns):
-    for entry in filter(str.isdigit, os.listdir("/proc")):
-        try:
-            is_child = f"\nPPid:\t{turns.pid}\n" in read(f"/proc/{entry}/status")
-            if is_child and "--be-guardian" in read(f"/proc/{entry}/cmdline"):
-                return int(entry)
-        except OSError:
-            pass
-
-
 # The guardian is stopped, so that it can't be what resumes them.
 for number in signal.SIGINT, signal.SIGTERM, signal.SIGHUP, signal.SIGQUIT:
     turns, pids = start_rivals()
