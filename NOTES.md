@@ -95,7 +95,7 @@
 - A run serves as many callers at once as its limit on open files allows. Others wait for a place, or
   say "no run".
 - An added command's shell is started first, and runs nothing until the run has accepted it. If the add
-  fails, the caller kills that shell, which was never a job.
+  fails, that shell just exits.
 - `--add` exits with 2 if a `--pid` is refused. The run's guardian counts as the run.
 - Jobs that are added when none is unfinished start a group, as a run's first jobs do. That isn't the
   one add that may join it.
@@ -104,7 +104,7 @@
   rest aren't tried with others in the next rotation.
 - Jobs that wait for a judgment don't count as taking turns, for the summary or for the next add.
 - An added command's result is "ended" if its caller had gone and it was reaped before the next look,
-  or if it had become another user's. The caller's own exit code doesn't depend on that.
+  or if it had other rights than the run, as under `sudo`. The caller's own exit code doesn't depend on that.
 - `--status` shows the latest look. The summary at the end calls every unfinished job "running", since
   all have been resumed.
 - "No longer supervised" is a warning, so it's given even with `--quiet`. The caller then looks at its

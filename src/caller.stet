@@ -1,4 +1,5 @@
 // Calls a run that was started with --listen.
+import exec
 import net
 import streams
 import system
@@ -6,11 +7,13 @@ import tasks
 import unix
 import ./attach { Root }
 import ./jobs { Job }
+import ./launch
 import ./messages
 import ./processes { ProcessId }
 import ./progress { Progress }
 import ./protocol { Call, Reply }
 import ./rota { JobId }
+import ./summary { Outcome }
 
 const patience = 5s
 
@@ -40,24 +43,35 @@ pub fn ask_for_summary(path: Path) -> Text {
   })
 }
 
-// Gives the run these jobs, and waits until they've finished.
-pub fn add(path: Path, pids: [Int], progress: Progress) {
+// Gives the run these jobs, and waits until they've finished. Returns the commands' outcomes.
+pub fn add(path: Path, pids: [Int], commands: [Text], progress: Progress) -> List<Outcome> {
+  held = launch.hold(commands)
   table = processes.read_table()
-  found = attach.find_roots(pids, table, Process.pid())
-  roots = found.map(process => Root { id: process.id })
+  shells = held.shells.map(shell => Exec.pid(shell))
+  found = attach.find_roots((copy pids) + shells, table, Process.pid())
+  roots = List.filled_by(found.size, at => {
+    Root { id: found[at].id, command: commands.get(at - pids.size) }
+  })
 
   var (line, first) = apply(path, roots)
   for at, root in roots { progress.added(first + at, root.title(table), root.id.pid) }
-  for process in found { attach.warn_of_shell(process, table) }
+  for process in found[..pids.size] { attach.warn_of_shell(process, table) }
 
-  var live = roots.map(root => root.id)
-  while line.next() is some(:processes(latest)) {
-    if latest.is_empty() { return }
+  // By this reply, the run has paused any jobs that have to wait.
+  var reply = line.next(), live = roots.map(root => root.id)
+  held.release()
+  while reply is some(:processes(latest)) {
     live = latest
+    if live.is_empty() { break }
+    reply = line.next()
   }
 
-  messages.warn("the run has ended, so the added jobs are no longer supervised")
-  wait_alone(jobs.of_processes(found, table), live)
+  if not live.is_empty() {
+    messages.warn("the run has ended, so the added jobs are no longer supervised")
+    wait_alone(jobs.of_processes(found, table), live)
+  }
+
+  held.shells.map(shell => launch.collect(shell))
 }
 
 // Returns the first of the new jobs. If this fails, the run will never take them in.

@@ -1,19 +1,52 @@
 // Starts the user's commands, and finds out how they ended.
 import error
 import exec
+import net
+import tasks
+import ./processes { ProcessId }
 import ./summary { Outcome }
+
+// It becomes the command's own shell once it has read a line. Bash would give up after TMOUT.
+const held_shell = `TMOUT= read turns_gate && exec /bin/sh -c -- "$1" </dev/null`
+
+pub fn start(command_line: Str) -> exec.ChildId {
+  start_shell(["-c", "--", command_line], :default)
+}
+
+// Shells that run nothing until they're released. If this is dropped first, they just exit.
+pub type Held { pub readonly shells: List<exec.ChildId>, gate: net.Conn }
+
+pub fn hold(command_lines: [Text]) -> Held {
+  (input, gate) = match Exec.pipe() {
+    :ok(reader, writer) => (reader, writer)
+    :failed(reason) => fail error.other("can't make a pipe: {reason}")
+  }
+
+  shells = command_lines.map(command_line => {
+    start_shell(["-c", held_shell, "/bin/sh", command_line], :conn(input.id()))
+  })
+
+  Held { shells, gate }
+}
+
+// A shell reads a byte at a time, so each takes one of these lines. That only fails if all have
+// gone.
+pub fn Held.release(self) {
+  tasks.uncanceled(forever, () => @gate.add("\n".repeat(@shells.size))) catch _ {}
+}
 
 // The command gets a session of its own. So it doesn't get this program's Ctrl-C, and the kernel
 // doesn't hang up on it if this program dies while it's paused.
-pub fn start(command_line: Str) -> exec.ChildId {
+fn start_shell(arguments: [Text], input: exec.Stdio) -> exec.ChildId {
   options = exec.Start {
+    input,
     output: :inherit,
     error: :inherit,
     passes_inherited_fds: true,
     group: :new_session,
   }
 
-  match exec.start_detached(exec.any_program("/bin/sh", ["-c", "--", command_line]), options) {
+  match exec.start_detached(exec.any_program("/bin/sh", arguments), options) {
     :started(child) => child
     :not_runnable => fail error.other("can't run /bin/sh")
     :failed(reason) => fail error.other("can't run /bin/sh: {reason}")
@@ -30,4 +63,12 @@ pub fn collect(child: exec.ChildId) -> Outcome {
     :killed(signal) => :killed(signal)
     :gone | :timed_out => panic("a child that has ended is reaped once, without waiting")
   }
+}
+
+// The same for an added command, whose caller leaves the shell unreaped until it's told that the
+// job has finished. So the run never has to wait for a caller to learn a result.
+pub fn outcome_of(shell: ProcessId) -> Outcome {
+  status = processes.wait_status(shell) else return :ended
+  signal = status & 0x7f
+  if signal != 0 { :killed(signal) } else if status == 0 { :done } else { :exited(status >> 8) }
 }

@@ -73,9 +73,11 @@ Options is cli.Cli {
 }
 
 // All that may be given with --add, and with --status.
-data AddOptions { add: Text, pids: List<Int>, quiet: Bool }
+data AddOptions { add: Text, commands: List<Text>, pids: List<Int>, quiet: Bool }
 
-AddOptions is cli.Cli { pids as "-p --pid PID", quiet as "-q --quiet" }
+AddOptions is cli.Cli {
+  commands as "COMMAND", pids as "-p --pid PID", quiet as "-q --quiet"
+}
 
 data StatusOptions is cli.Cli { status: Text }
 
@@ -135,8 +137,9 @@ fn add_jobs(file: cli.File, options: Options) -> u8 {
 
   messages.deliver_during(() => {
     exit_code: u8 = {
-      caller.add(file.path(), options.pids, Progress.new(options.quiet))
-      0
+      progress = Progress.new(options.quiet)
+      outcomes = caller.add(file.path(), options.pids, options.commands, progress)
+      if outcomes.any(outcome => outcome.is_failure()) { job_failed } else { 0 }
     } catch e {
       match e {
         attach.Refusal(refusal) => report_refusal(refusal)

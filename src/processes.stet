@@ -85,6 +85,23 @@ pub fn read_table() -> Table {
 // Returns none if the process has gone.
 pub fn read_one(pid: Int) -> Snapshot? { read_snapshot("{pid}") }
 
+// How a process ended, as waitpid would say. Returns none unless it's a zombie that shows this.
+pub fn wait_status(id: ProcessId) -> Int? {
+  line = try unless_gone(() => io.read("/proc/{id.pid}/stat"))
+  zombie = try parse_stat(line)
+  if zombie.id != id or zombie.state != :exited { return none }
+  status = try Fields { words: (try line.cut_last(')').1).words().list() }.number(52)
+
+  // Linux gives a 0 in its place if the process has gained other rights, as under sudo.
+  if status != 0 or rights_of(id.pid) == rights_of(Process.pid()) { status } else { none }
+}
+
+fn rights_of(pid: Int) -> List<Text>? {
+  status = (try unless_gone(() => io.read("/proc/{pid}/status"))).utf8_lossy()
+  rights = status.lines().filter(line => line.cut(':').0 is "Uid" | "Gid" | "CapPrm")
+  rights.map(line => copy line)
+}
+
 fn read_snapshot(name: Str) -> Snapshot? {
   var snapshot = try read_stat("/proc/{name}/stat")
   if snapshot.has_first_thread_ended and snapshot.state == :active and has_stopped_thread(name) {

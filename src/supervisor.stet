@@ -17,7 +17,7 @@ import ./processes { ProcessId, Table }
 import ./progress { Progress }
 import ./rota { JobId }
 import ./scheduler { Reading, Scheduler }
-import ./summary { Summary }
+import ./summary { Outcome, Summary }
 import ./usage
 import ./wording
 
@@ -33,6 +33,7 @@ pub type Supervisor {
   policy: Policy,
   jobs: List<Job> = [],
   children: Map<JobId, exec.ChildId> = Map(),
+  added_shells: Map<JobId, ProcessId> = Map(),  // These are their callers' children.
   pub readonly pauser: Pauser,
   pub readonly summary: Summary = Summary.new(),
   pub readonly effect: Effect = Effect.new(),
@@ -255,6 +256,7 @@ fn Supervisor.admit(edit self, application: Application, table: Table, edit sche
   scheduler.add(roots.size)
   for at, root in roots {
     title = root.title(table)
+    if root.command is not none { @added_shells[first + at] = root.id }
     @summary.add_job(title, root.id.pid, is_added: true)
     @progress.added(first + at, title, root.id.pid)
   }
@@ -277,12 +279,16 @@ fn Supervisor.look(edit self, table: Table) -> List<Reading> {
   @summary.record(readings, @allowed)
   for job, reading in readings {
     if reading.has_finished and @summary.is_running(job) {
-      outcome = if @children.get(job) is some(child) { launch.collect(child) } else { :ended }
-      @summary.record_outcome(job, outcome)
+      @summary.record_outcome(job, @outcome_of(job))
     }
   }
 
   readings
+}
+
+fn Supervisor.outcome_of(self, job: JobId) -> Outcome {
+  if @children.get(job) is some(child) { return launch.collect(child) }
+  if @added_shells.get(job) is some(shell) { launch.outcome_of(shell) } else { :ended }
 }
 
 fn Supervisor.allow_only(edit self, allowed: [JobId]) {

@@ -358,3 +358,22 @@ test "just the jobs whose warmup fills a whole turn are warned of, once each" (
     expect warnings.count(line => line.contains("job {job + 1} ")) == wanted
   }
 }
+
+// What's learned of an added command's shell, which has this state, user and wait status.
+fn outcome_of_shell(state: Str, start_time: Int, user: Int, status: Int) -> Outcome {
+  line =
+    "7 (sh) {state} 1 7 7 0 -1 0 0 0 0 0 0 0 0 0 20 0 1 0 {start_time}{" 0".repeat(29)} {status}"
+  Fs.files["/proc/7/stat"] = line.into_bytes()
+  Fs.files["/proc/7/status"] = concat(["Name:\tsh\nUid:\t{user}\n"])
+  Fs.files["/proc/{own_pid}/status"] = concat(["Name:\tturns\nUid:\t1000\n"])
+  launch.outcome_of(ProcessId { start_time: 70, pid: 7 })
+}
+
+test outcome_of_shell {
+  "Z", 70, 1000, 0     => :done
+  "Z", 70, 1000, 0x700 => :exited(7)
+  "Z", 70, 1000, 0x8b  => :killed(11)  // It dumped core.
+  "Z", 70, 0, 0        => :ended
+  "Z", 71, 1000, 0     => :ended
+  "S", 70, 1000, 0     => :ended
+}

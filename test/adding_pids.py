@@ -1,6 +1,7 @@
 #!/usr/bin/env python3
 """Adds processes that are already running to a run."""
 import os
+import re
 import signal
 import time
 
@@ -52,11 +53,11 @@ check("it owns up to the pause", "No jobs had to take turns." in read("out"))
 # Only the run has seen that the sleep belongs to the job.
 for number in signal.SIGTERM, signal.SIGKILL:
     turns = listen()
-    parent = start(["sh", "-c", "until test -e go; do sleep 0.1; done; sleep 120 & "
+    parent = start(["sh", "-c", until_there_is("go") + "; sleep 120 & "
                     "echo $! > a.new; mv a.new a.pid; sleep 1"])
     add = start_add("--quiet", f"--pid={parent.pid}")
     wait_until("it's added", lambda: row(1))
-    open("go", "w").close()
+    touch("go")
     orphan = pid_of("a")
     parent.wait(10)
     turns.send_signal(number)

@@ -18,6 +18,15 @@ def worker(name, cpu_seconds, *rivals):
     return f"'{sys.executable}' '{WORKER}' {name} {cpu_seconds} {' '.join(rivals)}".strip()
 
 
+def until_there_is(name):
+    """A command that waits for a file. It gives up if a failed test leaves it behind."""
+    return f"n=0; until test -e {name} || test $((n += 1)) -gt 2400; do sleep 0.05; done"
+
+
+def touch(name):
+    open(name, "w").close()
+
+
 def start(command, **options):
     started.append(subprocess.Popen(command, **options))
     return started[-1]
