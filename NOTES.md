@@ -96,6 +96,11 @@
   say "no run".
 - An added command's shell is started first, and runs nothing until the run has accepted it. If the add
   fails, that shell just exits.
+- `--add` works through a second process, `turns-agent`, in a session of its own. So killing or stopping
+  the caller can't leave an accepted command unstarted. If the caller is killed before the run has
+  decided, the agent withdraws the add.
+- A caller waits beyond its 5 seconds if the run is stopped in the instant between saying that it's
+  deciding and giving its verdict, since rule 9 leaves it no safe way out.
 - `--add` exits with 2 if a `--pid` is refused. The run's guardian counts as the run.
 - Jobs that are added when none is unfinished start a group, as a run's first jobs do. That isn't the
   one add that may join it.

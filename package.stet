@@ -6,6 +6,6 @@ limits src/main.stet
   may edit $--listen
   may listen on $--listen
   may connect to $--add, $--status
-  may run /bin/sh -c *, /proc/self/exe --be-guardian *
+  may run /bin/sh -c *, /proc/self/exe *
   only src/launch may use exec.any_program
   nobody may use Exec.signal, ProcessControl.signal_group

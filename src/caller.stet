@@ -66,6 +66,7 @@ pub fn add(path: Path, pids: [Int], commands: [Text], progress: Progress) -> Lis
     reply = line.next()
   }
 
+  if tasks.cancel_reason() is some(reason) { fail reason }
   if not live.is_empty() {
     messages.warn("the run has ended, so the added jobs are no longer supervised")
     wait_alone(jobs.of_processes(found, table), live)

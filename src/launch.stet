@@ -53,6 +53,28 @@ fn start_shell(arguments: [Text], input: exec.Stdio) -> exec.ChildId {
   }
 }
 
+// The name that tells a copy of this program that it's an agent.
+pub const agent_name = "turns-agent"
+
+// Has a copy of this program carry out the command line, and returns its exit code. The signals
+// that end or stop this one don't reach that copy, which only sees its input end.
+pub fn run_agent() -> u8 {
+  options = exec.Start {
+    input: :pipe,
+    output: :inherit,
+    error: :inherit,
+    passes_inherited_fds: true,
+    group: :new_session,
+    argv0: agent_name,
+  }
+
+  command = exec.any_program("/proc/self/exe", Env.args().map(argument => "{argument}"))
+  :started(agent) =
+    exec.start_detached(command, options) else fail error.other("can't start its agent")
+  :exited(code) = exec.wait_for_end(agent) else fail error.other("its agent was killed")
+  u8(code)
+}
+
 // Reaps the shell, once none of its job's processes is left in the table. Until then, its zombie
 // keeps the session's number from being reused.
 pub fn collect(child: exec.ChildId) -> Outcome {

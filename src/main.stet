@@ -7,11 +7,13 @@ import cli
 import io
 import sockets
 import system
+import tasks
 import unix
 import ./attach
 import ./caller
 import ./door { Door }
 import ./guardian
+import ./launch
 import ./messages
 import ./pauser { Pauser }
 import ./policy { Policy }
@@ -135,23 +137,37 @@ fn add_jobs(file: cli.File, options: Options) -> u8 {
     return cli.report(cli.invalid("turns", "--add takes only a path, --quiet and jobs"))
   }
 
-  messages.deliver_during(() => {
-    exit_code: u8 = {
-      progress = Progress.new(options.quiet)
-      outcomes = caller.add(file.path(), options.pids, options.commands, progress)
-      if outcomes.any(outcome => outcome.is_failure()) { job_failed } else { 0 }
-    } catch e {
-      match e {
-        attach.Refusal(refusal) => report_refusal(refusal)
-        caller.NoRun(_) => report_no_run(file)
-        else => report_trouble("{e}")
-      }
-    }
+  // An accepted command is only released a moment later, and killing the caller mustn't come
+  // between the two. So an agent does the work, and stops at a safe point once the caller has gone.
+  if Process.program_name() != :ok(launch.agent_name) {
+    return launch.run_agent() catch e { io.report(cannot_supervise, "turns: {e}") }
+  }
 
-    messages.catch_up()
-    messages.wait_for_warnings(forever)
-    exit_code
-  })
+  tasks.cancel_when(
+    () => messages.deliver_during(() => act_as_agent(file, options)),
+    () => {
+      _ = io.read_stdin() catch _ {}
+    },
+  )
+}
+
+fn act_as_agent(file: cli.File, options: Options) -> u8 {
+  exit_code: u8 = {
+    progress = Progress.new(options.quiet)
+    outcomes = caller.add(file.path(), options.pids, options.commands, progress)
+    if outcomes.any(outcome => outcome.is_failure()) { job_failed } else { 0 }
+  } catch e {
+    if tasks.is_canceled() { return cannot_supervise }
+    match e {
+      attach.Refusal(refusal) => report_refusal(refusal)
+      caller.NoRun(_) => report_no_run(file)
+      else => report_trouble("{e}")
+    }
+  }
+
+  messages.catch_up()
+  messages.wait_for_warnings(forever)
+  exit_code
 }
 
 fn print_status(file: cli.File) -> u8 {
