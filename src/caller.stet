@@ -45,6 +45,11 @@ pub fn ask_for_summary(path: Path) -> Text {
 
 // Gives the run these jobs, and waits until they've finished. Returns the commands' outcomes.
 pub fn add(path: Path, pids: [Int], commands: [Text], progress: Progress) -> List<Outcome> {
+  // No command is run unless the run has accepted it, and then all of them are released.
+  claim before launch.Held.release(_) { apply returned _ }
+  claim after apply(_, _) returned _ { launch.Held.release called }
+  claim never uses launch.start
+
   held = launch.hold(commands)
   table = processes.read_table()
   shells = held.shells.map(shell => Exec.pid(shell))
@@ -77,6 +82,11 @@ pub fn add(path: Path, pids: [Int], commands: [Text], progress: Progress) -> Lis
 
 // Returns the first of the new jobs. If this fails, the run will never take them in.
 fn apply(path: Path, roots: [Root]) -> (Line, JobId) {
+  claim before Net.peek(_) { Net.shutdown called }
+  claim if succeeds {
+    any Line.next(_) returned reply { reply == Reply.accepted(result.1) }
+  }
+
   var (line, reply) = with_patience(() => {
     var opened = Line.open(path, :add(roots))
     answer = opened.next()

@@ -76,6 +76,8 @@ pub fn wait_for_application() {
 
 // Returns whether the caller has been told, in which case the jobs have to be taken in.
 pub fn Application.accept(self, first: JobId) -> Bool {
+  claim result == (Application.send(self, :accepted(first)) returned true)
+
   is_told = @give_verdict(:accepted(first))
   Desk.decide(@ticket, if is_told { :accepted(first) } else { :dropped })
   is_told
@@ -88,6 +90,9 @@ pub fn Application.refuse(self, refusal: Refusal) {
 
 // The order of these matters (see protocol.stet).
 fn Application.give_verdict(self, verdict: Reply) -> Bool {
+  claim before Net.peek(_) { Application.send(self, :deciding) returned true }
+  claim before Application.send(_, reply) { reply == :deciding or Net.peek returned :quiet }
+
   @send(:deciding) and Net.peek(@line) == :quiet and @send(verdict)
 }
 

@@ -86,6 +86,8 @@ fn most_callers(children: Size) -> Int {
 
 // A caller that makes no sense, or goes away, is just dropped.
 fn serve(take line: net.Conn) {
+  claim before protocol.next(_, _) { protocol.is_own_user returned true }
+
   if not protocol.is_own_user(line) { return }
   var reader = streams.LineReader.new(max_call_bytes)
   call = protocol.next<Call>(line, edit reader) else return

@@ -26,6 +26,12 @@ pub Call is Json
 pub Reply is Json
 
 pub fn is_own_user(line: net.Conn) -> Bool {
+  claim if result {
+    any Sockets.peer_credentials(_) returned found {
+      found is :known(peer) and Process.user returned peer.user
+    }
+  }
+
   Sockets.peer_credentials(line) is :known(peer) and peer.user == Process.user()
 }
 

@@ -28,6 +28,10 @@ pub spec fn Rota.is_unfinished(self, job: Int) -> Bool {
   0 <= job < @standings.size and @standings[job] != :finished
 }
 
+pub spec fn Rota.runs_the_same_as(self, other: Rota) -> Bool {
+  every job: JobId { @is_running(job) == other.is_running(job) }
+}
+
 pub fn Rota.running(self) -> List<JobId> {
   claim every job: JobId { result.has(job) == @is_running(job) }
   claim is_ascending(result)
@@ -201,6 +205,17 @@ pub spec fn is_same_turn(before: Rota, after: Rota) -> Bool {
   after.rotation == before.rotation and every job, standing in after.standings {
     if standing is :running | :served { before.standings.get(job) == standing }
   }
+}
+
+// Any further jobs are unfinished. The others stand as they did, unless they've joined the turn
+// before having had one in this rotation.
+pub spec fn only_adds(before: Rota, after: Rota) -> Bool {
+  after.rotation == before.rotation
+    and after.standings.size >= before.standings.size
+    and every job, standing in after.standings {
+      was = before.standings.get(job) else Standing.newcomer
+      standing == was or (standing == :running and was is :newcomer | :due)
+    }
 }
 
 pub spec fn have_same_jobs(before: Rota, after: Rota) -> Bool {

@@ -6,7 +6,7 @@
 import ./conflicts { Knowledge, Window }
 import ./grouping { Grouping }
 import ./policy { Policy }
-import ./rota { JobId, Rota }
+import ./rota { JobId, Rota, Standing }
 import ./turn { Sample, Turn }
 import ./usage { Usage }
 
@@ -68,6 +68,17 @@ pub fn Scheduler.is_taking_turns(self) -> Bool {
 
 // Takes in the jobs of one add, numbered on from the last.
 pub fn Scheduler.add(edit self, count: Size) {
+  claim @rota.standings.size == old @rota.standings.size + count
+  claim @only_adds_to(old self)
+
+  // If a job is paused for its turn, or an add has joined the running ones since they were last
+  // judged, the turn goes on just as it was. The new jobs are owed a turn in the next rotation.
+  claim if (old self).is_closed() {
+    identical(@turn, old @turn) and every job, standing in @rota.standings {
+      standing == ((old @rota).standings.get(job) else Standing.newcomer)
+    }
+  }
+
   first = @rota.standings.size
   @rota.add(count)
   for job in first..first + count {
@@ -80,6 +91,12 @@ pub fn Scheduler.add(edit self, count: Size) {
 
 // Finds a place for the added jobs, unless they have to wait on. Call this after each look.
 pub fn Scheduler.place_waiting(edit self) {
+  claim rota.is_fair_step(old @rota, @rota) and rota.have_same_jobs(old @rota, @rota)
+  claim @only_adds_to(old self)
+  claim if (old self).is_closed() { @rota == old @rota and identical(@turn, old @turn) }
+  claim if (old @waiting).is_empty() { identical(self, old self) }
+
+  if @waiting.is_empty() { return }
   unfinished = @rota.unfinished()
   jobs = unfinished.filter(job => @waiting.has(job))
   if jobs.size == unfinished.size {
@@ -94,11 +111,31 @@ pub fn Scheduler.place_waiting(edit self) {
   @waiting.clear()
 }
 
+spec fn Scheduler.is_closed(self) -> Bool {
+  any job in 0..@rota.standings.size {
+    @rota.is_unfinished(job)
+      and not @waiting.has(job)
+      and (not @rota.is_running(job) or not @joined.is_empty())
+  }
+}
+
+// Nothing that was learned is lost, and the turn's clock isn't wound back, so no add can keep it
+// from reaching --max-turn. If a job has started to run, its group warms up afresh.
+pub spec fn Scheduler.only_adds_to(self, earlier: Scheduler) -> Bool {
+  rota.only_adds(earlier.rota, @rota)
+    and identical(@knowledge, earlier.knowledge)
+    and identical(@suspicions, earlier.suspicions)
+    and @turn.elapsed == earlier.turn.elapsed
+    and @turn.warmup_cost == earlier.turn.warmup_cost
+    and (@turn.is_cold()
+      or (identical(@turn, earlier.turn) and @rota.runs_the_same_as(earlier.rota)))
+}
+
 fn Scheduler.join(edit self, jobs: [JobId]) {
   member = @rota.running().first() else return
   @grouping.join(jobs, member)
   @rota.join(jobs)
-  if @rota.running() != [member] { @turn.join() }  // A lone newcomer has a fresh turn already.
+  @turn.join(is_shared: @rota.running() != [member])
 }
 
 // Starts the current turn again from its warmup.

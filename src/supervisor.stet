@@ -15,7 +15,7 @@ import ./pauser { Pauser }
 import ./policy { Policy }
 import ./processes { ProcessId, Table }
 import ./progress { Progress }
-import ./rota { JobId }
+import ./rota { JobId, Rota }
 import ./scheduler { Reading, Scheduler }
 import ./summary { Outcome, Summary }
 import ./usage
@@ -175,14 +175,20 @@ fn Supervisor.suspend(edit self, edit scheduler: Scheduler) {
 fn Supervisor.step(edit self, edit scheduler: Scheduler) {
   claim @pauser.has_lost_no_pause() and @pauser.accounts_for(old @pauser)
 
-  // The scheduler is given each look once, and its answer is carried out.
+  // The scheduler is given each look once, and its answer is carried out. Only added jobs change
+  // that, and they leave the turn's clock alone.
   claim before Scheduler.observe(given, readings) {
     identical(given, old scheduler) and last jobs.refresh returned seen and seen == readings
   }
 
   claim if succeeds { jobs.refresh.calls.size == 1 }
   claim if succeeds {
-    any Scheduler.observe(answered, _) returned _ { identical(answered, scheduler) }
+    any Scheduler.observe(answered, _) returned _ {
+      scheduler.only_adds_to(answered)
+        and (identical(answered, scheduler)
+          or not answered.waiting.is_empty()
+          or Supervisor.admit called)
+    }
   }
 
   claim if succeeds {
@@ -207,9 +213,7 @@ fn Supervisor.step(edit self, edit scheduler: Scheduler) {
   table = processes.read_table()
   readings = @look(table)
   findings = scheduler.observe(readings)
-  scheduler.place_waiting()
-  for application in applications { @admit(application, table, edit scheduler) }
-
+  @welcome(applications, table, edit scheduler)
   has_changed = @allowed != scheduler.rota.running()
   @allow_only(scheduler.rota.running())
 
@@ -243,8 +247,49 @@ fn Supervisor.step(edit self, edit scheduler: Scheduler) {
   if has_changed { @progress.switched(scheduler.rota) }
 }
 
+// Finds places for the jobs that were waiting, and then for those of each new add in turn.
+fn Supervisor.welcome(
+  edit self,
+  applications: [Application],
+  table: Table,
+  edit scheduler: Scheduler,
+) {
+  proved require processes.is_keyed_by_pid(table) and are_in_step(@jobs, scheduler.rota)
+  claim are_in_step(@jobs, scheduler.rota) and scheduler.only_adds_to(old scheduler)
+  claim identical(@pauser, old @pauser) and @policy == old @policy
+  claim identical(scheduler, old scheduler)
+    or not (old scheduler).waiting.is_empty()
+    or Supervisor.admit called
+
+  scheduler.place_waiting()
+  for application in applications {
+    invariant are_in_step(@jobs, scheduler.rota) and scheduler.only_adds_to(old scheduler)
+
+    @admit(application, table, edit scheduler)
+  }
+}
+
+// The rota has every job, and each that it calls unfinished has a live process of its own.
+spec fn are_in_step(all: [Job], turns: Rota) -> Bool {
+  all.size == turns.standings.size and jobs.are_apart(all) and every at, job in all {
+    if turns.is_unfinished(at) { job.eldest() is not none }
+  }
+}
+
 // Takes in all the jobs of an add, or none of them. The table is that of the latest look.
 fn Supervisor.admit(edit self, application: Application, table: Table, edit scheduler: Scheduler) {
+  proved require processes.is_keyed_by_pid(table) and are_in_step(@jobs, scheduler.rota)
+  claim are_in_step(@jobs, scheduler.rota) and scheduler.only_adds_to(old scheduler)
+
+  // The jobs are all taken in if the caller was told so, and otherwise nothing changes.
+  claim if Application.accept(application, old @jobs.size) returned true {
+    @jobs.size == old @jobs.size + application.roots.size
+      and scheduler.rota.standings.size
+        == (old scheduler).rota.standings.size + application.roots.size
+  } else {
+    identical(self, old self) and identical(scheduler, old scheduler)
+  }
+
   roots = application.roots
   all = attach.add_roots(@jobs, roots, table, Process.pid(), @pauser.guardian_pid()) catch e {
     return application.refuse(e)

@@ -207,13 +207,17 @@ pub fn Turn.split(edit self) {
 }
 
 // Goes on with more jobs in the group. As after a split, it warms up and is judged afresh.
-pub fn Turn.join(edit self) {
+pub fn Turn.join(edit self, is_shared: Bool) {
   claim @is_cold() and @elapsed == old @elapsed and @warmup_cost == old @warmup_cost
   claim @has_same_resumes_as(old self)
 
-  disturbed = @disturbed
-  @split()
-  @disturbed = disturbed
+  self = Turn {
+    elapsed: @elapsed,
+    warmup_cost: @warmup_cost,
+    has_been_shared: is_shared,
+    disturbed: @disturbed,
+    restless: @restless,
+  }
 }
 
 pub fn Turn.is_over(self, policy: Policy) -> Bool {

@@ -89,6 +89,35 @@ with socket.socket(socket.AF_UNIX) as other:
         line.sendall(b'{"accepted":0}\n')
         check("it isn't believed", add.wait(10) == 3 and not os.path.exists("ran"))
 
+# The run begins to decide before the caller gives up, so the caller stays for the verdict.
+with socket.socket(socket.AF_UNIX) as slow:
+    slow.bind("slow")
+    slow.listen()
+    add = start([os.environ["PROGRAM"], "--add", "slow", "touch slow-1"], stderr=subprocess.DEVNULL)
+    with slow.accept()[0] as line:
+        line.recv(65536)
+        line.sendall(b'"deciding"\n')
+        time.sleep(6)
+        check("nothing runs before that", add.poll() is None and not os.path.exists("slow-1"))
+        line.sendall(b'{"accepted":0}\n')
+    check("it's carried out", add.wait(10) == 0 and os.path.exists("slow-1"))
+
+# The caller gives up just before the run decides, and hasn't yet closed the line.
+job = start(["sleep", "120"])
+start_time = read(f"/proc/{job.pid}/stat").split()[21]
+turns = listen()
+for gives_up in True, False:
+    turns.send_signal(signal.SIGSTOP)
+    wait_until("the run stops", lambda: is_paused(turns.pid))
+    with connect(f'{{"add":[{{"id":{{"start_time":{start_time},"pid":{job.pid}}}}}]}}\n'.encode()) as line:
+        if gives_up:
+            line.shutdown(socket.SHUT_WR)
+        turns.send_signal(signal.SIGCONT)
+        replies = line.makefile()
+        check("it's considered", replies.readline() == '"deciding"\n')
+        check("the verdict is withheld", replies.readline() == ("" if gives_up else '{"accepted":0}\n'))
+end_everything()
+
 skip_unless_faults_are_real()
 
 

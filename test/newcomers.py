@@ -18,6 +18,17 @@ check("it hasn't run yet", not os.path.exists("ran"))
 check("then it does", add.wait(30) == 0 and os.path.exists("ran"))
 end_everything()
 
+# A job's own add is a job of its own, which runs while the one that it came from is paused.
+inner = f"'{os.environ['PROGRAM']}' --add door \"exec {worker('c', 60, 'a')}\""
+turns = listen(f"({until_there_is('go')}; {inner}) & " + worker("a", 60, "b", "c"), worker("b", 60, "a"))
+wait_until("they take turns", lambda: "running job 1, with job 2 paused" in read("err"))
+touch("go")
+a, c = pid_of("a"), pid_of("c")
+wait_until("it runs without the first job", lambda: is_running(c) and is_paused(a))
+os.kill(c, signal.SIGKILL)
+wait_until("its result is known", lambda: "killed by signal 9" in row(3))
+end_everything()
+
 # It joins a lone job, and is found to conflict. The run's end resumes it.
 for number in signal.SIGTERM, signal.SIGKILL:
     turns = listen("--max-turn=1m", worker("a", 60, "b"))
