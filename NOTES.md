@@ -101,7 +101,7 @@
   decided, the agent withdraws the add.
 - A caller waits beyond its 5 seconds if the run is stopped in the instant between saying that it's
   deciding and giving its verdict, since rule 9 leaves it no safe way out.
-- `--add` exits with 2 if a `--pid` is refused. The run's guardian counts as the run.
+- `--add` refuses the run's guardian as it does the run.
 - Jobs that are added when none is unfinished start a group, as a run's first jobs do. That isn't the
   one add that may join it.
 - Joining keeps the turn's clock, and adds the new warmup to its cost, as a split does.

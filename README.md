@@ -39,6 +39,7 @@ turns nor the resuming.
 | `--max-turn` | 15m | The longest turn, however slow its warmup |
 | `--fault-rate` | 10 | The fewest major faults a second that can be thrashing |
 | `--quiet` | | No progress on standard error |
+| `--listen` | | A path at which jobs can be added (see below) |
 
 If `--max-turn` ends a turn that one job had to itself, with others paused, while that job is still
 fetching its memory back, `turns` suggests a longer one. It does so once for each job, even with
@@ -65,6 +66,41 @@ After a line for each job, the summary is like this. 100% is one processor.
     12 turns took 12.2s, of which 0.7s went on warming up.
     Useful work went 28.8 times as fast as when jobs 1, 2 and 3 thrashed.
 
+## A day's use
+A run only looks after its own jobs, so a job that's started beside it can bring the thrashing back,
+even under another `turns`. Give all the day's work to one run instead. In the morning, start it in a
+terminal of its own:
+
+    turns --listen ~/turns.door
+
+With no jobs, it stays until you quit it. If you give it some, it ends once all have finished, including
+those added since. As work arrives, add it from any folder:
+
+    cd ~/books && turns --add ~/turns.door './make-books.sh' &
+    cd ~/audio && turns --add ~/turns.door './encode-recordings.sh' && echo 'ready to upload'
+    turns --add ~/turns.door --pid 1234
+
+A command gets the folder, environment and output of the `turns --add` that named it. That waits for its
+jobs, and exits with 0 or 1 as a run would. They don't affect the run's own exit code. Ctrl-C only ends
+the waiting, and the jobs stay in the run. To see how things are going:
+
+    $ turns --status ~/turns.door
+    job  result                  ran  paused  useful CPU  major faults  command
+    1    running as pid 2101  41m07s  20m12s      37m55s        48,310  ./make-books.sh
+    2    paused as pid 2188   20m12s  24m40s      18m31s        31,702  ./encode-recordings.sh
+    3    ended                 2m05s   6m30s       1m58s           904  convert
+    ...
+
+In the evening, press Ctrl-C in the run's terminal. It resumes every job, removes the path and prints the
+summary. A `turns --add` that's still waiting warns that its jobs are no longer supervised, and waits on.
+It does the same if the run is killed, and the next `--listen` replaces what that left at the path.
+
+Only the run's own user can reach it. `--listen` exits with 2 if another run has the path, anything else
+is there, or it can't be made. `--add` takes only `--quiet` and jobs, and `--status` nothing more. Both
+exit with 3 if no run answers within 5 seconds. `--add` exits with 2 if it refuses a `--pid`, as it does
+one that's already in a job, or that the run runs inside. **An add that's refused or unanswered has
+started nothing and paused nothing.**
+
 ## How it decides
 1. All jobs start together, and stay so unless one has many major faults and little useful
    processor time, which is time in user mode.
@@ -81,6 +117,9 @@ After a line for each job, the summary is like this. 100% is one processor.
    ends, whether it's running or paused. Its resumes then restart nothing, and its own faults are no
    evidence, though other jobs' faults can prove a conflict with it. **So thrashing that shows only in
    a restless job isn't noticed.**
+7. A job that's added while others take turns is paused until the next rotation. Otherwise it joins the
+   running group, whose warmup restarts. Only one add may do that until the group is next judged. Later
+   ones are paused until then, and count as one add made at that moment.
 
 ## What's proved
 The proofs start from what a look at /proc found, and stop at the signals that are sent. The system may
@@ -93,17 +132,28 @@ jobs.
 - A round that doesn't fail sends a pause to just the other jobs' processes that it saw running. It
   leaves no process of a running job paused by `turns`, unless the system refused to resume it. Its
   resumes come before its pauses.
-- A process is only in a job if it was before, is in the job's session, or is the child of a member.
-  None is in two jobs. That every such process is found and kept, and that `turns` itself is never
+- At each look, a process is only in a job if it was before, is in the job's session, or is the child
+  of a member. None is in two jobs. That every such process is found and kept, and that `turns` itself is never
   one, is only tested.
 - The only signals that `turns` sends to a process by its pid are those that pause and resume, and a
   SIGCHLD to one that it has paused. It only resumes what it paused.
 
 **Every job gets a turn**
-- A rotation can't end until every unfinished job has had a turn in it, and a job that has had its
-  turn waits for the next. A job is only dropped at a look that finds no live process in it.
+- A rotation can't end until every unfinished job that it began with has had a turn in it, and a job
+  that has had its turn waits for the next. A job is only dropped at a look that finds no live process in it.
 - The next turn starts at the first look that finds this one over, or all of its jobs finished, and
   never sooner.
+
+**Adding jobs**
+- The run takes in all the jobs of an add if it could send the caller its acceptance, and otherwise
+  none. The caller releases its commands just if it has read an acceptance. That a shell runs nothing
+  until it's released, and that the two sides agree when the caller gives up, are only tested.
+- An add leaves the known conflicts, what each job did alone, and the turn's clock as they were. If a
+  job joins the running group, the group's warmup starts anew.
+- While an earlier job is paused for its turn, an add leaves the current turn exactly as it was, and its
+  jobs are owed a turn in the next rotation. That the same goes for a trial of all the jobs, and that
+  only one add joins between two judgments, are only tested.
+- Nothing is read from a caller until the system has said that it's the run's own user.
 
 **Warmup proves nothing**
 - A process that was stopped at one look, and isn't at the next, counts as a resume. One that someone
@@ -148,6 +198,11 @@ jobs.
   brought back together, and that turns get work done. These are tried on a model of a laptop with a
   slow disk (src/laptop.tests).
 - That a group with a restless job is judged in good time, and gives up its turn.
+- That rotations end and thrashing is noticed however often jobs are added, and that an add keeps the
+  groups that have been found.
+- Which processes an added job has, which `--pid` is refused, what `--listen` does with its path, and
+  that no caller holds up the turns or quitting (test/callers.py). A call from another user hasn't been
+  tried.
 - That a job's processes don't notice each other's pauses.
 - The summary's numbers, the exit codes, and when each warning is given.
 - That real processes obey. The scripts in test/ use real signals and major faults, and also check
@@ -156,5 +211,5 @@ jobs.
 It hasn't been tried on a machine that's really short of memory.
 
 ## What's checked at run time
-The command line's limits, and any index or sum that the compiler couldn't prove safe. One of the
-latter that fails is a crash.
+The command line's limits, that an add leaves every unfinished job with a live process, and any index
+or sum that the compiler couldn't prove safe. An index or a sum that fails is a crash.
