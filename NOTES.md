@@ -39,7 +39,8 @@
 - Looks come five times in each window. An add brings the next one forward, but not to within 100 ms of
   the last. A run with no unfinished job doesn't look.
 - A job stays restless only until its turn ends, so rule 8 needs a `--max-turn` with room for a second
-  warmup and window, for each such job. Its growing memory puts off its group's judgment, like any job's.
+  warmup and window, for each such job. Its growing memory puts off its group's judgment, like any
+  job's.
 - If one `--pid` is a descendant of another, or in its session, it's a job of its own. An orphan that
   it leaves before that's first seen goes to the job that leads the session.
 - Whether a `--pid` leads its session goes by the start. The session is followed until it's empty.
@@ -109,7 +110,8 @@
   rest aren't tried with others in the next rotation.
 - Jobs that wait for a judgment don't count as taking turns, for the summary or for the next add.
 - An added command's result is "ended" if its caller had gone and it was reaped before the next look,
-  or if it had other rights than the run, as under `sudo`. The caller's own exit code doesn't depend on that.
+  or if it had other rights than the run, as under `sudo`. The caller's own exit code doesn't depend
+  on that.
 - `--status` shows the latest look. The summary at the end calls every unfinished job "running", since
   all have been resumed.
 - "No longer supervised" is a warning, so it's given even with `--quiet`. The caller then looks at its

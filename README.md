@@ -133,21 +133,23 @@ jobs.
   leaves no process of a running job paused by `turns`, unless the system refused to resume it. Its
   resumes come before its pauses.
 - At each look, a process is only in a job if it was before, is in the job's session, or is the child
-  of a member. None is in two jobs. That every such process is found and kept, and that `turns` itself is never
-  one, is only tested.
+  of a member. None is in two jobs. That every such process is found and kept, and that `turns` itself
+  is never one, is only tested.
 - The only signals that `turns` sends to a process by its pid are those that pause and resume, and a
   SIGCHLD to one that it has paused. It only resumes what it paused.
 
 **Every job gets a turn**
 - A rotation can't end until every unfinished job that it began with has had a turn in it, and a job
-  that has had its turn waits for the next. A job is only dropped at a look that finds no live process in it.
+  that has had its turn waits for the next. A job is only dropped at a look that finds no live process
+  in it.
 - The next turn starts at the first look that finds this one over, or all of its jobs finished, and
   never sooner.
 
 **Adding jobs**
 - The run takes in all the jobs of an add if it could send the caller its acceptance, and otherwise
-  none. The caller releases its commands just if it has read an acceptance. That a shell runs nothing
-  until it's released, and that the two sides agree when the caller gives up, are only tested.
+  none. The caller releases its commands only once it has read an acceptance. That a sound add is
+  accepted, that a shell runs nothing until it's released, and that the two sides agree when the caller
+  gives up, are only tested.
 - An add leaves the known conflicts, what each job did alone, and the turn's clock as they were. If a
   job joins the running group, the group's warmup starts anew.
 - While an earlier job is paused for its turn, an add leaves the current turn exactly as it was, and its

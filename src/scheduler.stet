@@ -111,6 +111,7 @@ pub fn Scheduler.place_waiting(edit self) {
   @waiting.clear()
 }
 
+// Whether a job is paused for its turn, or one add has already joined the running group.
 spec fn Scheduler.is_closed(self) -> Bool {
   any job in 0..@rota.standings.size {
     @rota.is_unfinished(job)
@@ -127,6 +128,7 @@ pub spec fn Scheduler.only_adds_to(self, earlier: Scheduler) -> Bool {
     and identical(@suspicions, earlier.suspicions)
     and @turn.elapsed == earlier.turn.elapsed
     and @turn.warmup_cost == earlier.turn.warmup_cost
+    and @turn.has_same_resumes_as(earlier.turn)
     and (@turn.is_cold()
       or (identical(@turn, earlier.turn) and @rota.runs_the_same_as(earlier.rota)))
 }

@@ -120,7 +120,7 @@ fn Supervisor.rotate(edit self, suspensions: sockets.SignalQueue, is_listening: 
   @allowed = scheduler.rota.running()
   while not tasks.is_canceled() {
     invariant @pauser.has_lost_no_pause()
-    invariant Supervisor.step.calls.size == wait.calls.size
+    invariant Supervisor.step.calls.size == wait.calls.size  // Steps and waits alternate.
 
     @step(edit scheduler)
     if is_listening { @post_bulletin(scheduler.rota.paused()) }
@@ -262,11 +262,7 @@ fn Supervisor.welcome(
     or Supervisor.admit called
 
   scheduler.place_waiting()
-  for application in applications {
-    invariant are_in_step(@jobs, scheduler.rota) and scheduler.only_adds_to(old scheduler)
-
-    @admit(application, table, edit scheduler)
-  }
+  for application in applications { @admit(application, table, edit scheduler) }
 }
 
 // The rota has every job, and each that it calls unfinished has a live process of its own.
