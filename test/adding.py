@@ -50,8 +50,8 @@ os.remove("end")
 
 # A run that began with no jobs takes a pid and a job's own add, and outlives them.
 turns = listen()
-other = start(["sleep", "0.7"], start_new_session=True)
-inner = "echo inner; sleep 0.5; exit 4"
+other = start(["sh", "-c", until_there_is("inner")], start_new_session=True)
+inner = "echo inner; touch inner; sleep 0.5; exit 4"
 answer = call("--add", "door", f"'{os.environ['PROGRAM']}' --add door '{inner}'", f"--pid={other.pid}")
 check(f"the pid is first: {answer}", f"job 1 is pid {other.pid}" in answer.stderr)
 check("the inner job ran", (answer.returncode, answer.stdout) == (1, "inner\n"))

@@ -39,7 +39,7 @@ wait_until("it joins the group", lambda: "running as pid" in row(2))
 later = sleeper(start_new_session=True)
 quiet = start_add("--quiet", f"--pid={later.pid}", log="quiet")
 wait_until("a later add waits for the judgment", lambda: "paused as pid" in row(3))
-check("it's really paused", is_paused(later.pid) and is_running(free.pid))
+wait_until("it's really paused", lambda: is_paused(later.pid) and is_running(free.pid))
 
 # The callers' jobs finish as the run does, and it isn't taken for a run that has quit.
 for process in later, free, first:

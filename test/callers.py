@@ -1,6 +1,7 @@
 #!/usr/bin/env python3
 """An add is all or nothing whatever happens to either side, and no caller holds up the run."""
 import glob
+import json
 import os
 import random
 import re
@@ -75,7 +76,8 @@ for n in range(20):
     (job if n % 2 else turns).terminate()
     code = add.wait(20)
     turns.wait(20)
-    check("the caller knows which", code == (0 if expect_all_or_nothing(f"race{n}", read("out")) else 3))
+    is_accepted = expect_all_or_nothing(f"race{n}", read("out"))
+    check("the caller knows which", code == (0 if is_accepted else 3))
 time.sleep(0.5)
 check("no refused command runs late", not glob.glob("late-?") and not glob.glob("killed-?"))
 end_everything()
@@ -105,11 +107,12 @@ with socket.socket(socket.AF_UNIX) as slow:
 # The caller gives up just before the run decides, and hasn't yet closed the line.
 job = start(["sleep", "120"])
 start_time = read(f"/proc/{job.pid}/stat").split()[21]
+request = json.dumps({"add": [{"id": {"start_time": int(start_time), "pid": job.pid}}]})
 turns = listen()
 for gives_up in True, False:
     turns.send_signal(signal.SIGSTOP)
     wait_until("the run stops", lambda: is_paused(turns.pid))
-    with connect(f'{{"add":[{{"id":{{"start_time":{start_time},"pid":{job.pid}}}}}]}}\n'.encode()) as line:
+    with connect(f"{request}\n".encode()) as line:
         if gives_up:
             line.shutdown(socket.SHUT_WR)
         turns.send_signal(signal.SIGCONT)
@@ -151,7 +154,8 @@ end_everything()
 # There are more silent callers than it may have open files.
 few_files = lambda: resource.setrlimit(resource.RLIMIT_NOFILE, (64, 64))
 with open("err", "w") as err:
-    command = [os.environ["PROGRAM"], *QUICK, "--listen", "door", worker("a", 60, "b"), worker("b", 60, "a")]
+    rivals = worker("a", 60, "b"), worker("b", 60, "a")
+    command = [os.environ["PROGRAM"], *QUICK, "--listen", "door", *rivals]
     turns = start(command, stdout=err, stderr=err, preexec_fn=few_files)
 pids = [pid_of("a"), pid_of("b")]
 lines = [connect() for _ in range(100)]

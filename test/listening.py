@@ -9,12 +9,19 @@ import time
 from harness import *
 
 
+def identity(path):
+    """This leaves out the time of access, which even a connection changes."""
+    if os.path.lexists(path):
+        found = os.lstat(path)
+        return found.st_ino, found.st_mode, found.st_size, found.st_ctime_ns
+
+
 def refused(path, word):
-    before = os.lstat(path) if os.path.lexists(path) else None
+    before = identity(path)
     answer = call("--listen", path, "touch ran")
     check(f"{path} is refused: {answer}", answer.returncode == 2 and not os.path.exists("ran"))
     check(f"it says why: {answer}", path in answer.stderr and word in answer.stderr)
-    check(f"{path} is unchanged", before == (os.lstat(path) if os.path.lexists(path) else None))
+    check(f"{path} is unchanged", before == identity(path))
 
 
 def expect_no_run():

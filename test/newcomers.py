@@ -9,18 +9,21 @@ from harness import *
 skip_unless_faults_are_real()
 
 # While jobs take turns, it runs nothing until the next rotation.
-turns = listen("--min-turn=3s", "--max-turn=4s", worker("a", 60, "b"), worker("b", 60, "a"))
+turns = listen("--min-turn=1m", "--max-turn=1m", worker("a", 60, "b"), worker("b", 60, "a"))
 wait_until("they take turns", lambda: "running job 1, with job 2 paused" in read("err"))
 add = start_add("touch ran")
 wait_until("it's paused", lambda: "paused as pid" in row(3))
+os.kill(pid_of("a"), signal.SIGSTOP)  # It's then idle, and gives up its turn.
 wait_until("job 2 has its turn", lambda: "running job 2, with jobs 1 and 3 paused" in read("err"))
 check("it hasn't run yet", not os.path.exists("ran"))
+os.kill(pid_of("b"), signal.SIGKILL)
 check("then it does", add.wait(30) == 0 and os.path.exists("ran"))
 end_everything()
 
 # A job's own add is a job of its own, which runs while the one that it came from is paused.
 inner = f"'{os.environ['PROGRAM']}' --add door \"exec {worker('c', 60, 'a')}\""
-turns = listen(f"({until_there_is('go')}; {inner}) & " + worker("a", 60, "b", "c"), worker("b", 60, "a"))
+outer = f"({until_there_is('go')}; {inner}) & " + worker("a", 60, "b", "c")
+turns = listen(outer, worker("b", 60, "a"))
 wait_until("they take turns", lambda: "running job 1, with job 2 paused" in read("err"))
 touch("go")
 a, c = pid_of("a"), pid_of("c")
