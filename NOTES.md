@@ -1,6 +1,10 @@
 # Notes
 
 ## Open questions
+- What if urgent jobs keep arriving during each other's turns? The ticket has each go next, but then
+  the others would never run, and rule 10 outranks it. So a stretch of urgent turns has room for the
+  jobs that were waiting as it began, and three more. Then the rotation gets one turn, and the rest go
+  after that. Is three the right number?
 - What if a group is never judged while added jobs wait for that? The ticket has them wait, but rule 2
   outranks it. So if `--max-turn` ends the group's next turn unjudged too, they get turns of their own.
 - Should a group that ran well stay whole when it thrashes with a newcomer? Today it's treated as any
@@ -24,10 +28,11 @@
    turn until `--max-turn` by that alone.
 9. An add is all or nothing, even as the run is ending: either the run accepts all of its jobs, or the
    caller fails, with no command run and no process paused.
-10. However often jobs are added, every rotation ends, every job gets its turns, and thrashing is still
-    noticed.
+10. However often jobs are added, urgent or not, every rotation ends, every job gets its turns, and
+    thrashing is still noticed.
 11. No caller, however slow, stopped or garbled, holds up the turns or quitting.
 12. Only the run's own user can reach it.
+13. An urgent add never cuts short or disturbs a turn while jobs are taking turns.
 
 ## Other rules
 - Quitting leaves the jobs running, even those that this program started.
@@ -116,3 +121,11 @@
   all have been resumed.
 - "No longer supervised" is a warning, so it's given even with `--quiet`. The caller then looks at its
   jobs five times a second.
+
+## Other rules of `--next`
+- An urgent job's turn is its turn in that rotation, so it doesn't get a second one before the next.
+- Urgent turns don't count as rotations, for retrying a conflict or forgetting what a job did alone.
+- If a rotation begins while a job is still urgent, that job isn't tried with others in it.
+- An urgent job that waits for a group's judgment waits as long as any other, even past the end of a
+  turn. If the group is never judged, it's the first of them to get a turn of its own.
+- After a split, the current turn is that of the jobs that run on, so an urgent job goes after them.
