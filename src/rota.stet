@@ -28,6 +28,11 @@ pub spec fn Rota.is_unfinished(self, job: Int) -> Bool {
   0 <= job < @standings.size and @standings[job] != :finished
 }
 
+// Whether a job is paused, and has yet to have a turn in this rotation.
+pub spec fn Rota.is_unserved(self, job: Int) -> Bool {
+  0 <= job < @standings.size and @standings[job] is :newcomer | :due
+}
+
 pub spec fn Rota.runs_the_same_as(self, other: Rota) -> Bool {
   every job: JobId { @is_running(job) == other.is_running(job) }
 }
@@ -71,14 +76,20 @@ fn Rota.jobs_where(self, is_wanted: fn(Standing) -> Bool) -> List<JobId> {
 }
 
 // Ends the current turn and starts the next. Jobs that have the same number in `groups` share a
-// turn.
-pub fn Rota.next_turn(edit self, groups: [Int]) {
+// turn. An `urgent` job goes ahead of them all, by itself.
+pub fn Rota.next_turn(edit self, groups: [Int], urgent: JobId? = none) {
   require groups.size == @standings.size
+  proved require if urgent is some(job) { @is_unserved(job) }
   claim is_fair_step(old self, self)
-  claim is_next_turn(old self, self)
+  claim if urgent is some(job) {
+    is_urgent_turn(old self, self, job)
+  } else {
+    is_next_turn(old self, self)
+  }
+
   claim have_same_jobs(old self, self)
 
-  self = after_turn(@standings, @rotation, groups)
+  self = after_turn(@standings, @rotation, groups, urgent)
 }
 
 // Goes on with only one of the groups that the running jobs have now been split into. The others
@@ -137,8 +148,9 @@ pub fn Rota.join(edit self, jobs: [JobId]) {
 }
 
 // Takes a job out for good. If it was the only one running, the next turn starts.
-pub fn Rota.finish(edit self, finished: JobId, groups: [Int]) {
+pub fn Rota.finish(edit self, finished: JobId, groups: [Int], urgent: JobId? = none) {
   require finished < @standings.size and groups.size == @standings.size
+  proved require if urgent is some(job) { @is_unserved(job) and job != finished }
   claim is_fair_step(old self, self)
   claim every job in 0..@standings.size {
     (@standings[job] == :finished) == (job == finished or (old @standings)[job] == :finished)
@@ -155,11 +167,17 @@ pub fn Rota.finish(edit self, finished: JobId, groups: [Int]) {
   self = if standings.has(:running) {
     Rota { standings, rotation: @rotation }
   } else {
-    after_turn(standings, @rotation, groups)
+    after_turn(standings, @rotation, groups, urgent)
   }
 }
 
-fn after_turn(standings: [Standing], rotation: Int, groups: [Int]) -> Rota {
+fn after_turn(standings: [Standing], rotation: Int, groups: [Int], urgent: JobId?) -> Rota {
+  if urgent is some(job) {
+    var next = standings.map(standing => between_turns(standing, is_new_rotation: false))
+    next[job] = :running
+    return Rota { standings: next, rotation }
+  }
+
   is_new_rotation = not standings.has(:due)
   waiting = standings.map(standing => between_turns(standing, is_new_rotation))
   Rota {
@@ -198,6 +216,17 @@ pub spec fn is_next_turn(before: Rota, after: Rota) -> Bool {
     (standing == :due or not after.is_running(job))
       and (standing != :running or after.standings.get(job) == :served)
   }
+}
+
+// This job runs by itself. Those that were running have been served, and the rest of the rotation
+// is left as it was.
+pub spec fn is_urgent_turn(before: Rota, after: Rota, urgent: JobId) -> Bool {
+  after.rotation == before.rotation
+    and after.is_running(urgent)
+    and every job, standing in before.standings {
+      job == urgent
+        or after.standings.get(job) == if standing == :running { Standing.served } else { standing }
+    }
 }
 
 // No job has started a turn or been counted as served, though some may have left this turn.

@@ -70,3 +70,22 @@ test "a newcomer waits for the next rotation, unless it joins a turn or nobody e
   rota.next_turn(groups)
   expect rota.standings == [:running, :due, :due, :due]
 }
+
+test "an urgent job has a turn to itself, and then the rotation goes on where it left off" {
+  groups = [0, 1, 1, 1]
+  var rota = Rota.new(2)
+  rota.split_turn(groups[..2])
+  rota.add(2)
+  rota.next_turn(groups, urgent: 3)
+  expect rota.standings == [:served, :due, :newcomer, :running]
+
+  rota.next_turn(groups)
+  expect rota.running() == [1] and rota.is_last_turn()
+
+  // It can also follow a job that finishes, and the last turn of a rotation.
+  rota.finish(1, groups, urgent: 2)
+  expect rota.running() == [2] and rota.rotation == 0
+
+  rota.next_turn(groups)
+  expect rota.standings == [:running, :finished, :due, :due] and rota.rotation == 1
+}
