@@ -2,12 +2,14 @@
 //
 // All jobs start together. A group that seems to thrash is broken up, and each job's turn alone
 // shows whether the group was to blame. Later rotations merge the groups that run well together.
-// Jobs that are added later join the running group, unless the others are taking turns.
+// Jobs that are added later join the running group, unless the others are taking turns. Then
+// they wait for the next rotation, or only for the next turn if they're urgent.
 import ./conflicts { Knowledge, Window }
 import ./grouping { Grouping }
 import ./policy { Policy }
 import ./rota { JobId, Rota, Standing }
 import ./turn { Sample, Turn }
+import ./urgency { Urgency }
 import ./usage { Usage }
 
 // What one job has done since the last look.
@@ -43,6 +45,7 @@ pub type Scheduler {
   joined: List<JobId> = [],
   // The jobs of later adds, which are paused until that judgment.
   pub readonly waiting: Set<JobId> = Set(),
+  urgency: Urgency = Urgency.new(),
 }
   claim @knowledge.policy == @policy
 
@@ -67,7 +70,7 @@ pub fn Scheduler.is_taking_turns(self) -> Bool {
 }
 
 // Takes in the jobs of one add, numbered on from the last.
-pub fn Scheduler.add(edit self, count: Size) {
+pub fn Scheduler.add(edit self, count: Size, is_urgent: Bool = false) {
   claim @rota.standings.size == old @rota.standings.size + count
   claim @only_adds_to(old self)
 
@@ -84,6 +87,7 @@ pub fn Scheduler.add(edit self, count: Size) {
   for job in first..first + count {
     @grouping.add()
     @waiting.add(job)
+    if is_urgent { @urgency.add(job) }
   }
 
   @place_waiting()
@@ -137,6 +141,7 @@ fn Scheduler.join(edit self, jobs: [JobId]) {
   member = @rota.running().first() else return
   @grouping.join(jobs, member)
   @rota.join(jobs)
+  @urgency.update(@rota)
   @turn.join(is_shared: @rota.running() != [member])
 }
 
@@ -241,8 +246,8 @@ pub fn Scheduler.observe(edit self, readings: [Reading]) -> List<Finding> {
   if @turn.is_over(@policy) {
     @note_unjudged_trial()
     @note_short_turn()
-    @prepare_next_turn(@rota.unfinished())
-    @rota.next_turn(@grouping.planned)
+    urgent = @prepare_next_turn(@rota.unfinished())
+    @rota.next_turn(@grouping.planned, urgent)
   }
 
   findings
@@ -352,8 +357,9 @@ fn Scheduler.take_out_finished(edit self, readings: [Reading]) {
 }
 
 fn Scheduler.finish(edit self, job: JobId) {
+  var urgent: JobId? = none
   if @rota.running().all(other => other == job) {
-    @prepare_next_turn(@rota.unfinished().filter(other => other != job))
+    urgent = @prepare_next_turn(@rota.unfinished().filter(other => other != job))
   } else if @rota.standings[job] == :running {
     @turn.forget_members()
 
@@ -361,7 +367,7 @@ fn Scheduler.finish(edit self, job: JobId) {
     if job >= @first_added and not @turn.has_been_judged { @unjudged.extend(@rota.running()) }
   }
 
-  @rota.finish(job, @grouping.planned)
+  @rota.finish(job, @grouping.planned, urgent)
 }
 
 // A trial of all the jobs needs no rest, since it goes on in the next turn without a pause.
@@ -376,17 +382,24 @@ fn Scheduler.note_short_turn(edit self) {
   }
 }
 
-fn Scheduler.prepare_next_turn(edit self, unfinished: [JobId]) {
+// Returns the urgent job that takes that turn, if one does.
+fn Scheduler.prepare_next_turn(edit self, unfinished: [JobId]) -> JobId? {
   claim @turn.is_fresh() and @has_learned_nothing_since(old self)
 
   @turn = Turn.new()
-  if @rota.is_last_turn() {
+  @urgency.update(@rota)
+
+  // If the running group would just go on, a job that's waiting to join it waits on.
+  urgent = @urgency.choose(may_go: @is_taking_turns() or not @rota.is_last_turn())
+  if urgent is none and @rota.is_last_turn() {
     @suspicions.clear()
     @knowledge.start_rotation()
     rested = unfinished.filter(job => not @unjudged.has(job) and not @waiting.has(job))
     @grouping.plan_trials(rested, @knowledge)
     @unjudged.clear()
   }
+
+  urgent
 }
 
 fn Scheduler.weigh(edit self, group: [JobId], sample: Sample) -> List<Finding> {

@@ -515,3 +515,143 @@ test "however often short jobs are added, rotations end and thrashing is noticed
 test "a newcomer that ends in every trial doesn't keep the others from being judged" {
   expect thrashing_among_adds(gap: each(1..=9), lives: [11, 1, 9], calm_for: 19, limit: 12) <= 39
 }
+
+// Returns the group that's running, and so many more, of which the last has just begun.
+fn Scheduler.next_groups(edit self, count: Int, rivals: [JobId]) -> List<List<JobId>> {
+  var groups: List<List<JobId>> = [@rota.running()]
+  while groups.size <= count {
+    _ = @play(1, rivals)
+    if groups.last() != @rota.running() { groups.push(@rota.running()) }
+  }
+
+  groups
+}
+
+fn Scheduler.end_jobs(edit self, jobs: [JobId]) {
+  _ = @observe(List.filled_by(@rota.standings.size, job => {
+    Reading { ..calm, has_finished: jobs.has(job) }
+  }))
+
+  @place_waiting()
+}
+
+const three: List<JobId> = [0, 1, 2]
+
+// The first has the turn, and the other two are due.
+fn three_rivals() -> Scheduler {
+  var scheduler = Scheduler.new(3, usual)
+  _ = scheduler.play(10, rivals: three)
+  scheduler
+}
+
+test "an urgent job takes the next turn, and from then on is an ordinary one" {
+  var scheduler = three_rivals()
+  scheduler.add(1, is_urgent: true)
+  expect scheduler.next_groups(6, rivals: [0, 1, 2, 3]) == [[0], [3], [1], [2], [0, 1], [0], [1]]
+  expect scheduler.next_groups(1, rivals: [0, 1, 2, 3]) == [[1], [2, 3]]
+}
+
+test "urgent jobs get a turn each by their numbers, and an ordinary newcomer waits as before" {
+  var scheduler = three_rivals()
+  scheduler.add(1)
+  scheduler.add(2, is_urgent: true)
+  scheduler.add(1, is_urgent: true)
+  expect scheduler.next_groups(5, rivals: three) == [[0], [4], [5], [6], [1], [2]]
+}
+
+test "after the last turn of a rotation, an urgent job goes before the next begins" {
+  var scheduler = three_rivals()
+  _ = scheduler.next_groups(2, rivals: three)
+  scheduler.add(1, is_urgent: true)
+  expect scheduler.next_groups(1, rivals: three) == [[2], [3]] and scheduler.rota.rotation == 0
+  expect scheduler.next_groups(1, rivals: three) == [[3], [0, 1]]
+}
+
+test "an urgent job follows one that finishes, unless it has finished too" {
+  var scheduler = three_rivals()
+  scheduler.add(4, is_urgent: true)
+  scheduler.end_jobs([4])
+  scheduler.end_jobs([0, 3])
+  expect scheduler.next_groups(2, rivals: three) == [[5], [6], [1]]
+}
+
+test "an urgent job's turn is timed and judged like any other" {
+  var scheduler = three_rivals(), seconds = 0
+  scheduler.add(1, is_urgent: true)
+  _ = scheduler.next_groups(1, rivals: three)
+  (warmup, is_idle, length) = each((0, false, 30), (8, false, 80), (99, false, 900), (0, true, 10))
+  while scheduler.rota.running() == [3] {
+    seconds += 1
+    fetching = Reading { ..thrashing, resident_pages: 100 * seconds }
+    warm = if is_idle { Reading { usage: second(0, 0) } } else { calm }
+    _ = scheduler.observe([calm, calm, calm, if seconds <= warmup { fetching } else { warm }])
+  }
+
+  expect seconds == length
+}
+
+type Early = Int where 10 <= it <= 400
+
+test "while jobs take turns, even on trial, an urgent add leaves the turn alone" (seconds: Early) {
+  var scheduler = Scheduler.new(each(2, 3), usual)
+  _ = scheduler.play(seconds, rivals: [0, 1])
+  var without = copy scheduler
+  scheduler.add(1, is_urgent: true)
+  loop {
+    expect scheduler.rota.running() == without.rota.running() and scheduler.turn == without.turn
+    expect scheduler.play(1, rivals: [0, 1]) == without.play(1, rivals: [0, 1])
+    if without.turn.is_new() { break }
+  }
+
+  expect scheduler.rota.running() == [without.rota.standings.size]
+}
+
+test "an urgent job that joins the running group is no longer urgent" {
+  var scheduler = Scheduler.new(2, usual)
+  scheduler.add(1, is_urgent: true)
+  expect scheduler.next_groups(3, rivals: three) == [[0, 1, 2], [0], [1], [2]]
+}
+
+test "an urgent job that waits for a judgment goes next if that splits the group" {
+  // The shortest turn ends in the very look that splits it.
+  max_turn = each(10s, 15m)
+  var scheduler = Scheduler.new(1, Policy { ..usual, min_turn: 10s, max_turn })
+  scheduler.add(1)
+  scheduler.add(1)
+  scheduler.add(1, is_urgent: true)
+  if max_turn > 10s {
+    expect scheduler.next_groups(1, rivals: [0, 1]) == [[0, 1], [0]]
+  }
+
+  expect scheduler.next_groups(2, rivals: [0, 1])[1..] == [[3], [1]]
+}
+
+test "otherwise it joins the group, even if that judgment ends the turn" {
+  var scheduler = Scheduler.new(1, Policy { ..usual, min_turn: each(10s, 30s) })
+  scheduler.add(1)
+  scheduler.add(1, is_urgent: true)
+  expect scheduler.next_groups(4, rivals: [0, 2]) == [[0, 1], [0, 1, 2], [0], [1], [2]]
+}
+
+test "if the group finishes first, it starts together with the others that waited" {
+  var scheduler = Scheduler.new(1, usual)
+  scheduler.add(1)
+  scheduler.add(1)
+  scheduler.add(2, is_urgent: true)
+  scheduler.end_jobs([0, 1])
+  expect scheduler.rota.running() == [2, 3, 4] and scheduler.urgency.jobs.is_empty()
+}
+
+test "if the group is never judged, it waits as long as the others, and then goes first" {
+  var scheduler = Scheduler.new(1, Policy { ..usual, max_turn: 1m })
+  scheduler.add(1)
+  scheduler.add(1)
+  scheduler.add(1, is_urgent: true)
+  for now in 1..=120 {
+    expect scheduler.rota.running() == [0, 1]
+    _ = scheduler.observe(List.filled(4, Reading { ..thrashing, resident_pages: 100 * now }))
+    scheduler.place_waiting()
+  }
+
+  expect scheduler.next_groups(1, rivals: []) == [[3], [2]]
+}
