@@ -394,7 +394,10 @@ fn Scheduler.prepare_next_turn(edit self, unfinished: [JobId]) -> JobId? {
   if urgent is none and @rota.is_last_turn() {
     @suspicions.clear()
     @knowledge.start_rotation()
-    rested = unfinished.filter(job => not @unjudged.has(job) and not @waiting.has(job))
+    rested = unfinished.filter(job => {
+      not (@unjudged.has(job) or @waiting.has(job) or @urgency.jobs.has(job))
+    })
+
     @grouping.plan_trials(rested, @knowledge)
     @unjudged.clear()
   }

@@ -655,3 +655,88 @@ test "if the group is never judged, it waits as long as the others, and then goe
 
   expect scheduler.next_groups(1, rivals: []) == [[3], [2]]
 }
+
+test "urgent jobs that arrive in each other's turns go next, but three at most in a stretch" {
+  var scheduler = three_rivals(), groups = List<List<JobId>>()
+  for _ in 0..12 {
+    scheduler.add(1, is_urgent: true)
+    groups.push(scheduler.next_groups(1, rivals: three)[1])
+  }
+
+  expect groups == [[3], [4], [5], [6], [1], [7], [8], [9], [10], [11], [2], [12]]
+}
+
+test "any number of urgent jobs that are waiting as a turn ends go in one stretch" {
+  var scheduler = three_rivals()
+  scheduler.add(20, is_urgent: true)
+  expect scheduler.next_groups(21, rivals: three).find([1]) == 21
+}
+
+data Newcomer { life: Seconds, is_urgent: Bool }
+type Stream = List<Newcomer> where 1 <= it.size <= 6
+
+// Three rivals take turns for good, and after each gap a job is added that ends once it has run for
+// its life. Returns how many rotations have ended.
+fn rotations_among_adds(seconds: Int, gap: Int, stream: [Newcomer]) -> Int {
+  var scheduler = three_rivals(), left: List<Int> = [9999, 9999, 9999]
+  var owed = Set.of(three), urgent = List<JobId>(), ahead = List<JobId>(), deadline = 0
+  for now in 0..seconds {
+    if now % gap == 0 {
+      newcomer = stream[left.size % stream.size]
+      if newcomer.is_urgent { urgent.push(left.size) }
+      left.push(newcomer.life)
+      scheduler.add(1, newcomer.is_urgent)
+    }
+
+    running = scheduler.rota.running()
+    rotation = scheduler.rota.rotation
+    if running.any(job => urgent.has(job)) {
+      ahead = [urgent.remove(0)]
+      expect running == ahead and now <= deadline
+    } else if running != ahead {
+      // The rotation goes on after the jobs that are urgent by now, and three more.
+      ahead.clear()
+      deadline = now + 30 * (urgent.size + 3)
+    }
+
+    owed.retain(job => not running.has(job))
+    for job in running { left[job] -= 1 }
+    is_crowded = running.count(job => three.has(job)) > 1
+    _ = scheduler.observe(left.map(life => {
+      Reading { ..if is_crowded { thrashing } else { calm }, has_finished: life == 0 }
+    }))
+
+    scheduler.place_waiting()
+    if scheduler.rota.rotation != rotation {
+      expect owed.is_empty()
+      owed = Set.of(scheduler.rota.unfinished())
+    }
+  }
+
+  scheduler.rota.rotation
+}
+
+type Spacing = Int where 5 <= it <= 40
+
+test "among urgent adds, the rotation goes on and skips nobody, and each of them first runs alone" (
+  gap: Spacing,
+  stream: Stream,
+) {
+  _ = rotations_among_adds(600, gap, stream)
+}
+
+test "rotations end though an urgent job is always waiting" {
+  life = each(5, 12, 30)
+  expect rotations_among_adds(2000, gap: life, stream: [Newcomer { life, is_urgent: true }]) >= 2
+}
+
+test "a job that's still urgent as a rotation begins isn't tried with others" {
+  var scheduler = three_rivals()
+  _ = scheduler.next_groups(2, rivals: three)
+  scheduler.add(1, is_urgent: true)
+  scheduler.end_jobs([1, 2])
+  scheduler.add(4, is_urgent: true)
+  for job in 3..7 { scheduler.end_jobs([job]) }
+  expect scheduler.rota.rotation == 1
+  expect scheduler.next_groups(1, rivals: []) == [[0], [7]]
+}

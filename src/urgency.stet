@@ -1,7 +1,15 @@
-// Keeps the jobs that were added with --next, until they've run.
+// Keeps the jobs that were added with --next until they've run, and says when one goes ahead.
 import ./rota { JobId, Rota }
 
-pub type Urgency { pub readonly jobs: Set<JobId> = Set() }
+// A stretch of urgent turns has room for the jobs that are waiting as it begins, and this many
+// more. With no limit, jobs that were added in each other's turns could keep the rest out for good.
+const spare_turns = 3
+
+pub type Urgency {
+  pub readonly jobs: Set<JobId> = Set(),
+  // How many more turns the current stretch has room for, if this is one of its turns.
+  pub readonly turns_left: Size? = none,
+}
 
 pub fn Urgency.new() -> Urgency { Urgency {} }
 pub fn Urgency.add(edit self, job: JobId) { @jobs.add(job) }
@@ -12,6 +20,10 @@ pub fn Urgency.update(edit self, rota: Rota) {
 }
 
 // Call this as each turn ends. Returns the job that takes the next, unless that's the rotation's.
-pub fn Urgency.choose(self, may_go: Bool) -> JobId? {
-  if may_go { @jobs.keys().min() } else { none }
+pub fn Urgency.choose(edit self, may_go: Bool) -> JobId? {
+  room = @turns_left.take() else (@jobs.size + spare_turns)
+  if not may_go or room == 0 { return none }
+  job = try @jobs.keys().min()
+  @turns_left = room - 1
+  job
 }
