@@ -44,7 +44,13 @@ pub fn ask_for_summary(path: Path) -> Text {
 }
 
 // Gives the run these jobs, and waits until they've finished. Returns the commands' outcomes.
-pub fn add(path: Path, pids: [Int], commands: [Text], progress: Progress) -> List<Outcome> {
+pub fn add(
+  path: Path,
+  pids: [Int],
+  commands: [Text],
+  is_urgent: Bool,
+  progress: Progress,
+) -> List<Outcome> {
   // No command is run unless the run has accepted it, and then all of them are released.
   claim before launch.Held.release(_) { apply returned _ }
   claim after apply(_, _) returned _ { launch.Held.release called }
@@ -58,7 +64,7 @@ pub fn add(path: Path, pids: [Int], commands: [Text], progress: Progress) -> Lis
     Root { id: found[at].id, command: commands.get(at - pids.size) }
   })
 
-  var (line, first) = apply(path, roots)
+  var (line, first) = apply(path, if is_urgent { :add_next(roots) } else { :add(roots) })
   for at, root in roots { progress.added(first + at, root.title(table), root.id.pid) }
   for process in found[..pids.size] { attach.warn_of_shell(process, table) }
 
@@ -81,14 +87,14 @@ pub fn add(path: Path, pids: [Int], commands: [Text], progress: Progress) -> Lis
 }
 
 // Returns the first of the new jobs. If this fails, the run will never take them in.
-fn apply(path: Path, roots: [Root]) -> (Line, JobId) {
+fn apply(path: Path, call: Call) -> (Line, JobId) {
   claim before Net.peek(_) { Net.shutdown called }
   claim if succeeds {
     any Line.next(_) returned reply { reply == Reply.accepted(result.1) }
   }
 
   var (line, reply) = with_patience(() => {
-    var opened = Line.open(path, :add(roots))
+    var opened = Line.open(path, call)
     answer = opened.next()
     (opened, answer)
   })

@@ -10,7 +10,7 @@ import ./rota { JobId }
 const changed = tasks.Notify.new()
 
 // An add that has yet to be decided.
-pub data Application { ticket: Int, line: net.ConnId, roots: List<Root> }
+pub data Application { ticket: Int, line: net.ConnId, roots: List<Root>, is_urgent: Bool }
 
 // How things stand after a look.
 pub data Bulletin {
@@ -40,9 +40,9 @@ pub shared port Desk = Papers {
 
 default Desk = Papers {}
 
-fn Papers.submit(edit self, line: net.ConnId, take roots: List<Root>) -> Int {
+fn Papers.submit(edit self, line: net.ConnId, take roots: List<Root>, is_urgent: Bool) -> Int {
   @tickets += 1
-  @applications.push(Application { ticket: @tickets, line, roots })
+  @applications.push(Application { ticket: @tickets, line, roots, is_urgent })
   changed.wake_all()
   @tickets
 }
@@ -110,8 +110,8 @@ pub fn wait_for_summary() -> Text? {
 }
 
 // Returns the first of the new jobs, if they're accepted.
-pub fn apply(line: net.ConnId, roots: [Root]) -> JobId? {
-  ticket = Desk.submit(line, roots)
+pub fn apply(line: net.ConnId, roots: [Root], is_urgent: Bool) -> JobId? {
+  ticket = Desk.submit(line, roots, is_urgent)
   :ok(:accepted(first)) = changed.wait_for_item(() => Desk.take_decision(ticket)) else return none
   first
 }

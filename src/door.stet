@@ -6,6 +6,7 @@ import net
 import streams
 import tasks
 import unix
+import ./attach { Root }
 import ./desk
 import ./messages
 import ./processes { ProcessId }
@@ -95,10 +96,14 @@ fn serve(take line: net.Conn) {
     :status => if desk.wait_for_summary() is some(summary) {
       line.add(protocol.encode(summary)) catch _ {}
     }
-    :add(roots) => if desk.apply(line.id(), roots) is some(first) {
-      send_processes(line, first, roots.size) catch _ {}
-    }
+    :add(roots) => serve_add(line, roots, is_urgent: false)
+    :add_next(roots) => serve_add(line, roots, is_urgent: true)
   }
+}
+
+fn serve_add(line: net.Conn, roots: [Root], is_urgent: Bool) {
+  first = desk.apply(line.id(), roots, is_urgent) else return
+  send_processes(line, first, roots.size) catch _ {}
 }
 
 // A caller that's stopped gets the rest whenever it goes on.

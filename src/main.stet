@@ -1,5 +1,5 @@
 // turns [OPTIONS] [--pid PID]... [COMMAND...]
-// turns --add PATH [--quiet] [--pid PID]... [COMMAND...]
+// turns --add PATH [--next] [--quiet] [--pid PID]... [COMMAND...]
 // turns --status PATH
 //
 // Reads the command line, supervises the jobs, and prints the summary. Or it calls another run.
@@ -58,9 +58,11 @@ data Options {
   quiet: Bool,                 // don't report progress
   listen: cli.File?,           // let --add and --status reach this run at PATH
   add: cli.File?,              // give the jobs to the run at PATH, and wait for them
+  next: Bool,                  // with --add: the jobs go ahead of those waiting for a turn
   status: cli.File?,           // print the summary so far of the run at PATH
 }
-  where commands.size + pids.size > 0 or listen is not none or status is not none,
+  where not next or add is not none, "--next can only be given with --add",
+    commands.size + pids.size > 0 or listen is not none or status is not none,
     "name at least one job",
     min_turn <= max_turn, "--min-turn is above --max-turn",
     warmup + window < max_turn, "--max-turn has to be longer than --warmup and --window together"
@@ -75,7 +77,7 @@ Options is cli.Cli {
 }
 
 // All that may be given with --add, and with --status.
-data AddOptions { add: Text, commands: List<Text>, pids: List<Int>, quiet: Bool }
+data AddOptions { add: Text, commands: List<Text>, pids: List<Int>, next: Bool, quiet: Bool }
 
 AddOptions is cli.Cli {
   commands as "COMMAND", pids as "-p --pid PID", quiet as "-q --quiet"
@@ -134,7 +136,7 @@ fn run(edit supervisor: Supervisor, commands: [Text], take door: Door?) {
 
 fn add_jobs(file: cli.File, options: Options) -> u8 {
   if not has_only<AddOptions>() {
-    return cli.report(cli.invalid("turns", "--add takes only a path, --quiet and jobs"))
+    return cli.report(cli.invalid("turns", "--add takes only a path, --next, --quiet and jobs"))
   }
 
   // An accepted command is only released a moment later, and killing the caller mustn't come
@@ -154,7 +156,7 @@ fn add_jobs(file: cli.File, options: Options) -> u8 {
 fn act_as_agent(file: cli.File, options: Options) -> u8 {
   exit_code: u8 = {
     progress = Progress.new(options.quiet)
-    outcomes = caller.add(file.path(), options.pids, options.commands, progress)
+    outcomes = caller.add(file.path(), options.pids, options.commands, options.next, progress)
     if outcomes.any(outcome => outcome.is_failure()) { job_failed } else { 0 }
   } catch e {
     if tasks.is_canceled() { return cannot_supervise }

@@ -25,8 +25,14 @@ test "--status takes nothing but its path" with scenarios {
   expect refusal("--status door {extra}").contains("--status takes only a path")
 }
 
-test "--add takes jobs and --quiet, and nothing else" with scenarios {
+test "--add takes jobs, --next and --quiet, and nothing else" with scenarios {
   extra = each("--window 5s", "--min-turn 1s", "--fault-rate 10", "--listen other")
   expect refusal("--add door --pid 7 {extra}").contains("--add takes only")
   expect refusal("--add door --quiet").contains("name at least one job")
+  expect refusal("--add door --next").contains("name at least one job")
+}
+
+test "--next needs --add" with scenarios {
+  rest = each("", "true", "--pid 7", "--listen door", "--listen door true", "--status door")
+  expect refusal("--next {rest}").contains("--next can only be given with --add")
 }

@@ -15,8 +15,9 @@ import ./attach { Refusal, Root }
 import ./processes { ProcessId }
 import ./rota { JobId }
 
-// What a caller begins with. The run answers `status` with its summary.
-pub type Call = status | add(List<Root>)
+// What a caller begins with. The run answers `status` with its summary. The jobs of an `add_next`
+// are urgent.
+pub type Call = status | add(List<Root>) | add_next(List<Root>)
 
 // What the run sends for an add. Once that's accepted, it sends the live processes of those jobs
 // whenever they change, and lastly an empty list.

@@ -294,7 +294,7 @@ fn Supervisor.admit(edit self, application: Application, table: Table, edit sche
   first = @jobs.size
   if not application.accept(first) { return }
   @jobs = all
-  scheduler.add(roots.size)
+  scheduler.add(roots.size, application.is_urgent)
   for at, root in roots {
     title = root.title(table)
     if root.command is not none { @added_shells[first + at] = root.id }
