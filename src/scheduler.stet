@@ -82,9 +82,20 @@ pub fn Scheduler.add(edit self, count: Size, is_urgent: Bool = false) {
     }
   }
 
+  // Only an urgent add makes a job urgent, and then all of its jobs are, unless they start at once.
+  claim every job in @urgency.jobs {
+    (old @urgency.jobs).has(job) or (is_urgent and job >= old @rota.standings.size)
+  }
+
+  claim every job in (old @rota.standings.size)..@rota.standings.size {
+    if is_urgent and not @rota.is_running(job) { @urgency.jobs.has(job) }
+  }
+
   first = @rota.standings.size
   @rota.add(count)
   for job in first..first + count {
+    invariant every added in first..job { not is_urgent or @urgency.jobs.has(added) }
+
     @grouping.add()
     @waiting.add(job)
     if is_urgent { @urgency.add(job) }
@@ -99,6 +110,7 @@ pub fn Scheduler.place_waiting(edit self) {
   claim @only_adds_to(old self)
   claim if (old self).is_closed() { @rota == old @rota and identical(@turn, old @turn) }
   claim if (old @waiting).is_empty() { identical(self, old self) }
+  claim every job in old @urgency.jobs { @urgency.jobs.has(job) or not @rota.is_unserved(job) }
 
   if @waiting.is_empty() { return }
   unfinished = @rota.unfinished()
@@ -165,7 +177,7 @@ pub fn Scheduler.observe(edit self, readings: [Reading]) -> List<Finding> {
   claim every Scheduler.weigh(weighed, _, _) returned _ {
     rota.is_same_turn(old @rota, weighed.rota)
       and if weighed.turn.is_over(old @policy) {
-        rota.is_next_turn(weighed.rota, @rota) and @turn.is_fresh()
+        weighed.is_followed_by(@rota) and @turn.is_fresh()
       } else {
         identical(self, weighed)
       }
@@ -307,6 +319,24 @@ spec fn Scheduler.has_learned_nothing_since(self, earlier: Scheduler) -> Bool {
     and @grouping.settled == earlier.grouping.settled
 }
 
+// Whether this is the first of the urgent jobs that have yet to run, and there's room for its turn.
+spec fn Scheduler.is_first_urgent(self, job: JobId) -> Bool {
+  @urgency.jobs.has(job)
+    and @rota.is_unserved(job)
+    and @urgency.turns_left != 0
+    and every other in @urgency.jobs { job <= other or not @rota.is_unserved(other) }
+}
+
+// That job takes the next turn, though it needn't if it's waiting to join the running group.
+// Otherwise the rotation goes on.
+spec fn Scheduler.is_followed_by(self, next: Rota) -> Bool {
+  (any job in @urgency.jobs {
+    @is_first_urgent(job) and rota.is_urgent_turn(@rota, next, job)
+  })
+    or (rota.is_next_turn(@rota, next)
+      and every job in @urgency.jobs { @waiting.has(job) or not @is_first_urgent(job) })
+}
+
 // Just the jobs that have finished leave the rota.
 pub spec fn are_taken_out(readings: [Reading], before: Rota, after: Rota) -> Bool {
   every job, reading in readings {
@@ -385,6 +415,11 @@ fn Scheduler.note_short_turn(edit self) {
 // Returns the urgent job that takes that turn, if one does.
 fn Scheduler.prepare_next_turn(edit self, unfinished: [JobId]) -> JobId? {
   claim @turn.is_fresh() and @has_learned_nothing_since(old self)
+  claim if result is some(job) {
+    (old self).is_first_urgent(job)
+  } else {
+    every job in old @urgency.jobs { @waiting.has(job) or not (old self).is_first_urgent(job) }
+  }
 
   @turn = Turn.new()
   @urgency.update(@rota)

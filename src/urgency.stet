@@ -16,11 +16,32 @@ pub fn Urgency.add(edit self, job: JobId) { @jobs.add(job) }
 
 // Forgets the jobs that have got to run, or have finished.
 pub fn Urgency.update(edit self, rota: Rota) {
+  claim every job: JobId {
+    @jobs.has(job) == ((old @jobs).has(job) and rota.is_unserved(job))
+  }
+
+  claim @turns_left == old @turns_left
+
   @jobs.retain(job => rota.standings[job] is :newcomer | :due)
 }
 
 // Call this as each turn ends. Returns the job that takes the next, unless that's the rotation's.
 pub fn Urgency.choose(edit self, may_go: Bool) -> JobId? {
+  claim (result is not none) == (may_go and not @jobs.is_empty() and old @turns_left != 0)
+  claim if result is some(job) {
+    @jobs.has(job) and every other in @jobs { job <= other }
+  }
+
+  claim identical(@jobs, old @jobs)
+
+  // Each urgent turn uses up some of its stretch's room, and only a turn of the rotation renews
+  // that.
+  claim if result is none {
+    @turns_left is none
+  } else {
+    @turns_left == ((old @turns_left) else (@jobs.size + 3)) - 1
+  }
+
   room = @turns_left.take() else (@jobs.size + spare_turns)
   if not may_go or room == 0 { return none }
   job = try @jobs.keys().min()
