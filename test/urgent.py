@@ -114,3 +114,9 @@ for job in range(4, 9):
 touch("end8")
 end_turn(2)
 check("the others aren't kept out", first_turns(8) == [[1], [4], [5], [6], [7], [2], [8], [3]])
+
+three_rivals()
+caller = add(503, "--next", "--quiet", *(f"echo {n}" for n in range(500)))
+end_turn(1)
+check("hundreds go in one stretch", caller.wait(90) == 0 and first_turns(502)[-1] == [2])
+check("and in order", read("add503.out").split() == [str(n) for n in range(500)])
