@@ -82,7 +82,16 @@ those added since. As work arrives, add it from any folder:
 
 A command gets the folder, environment and output of the `turns --add` that named it. That waits for its
 jobs, and exits with 0 or 1 as a run would. They don't affect the run's own exit code. Ctrl-C only ends
-the waiting, and the jobs stay in the run. To see how things are going:
+the waiting, and the jobs stay in the run.
+
+While jobs are taking turns, a new one waits for the next rotation, which may be most of an hour away.
+For something that you need now, add `--next`:
+
+    turns --add ~/turns.door --next './make-thumbnail.sh cover.tif'
+
+That makes all the jobs of the add *urgent*. The current turn runs its course, and then each gets a turn
+to itself, in the order of their numbers. Afterward the rotation goes on where it left off, and any that
+haven't finished are ordinary jobs. To see how things are going:
 
     $ turns --status ~/turns.door
     job  result                  ran  paused  useful CPU  major faults  command
@@ -96,10 +105,10 @@ summary. A `turns --add` that's still waiting warns that its jobs are no longer 
 It does the same if the run is killed, and the next `--listen` replaces what that left at the path.
 
 Only the run's own user can reach it. `--listen` exits with 2 if another run has the path, anything else
-is there, or it can't be made. `--add` takes only `--quiet` and jobs, and `--status` nothing more. Both
-exit with 3 if no run answers within 5 seconds. `--add` exits with 2 if it refuses a `--pid`, as it does
-one that's already in a job, or that the run runs inside. **An add that's refused or unanswered has
-started nothing and paused nothing.**
+is there, or it can't be made. `--add` takes only `--next`, `--quiet` and jobs, and `--status` nothing
+more. Both exit with 3 if no run answers within 5 seconds. `--add` exits with 2 if it refuses a `--pid`,
+as it does one that's already in a job, or that the run runs inside. `--next` without `--add` exits with
+2 too. **An add that's refused or unanswered has started nothing and paused nothing.**
 
 ## How it decides
 1. All jobs start together, and stay so unless one has many major faults and little useful
@@ -120,6 +129,10 @@ started nothing and paused nothing.**
 7. A job that's added while others take turns is paused until the next rotation. Otherwise it joins the
    running group, whose warmup restarts. Only one add may do that until the group is next judged. Later
    ones are paused until then, and count as one add made at that moment.
+8. An urgent job is added in the same way, but takes the next turn in place of waiting for the next
+   rotation. One that joins the running group is no longer urgent. A stretch of urgent turns has room
+   for all the jobs that are waiting as it begins, and three more. **Any beyond that wait for one
+   ordinary turn,** so that a stream of urgent jobs can't keep the others out for good.
 
 ## What's proved
 The proofs start from what a look at /proc found, and stop at the signals that are sent. The system may
@@ -153,9 +166,20 @@ jobs.
 - An add leaves the known conflicts, what each job did alone, and the turn's clock as they were. If a
   job joins the running group, the group's warmup starts anew.
 - While an earlier job is paused for its turn, an add leaves the current turn exactly as it was, and its
-  jobs are owed a turn in the next rotation. That the same goes for a trial of all the jobs, and that
-  only one add joins between two judgments, are only tested.
+  jobs are owed a turn in the next rotation. That holds for an urgent add too. That the same goes for a
+  trial of all the jobs, and that only one add joins between two judgments, are only tested.
 - Nothing is read from a caller until the system has said that it's the run's own user.
+
+**Urgent jobs go next**
+- An add makes its jobs urgent only if it's an urgent one, and then all that it leaves paused are.
+  Getting `--next` from the command line to the scheduler, and that a job stays urgent just until it
+  runs, are only tested.
+- When a turn is over, the urgent job with the lowest number runs by itself, and the rest of the
+  rotation is left as it was. If no job is urgent, or the stretch has no room left, the rotation's own
+  next turn starts. What happens while that job is waiting for a group's judgment, or when a turn ends
+  because its jobs have finished, is only tested.
+- Each choice of an urgent job uses up one turn of its stretch's room. That the others therefore get
+  their turns is only tested.
 
 **Warmup proves nothing**
 - A process that was stopped at one look, and isn't at the next, counts as a resume. One that someone
@@ -201,7 +225,7 @@ jobs.
   slow disk (src/laptop.tests).
 - That a group with a restless job is judged in good time, and gives up its turn.
 - That rotations end and thrashing is noticed however often jobs are added, and that an add keeps the
-  groups that have been found.
+  groups that have been found. With urgent adds, that rotations end and skip nobody.
 - Which processes an added job has, which `--pid` is refused, what `--listen` does with its path, and
   that no caller holds up the turns or quitting (test/callers.py). A call from another user hasn't been
   tried.
