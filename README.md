@@ -135,19 +135,23 @@ as it does one that's already in a job, or that the run runs inside. `--next` wi
    ordinary turn,** so that a stream of urgent jobs can't keep the others out for good.
 
 ## What's proved
-The proofs start from what a look at /proc found, and stop at the signals that are sent. The system may
-refuse one, which is then reported. They don't rule out a crash, after which the guardian resumes the
-jobs.
+`turns` takes a *look* at the jobs, in /proc, five times in each `--window`, and then pauses and resumes
+them. A look is *faulting* if major faults have come at `--fault-rate` or more since the last. A group
+is *judged* once it has been watched for a whole window after its warmup. A *rotation* is one round of
+turns.
+
+The proofs start from what a look found, and stop at the signals that are sent. The system may refuse
+one, which is then reported. They don't rule out a crash, after which the guardian resumes the jobs.
 
 **Somebody runs, and only the others are paused**
-- After each round of the main loop, a job with a live process has the turn, unless all have finished.
-  That process may be idle, or stopped by someone else.
-- A round that doesn't fail sends a pause to just the other jobs' processes that it saw running. It
-  leaves no process of a running job paused by `turns`, unless the system refused to resume it. Its
-  resumes come before its pauses.
+- After each look, a job with a live process has the turn, unless all have finished. That process may
+  be idle, or stopped by someone else.
+- Unless supervising fails, `turns` then resumes all that it had paused of the jobs whose turn it is.
+  Only after that does it pause anything, and it pauses just the other jobs' running processes.
 - At each look, a process is only in a job if it was before, is in the job's session, or is the child
   of a member. None is in two jobs. That every such process is found and kept, and that `turns` itself
-  is never one, is only tested.
+  is never one, is only tested. **One that leaves the session and loses its parent between two looks,
+  as under `setsid -f`, is missed.**
 - The only signals that `turns` sends to a process by its pid are those that pause and resume, and a
   SIGCHLD to one that it has paused. It only resumes what it paused.
 
@@ -159,6 +163,9 @@ jobs.
   never sooner.
 
 **Adding jobs**
+
+The run takes in an add just after a look, and these rules and the urgent ones hold from then on. **If
+that look ends a turn, the next turn has already begun, and even an urgent job waits for its end.**
 - The run takes in all the jobs of an add if it could send the caller its acceptance, and otherwise
   none. The caller releases its commands only once it has read an acceptance. That a sound add is
   accepted, that a shell runs nothing until it's released, and that the two sides agree when the caller
@@ -171,15 +178,15 @@ jobs.
 - Nothing is read from a caller until the system has said that it's the run's own user.
 
 **Urgent jobs go next**
-- An add makes its jobs urgent only if it's an urgent one, and then all that it leaves paused are.
+- An urgent add makes all of its jobs urgent, unless they start at once. No other add makes any urgent.
   Getting `--next` from the command line to the scheduler, and that a job stays urgent just until it
   runs, are only tested.
 - When a turn is over, the urgent job with the lowest number runs by itself, and the rest of the
-  rotation is left as it was. If no job is urgent, or the stretch has no room left, the rotation's own
+  rotation is left as it was. If no job is urgent, or the stretch is at its limit, the rotation's own
   next turn starts. What happens while that job is waiting for a group's judgment, or when a turn ends
   because its jobs have finished, is only tested.
-- Each choice of an urgent job uses up one turn of its stretch's room. That the others therefore get
-  their turns is only tested.
+- Choosing an urgent job counts against the limit on a stretch of urgent turns (step 8 above). That the
+  others therefore get their turns is only tested.
 
 **Warmup proves nothing**
 - A process that was stopped at one look, and isn't at the next, counts as a resume. One that someone
@@ -188,24 +195,30 @@ jobs.
   between, to that turn's end. Telling `turns`' own resumes from the others' is partly only tested.
 - The warmup's clock starts anew at each resume of a job that isn't restless, each split, each change
   of turn, including one after a job finishes, and after Ctrl-Z. A restless job's resume isn't counted.
-- A look that sees such a resume, or begins in the first `--warmup` on that clock, teaches it nothing
-  and splits no group, and isn't kept for a later judgment. The same goes for a faulting look whose
-  fetched pages all add to the most that the group has held.
+- Nothing that happens in the first `--warmup` on that clock, or in the look that sees the resume,
+  counts toward a conflict or splits a group, then or later.
+- After that, a faulting look is still warmup if all the pages that it fetched add to the most memory
+  that the group has held in this turn. Keeping track of that amount is only tested, and so is the rule
+  that a slow warmup can outlast `--warmup`. **A job that's resumed in the middle of a turn, and takes
+  longer than `--warmup` to get back the memory that it had, can be blamed for a conflict.**
 - A group is only split if one of its jobs that isn't restless was faulting over a whole window after
-  that. Nothing is learned from a restless job that runs alone. That its faults in a group prove no
-  conflict later on is partly only tested.
+  the warmup. Nothing is learned from a restless job that runs alone. That its faults in a group prove
+  no conflict later on is partly only tested.
 
 **Turns grow with their warmup**
 - A warmup's cost is the time of its faulting looks, until the group is first judged. A split keeps
   that cost and the turn's clock, and adds the next warmup.
 - A turn is over at `--max-turn`, when a whole window shows that its group is idle, or once the group
-  has been judged and has had both `--min-turn` and ten times that cost. It's over at no other time.
+  has been judged and has had both `--min-turn` and ten times that cost.
+- A busy turn isn't over until it has had both of those times, or `--max-turn`. That it also waits for
+  its group to be judged is only tested.
 - So a busy turn with a costlier warmup never ends before a cheaper one does, unless the cheaper one's
   group is still waiting to be judged, as when a resume has restarted its warmup.
 
 **Quitting resumes everything**
 - Whether supervising returns or fails, every pause that worked is followed by a resume. Everything
-  that's paused is also sent one before Ctrl-Z stops `turns`.
+  that's paused is also sent one before Ctrl-Z stops `turns`. That Ctrl-C and the other signals to quit
+  end the supervising is only tested.
 - A process stays on the list of paused ones until the system says that it's resumed or gone.
 - The guardian is told of a process before it's paused, and told to forget it only once it's resumed
   or gone, or the pause failed. A new guardian is told of all that are paused, or supervising fails.
