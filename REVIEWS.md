@@ -100,3 +100,121 @@ Two slips were made in a copy of src/turn.stet. With both, `stet prove` passed, 
 each. README.md now calls these only tested:
 - A turn ends once it has had its time, without waiting for its group to be judged.
 - The most memory that the group has held is taken to be huge, so that no warmup outlasts `--warmup`.
+
+## 2027-01-08, second review, of b02be25
+The code is the same as above, so the bugs are numbered on from there. Tried, again with real major
+faults and no shortage of memory:
+- The README's own advice for `--pid`, in real shells: bash on a plain terminal, in tmux and in `script`.
+- Other shapes of work, at the default times: a process for each file, jobs on several processors, many
+  jobs on a slow disk, jobs that only wait for the disk, and jobs that keep finishing.
+- These held up: a job's signal mask, umask, limits and descriptors. 5 MB from a job through a slow pipe
+  that `turns` shares, and a shared log file. A door reached through a link. A second `--listen` while
+  the run is stopped with 4,097 calls waiting. The program's file replaced, and its guardian then
+  killed. 5,000 finished jobs, after which the run took 9 MB and under 1% of a processor. A `--max-turn`
+  barely above `--warmup` and `--window`.
+
+Options are the defaults, or the times of the README's demo where it says "demo times". worker.py is
+test/worker.py. Run everything in a folder on a disk.
+
+### Bugs, worst first
+**7. Leaving the shell kills a paused job that was started under `nohup`, with no warning.**
+- Input: in an interactive bash, `nohup python3 worker.py a 8 b &`. Elsewhere, with demo times,
+  `turns --pid PID 'python3 worker.py b 5 a'`. While job 1 is paused, close the first terminal, or type
+  `exit` there twice.
+- Right: the job lives, as it did both ways without `turns`. README.md and the warning itself give
+  `nohup` as the remedy, and rule 5 of NOTES.md exempts a job that ignores SIGHUP.
+- Seen: both ways, the job was killed by SIGTERM with 5s of its 8s of work undone. `turns` had warned of
+  nothing, called it "ended", and exited with 0. With `disown` as well as `nohup`, it lived.
+
+**8. In tmux, giving `--pid` the shell still makes it run its next command too soon.**
+- Input: in a tmux pane's bash, `python3 worker.py a 60 b; touch uploaded`. Elsewhere,
+  `turns --pid SHELL 'python3 worker.py b 60 a'`, with the pid of that bash.
+- Right: `uploaded` appears after the worker has finished, as it did on a plain terminal. This is
+  README.md's remedy for `make-books; upload-books`: "Give `turns` that shell's pid".
+- Seen: `uploaded` appeared at the first pause, with 20s of the work undone. There was no warning.
+- A pane's own process is never paused at all. After `tmux new -d 'python3 worker.py a 4 b'`, with demo
+  times, it was never once seen stopped, and went on thrashing in job 2's turns. The summary had it
+  "paused" for 6.1s of 10.6s.
+- With the shell in `script` instead, the order was right, but `script` was left stopped, even after
+  `turns` had quit. So that terminal stays frozen.
+
+**9. The more jobs share a slow disk, the less their thrashing is noticed.** Make slow.py from worker.py
+by changing `sleep(0.04)` to `sleep(1)`.
+- Input: eight jobs, `'python3 slow.py a 5 b c d e f g h'` and so on, each a rival of all the others.
+  They share 64 faults a second, which is about what an old laptop's disk can give.
+- Right: they take turns, and finish in about a minute (SPEC.md). Two jobs that shared the same 64
+  faults a second, by `sleep(0.25)`, were split at 10s.
+- Seen: "jobs 1, 2, 3, 4, 5, 6, 7 and 8 run well together (1% useful CPU, 64 major faults/s)". After
+  100s no job had been paused, and each had done 0.0s of work.
+
+**10. Jobs that use several processors thrash unnoticed.** Make mild.py as in bug 2, with `500_000`. Save
+this as wide.sh, and use four processors:
+
+    for i in 1 2 3 4; do python3 mild.py $1$i 12 ${2}1 ${2}2 ${2}3 ${2}4 & done; wait
+
+- Input: `turns 'sh wide.sh a b' 'sh wide.sh b a'`. Each gets nearly 400% alone, and 48% beside the other.
+- Right: they take turns, since together they take far longer than in a row (SPEC.md).
+- Seen: "jobs 1 and 2 run well together (95% useful CPU, 1291 major faults/s)". No job was paused, and
+  the run took 102s. In a row they took 24s.
+
+**11. A job that reads its next file "proves" a conflict with a harmless job.** Save this as book.py. It
+reads a file for 12s, with its memory growing all the while, and then computes.
+
+    import mmap, os, sys, time
+    f = os.open("scan", os.O_RDWR | os.O_CREAT); os.write(f, bytes(2400 * 4096)); os.fsync(f)
+    os.posix_fadvise(f, 0, 0, os.POSIX_FADV_DONTNEED)
+    m = mmap.mmap(f, 0, prot=mmap.PROT_READ); m.madvise(mmap.MADV_RANDOM)
+    for page in range(2400): m[page * 4096]; time.sleep(0.005)
+    while time.process_time() < float(sys.argv[1]): sum(range(100_000))
+
+Its first and last lines alone make spin.py, which only computes.
+- Input: `turns 'for i in 1 2 3 4; do python3 book.py 15; done' 'python3 spin.py 110'`.
+- Right: they stay together, and finish in about 112s. Job 1 faults just the same alone, which "proves
+  nothing" (README.md, step 3), and they run well together (NOTES.md, rule 6).
+- Seen: the second book split them at 34s, and at 47s they "push each other out of memory". Job 2 was
+  paused until job 1 had finished, and the run took 189s. Unlike bug 1, it needs nobody to resume a job.
+- The very first warmup is blamed too, if the other job frees some memory meanwhile. With
+  `'python3 book.py 40'` and `'python3 -c "import time; x = b\"x\" * (50 << 20); time.sleep(2)"; python3
+  spin.py 50'`, a conflict was proved at 20s. Without those 50 MB, the jobs "run well together".
+
+**12. Two jobs that only wait for the disk "prove" a conflict.** Save this as scan.py. It faults at the
+same rate whatever else runs, and uses about 0.2% of a processor in user mode.
+
+    import mmap, os, sys, time
+    f = os.open(sys.argv[1], os.O_RDWR | os.O_CREAT); os.write(f, bytes(8 * 4096)); os.fsync(f)
+    m = mmap.mmap(f, 0, prot=mmap.PROT_READ); m.madvise(mmap.MADV_RANDOM)
+    for _ in range(5000):
+        m.madvise(mmap.MADV_DONTNEED); os.posix_fadvise(f, 0, 0, os.POSIX_FADV_DONTNEED)
+        sum(m[page * 4096] for page in range(8)); time.sleep(0.04)
+
+- Input: `turns 'python3 scan.py a' 'python3 scan.py b'`.
+- Right: no conflict. "A job that faults just as badly alone proves nothing" (README.md, step 3).
+- Seen: "jobs 1 and 2 push each other out of memory" in six runs of six, at anywhere from 20s to 4m37s.
+  The runs took 374s to 400s, against 205s without `turns`. Five of the summaries said that work went 1.0
+  or 1.1 times as fast.
+
+**13. A job that runs under gdb is ended by its first pause, and called done.**
+- Input: with demo times, `turns 'gdb -batch -ex run --args python3 worker.py a 5 b' 'python3 worker.py
+  b 5 a'`, as one might to catch a crash. `python3` has to be the real program, and not a script.
+- Right: it does its 5s of work. "A job's processes don't see each other stop" (NOTES.md).
+- Seen: "Program received signal SIGSTOP", and gdb quit and killed the worker. The job was "done" with
+  1.0s of useful CPU.
+
+**14. Time that `turns` spends stopped can count as warmup, and so ten times over.**
+- Input: two rival workers with no deadline. 2s after "running job 2", send `turns` SIGSTOP, and 20s later
+  SIGCONT.
+- Right: a 30s turn, like the others. That time only "counts toward the current turn" (NOTES.md), and a
+  turn lasts ten times as long as its warmup (README.md, step 5), which here is instant.
+- Seen: job 1 waited 201s for its turn, and the summary said "20.0s went on warming up".
+
+**15. Jobs lose the variables whose names begin with `STET_`.**
+- Input: `STET_X=1 turns --add door 'echo "[$STET_X]"'`. A run's own commands lose them too.
+- Right: `[1]`. A command gets the environment of the `turns --add` that named it (README.md).
+- Seen: `[]`. No other variable went missing.
+
+### Known gaps that could hurt, for the owner to decide
+- The warning about leaving a shell goes only by the process that `--pid` names (NOTES.md). So a script
+  under both `nohup` and `disown` isn't warned of, but its `node` child, which doesn't keep SIGHUP
+  ignored, was killed when the shell was left during a pause. Without `turns` it lived.
+- A group is only judged on one whole window (NOTES.md), and that starts again whenever one of its jobs
+  finishes. Beside twenty jobs that finished 4s apart, two rivals thrashed for 85s in place of 10s.
