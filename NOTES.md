@@ -1,10 +1,6 @@
 # Notes
 
 ## Open questions
-- What if urgent jobs keep arriving during each other's turns? The ticket has each go next, but then
-  the others would never run, and rule 10 outranks it. So a stretch of urgent turns has room for the
-  jobs that were waiting as it began, and three more. Then the rotation gets one turn, and the rest go
-  after that. Is three the right number?
 - What if a group is never judged while added jobs wait for that? The ticket has them wait, but rule 2
   outranks it. So if `--max-turn` ends the group's next turn unjudged too, they get turns of their own.
 - Should a group that ran well stay whole when it thrashes with a newcomer? Today it's treated as any
