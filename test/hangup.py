@@ -17,21 +17,22 @@ def finish(jobs):
 
 
 def warned():
-    pattern = r"^turns: --pid (\d+): leaving .* shell while .* paused can end it.* nohup"
+    pattern = r"^turns: --pid (\d+): leaving .* shell while .* paused can end it"
+    pattern += r".* nohup isn't enough.* shell open.* setsid"
     return [int(pid) for pid in re.findall(pattern, read("err"), re.M)]
 
 
 for options in [], ["--quiet"]:
-    at_risk = [job(signal.SIG_DFL), job(signal.SIG_DFL)]
-    jobs = [job(signal.SIG_IGN), *at_risk, job(signal.SIG_DFL, start_new_session=True)]
+    at_risk = [job(signal.SIG_IGN), job(signal.SIG_DFL), job(signal.SIG_DFL)]
+    jobs = [*at_risk, job(signal.SIG_DFL, start_new_session=True)]
     turns = start_turns(*options, *(f"--pid={process.pid}" for process in jobs), "true")
-    wait_until("it warns while the jobs still run", lambda: len(warned()) == 2)
+    wait_until("it warns while the jobs still run", lambda: len(warned()) == 3, seconds=10)
     finish(jobs)
     check("the exit code is unchanged", turns.wait(30) == 0)
     check("just those at risk are named, once", warned() == [process.pid for process in at_risk])
     check("all are supervised", len(re.findall(r"^\d +ended ", read("out"), re.M)) == 4)
 
-check("--quiet prints nothing else", read("err").count("\n") == 2)
+check("--quiet prints nothing else", read("err").count("\n") == 3)
 
 # A warning that can't be written holds up neither the jobs nor the summary, and isn't lost.
 for quits in False, True:
