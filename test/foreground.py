@@ -1,18 +1,12 @@
 #!/usr/bin/env python3
 """Warns at the start of each --pid that's a shell's foreground command, and of no other."""
-import fcntl
 import os
-import pty
 import re
 import signal
-import termios
 
 from harness import *
 
-keyboard, terminal = pty.openpty()
-shell = start(["bash", "--norc", "+o", "history", "-i"], stdin=terminal, stdout=terminal,
-              stderr=terminal, start_new_session=True,
-              preexec_fn=lambda: fcntl.ioctl(0, termios.TIOCSCTTY, 0))
+shell, keyboard = start_shell()
 
 with open("job", "w") as file:
     file.write('echo $$ > $1.new; mv $1.new $1.pid; [ -z "$2" ] || sh job $2; exec sleep 120')

@@ -1,12 +1,15 @@
 """Helpers for the scripts that run the built program on real processes."""
 import atexit
+import fcntl
 import glob
 import os
+import pty
 import re
 import select
 import signal
 import subprocess
 import sys
+import termios
 import time
 
 WORKER = os.path.join(os.path.dirname(os.path.abspath(__file__)), "worker.py")
@@ -30,6 +33,18 @@ def touch(name):
 def start(command, **options):
     started.append(subprocess.Popen(command, **options))
     return started[-1]
+
+
+def start_shell():
+    """Returns a bash that leads a new terminal's session, and that terminal's keyboard."""
+    def take_terminal():
+        restore_signals()
+        fcntl.ioctl(0, termios.TIOCSCTTY, 0)
+
+    keyboard, terminal = pty.openpty()
+    shell = start(["bash", "--norc", "+o", "history", "-i"], stdin=terminal, stdout=terminal,
+                  stderr=terminal, start_new_session=True, preexec_fn=take_terminal)
+    return shell, keyboard
 
 
 def start_turns(*arguments, stdout=None, stderr=None):
