@@ -16,9 +16,10 @@ processes that it starts. If that process leads its own session, as under `setsi
 the whole session, as a command does. **If it doesn't, a process that loses its parent before `turns`
 has seen it is left out,** and the job may be called ended while that one runs on.
 
-**Leaving the shell of a `--pid` job while the job is paused can end it,** even after `disown`, because
-Linux then sends it SIGHUP. Keep that shell open, or start the job under `nohup` or `setsid`. `turns`
-doesn't prevent this, but warns of each such job at the start, even with `--quiet`.
+**Leaving the shell of a `--pid` job while the job is paused can end it,** because the shell or Linux
+then signals it. `nohup` isn't enough, and nor is `disown`. Keep that shell open, or start the job under
+`setsid`, which may give it another pid than the one that the shell prints. `turns` doesn't prevent this,
+but at the start it warns of every `--pid` that doesn't lead its session, even with `--quiet`.
 
 **A shell sees its foreground command stop when that's given to `--pid`,** and goes on to the next one,
 as in `make-books; upload-books`. Give `turns` that shell's pid, or the whole line as a command.

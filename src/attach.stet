@@ -87,10 +87,12 @@ pub fn add_roots(
 }
 
 pub fn warn_of_shell(root: Snapshot, table: Table) {
-  if can_end_with_its_shell(root) {
+  // As a shell exits, it or the kernel may end its stopped jobs, by SIGTERM as well as SIGHUP. A
+  // session's leader has no such shell.
+  if not root.leads_session() {
     messages.warn(
       "--pid {root.id.pid}: leaving this job's shell while the job is paused can end it. "
-        + "Keep that shell open, or start the job under nohup."
+        + "Starting it under nohup isn't enough. Keep that shell open, or use setsid."
     )
   }
 
@@ -100,12 +102,6 @@ pub fn warn_of_shell(root: Snapshot, table: Table) {
         + "command at the first pause. Use --pid {root.parent} instead."
     )
   }
-}
-
-// When a shell exits, the kernel sends SIGHUP to each process group that it leaves with a stopped
-// member, even a disowned one. A session's leader has no such shell.
-fn can_end_with_its_shell(process: Snapshot) -> Bool {
-  not process.ignores_hangup and not process.leads_session()
 }
 
 // A shell with job control puts its command in a foreground group of its own, and takes a pause of

@@ -14,11 +14,10 @@ pub fn stat_line(
   name: Str,
   state: Str = "S",
   threads: Int = 1,
-  ignored: Int = 0,
   blocked: Int = 0,
   caught: Int = 0,
 ) -> Text {
   "{pid} ({name}) {state} 40 41 39 0 -1 4194304 99 98 12 13 140 15 160 17 20 0 {threads} 0 8493 "
     + "3133440 413 18446744073709551615 94185738403840 0 0 0 0 0 "
-    + "{blocked} {ignored} {caught} 0 17 1 0 0 0 0 0\n"
+    + "{blocked} 0 {caught} 0 17 1 0 0 0 0 0\n"
 }

@@ -6,8 +6,7 @@ import unix
 // Linux reports processor time in hundredths of a second, whatever its own timer's rate is.
 const tick = 10ms
 
-// SIGHUP and SIGCHLD, in a mask of signals.
-const hangup_bit = 1
+// SIGCHLD, in a mask of signals.
 const child_bit = 1 << 16
 
 // A pid may be reused, but not with the same start time. Ids sort from oldest to youngest.
@@ -47,7 +46,6 @@ pub data Snapshot {
   group: Int = 1,
   session: Int = 1,
   is_in_foreground: Bool = false,  // Its group is its terminal's foreground process group.
-  ignores_hangup: Bool = false,
   // It blocks SIGCHLD and has no handler for it, as one does that takes it from a signalfd.
   reads_child_signal: Bool = false,
   resident_pages: Int = 0,
@@ -152,7 +150,6 @@ fn parse_stat(line: [u8]) -> Snapshot? {
     group,
     session: try fields.number(6),
     is_in_foreground: (try fields.number(8)) == group and group > 0,
-    ignores_hangup: try fields.has_bit(33, hangup_bit),
     reads_child_signal: (try fields.has_bit(32, child_bit))
       and not (try fields.has_bit(34, child_bit)),
     resident_pages: try fields.count(24),

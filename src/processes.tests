@@ -35,17 +35,6 @@ test parsed_state {
   "X", 0 => :exited
 }
 
-fn ignores_hangup(ignored: Int) -> Bool? {
-  parse_stat(stat_line(42, "a", ignored: ignored))?.ignores_hangup
-}
-
-test ignores_hangup {
-  0 => false
-  1 => true
-  6 => false  // A script's background job ignores SIGINT and SIGQUIT.
-  7 => true
-}
-
 test "a line that's cut short is refused" {
   line = stat_line(42, "a")
   expect parse_stat(line[..each(0..70)]) is none
