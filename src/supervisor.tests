@@ -310,8 +310,15 @@ fn warnings_about(topic: Str) -> List<Text> {
   lines.filter(line => line.contains(topic))
 }
 
-fn add_process(pid: Int, parent: Int, group: Int, session: Int, foreground: Int) {
-  line = "{pid} (a) S {parent} {group} {session} 0 {foreground} 0 0 0 0 0 0 0 0 0 "
+fn add_process(
+  pid: Int,
+  parent: Int,
+  group: Int,
+  session: Int,
+  foreground: Int,
+  terminal: Int = 0,
+) {
+  line = "{pid} (a) S {parent} {group} {session} {terminal} {foreground} 0 0 0 0 0 0 0 0 0 "
     + "20 0 1 0 {pid} 0 9 0 0 0 0 0 0 0 0 1 0"
 
   Fs.files["/proc/{pid}/stat"] = line.into_bytes()
@@ -336,6 +343,26 @@ test "a --pid is warned of just if its parent has put it in the terminal's foreg
   } else {
     expect warnings == []
   }
+}
+
+test "only a --pid with a session of its own and no terminal goes without a warning" {
+  // Linux prints a terminal's device number as a signed one. These are none, tty1 and two ptys.
+  terminal = each(0, 1025, 34816, -2147448832)
+  (group, session) = each((101, 101), (101, 100), (100, 100), (0, 0))
+  foreground = if terminal == 0 { -1 } else { each(0, 100, 101, 102) }
+  add_process(100, parent: 1, group: 100, session: 100, foreground: -1)
+  add_process(101, each(100, 99), group, session, foreground, terminal)
+
+  Exec.register("/proc/self/exe", Script { steps: [:read_to_end] })
+  var supervisor = Supervisor.new(quick, Progress.new(true))
+  supervisor.attach([101])
+
+  expect warnings_about("--pid 101: ").is_empty() == (session == 101 and terminal == 0)
+  expect warnings_about("setsid").size == if session == 101 { 0 } else { 1 }
+  expect warnings_about("tmux").size == if session == 101 and terminal != 0 { 1 } else { 0 }
+
+  // Giving a shell to --pid isn't safe on every terminal, so that's never the only advice.
+  expect warnings_about("next command").all(line => line.contains("whole line as a command"))
 }
 
 type Warmup = Int where 0 <= it <= 45
