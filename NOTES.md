@@ -16,7 +16,8 @@
    waiting for a reader.
 5. Only the jobs' own processes are paused, and never this program. None is ever ended, and one that
    someone else stopped is left stopped. One limit: leaving the shell of a job from `--pid` while the
-   job is paused can end it, unless it leads its own session. The user is warned of that at the start.
+   job is paused can end it, unless it leads a session that has no terminal. The user is warned of that
+   at the start.
 6. Jobs that run well together aren't kept apart.
 7. A costlier warmup never gets a shorter turn, even where its group was split.
 8. A job that keeps being stopped and resumed can't keep the others from being judged, or hold its
@@ -46,8 +47,8 @@
 - Whether a `--pid` leads its session goes by the start. The session is followed until it's empty.
 - `--pid` refuses a process that this program runs inside, such as its shell or its terminal, or the
   leader of a session that this program or one of its ancestors is in.
-- The warning about leaving a shell goes by the process that `--pid` names, as it is at the start, and
-  not by its descendants.
+- The warnings go by the process that `--pid` names, as it is at the start, and not by its descendants.
+  One that leads a terminal's session gets just one, which also says that closing the terminal can end it.
 - A shell whose foreground job is given to `--pid` reports it as stopped at the first pause, and the
   job goes on in the background. The warning names the shell's pid even if that's given too.
 - A job's processes don't see each other stop. A parent gets up to a second to stop before its children

@@ -22,9 +22,16 @@ then signals it. `nohup` isn't enough, and nor is `disown`. Keep that shell open
 but at the start it warns of every `--pid` that doesn't lead its session, even with `--quiet`.
 
 **A shell sees its foreground command stop when that's given to `--pid`,** and goes on to the next one,
-as in `make-books; upload-books`. Give `turns` that shell's pid, or the whole line as a command.
-`turns` warns of each such job at the start, even with `--quiet`, and still supervises it. A shell with
-no terminal, such as a script's under `set -m`, isn't warned of.
+as in `make-books; upload-books`. Give `turns` the whole line as a command. That shell's pid will do
+on a plain terminal, but see below. `turns` warns of each such job at the start, even with `--quiet`, and
+still supervises it. A shell with no terminal, such as a script's under `set -m`, isn't warned of.
+
+**A terminal's owner may interfere with pausing the process that leads its session,** which is usually
+the shell. tmux resumes that process at once. So a shell goes on to its next command early, a pane's own
+worker is never really paused, and the summary may overstate the time paused. `script` stops itself, and
+its terminal stays frozen, even after `turns` has quit. Here too, give the whole line as a command.
+`turns` can't tell what an owner will do, so it warns in the same way of every `--pid` that leads a
+terminal's session.
 
 **Ctrl-C resumes every job and quits. The jobs run on,** and the summary gives their pids. To end one
 that `turns` started, run `kill -- -PID`. If `turns` is killed or crashes, a small guardian process
@@ -44,7 +51,7 @@ turns nor the resuming.
 
 If `--max-turn` ends a turn that one job had to itself, with others paused, while that job is still
 fetching its memory back, `turns` suggests a longer one. It does so once for each job, even with
-`--quiet`. Neither this warning nor those about a job's shell change the exit code.
+`--quiet`. Neither this warning nor those about a `--pid` change the exit code.
 
 It exits with 0 if every command succeeded, 1 if one didn't, 2 for a wrong command line, and 3 if it
 couldn't go on supervising or couldn't print the summary.
@@ -246,7 +253,7 @@ that look ends a turn, the next turn has already begun, and even an urgent job w
 - That a job's processes don't notice each other's pauses.
 - The summary's numbers, the exit codes, and when each warning is given.
 - That real processes obey. The scripts in test/ use real signals and major faults, and also check
-  blocked pipes, sockets and terminals, `stty tostop`, and the warnings about a job's shell.
+  blocked pipes, sockets and terminals, `stty tostop`, and the warnings about a job's shell or terminal.
 
 It hasn't been tried on a machine that's really short of memory.
 

@@ -96,10 +96,20 @@ pub fn warn_of_shell(root: Snapshot, table: Table) {
     )
   }
 
+  // Whoever made the terminal sees its leader stop. tmux then resumes it, and `script` stops too.
+  if root.leads_session() and root.has_terminal {
+    messages.warn(
+      "--pid {root.id.pid}: this leads a terminal's session. The terminal's owner, such as tmux, "
+        + "may interfere with pauses, so that a shell goes on to its next command early. Closing "
+        + "the terminal can end the job. Give the whole line as a command instead."
+    )
+  }
+
   if is_foreground_command(root, table) {
     messages.warn(
       "--pid {root.id.pid}: this is a foreground command, so its shell will go on to the next "
-        + "command at the first pause. Use --pid {root.parent} instead."
+        + "command at the first pause. Use --pid {root.parent} instead, or better, give the whole "
+        + "line as a command."
     )
   }
 }

@@ -45,6 +45,7 @@ pub data Snapshot {
   parent: Int = 1,
   group: Int = 1,
   session: Int = 1,
+  has_terminal: Bool = false,
   is_in_foreground: Bool = false,  // Its group is its terminal's foreground process group.
   // It blocks SIGCHLD and has no handler for it, as one does that takes it from a signalfd.
   reads_child_signal: Bool = false,
@@ -149,6 +150,7 @@ fn parse_stat(line: [u8]) -> Snapshot? {
     parent: try fields.number(4),
     group,
     session: try fields.number(6),
+    has_terminal: (try fields.number(7)) != 0,
     is_in_foreground: (try fields.number(8)) == group and group > 0,
     reads_child_signal: (try fields.has_bit(32, child_bit))
       and not (try fields.has_bit(34, child_bit)),
