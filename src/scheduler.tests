@@ -348,6 +348,31 @@ test "what a job did while it was restless proves nothing, even once it's steady
   expect verdicts == [:suspected]
 }
 
+// What a job does in a second beside others. By itself, it only computes.
+data Share { faults: Size, is_restless: Bool = false }
+
+// Returns the verdicts of the first rotation.
+fn verdicts_on_sharing(shares: [Share]) -> List<Verdict> {
+  var scheduler = Scheduler.new(shares.size, usual), verdicts = List<Verdict>()
+  while scheduler.rota.rotation == 0 {
+    is_alone = scheduler.rota.running().size == 1
+    findings = scheduler.observe(shares.map(share => {
+      reading = if is_alone { calm } else { Reading { usage: second(0, share.faults) } }
+      reading.disturbed_if(share.is_restless)
+    }))
+
+    for found in findings { verdicts.push_unique(found.verdict) }
+  }
+
+  verdicts
+}
+
+test "rivals that share 64 faults a second take turns, however many they are" {
+  count = each(2, 8, 64)
+  shares = List.filled(count, Share { faults: 64 / count })
+  expect verdicts_on_sharing(shares) == [:suspected, :conflict]
+}
+
 // Plays jobs that run well together, but for the rivals, which thrash beside each other.
 fn Scheduler.play(edit self, seconds: Int, rivals: [JobId] = []) -> List<Finding> {
   var findings = List<Finding>()
