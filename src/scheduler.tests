@@ -348,8 +348,10 @@ test "what a job did while it was restless proves nothing, even once it's steady
   expect verdicts == [:suspected]
 }
 
+type Faults = Int where 0 <= it <= 32
+
 // What a job does in a second beside others. By itself, it only computes.
-data Share { faults: Size, is_restless: Bool = false }
+data Share { faults: Faults, is_restless: Bool = false }
 
 // Returns the verdicts of the first rotation.
 fn verdicts_on_sharing(shares: [Share]) -> List<Verdict> {
@@ -371,6 +373,19 @@ test "rivals that share 64 faults a second take turns, however many they are" {
   count = each(2, 8, 64)
   shares = List.filled(count, Share { faults: 64 / count })
   expect verdicts_on_sharing(shares) == [:suspected, :conflict]
+}
+
+type Shares = List<Share> where 2 <= it.size <= 12
+
+test "however rivals share the disk, just the sum of their steady faults decides" (shares: Shares) {
+  steady = shares.filter(share => not share.is_restless).sum(share => share.faults)
+  wanted: List<Verdict> = if steady >= usual.fault_rate {
+    [:suspected, :conflict]
+  } else {
+    [:runs_well]
+  }
+
+  expect verdicts_on_sharing(shares) == wanted
 }
 
 // Plays jobs that run well together, but for the rivals, which thrash beside each other.
