@@ -1,6 +1,10 @@
 # Notes
 
 ## Open questions
+- Should one stray fault be enough to suspect a job? `--fault-rate` goes by the group, so beside a job
+  that faults a lot and is none the worse, one that mostly sleeps and faults once is measured alone. If
+  it happens to be busy by then, that's taken for a conflict. A least share for each job would stop
+  this, but would miss a victim with few faults, and the ticket gives none.
 - What if a group is never judged while added jobs wait for that? The ticket has them wait, but rule 2
   outranks it. So if `--max-turn` ends the group's next turn unjudged too, they get turns of their own.
 - Should a group that ran well stay whole when it thrashes with a newcomer? Today it's treated as any
@@ -29,6 +33,7 @@
 11. No caller, however slow, stopped or garbled, holds up the turns or quitting.
 12. Only the run's own user can reach it.
 13. An urgent add never cuts short or disturbs a turn while jobs are taking turns.
+14. Jobs that thrash together take turns, however many share the disk.
 
 ## Other rules
 - Quitting leaves the jobs running, even those that this program started.

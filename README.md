@@ -45,7 +45,7 @@ turns nor the resuming.
 | `--window` | 5s | How long a warm group is watched before it's judged |
 | `--min-turn` | 30s | The length of a turn whose warmup is quick |
 | `--max-turn` | 15m | The longest turn, however slow its warmup |
-| `--fault-rate` | 10 | The fewest major faults a second that can be thrashing |
+| `--fault-rate` | 10 | The fewest major faults a second, in a whole group, that can be thrashing |
 | `--quiet` | | No progress on standard error |
 | `--listen` | | A path at which jobs can be added (see below) |
 
@@ -119,8 +119,8 @@ as it does one that's already in a job, or that the run runs inside. `--next` wi
 2 too. **An add that's refused or unanswered has started nothing and paused nothing.**
 
 ## How it decides
-1. All jobs start together, and stay so unless one has many major faults and little useful
-   processor time, which is time in user mode.
+1. All jobs start together, and stay so unless their major faults add up to `--fault-rate`, and one that
+   has some of them gets little useful processor time, which is time in user mode.
 2. Faults are warmup for `--warmup` after a resume, and beyond that while the group's memory keeps
    growing with them. In thrashing, it doesn't grow.
 3. A suspect group is broken up, and its jobs run alone. The conflict is proved if one of them did
@@ -209,8 +209,8 @@ that look ends a turn, the next turn has already begun, and even an urgent job w
   that the group has held in this turn. Keeping track of that amount is only tested, and so is the rule
   that a slow warmup can outlast `--warmup`. **A job that's resumed in the middle of a turn, and takes
   longer than `--warmup` to get back the memory that it had, can be blamed for a conflict.**
-- A group is only split if one of its jobs that isn't restless was faulting over a whole window after
-  the warmup. Nothing is learned from a restless job that runs alone. That its faults in a group prove
+- A group is only split if its jobs that aren't restless, taken together, were faulting over a whole
+  window after the warmup. Nothing is learned from a restless job that runs alone. That its faults in a group prove
   no conflict later on is partly only tested.
 
 **Turns grow with their warmup**

@@ -20,6 +20,17 @@ pub data Window {
 
 pub fn Window.jobs(self) -> List<JobId> { @usages.keys() }
 
+// Whether the job has faults here that are evidence.
+pub fn Window.is_witness(self, job: JobId) -> Bool {
+  not @restless.has(job) and @usages.get(job) is some(used) and used.major_faults > 0
+}
+
+// The jobs share one disk, so the more of them thrash, the fewer faults each can have.
+pub fn Window.is_faulting(self, policy: Policy) -> Bool {
+  witnesses = @jobs().filter(job => @is_witness(job))
+  usage.combined(witnesses.map(job => @usages[job])).is_faulting(policy)
+}
+
 data Baseline { alone: Usage, expires: Int }
 data Conflict { jobs: List<JobId>, first_proved: Int, retry_at: Int }
 
@@ -52,15 +63,11 @@ pub fn Knowledge.note_alone(edit self, job: JobId, alone: Usage) {
 }
 
 pub fn Knowledge.is_suspect(self, window: Window) -> Bool {
-  claim if result {
-    any job, together in window.usages {
-      not window.restless.has(job) and together.is_faulting(@policy)
-    }
-  }
+  claim if result { window.is_faulting(@policy) }
 
-  window.usages.any((job, together) => {
+  window.is_faulting(@policy) and window.usages.any((job, together) => {
     alone = @baselines.get(job)?.alone else ideal
-    not window.restless.has(job) and is_crowded_out(together, alone, window.usages.size, @policy)
+    window.is_witness(job) and is_crowded_out(together, alone, window.usages.size)
   })
 }
 
@@ -68,22 +75,24 @@ pub fn Knowledge.is_suspect(self, window: Window) -> Bool {
 pub fn Knowledge.is_proved_by(self, window: Window, job: JobId) -> Bool {
   claim if window.restless.has(job) { not result }
 
-  if window.restless.has(job) { return false }
-  together = window.usages.get(job) else return false
+  // Jobs that only compete for the processor are never blamed.
+  claim if result {
+    window.is_faulting(@policy) and window.usages[job].major_faults > 0
+  }
+
   baseline = @baselines.get(job) else return false
-  is_crowded_out(together, baseline.alone, window.usages.size, @policy)
+  window.is_witness(job)
+    and is_crowded_out(window.usages[job], baseline.alone, window.usages.size)
+    and window.is_faulting(@policy)
 }
 
 // Whether a job fetches far more pages for its work than it does alone, and so gets clearly less
 // done than it would if the group's jobs just took equal turns.
-fn is_crowded_out(together: Usage, alone: Usage, group_size: Size, policy: Policy) -> Bool {
-  // Jobs that only compete for the processor are never blamed.
-  claim if result { together.is_faulting(policy) }
-
+fn is_crowded_out(together: Usage, alone: Usage, group_size: Size) -> Bool {
   // These compare faults per second of useful work, without dividing by a pace that may be 0.
   fetches_more = together.fault_rate() * alone.pace() > 2.0 * alone.fault_rate() * together.pace()
   does_less = together.pace() * F64(group_size) < 0.8 * alone.pace()
-  together.is_faulting(policy) and fetches_more and does_less
+  fetches_more and does_less
 }
 
 // Keeps the jobs apart for as long again as they've been known to conflict, so that retries get

@@ -1,7 +1,13 @@
 import ./helpers { second, usual }
 
+// The other job only computes.
 fn crowds_out_one_of_two(together: (Int, Int), alone: (Int, Int)) -> Bool {
-  is_crowded_out(second(together.0, together.1), second(alone.0, alone.1), 2, usual)
+  var knowledge = Knowledge.new(usual)
+  knowledge.note_alone(0, second(alone.0, alone.1))
+  first = second(together.0, together.1)
+  window = Window { usages: Map.of_pairs([(0, first), (1, second(100, 0))]) }
+  expect knowledge.is_suspect(window) == knowledge.is_proved_by(window, 0)
+  knowledge.is_suspect(window)
 }
 
 // Each pair is a percentage of useful processor time, and the faults in a second.

@@ -54,7 +54,7 @@ data Options {
   window: Span = 5s,           // how long to watch a warm group before judging it
   min_turn: Span = 30s,        // the length of a turn whose warmup is quick
   max_turn: Span = 15m,        // the longest turn, however slow its warmup
-  fault_rate: FaultRate = 10,  // the fewest major faults a second that can be thrashing
+  fault_rate: FaultRate = 10,  // a group's fewest major faults a second that can be thrashing
   quiet: Bool,                 // don't report progress
   listen: cli.File?,           // let --add and --status reach this run at PATH
   add: cli.File?,              // give the jobs to the run at PATH, and wait for them

@@ -459,20 +459,24 @@ fn Scheduler.weigh(edit self, group: [JobId], sample: Sample) -> List<Finding> {
     or (not sample.saw_resume and @turn.since_resume == (old @turn).since_resume + sample.time())
   claim identical(@turn.restless, (old @turn).restless)
 
-  // A group is split only if a job that isn't restless was faulting in a whole window of evidence.
-  // Otherwise the turn is left as that look made it.
+  // A group is split only if its witnesses, taken together, were faulting in a whole window of
+  // evidence. Otherwise the turn is left as that look made it.
   claim Turn.observe.calls.size == 1
   claim before Turn.observe(unobserved, given, policy) {
     identical(unobserved, old @turn) and given == sample and policy == old @policy
   }
 
-  claim every Turn.observe(observed, _, _) returned window {
+  claim after Turn.observe(observed, _, _) returned window {
     (identical(@turn, observed) and @rota == old @rota)
       or (window is some(usages)
-        and (any at, job in group {
-          not @turn.restless.has(job) and at < usages.size and usages[at].is_faulting(old @policy)
+        and @turn.is_cold()
+        and any Scheduler.judge(_, judged, _) returned _ {
+          judged.is_faulting(old @policy)
+            and identical(judged.restless, @turn.restless)
+            and every member, used in judged.usages {
+              any at, job in group { job == member and usages.get(at) == used }
+            }
         })
-        and @turn.is_cold())
   }
 
   // Nothing is learned from what a restless job does alone.
@@ -509,9 +513,7 @@ fn Scheduler.judge(edit self, window: Window, joined: [JobId]) -> Verdict {
   claim if result == :runs_well {
     identical(@turn, old @turn) and @rota == old @rota
   } else {
-    @turn.is_cold() and any job, used in window.usages {
-      not window.restless.has(job) and used.is_faulting(old @policy)
-    }
+    @turn.is_cold() and window.is_faulting(old @policy)
   }
 
   group = window.jobs()
