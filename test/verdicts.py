@@ -1,10 +1,14 @@
 #!/usr/bin/env python3
 """Tells thrashing from what only looks like it, by real major faults."""
+import os
+import sys
+
 from harness import *
 
 skip_unless_faults_are_real()
 
 CONFLICT, RUNS_WELL = "push each other out of memory", "run well together"
+BOOK = f"'{sys.executable}' '{os.path.join(os.path.dirname(WORKER), 'book.py')}'"
 
 
 def progress(*arguments, until):
@@ -20,3 +24,14 @@ def progress(*arguments, until):
 rivals = [worker(name, 60, *"abcd".replace(name, "")) for name in "abcd"]
 check("they take turns", "paused" in progress("--fault-rate=300", *rivals, until=CONFLICT))
 check("none is paused", "paused" not in progress("--fault-rate=1500", *rivals, until=RUNS_WELL))
+
+# Memory that a job has given back doesn't make a load look like thrashing, whichever job it was.
+frees = f"'{sys.executable}' -c 'import time; x = b\"x\" * (50 << 20); time.sleep(0.5)'"
+computes = f"exec {worker('a', 60)}"
+for jobs in (f"{BOOK}; {BOOK}", computes), (BOOK, f"{frees}; {computes}"):
+    seen = progress(jobs[0] + "; echo loaded >&2", jobs[1], until="\nloaded")
+    check("they stay together", RUNS_WELL in seen and "paused" not in seen)
+
+# But pages that keep being lost are thrashing, even if each climb outlasts three windows.
+climbers = ["PAGES=200 " + worker("a", 60, "b"), "PAGES=200 " + worker("b", 60, "a")]
+check("they take turns", "paused" in progress(*climbers, until=CONFLICT))

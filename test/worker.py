@@ -5,8 +5,10 @@
 It computes over a mapped file, and drops the file's pages whenever a rival has just run, as the
 kernel would if they didn't both fit. So beside a rival it mostly waits for the disk. If WARMUP is set,
 it also spends that many seconds after each resume on fetching pages, which stay unless STAYS is 0.
+PAGES is the size of the file, of which it fetches 8 pages at a time, and drops all after the last.
 If UNTIL is set, it works on past CPU_SECONDS until there's a file of that name.
 """
+import itertools
 import mmap
 import os
 import resource
@@ -14,7 +16,7 @@ import signal
 import sys
 import time
 
-PAGES = 8
+PAGES = int(os.environ.get("PAGES", 8))
 WARMUP = float(os.environ.get("WARMUP", 0))
 STAYS = os.environ.get("STAYS") != "0"
 UNTIL = os.environ.get("UNTIL")
@@ -25,6 +27,7 @@ os.write(file, os.urandom(PAGES * mmap.PAGESIZE))
 os.fsync(file)
 pages = mmap.mmap(file, 0, prot=mmap.PROT_READ)
 pages.madvise(mmap.MADV_RANDOM)
+batches = itertools.cycle(range(0, PAGES, 8))
 
 
 def is_running(rival):
@@ -41,9 +44,11 @@ def is_done():
 
 
 def fetch_pages():
-    pages.madvise(mmap.MADV_DONTNEED)
-    os.posix_fadvise(file, 0, 0, os.POSIX_FADV_DONTNEED)
-    sum(pages[page * mmap.PAGESIZE] for page in range(PAGES))
+    first = next(batches)
+    if first == 0:
+        pages.madvise(mmap.MADV_DONTNEED)
+        os.posix_fadvise(file, 0, 0, os.POSIX_FADV_DONTNEED)
+    sum(pages[page * mmap.PAGESIZE] for page in range(first, first + 8))
     time.sleep(0.04)  # An old disk would have taken this long.
 
 
