@@ -1,0 +1,120 @@
+// Tells loading from thrashing, all the way from the process table to the verdict.
+import ./helpers { usual }
+import ./jobs { Job }
+import ./processes { Counters, ProcessId, Snapshot }
+import ./scheduler { Scheduler, Verdict }
+
+const disk_pages_per_second = 100
+
+// What a process does for a second. The last two take no time.
+type Act = loads | computes | waits | allocates | ends
+
+// A shell that runs one process after another, and starts its acts again after the last.
+type Shell { own: Snapshot, child: Snapshot, acts: List<Act>, done: Int = 0 }
+
+fn new_process(pid: Int, start_time: Int, session: Int) -> Snapshot {
+  Snapshot { id: ProcessId { start_time, pid }, parent: session, session, resident_pages: 500 }
+}
+
+fn Shell.new(session: Int, acts: [Act]) -> Shell {
+  Shell {
+    own: Snapshot { ..new_process(session, 0, session), parent: 1 },
+    child: new_process(session + 1, 0, session),
+    acts: (copy acts) + [:ends, :waits],
+  }
+}
+
+fn Shell.run_a_second(edit self) {
+  loop {
+    act = @acts[@done % @acts.size]
+    @done += 1
+    match act {
+      :loads => return fetch(edit @child, growth: disk_pages_per_second)
+      :computes => return compute(edit @child)
+      :waits => return
+      :allocates => @child.resident_pages += 12_800
+      :ends => {
+        @own.reaped = @own.reaped.plus(@child.own)
+        @child = new_process(@child.id.pid, @done, @own.session)
+      }
+    }
+  }
+}
+
+fn fetch(edit process: Snapshot, growth: Int) {
+  process.own.major_faults += disk_pages_per_second
+  process.resident_pages += growth
+}
+
+fn compute(edit process: Snapshot) { process.own.user_cpu += 1s }
+
+type Machine { shells: List<Shell>, jobs: List<Job>, scheduler: Scheduler }
+
+fn Machine.new(scripts: [List<Act>]) -> Machine {
+  shells = List.filled_by(scripts.size, job => Shell.new(100 * (job + 1), scripts[job]))
+  Machine {
+    jobs: shells.map(shell => Job.of_session(shell.own.session)),
+    shells,
+    scheduler: Scheduler.new(scripts.size, usual),
+  }
+}
+
+// There may be other processes in the shells' sessions.
+fn Machine.run_a_second(edit self, others: [Snapshot] = []) -> List<Verdict> {
+  for job in @scheduler.rota.running() { @shells[job].run_a_second() }
+  all = @shells.flat_map(shell => [shell.own, shell.child]) + others
+  readings = jobs.refresh(edit @jobs, Map.of(all, found => (found.id.pid, found)), 1s)
+  @scheduler.observe(readings).map(found => found.verdict)
+}
+
+type Times = Int where 1 <= it <= 12
+type Script = List<(Act, Times)> where it.size <= 5
+type Scripts = List<Script> where 2 <= it.size <= 3
+
+fn acts_of(script: Script) -> List<Act> {
+  script.flat_map(((act, times)) => List.filled(times, act))
+}
+
+test "jobs that never lose a page are never paused, and are judged in good time" (
+  scripts: Scripts,
+) {
+  var machine = Machine.new(scripts.map(script => acts_of(script))), last_judged = 0
+  for now in 0..150 {
+    for verdict in machine.run_a_second() {
+      expect verdict == :runs_well
+      last_judged = now
+    }
+  }
+
+  // The first loads are warmup, but the later ones mustn't put off every judgment.
+  expect last_judged >= 75
+}
+
+// How a rival's memory rises and falls beside the other, in seconds. It may work as it falls.
+data Cycle { rises: Times, falls: Times, works_as_it_falls: Bool }
+
+fn Cycle.play(self, edit rival: Snapshot, now: Int) {
+  if now % (@rises + @falls) < @rises { return fetch(edit rival, growth: 10 * @falls) }
+  rival.resident_pages -= 10 * @rises
+  if @works_as_it_falls { rival.own.user_cpu += 100ms } else { fetch(edit rival, growth: 0) }
+}
+
+// Each rival's shell also keeps starting small processes, and a third job does whatever it likes.
+test "pages that are lost and fetched again are thrashing, whatever else comes and goes" (
+  cycle: Cycle,
+  third: Script,
+) {
+  var machine = Machine.new([[], [], acts_of(third)]), verdicts = List<Verdict>()
+  var rivals = [new_process(102, 0, 100), new_process(202, 0, 200)]
+  for now in 0..999 {
+    running = machine.scheduler.rota.running().filter(job => job < 2)
+    for job in running {
+      if running.size == 2 { cycle.play(edit rivals[job], now) } else { compute(edit rivals[job]) }
+    }
+
+    verdicts.append(machine.run_a_second(rivals))
+    if verdicts.has(:conflict) { return }
+  }
+
+  panic("the thrashing wasn't noticed")
+}
