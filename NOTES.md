@@ -34,6 +34,8 @@
 12. Only the run's own user can reach it.
 13. An urgent add never cuts short or disturbs a turn while jobs are taking turns.
 14. Jobs that thrash together take turns, however many share the disk.
+15. Memory that a job has given back doesn't make a load look like thrashing. Pages that a process keeps
+    losing and fetching again are thrashing, however slowly. README.md has the limits of both.
 
 ## Other rules
 - Quitting leaves the jobs running, even those that this program started.
@@ -67,7 +69,9 @@
 - A turn goes on until its group has been judged on one whole window, up to `--max-turn`. Each resume
   of a job that isn't restless puts that off, however cheap the warmup was.
 - Linux's count of a process's memory wavers by some tens of pages. A new high in it looks like growth,
-  so on a slow disk it can start a faulting group's window again.
+  so on a slow disk it can start a faulting group's window again, or make a job seem to be loading.
+- A loading job's faults don't count toward `--fault-rate`. Unless they're also warmup, they put off no
+  judgment and lengthen no turn, so the others' thrashing is still noticed meanwhile.
 - The resume that makes a job restless is the first that doesn't restart the warmup. The guardian's
   resumes count as someone else's, and those that begin a turn don't.
 - A job stays restless through a split, but not through Ctrl-Z. What it does alone meanwhile isn't

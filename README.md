@@ -122,7 +122,13 @@ as it does one that's already in a job, or that the run runs inside. `--next` wi
 1. All jobs start together, and stay so unless their major faults add up to `--fault-rate`, and one that
    has some of them gets little useful processor time, which is time in user mode.
 2. Faults are warmup for `--warmup` after a resume, and beyond that while the group's memory keeps
-   growing with them. In thrashing, it doesn't grow.
+   growing with them. In thrashing, it doesn't grow. Later on, a job is *loading* in a window if a
+   quarter of its faults took its processes to more memory than each had held since it started or was
+   resumed. Its faults are then no evidence, whatever memory has been given back. Climbing again to what
+   the same process held before is thrashing, however slowly it happens. **So a job isn't seen to thrash
+   while its processes keep growing, even if each new one fetches what the last one lost. And a process
+   that frees its pages and loads others may be blamed for that,** as may those that come and go between
+   two looks.
 3. A suspect group is broken up, and its jobs run alone. The conflict is proved if one of them did
    much worse in the group. A job that faults just as badly alone proves nothing.
 4. Each rotation then tries groups two at a time, and keeps the merges that run well. A conflict is

@@ -22,7 +22,12 @@ pub fn Window.jobs(self) -> List<JobId> { @usages.keys() }
 
 // Whether the job has faults here that are evidence.
 pub fn Window.is_witness(self, job: JobId) -> Bool {
-  not @restless.has(job) and @usages.get(job) is some(used) and used.major_faults > 0
+  // A restless job's never are, and nor are those of a job that has kept all that it fetched.
+  claim if result {
+    not @restless.has(job) and @usages[job].loaded_pages < @usages[job].major_faults
+  }
+
+  not @restless.has(job) and @usages.get(job) is some(used) and used.is_fetching_again()
 }
 
 // The jobs share one disk, so the more of them thrash, the fewer faults each can have.

@@ -1,4 +1,5 @@
 // Works out which processes belong to each job, and what they've done between two looks.
+import ./peak { Peak }
 import ./processes { Counters, ProcessId, Snapshot, Table }
 import ./rota { JobId }
 import ./scheduler { Reading }
@@ -13,6 +14,7 @@ pub type Job {
   pub readonly has_finished: Bool = false,
   // What has been counted of vanished members, and hasn't yet shown up in a parent's totals.
   counted_early: Counters = Counters {},
+  peaks: Map<ProcessId, Peak> = Map(),  // of the members
 }
 
 pub fn Job.of_session(session: Int) -> Job { Job { session } }
@@ -272,15 +274,20 @@ fn Job.update(
   var earlier = Map.of(@members, member => (member.id, member))
   for process in inherited { earlier[process.id] = process }
 
-  var own = Counters {}, reaped = Counters {}
+  var own = Counters {}, reaped = Counters {}, peaks = Map<ProcessId, Peak>(), loaded_pages = 0
   for member in members {
     before = earlier.swap_remove(member.id) else Snapshot { id: member.id }
     own = own.plus(member.own.beyond(before.own))
     reaped = reaped.plus(member.reaped.beyond(before.reaped))
+
+    var peak = @peaks.get(member.id) else Peak.new(before)
+    loaded_pages += peak.follow(before, member)
+    peaks[member.id] = peak
   }
 
   done = own.plus(@not_yet_counted(reaped, vanished: earlier.values()))
   @members = members
+  @peaks = peaks
   @has_finished = @eldest() is none
   Reading {
     usage: Usage {
@@ -288,6 +295,7 @@ fn Job.update(
       useful_cpu: done.user_cpu,
       kernel_cpu: done.kernel_cpu,
       major_faults: done.major_faults,
+      loaded_pages,
     },
     resident_pages: @members.sum(member => member.resident_pages),
     has_resumed: not resumed.is_empty(),

@@ -1,5 +1,7 @@
 // A model of a laptop with little memory and a slow disk. Each job touches its pages at random, and
 // waits for the disk whenever one is missing. Paused jobs lose their pages first.
+import ./peak { Peak }
+import ./processes { Counters, ProcessId, Snapshot }
 import ./scheduler { Reading }
 import ./usage { Usage }
 
@@ -12,7 +14,16 @@ pub data Work {
   seconds: Int,  // the processor time that it needs
 }
 
-data Task { work: Work, resident: Int = 0, done: Duration = 0s, was_running: Bool = true }
+const unborn = Snapshot { id: ProcessId { start_time: 0, pid: 2 } }
+
+data Task {
+  work: Work,
+  resident: Int = 0,
+  done: Duration = 0s,
+  was_running: Bool = true,
+  last_seen: Snapshot = unborn,
+  peak: Peak = Peak.new(unborn),
+}
 
 pub type Laptop { tasks: List<Task>, processors: Int }
 
@@ -30,6 +41,19 @@ pub fn Laptop.resize(edit self, job: Int, pages: Int) {
 
 fn Task.is_done(self) -> Bool { @done >= 1s * @work.seconds }
 fn Task.missing(self) -> Int { @work.pages - @resident }
+
+// Returns how many pages it has loaded since the last look.
+fn Task.look(edit self, is_running: Bool, faults: Int) -> Int {
+  now = Snapshot {
+    id: unborn.id,
+    state: if is_running { :active } else { :stopped },
+    resident_pages: @resident,
+    own: Counters { major_faults: @last_seen.own.major_faults + faults },
+  }
+
+  before = replace(edit @last_seen, now)
+  @peak.follow(before, now)
+}
 
 // Runs these jobs for a second, and returns a reading for every job.
 pub fn Laptop.run(edit self, allowed: [Size]) -> List<Reading> {
@@ -51,6 +75,7 @@ pub fn Laptop.run(edit self, allowed: [Size]) -> List<Reading> {
   @evict(running)
   var readings = List<Reading>()
   for job, edit task in @tasks {
+    usages[job].loaded_pages = task.look(running.has(job), usages[job].major_faults)
     readings.push(Reading {
       usage: usages[job],
       resident_pages: task.resident,

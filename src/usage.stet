@@ -7,6 +7,7 @@ pub data Usage {
   useful_cpu: Duration = 0s,
   kernel_cpu: Duration = 0s,
   major_faults: Int = 0,
+  loaded_pages: Int = 0,  // the pages that faults have added to the most that a process has held
 }
 
 // The usage over this stretch of time and a later one.
@@ -16,6 +17,7 @@ pub fn Usage.then(self, later: Usage) -> Usage {
     useful_cpu: @useful_cpu + later.useful_cpu,
     kernel_cpu: @kernel_cpu + later.kernel_cpu,
     major_faults: @major_faults + later.major_faults,
+    loaded_pages: @loaded_pages + later.loaded_pages,
   }
 }
 
@@ -35,6 +37,12 @@ pub fn Usage.pace(self) -> F64 { @per_second(@useful_cpu.float_seconds()) }
 pub fn Usage.fault_rate(self) -> F64 { @per_second(F64(@major_faults)) }
 
 pub fn Usage.is_faulting(self, policy: Policy) -> Bool { @fault_rate() >= F64(policy.fault_rate) }
+
+// Whether it has faults, and they aren't a load. Some of a load's pages only replace stale ones, or
+// are gone before the next look, so a quarter is enough.
+pub fn Usage.is_fetching_again(self) -> Bool {
+  @major_faults > 0 and @loaded_pages * 4 < @major_faults
+}
 
 // Whether it was waiting for something other than memory, which may be a job that's paused.
 pub fn Usage.is_idle(self, policy: Policy) -> Bool {
