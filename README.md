@@ -122,13 +122,7 @@ as it does one that's already in a job, or that the run runs inside. `--next` wi
 1. All jobs start together, and stay so unless their major faults add up to `--fault-rate`, and one that
    has some of them gets little useful processor time, which is time in user mode.
 2. Faults are warmup for `--warmup` after a resume, and beyond that while the group's memory keeps
-   growing with them. In thrashing, it doesn't grow. Later on, a job is *loading* in a window if a
-   quarter of its faults took its processes to more memory than each had held since it started or was
-   resumed. Its faults are then no evidence, whatever memory has been given back. Climbing again to what
-   the same process held before is thrashing, however slowly it happens. **So a job isn't seen to thrash
-   while its processes keep growing, even if each new one fetches what the last one lost. And a process
-   that frees its pages and loads others may be blamed for that,** as may those that come and go between
-   two looks.
+   growing with them. In thrashing, it doesn't grow. Nor is loading a file evidence (see below).
 3. A suspect group is broken up, and its jobs run alone. The conflict is proved if one of them did
    much worse in the group. A job that faults just as badly alone proves nothing.
 4. Each rotation then tries groups two at a time, and keeps the merges that run well. A conflict is
@@ -147,6 +141,19 @@ as it does one that's already in a job, or that the run runs inside. `--next` wi
    rotation. One that joins the running group is no longer urgent. A stretch of urgent turns has room
    for all the jobs that are waiting as it begins, and three more. **Any beyond that wait for one
    ordinary turn,** so that a stream of urgent jobs can't keep the others out for good.
+
+### Loading or thrashing
+Linux doesn't say whether a page has been fetched before, so `turns` goes by one rule. **A fault is part
+of a load if it takes its process to more memory than that process has yet held,** since it started or was
+last resumed, not counting what it has given back. Climbing again to what it held before is thrashing,
+however slowly that happens. A job is *loading* in a window if a quarter of its faults are loads, and then
+none of them is evidence. The rule has these limits:
+- Memory counts as given back only if its process ends, or if the size of what that has mapped changes
+  after a look without faults. **A process that drops pages in any other way, or swaps one file for
+  another of the same size, may be blamed for its next load.** So may processes that are too brief for a
+  look to see them load.
+- **A job isn't seen to thrash while it's loading,** even if each new process only fetches what the last
+  one lost. Other jobs' faults can still prove a conflict with it.
 
 ## What's proved
 `turns` takes a *look* at the jobs, in /proc, five times in each `--window`, and then pauses and resumes

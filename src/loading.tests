@@ -6,8 +6,8 @@ import ./scheduler { Scheduler, Verdict }
 
 const disk_pages_per_second = 100
 
-// What a process does for a second. The last two take no time.
-type Act = loads | computes | waits | allocates | ends
+// What a process does for a second. The last three take no time.
+type Act = loads | computes | waits | allocates | frees | ends
 
 // A shell that runs one process after another, and starts its acts again after the last.
 type Shell { own: Snapshot, child: Snapshot, acts: List<Act>, done: Int = 0 }
@@ -32,7 +32,8 @@ fn Shell.run_a_second(edit self) {
       :loads => return fetch(edit @child, growth: disk_pages_per_second)
       :computes => return compute(edit @child)
       :waits => return
-      :allocates => @child.resident_pages += 12_800
+      :allocates => allocate(edit @child, 12_800)
+      :frees => allocate(edit @child, 500 - @child.resident_pages)
       :ends => {
         @own.reaped = @own.reaped.plus(@child.own)
         @child = new_process(@child.id.pid, @done, @own.session)
@@ -44,6 +45,11 @@ fn Shell.run_a_second(edit self) {
 fn fetch(edit process: Snapshot, growth: Int) {
   process.own.major_faults += disk_pages_per_second
   process.resident_pages += growth
+}
+
+fn allocate(edit process: Snapshot, pages: Int) {
+  process.mapped_bytes += 4096 * pages
+  process.resident_pages += pages
 }
 
 fn compute(edit process: Snapshot) { process.own.user_cpu += 1s }
@@ -71,8 +77,13 @@ type Times = Int where 1 <= it <= 12
 type Script = List<(Act, Times)> where it.size <= 5
 type Scripts = List<Script> where 2 <= it.size <= 3
 
+// A process that frees memory has first had the use of it.
 fn acts_of(script: Script) -> List<Act> {
-  script.flat_map(((act, times)) => List.filled(times, act))
+  script.flat_map(((act, times)) => if act == :frees {
+    [:computes, act]
+  } else {
+    List.filled(times, act)
+  })
 }
 
 test "jobs that never lose a page are never paused, and are judged in good time" (
@@ -90,13 +101,23 @@ test "jobs that never lose a page are never paused, and are judged in good time"
   expect last_judged >= 75
 }
 
-// How a rival's memory rises and falls beside the other, in seconds. It may work as it falls.
-data Cycle { rises: Times, falls: Times, works_as_it_falls: Bool }
+// How a rival's memory rises and falls beside the other, in seconds. It may work as it falls, or
+// else keep allocating and freeing a buffer.
+data Cycle { rises: Times, falls: Times, habit: Habit }
+type Habit = only_fetches | works_as_it_falls | uses_a_buffer
 
 fn Cycle.play(self, edit rival: Snapshot, now: Int) {
+  if @habit == :uses_a_buffer {
+    allocate(edit rival, if now % 2 == 0 { 1000 } else { -1000 })
+  }
+
   if now % (@rises + @falls) < @rises { return fetch(edit rival, growth: 10 * @falls) }
   rival.resident_pages -= 10 * @rises
-  if @works_as_it_falls { rival.own.user_cpu += 100ms } else { fetch(edit rival, growth: 0) }
+  if @habit == :works_as_it_falls {
+    rival.own.user_cpu += 100ms
+  } else {
+    fetch(edit rival, growth: 0)
+  }
 }
 
 // Each rival's shell also keeps starting small processes, and a third job does whatever it likes.

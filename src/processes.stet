@@ -49,6 +49,7 @@ pub data Snapshot {
   is_in_foreground: Bool = false,  // Its group is its terminal's foreground process group.
   // It blocks SIGCHLD and has no handler for it, as one does that takes it from a signalfd.
   reads_child_signal: Bool = false,
+  mapped_bytes: Int = 0,  // The system never changes this to take pages away.
   resident_pages: Int = 0,
   own: Counters = Counters {},
   reaped: Counters = Counters {},  // the totals of the children that it has waited for
@@ -154,6 +155,7 @@ fn parse_stat(line: [u8]) -> Snapshot? {
     is_in_foreground: (try fields.number(8)) == group and group > 0,
     reads_child_signal: (try fields.has_bit(32, child_bit))
       and not (try fields.has_bit(34, child_bit)),
+    mapped_bytes: try fields.number(23),
     resident_pages: try fields.count(24),
     own: try fields.counters(user: 14, kernel: 15, faults: 12),
     reaped: try fields.counters(user: 16, kernel: 17, faults: 13),

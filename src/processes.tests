@@ -8,6 +8,7 @@ test "each field is read from its place" {
     parent: 40,
     group: 41,
     session: 39,
+    mapped_bytes: 3133440,
     resident_pages: 413,
     own: Counters { user_cpu: 1400ms, kernel_cpu: 150ms, major_faults: 12 },
     reaped: Counters { user_cpu: 1600ms, kernel_cpu: 170ms, major_faults: 13 },
