@@ -274,18 +274,24 @@ fn Job.update(
   var earlier = Map.of(@members, member => (member.id, member))
   for process in inherited { earlier[process.id] = process }
 
-  var own = Counters {}, reaped = Counters {}, peaks = Map<ProcessId, Peak>(), loaded_pages = 0
+  var own = Counters {}, reaped = Counters {}, peaks = Map<ProcessId, Peak>()
   for member in members {
     before = earlier.swap_remove(member.id) else Snapshot { id: member.id }
     own = own.plus(member.own.beyond(before.own))
     reaped = reaped.plus(member.reaped.beyond(before.reaped))
 
     var peak = @peaks.get(member.id) else Peak.new(before)
-    loaded_pages += peak.follow(before, member)
+    peak.follow(before, member)
     peaks[member.id] = peak
   }
 
-  done = own.plus(@not_yet_counted(reaped, vanished: earlier.values()))
+  unseen = @not_yet_counted(reaped, vanished: earlier.values())
+  done = own.plus(unseen)
+
+  // A process that has vanished is taken to have gone on loading as it was when last seen.
+  last_loads = earlier.keys().filter_map(id => @peaks.get(id)?.loaded_pages).sum()
+  loaded_pages =
+    peaks.values().sum(peak => peak.loaded_pages) + min(unseen.major_faults, last_loads)
   @members = members
   @peaks = peaks
   @has_finished = @eldest() is none

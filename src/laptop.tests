@@ -53,6 +53,7 @@ fn Task.look(edit self, is_running: Bool, faults: Int) -> Int {
 
   before = replace(edit @last_seen, now)
   @peak.follow(before, now)
+  @peak.loaded_pages
 }
 
 // Runs these jobs for a second, and returns a reading for every job.

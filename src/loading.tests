@@ -6,8 +6,8 @@ import ./scheduler { Scheduler, Verdict }
 
 const disk_pages_per_second = 100
 
-// What a process does for a second. The last three take no time.
-type Act = loads | computes | waits | allocates | frees | ends
+// What a process does for a second. The last four are over before the next look.
+type Act = loads | computes | waits | allocates | frees | loads_the_rest | ends
 
 // A shell that runs one process after another, and starts its acts again after the last.
 type Shell { own: Snapshot, child: Snapshot, acts: List<Act>, done: Int = 0 }
@@ -34,6 +34,7 @@ fn Shell.run_a_second(edit self) {
       :waits => return
       :allocates => allocate(edit @child, 12_800)
       :frees => allocate(edit @child, 500 - @child.resident_pages)
+      :loads_the_rest => fetch(edit @child, growth: disk_pages_per_second)
       :ends => {
         @own.reaped = @own.reaped.plus(@child.own)
         @child = new_process(@child.id.pid, @done, @own.session)
@@ -77,12 +78,11 @@ type Times = Int where 1 <= it <= 12
 type Script = List<(Act, Times)> where it.size <= 5
 type Scripts = List<Script> where 2 <= it.size <= 3
 
-// A process that frees memory has first had the use of it.
 fn acts_of(script: Script) -> List<Act> {
-  script.flat_map(((act, times)) => if act == :frees {
-    [:computes, act]
-  } else {
-    List.filled(times, act)
+  script.flat_map(((act, times)) => match act {
+    :frees => [:computes, :frees]  // It first has the use of that memory.
+    :loads_the_rest => List.filled(times, Act.loads) + [:loads_the_rest, :ends]
+    else => List.filled(times, act)
   })
 }
 
@@ -138,4 +138,17 @@ test "pages that are lost and fetched again are thrashing, whatever else comes a
   }
 
   panic("the thrashing wasn't noticed")
+}
+
+test "a load isn't blamed after memory is freed, or for its faults since the last look" {
+  script: Script = each(
+    [(:loads, 1)],
+    [(:allocates, 1), (:frees, 1), (:loads, 1)],
+    [(:waits, 4), (:loads_the_rest, 1)],
+  )
+
+  var machine = Machine.new([[], acts_of(script)])
+  for _ in 0..60 {
+    expect machine.run_a_second().all(verdict => verdict == :runs_well)
+  }
 }
