@@ -388,6 +388,19 @@ test "however rivals share the disk, just the sum of their steady faults decides
   expect verdicts_on_sharing(shares) == wanted
 }
 
+test "a job that only waits for the disk proves nothing by one tick of useful time" {
+  var scheduler = Scheduler.new(2, usual), verdicts = List<Verdict>()
+  other = each(calm, Reading { usage: second(0, 190) })
+  for now in 0..300 {
+    ticks = if scheduler.rota.running() == [0] and now % 5 == 0 { 1 } else { 0 }
+    findings = scheduler.observe([Reading { usage: second(ticks, 190) }, other])
+    verdicts.extend(findings.map(found => found.verdict))
+  }
+
+  verdicts.dedup()
+  expect verdicts == [:suspected, :runs_well]
+}
+
 // Plays jobs that run well together, but for the rivals, which thrash beside each other.
 fn Scheduler.play(edit self, seconds: Int, rivals: [JobId] = []) -> List<Finding> {
   var findings = List<Finding>()

@@ -2,6 +2,7 @@
 """Tells thrashing from what only looks like it, by real major faults."""
 import os
 import sys
+import time
 
 from harness import *
 
@@ -11,9 +12,10 @@ CONFLICT, RUNS_WELL = "push each other out of memory", "run well together"
 BOOK = f"'{sys.executable}' '{os.path.join(os.path.dirname(WORKER), 'book.py')}'"
 
 
-def progress(*arguments, until):
+def progress(*arguments, until, and_seconds=0):
     turns = start_turns("--window=300ms", "--min-turn=500ms", *arguments)
     wait_until(f"it says {until!r}", lambda: until in read("err"), seconds=20)
+    time.sleep(and_seconds)
     turns.terminate()
     turns.wait(30)
     end_everything()
@@ -35,3 +37,8 @@ for jobs in (f"{BOOK}; {BOOK}", computes), (BOOK, f"{frees}; {computes}"):
 # But pages that keep being lost are thrashing, even if each climb outlasts three windows.
 climbers = ["PAGES=200 " + worker("a", 60, "b"), "PAGES=200 " + worker("b", 60, "a")]
 check("they take turns", "paused" in progress(*climbers, until=CONFLICT))
+
+# A job that's its own rival only waits for the disk, whatever else runs.
+waiters = [worker(name, 60, name) for name in "abc"]
+seen = progress("--max-turn=900ms", *waiters, until="jobs 1, 2 and 3 " + RUNS_WELL, and_seconds=3)
+check("they prove no conflict", CONFLICT not in seen)
