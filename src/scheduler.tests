@@ -401,6 +401,40 @@ test "a job that only waits for the disk proves nothing by one tick of useful ti
   expect verdicts == [:suspected, :runs_well]
 }
 
+type Permille = Int where 0 <= it <= 10
+
+// A job that uses this much of a processor, and has these faults in each look, whatever else runs.
+// Linux counts its time in whole ticks, and at some looks is one behind.
+data Waiter { useful: Permille, faults: Faults, is_behind: [Bool; 7] }
+type Waiters = List<Waiter> where 2 <= it.size <= 4
+
+fn Waiter.counted(self, looks: Int, look: Duration) -> Duration {
+  ticks = look.ms() * looks * @useful / 10_000
+  10ms * if @is_behind[looks % 7] { ticks - 1 } else { ticks }
+}
+
+test "jobs that do the same in any company are measured once at most, and then stay together" (
+  waiters: Waiters,
+) {
+  window = each(100ms, 300ms, 5s, 1m)
+  policy = Policy { ..usual, warmup: window, window, min_turn: window * 2 }
+  var scheduler = Scheduler.new(waiters.size, policy), verdicts = List<Verdict>(), looks = 0
+  var counted = List.filled(waiters.size, 0s)
+  while scheduler.rota.rotation < 12 {
+    looks += 1
+    readings = List.filled_by(waiters.size, job => {
+      useful_cpu = max(waiters[job].counted(looks, window / 5) - counted[job], 0s)
+      Reading { usage: Usage { time: window / 5, useful_cpu, major_faults: waiters[job].faults } }
+    })
+
+    for job, reading in readings { counted[job] += reading.usage.useful_cpu }
+    verdicts.extend(scheduler.observe(readings).map(found => found.verdict))
+  }
+
+  expect verdicts[0] != :conflict and verdicts[1..].all(verdict => verdict == :runs_well)
+  expect not scheduler.is_taking_turns()
+}
+
 // Plays jobs that run well together, but for the rivals, which thrash beside each other.
 fn Scheduler.play(edit self, seconds: Int, rivals: [JobId] = []) -> List<Finding> {
   var findings = List<Finding>()
