@@ -36,6 +36,7 @@
 14. Jobs that thrash together take turns, however many share the disk.
 15. Memory that a job has given back doesn't make a load look like thrashing. Pages that a process keeps
     losing and fetching again are thrashing, however slowly. README.md has the limits of both.
+16. A difference in useful time that's too small to measure neither proves a conflict nor splits a group.
 
 ## Other rules
 - Quitting leaves the jobs running, even those that this program started.
@@ -86,7 +87,8 @@
 - If the program is stopped any other way, the guardian resumes the jobs within about a second. That
   time still counts toward the current turn, and the summary has the other jobs as paused during it.
 - A conflict is first retried after 4 rotations, and from then on after as long again as it has
-  lasted. What a job does alone is remembered for 20 rotations, or 4 if it was idle.
+  lasted. What a job does alone is remembered for 20 rotations, or 4 if it was idle and had no
+  faults. After that, one that only waits for the disk is measured alone again.
 - Lines that standard error can't take yet are held back, in order. Progress is dropped while 1 MB is
   waiting, and delays the summary and the exit by a second at most.
 - In the background under `stty tostop`, standard error counts as unread until the program is back in

@@ -124,7 +124,9 @@ as it does one that's already in a job, or that the run runs inside. `--next` wi
 2. Faults are warmup for `--warmup` after a resume, and beyond that while the group's memory keeps
    growing with them. In thrashing, it doesn't grow. Nor is loading a file evidence (see below).
 3. A suspect group is broken up, and its jobs run alone. The conflict is proved if one of them did
-   much worse in the group. A job that faults just as badly alone proves nothing.
+   much worse in the group. A job that faults just as badly alone proves nothing. **Nor does a gain in
+   useful time of up to 30 ms plus 2% of a `--window`,** which is too small to measure, and it doesn't
+   split the jobs again either. By default that's 130 ms, or 2.6% of a processor.
 4. Each rotation then tries groups two at a time, and keeps the merges that run well. A conflict is
    retried now and then, since jobs change.
 5. A turn lasts ten times as long as its warmup took, between `--min-turn` and `--max-turn`. If its

@@ -63,7 +63,9 @@ pub fn Knowledge.start_rotation(edit self) {
 }
 
 pub fn Knowledge.note_alone(edit self, job: JobId, alone: Usage) {
-  lasts = if alone.is_idle(@policy) { idle_baseline_lasts } else { baseline_lasts }
+  // Even a few faults are work, and they may add up to --fault-rate with the others'.
+  has_work = alone.major_faults > 0 or not alone.is_idle(@policy)
+  lasts = if has_work { baseline_lasts } else { idle_baseline_lasts }
   @baselines[job] = Baseline { alone, expires: @rotation + lasts }
 }
 
@@ -72,7 +74,7 @@ pub fn Knowledge.is_suspect(self, window: Window) -> Bool {
 
   window.is_faulting(@policy) and window.usages.any((job, together) => {
     alone = @baselines.get(job)?.alone else ideal
-    window.is_witness(job) and is_crowded_out(together, alone, window.usages.size)
+    window.is_witness(job) and is_crowded_out(together, alone, window.usages.size, @policy)
   })
 }
 
@@ -87,18 +89,22 @@ pub fn Knowledge.is_proved_by(self, window: Window, job: JobId) -> Bool {
 
   baseline = @baselines.get(job) else return false
   window.is_witness(job)
-    and is_crowded_out(window.usages[job], baseline.alone, window.usages.size)
+    and is_crowded_out(window.usages[job], baseline.alone, window.usages.size, @policy)
     and window.is_faulting(@policy)
 }
 
 // Whether a job fetches far more pages for its work than it does alone, and so gets clearly less
 // done than it would if the group's jobs just took equal turns.
-fn is_crowded_out(together: Usage, alone: Usage, group_size: Size) -> Bool {
+fn is_crowded_out(together: Usage, alone: Usage, group_size: Size, policy: Policy) -> Bool {
   // These compare faults per second of useful work, without dividing by a pace that may be 0.
   fetches_more = together.fault_rate() * alone.pace() > 2.0 * alone.fault_rate() * together.pace()
   does_less = together.pace() * F64(group_size) < 0.8 * alone.pace()
-  fetches_more and does_less
+  fetches_more and does_less and alone.pace() - together.pace() > pace_error(policy)
 }
+
+// How far apart two windows' paces may be by chance. Linux counts time in ticks of 10 ms, and only
+// samples which of it is in user mode.
+fn pace_error(policy: Policy) -> F64 { 0.02 + 0.03 / policy.window.float_seconds() }
 
 // Keeps the jobs apart for as long again as they've been known to conflict, so that retries get
 // rarer. `jobs` is in order.

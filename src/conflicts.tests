@@ -21,6 +21,8 @@ test crowds_out_one_of_two {
   (1, 50), (10, 100)  => true   // It's too large even alone, but company makes it far worse.
   (5, 50), (5, 0)     => false  // It records in real time, and keeps up.
   (100, 50), (400, 0) => true   // It has four threads.
+  (0, 50), (2, 0)     => false  // That difference is too small to measure,
+  (0, 50), (3, 0)     => true   // but this isn't.
 }
 
 fn thrashing_pair() -> Window {
@@ -55,7 +57,7 @@ fn Knowledge.rotations_until(edit self, holds: fn(Knowledge) -> Bool) -> Int {
 }
 
 test "a job that's as slow alone is excused for a while" {
-  (alone, rotations) = each((second(2, 50), 20), (second(0, 0), 4))
+  (alone, rotations) = each((second(2, 50), 20), (second(0, 8), 20), (second(0, 0), 4))
   var knowledge = Knowledge.new(usual)
   knowledge.note_alone(0, alone)
   expect knowledge.rotations_until(now => now.is_suspect(thrashing_pair())) == rotations
