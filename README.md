@@ -224,9 +224,11 @@ that look ends a turn, the next turn has already begun, and even an urgent job w
   that the group has held in this turn. Keeping track of that amount is only tested, and so is the rule
   that a slow warmup can outlast `--warmup`. **A job that's resumed in the middle of a turn, and takes
   longer than `--warmup` to get back the memory that it had, can be blamed for a conflict.**
-- A group is only split if its jobs that aren't restless, taken together, were faulting over a whole
-  window after the warmup. Nothing is learned from a restless job that runs alone. That its faults in a group prove
-  no conflict later on is partly only tested.
+- A group is only split on a whole window after the warmup, in which a job that isn't restless had a
+  fault that wasn't counted as a load. Counting the loads is only tested, and so is adding up the group's
+  other faults to compare with `--fault-rate`.
+- Nothing is learned from a restless job that runs alone. That its faults in a group prove no conflict
+  later on is partly only tested.
 
 **Turns grow with their warmup**
 - A warmup's cost is the time of its faulting looks, until the group is first judged. A split keeps

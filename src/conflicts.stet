@@ -22,11 +22,6 @@ pub fn Window.jobs(self) -> List<JobId> { @usages.keys() }
 
 // Whether the job has faults here that are evidence.
 pub fn Window.is_witness(self, job: JobId) -> Bool {
-  // A restless job's never are, and nor are those of a job that has kept all that it fetched.
-  claim if result {
-    not @restless.has(job) and @usages[job].loaded_pages < @usages[job].major_faults
-  }
-
   not @restless.has(job) and @usages.get(job) is some(used) and used.is_fetching_again()
 }
 
@@ -34,6 +29,13 @@ pub fn Window.is_witness(self, job: JobId) -> Bool {
 pub fn Window.is_faulting(self, policy: Policy) -> Bool {
   witnesses = @jobs().filter(job => @is_witness(job))
   usage.combined(witnesses.map(job => @usages[job])).is_faulting(policy)
+}
+
+// The group is faulting, and not only through jobs that are restless or keep all that they fetch.
+pub spec fn Window.shows_faults(self, policy: Policy) -> Bool {
+  @is_faulting(policy) and any job, used in @usages {
+    not @restless.has(job) and used.major_faults > 0 and used.loaded_pages < used.major_faults
+  }
 }
 
 data Baseline { alone: Usage, expires: Int }
@@ -70,7 +72,7 @@ pub fn Knowledge.note_alone(edit self, job: JobId, alone: Usage) {
 }
 
 pub fn Knowledge.is_suspect(self, window: Window) -> Bool {
-  claim if result { window.is_faulting(@policy) }
+  claim if result { window.shows_faults(@policy) }
 
   window.is_faulting(@policy) and window.usages.any((job, together) => {
     alone = @baselines.get(job)?.alone else ideal
@@ -80,11 +82,13 @@ pub fn Knowledge.is_suspect(self, window: Window) -> Bool {
 
 // Whether what `job` does alone proves that it was the group that slowed it in this window.
 pub fn Knowledge.is_proved_by(self, window: Window, job: JobId) -> Bool {
+  // A restless job proves nothing.
   claim if window.restless.has(job) { not result }
 
-  // Jobs that only compete for the processor are never blamed.
+  // Nor does a job with no faults, however slow it was, or one that kept all that it fetched.
   claim if result {
-    window.is_faulting(@policy) and window.usages[job].major_faults > 0
+    used = window.usages[job]
+    window.is_faulting(@policy) and used.major_faults > 0 and used.loaded_pages < used.major_faults
   }
 
   baseline = @baselines.get(job) else return false

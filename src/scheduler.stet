@@ -471,7 +471,7 @@ fn Scheduler.weigh(edit self, group: [JobId], sample: Sample) -> List<Finding> {
       or (window is some(usages)
         and @turn.is_cold()
         and any Scheduler.judge(_, judged, _) returned _ {
-          judged.is_faulting(old @policy)
+          judged.shows_faults(old @policy)
             and identical(judged.restless, @turn.restless)
             and every member, used in judged.usages {
               any at, job in group { job == member and usages.get(at) == used }
@@ -513,7 +513,7 @@ fn Scheduler.judge(edit self, window: Window, joined: [JobId]) -> Verdict {
   claim if result == :runs_well {
     identical(@turn, old @turn) and @rota == old @rota
   } else {
-    @turn.is_cold() and window.is_faulting(old @policy)
+    @turn.is_cold() and window.shows_faults(old @policy)
   }
 
   group = window.jobs()
