@@ -56,7 +56,7 @@
 - `--pid` refuses a process that this program runs inside, such as its shell or its terminal, or the
   leader of a session that this program or one of its ancestors is in.
 - The warnings go by the process that `--pid` names, as it is at the start, and not by its descendants.
-  One that leads a terminal's session gets just one, which also says that closing the terminal can end it.
+  A terminal's leader gets just one, which also says that closing the terminal can end the job.
 - A shell whose foreground job is given to `--pid` reports it as stopped at the first pause, and the
   job goes on in the background. The warning names the shell's pid even if that's given too.
 - A job's processes don't see each other stop. A parent gets up to a second to stop before its children

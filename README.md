@@ -222,8 +222,8 @@ that look ends a turn, the next turn has already begun, and even an urgent job w
   counts toward a conflict or splits a group, then or later.
 - After that, a faulting look is still warmup if all the pages that it fetched add to the most memory
   that the group has held in this turn. Keeping track of that amount is only tested, and so is the rule
-  that a slow warmup can outlast `--warmup`. **A job that's resumed in the middle of a turn, and takes
-  longer than `--warmup` to get back the memory that it had, can be blamed for a conflict.**
+  that a slow warmup can outlast `--warmup`. After a resume in the middle of a turn, getting back the
+  memory that a process had counts as a load, which is only tested too.
 - A group is only split on a whole window after the warmup, in which a job that isn't restless had a
   fault that wasn't counted as a load. Counting the loads is only tested, and so is adding up the group's
   other faults to compare with `--fault-rate`.
@@ -261,6 +261,9 @@ that look ends a turn, the next turn has already begun, and even an urgent job w
 - That thrashing is noticed at all, that the right groups are found, that jobs which run well are
   brought back together, and that turns get work done. These are tried on a model of a laptop with a
   slow disk (src/laptop.tests).
+- That any number of rivals on one disk take turns, and that jobs which only wait for it stay together
+  (src/scheduler.tests). That loads are told from thrashing (src/loading.tests). test/verdicts.py tries
+  all three with real faults.
 - That a group with a restless job is judged in good time, and gives up its turn.
 - That rotations end and thrashing is noticed however often jobs are added, and that an add keeps the
   groups that have been found. With urgent adds, that rotations end and skip nobody.

@@ -152,3 +152,20 @@ test "a load isn't blamed after memory is freed, or for its faults since the las
     expect machine.run_a_second().all(verdict => verdict == :runs_well)
   }
 }
+
+test "a slow refill after a resume in the middle of a turn is a load" {
+  var machine = Machine.new([[], []])
+  var process = Snapshot { ..new_process(102, 0, 100), resident_pages: 4500 }
+  for now in 0..60 {
+    process.state = if now == 15 { :stopped } else { :active }
+    if now == 15 {
+      process.resident_pages = 500
+    } else if process.resident_pages < 4500 {
+      fetch(edit process, growth: disk_pages_per_second)
+    } else {
+      compute(edit process)
+    }
+
+    expect machine.run_a_second([process]).all(verdict => verdict == :runs_well)
+  }
+}
