@@ -70,7 +70,8 @@
 - A turn goes on until its group has been judged on one whole window, up to `--max-turn`. Each resume
   of a job that isn't restless puts that off, however cheap the warmup was.
 - Linux's count of a process's memory wavers by some tens of pages. A new high in it looks like growth,
-  so on a slow disk it can start a faulting group's window again, or make a job seem to be loading.
+  so on a slow disk it can start a faulting group's window again, or make a job seem to be loading. The
+  count also lags, so up to 64 faults that end a load are taken as part of it, though it doesn't move.
 - A loading job's faults don't count toward `--fault-rate`. Unless they're also warmup, they put off no
   judgment and lengthen no turn, so the others' thrashing is still noticed meanwhile.
 - The resume that makes a job restless is the first that doesn't restart the warmup. The guardian's

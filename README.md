@@ -148,8 +148,8 @@ as it does one that's already in a job, or that the run runs inside. `--next` wi
 Linux doesn't say whether a page has been fetched before, so `turns` goes by one rule. **A fault is part
 of a load if it takes its process to more memory than that process has yet held,** since it started or was
 last resumed, not counting what it has given back. Climbing again to what it held before is thrashing,
-however slowly that happens. A job is *loading* in a window if a quarter of its faults are loads, and then
-none of them is evidence. The rule has these limits:
+however slowly that happens. A job is *loading* in a window if its loads, less the pages that it lost
+meanwhile, come to a quarter of its faults. Then none of them is evidence. The rule has these limits:
 - Memory counts as given back only if its process ends, or if the size of what that has mapped changes
   after a look without faults. **A process that drops pages in any other way, or swaps one file for
   another of the same size, may be blamed for its next load.** So may processes that are too brief for a
@@ -224,9 +224,9 @@ that look ends a turn, the next turn has already begun, and even an urgent job w
   that the group has held in this turn. Keeping track of that amount is only tested, and so is the rule
   that a slow warmup can outlast `--warmup`. After a resume in the middle of a turn, getting back the
   memory that a process had counts as a load, which is only tested too.
-- A group is only split on a whole window after the warmup, in which a job that isn't restless had a
-  fault that wasn't counted as a load. Counting the loads is only tested, and so is adding up the group's
-  other faults to compare with `--fault-rate`.
+- A group is only split on a whole window after the warmup, in which a job that isn't restless had
+  faults, and more of them than its loads less its lost pages. Counting those is only tested, and so is
+  adding up the group's faults to compare with `--fault-rate`.
 - Nothing is learned from a restless job that runs alone. That its faults in a group prove no conflict
   later on is partly only tested.
 

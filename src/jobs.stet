@@ -290,8 +290,7 @@ fn Job.update(
 
   // A process that has vanished is taken to have gone on loading as it was when last seen.
   last_loads = earlier.keys().filter_map(id => @peaks.get(id)?.loaded_pages).sum()
-  loaded_pages =
-    peaks.values().sum(peak => peak.loaded_pages) + min(unseen.major_faults, last_loads)
+  seen_loads = peaks.values().sum(peak => peak.loaded_pages - peak.lost_pages)
   @members = members
   @peaks = peaks
   @has_finished = @eldest() is none
@@ -301,7 +300,7 @@ fn Job.update(
       useful_cpu: done.user_cpu,
       kernel_cpu: done.kernel_cpu,
       major_faults: done.major_faults,
-      loaded_pages,
+      loaded_pages: seen_loads + min(unseen.major_faults, last_loads),
     },
     resident_pages: @members.sum(member => member.resident_pages),
     has_resumed: not resumed.is_empty(),

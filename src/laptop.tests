@@ -53,7 +53,7 @@ fn Task.look(edit self, is_running: Bool, faults: Int) -> Int {
 
   before = replace(edit @last_seen, now)
   @peak.follow(before, now)
-  @peak.loaded_pages
+  @peak.loaded_pages - @peak.lost_pages
 }
 
 // Runs these jobs for a second, and returns a reading for every job.

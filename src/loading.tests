@@ -169,3 +169,23 @@ test "a slow refill after a resume in the middle of a turn is a load" {
     expect machine.run_a_second([process]).all(verdict => verdict == :runs_well)
   }
 }
+
+test "a rival isn't taken to be loading in the window in which it loses what it had loaded" {
+  // The first starts two seconds later, so it's still on its first climb as the window begins.
+  var machine = Machine.new([[], []]), verdicts = List<Verdict>()
+  var rivals = [new_process(102, 0, 100), new_process(202, 0, 200)]
+  for now in 0..25 {
+    for job in machine.scheduler.rota.running() {
+      age = if job == 0 { now - 2 } else { now }
+      if machine.scheduler.rota.running() == [job] {
+        compute(edit rivals[job])
+      } else if age >= 0 {
+        fetch(edit rivals[job], growth: if age == 10 { -900 } else { 100 })
+      }
+    }
+
+    verdicts.append(machine.run_a_second(rivals))
+  }
+
+  expect verdicts == [:suspected, :conflict]
+}

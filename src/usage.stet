@@ -7,7 +7,9 @@ pub data Usage {
   useful_cpu: Duration = 0s,
   kernel_cpu: Duration = 0s,
   major_faults: Int = 0,
-  loaded_pages: Int = 0,  // the pages that faults have added to the most that a process has held
+  // The pages that faults have added to the most that a process has held, less those that were
+  // lost.
+  loaded_pages: Int = 0,
 }
 
 // The usage over this stretch of time and a later one.
