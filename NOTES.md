@@ -1,16 +1,5 @@
 # Notes
 
-## Open questions
-- Should one stray fault be enough to suspect a job? `--fault-rate` goes by the group, so beside a job
-  that faults a lot and is none the worse, one that mostly sleeps and faults once is measured alone. If
-  it happens to be busy by then, that's taken for a conflict. A least share for each job would stop
-  this, but would miss a victim with few faults, and the ticket gives none.
-- What if a group is never judged while added jobs wait for that? The ticket has them wait, but rule 2
-  outranks it. So if `--max-turn` ends the group's next turn unjudged too, they get turns of their own.
-- Should a group that ran well stay whole when it thrashes with a newcomer? Today it's treated as any
-  merge is: it stays whole if what a job did alone proves the conflict, and otherwise each job is
-  measured alone.
-
 ## Rules that must always hold
 1. While any job is unfinished, at least one is allowed to run, even if nobody reads the output.
 2. Every unfinished job gets a turn in each rotation that begins after it was added.
@@ -72,6 +61,7 @@
 - Linux's count of a process's memory wavers by some tens of pages. A new high in it looks like growth,
   so on a slow disk it can start a faulting group's window again, or make a job seem to be loading. The
   count also lags, so up to 64 faults that end a load are taken as part of it, though it doesn't move.
+- `--fault-rate` sets no least share for each job, so one fault is enough to suspect a job.
 - A loading job's faults don't count toward `--fault-rate`. Unless they're also warmup, they put off no
   judgment and lengthen no turn, so the others' thrashing is still noticed meanwhile.
 - The resume that makes a job restless is the first that doesn't restart the warmup. The guardian's
@@ -119,6 +109,10 @@
 - Jobs that are added when none is unfinished start a group, as a run's first jobs do. That isn't the
   one add that may join it.
 - Joining keeps the turn's clock, and adds the new warmup to its cost, as a split does.
+- A group that ran well and then thrashes with an added job is treated as any merge is. It stays whole
+  if what a job did alone proves the conflict, and otherwise each job is measured alone.
+- Jobs that wait for a group's judgment get turns of their own if `--max-turn` ends both its current
+  turn and its next unjudged.
 - If an added job ends before its group is judged, and `--max-turn` then ends the turn unjudged, the
   rest aren't tried with others in the next rotation.
 - Jobs that wait for a judgment don't count as taking turns, for the summary or for the next add.
