@@ -2,14 +2,13 @@
 //
 // All jobs start together. A group that seems to thrash is broken up, and each job's turn alone
 // shows whether the group was to blame. Later rotations merge the groups that run well together.
-// Jobs that are added later join the running group, unless the others are taking turns. Then
-// they wait for the next rotation, or only for the next turn if they're urgent.
+// admission.stet says when the jobs that are added later come in.
+import ./admission { Admission }
 import ./conflicts { Knowledge, Window }
 import ./grouping { Grouping }
 import ./policy { Policy }
 import ./rota { JobId, Rota, Standing }
 import ./turn { Sample, Turn }
-import ./urgency { Urgency }
 import ./usage { Usage }
 
 // What one job has done since the last look.
@@ -32,6 +31,7 @@ pub type Scheduler {
   pub readonly turn: Turn,
   grouping: Grouping,
   knowledge: Knowledge,
+  pub readonly admission: Admission,
   // The groups that were broken up in this rotation, and haven't been proved to conflict.
   suspicions: List<Window> = [],
   // The jobs of this rotation whose trial, or whose time after a split or after an added job's end,
@@ -40,12 +40,6 @@ pub type Scheduler {
   unjudged: Set<JobId> = Set(),
   // The jobs that have spent a whole turn alone on fetching their memory, while others waited.
   pub readonly short_of_time: Set<JobId> = Set(),
-  first_added: JobId,  // This job and the later ones weren't there at the start.
-  // The jobs of the one add that has joined the running group since it was last judged.
-  joined: List<JobId> = [],
-  // The jobs of later adds, which are paused until that judgment.
-  pub readonly waiting: Set<JobId> = Set(),
-  urgency: Urgency = Urgency.new(),
 }
   claim @knowledge.policy == @policy
 
@@ -58,14 +52,14 @@ pub fn Scheduler.new(job_count: Size, policy: Policy) -> Scheduler {
     turn: Turn.new(),
     grouping: Grouping.new(job_count),
     knowledge: Knowledge.new(policy),
-    first_added: job_count,
+    admission: Admission.new(first_added: job_count),
   }
 }
 
 // Whether the jobs would be running differently without a scheduler, or are being tried together
 // again after that. Jobs that are only waiting to join the running group don't count.
 pub fn Scheduler.is_taking_turns(self) -> Bool {
-  @rota.unfinished().any(job => @rota.standings[job] != :running and not @waiting.has(job))
+  @rota.paused().any(job => not @admission.waiting.has(job))
     or @grouping.is_on_trial(@rota.running())
 }
 
@@ -83,22 +77,21 @@ pub fn Scheduler.add(edit self, count: Size, is_urgent: Bool = false) {
   }
 
   // Only an urgent add makes a job urgent, and then all of its jobs are, unless they start at once.
-  claim every job in @urgency.jobs {
-    (old @urgency.jobs).has(job) or (is_urgent and job >= old @rota.standings.size)
+  claim every job in @admission.urgency.jobs {
+    (old @admission.urgency.jobs).has(job) or (is_urgent and job >= old @rota.standings.size)
   }
 
   claim every job in (old @rota.standings.size)..@rota.standings.size {
-    if is_urgent and not @rota.is_running(job) { @urgency.jobs.has(job) }
+    if is_urgent and not @rota.is_running(job) { @admission.urgency.jobs.has(job) }
   }
 
   first = @rota.standings.size
   @rota.add(count)
   for job in first..first + count {
-    invariant every added in first..job { not is_urgent or @urgency.jobs.has(added) }
+    invariant every added in first..job { not is_urgent or @admission.urgency.jobs.has(added) }
 
     @grouping.add()
-    @waiting.add(job)
-    if is_urgent { @urgency.add(job) }
+    @admission.add(job, is_urgent)
   }
 
   @place_waiting()
@@ -109,30 +102,22 @@ pub fn Scheduler.place_waiting(edit self) {
   claim rota.is_fair_step(old @rota, @rota) and rota.have_same_jobs(old @rota, @rota)
   claim @only_adds_to(old self)
   claim if (old self).is_closed() { @rota == old @rota and identical(@turn, old @turn) }
-  claim if (old @waiting).is_empty() { identical(self, old self) }
-  claim every job in old @urgency.jobs { @urgency.jobs.has(job) or not @rota.is_unserved(job) }
-
-  if @waiting.is_empty() { return }
-  unfinished = @rota.unfinished()
-  jobs = unfinished.filter(job => @waiting.has(job))
-  if jobs.size == unfinished.size {
-    @join(jobs)
-    @joined.clear()  // They're a new group, which one add may still join.
-  } else if not jobs.is_empty() and not @is_taking_turns() {
-    if not @joined.is_empty() { return }
-    @join(jobs)
-    @joined = jobs
+  claim if (old @admission.waiting).is_empty() { identical(self, old self) }
+  claim every job in old @admission.urgency.jobs {
+    @admission.urgency.jobs.has(job) or not @rota.is_unserved(job)
   }
 
-  @waiting.clear()
+  if @admission.waiting.is_empty() { return }
+  jobs = @admission.place(@rota, @is_taking_turns())
+  if not jobs.is_empty() { @join(jobs) }
 }
 
 // Whether a job is paused for its turn, or one add has already joined the running group.
 spec fn Scheduler.is_closed(self) -> Bool {
   any job in 0..@rota.standings.size {
     @rota.is_unfinished(job)
-      and not @waiting.has(job)
-      and (not @rota.is_running(job) or not @joined.is_empty())
+      and not @admission.waiting.has(job)
+      and (not @rota.is_running(job) or not @admission.joined.is_empty())
   }
 }
 
@@ -153,7 +138,7 @@ fn Scheduler.join(edit self, jobs: [JobId]) {
   member = @rota.running().first() else return
   @grouping.join(jobs, member)
   @rota.join(jobs)
-  @urgency.update(@rota)
+  @admission.note_started(@rota)
   @turn.join(is_shared: @rota.running() != [member])
 }
 
@@ -321,20 +306,21 @@ spec fn Scheduler.has_learned_nothing_since(self, earlier: Scheduler) -> Bool {
 
 // Whether this is the first of the urgent jobs that have yet to run, and there's room for its turn.
 spec fn Scheduler.is_first_urgent(self, job: JobId) -> Bool {
-  @urgency.jobs.has(job)
+  @admission.urgency.jobs.has(job)
     and @rota.is_unserved(job)
-    and @urgency.turns_left != 0
-    and every other in @urgency.jobs { job <= other or not @rota.is_unserved(other) }
+    and @admission.urgency.turns_left != 0
+    and every other in @admission.urgency.jobs { job <= other or not @rota.is_unserved(other) }
 }
 
 // That job takes the next turn, though it needn't if it's waiting to join the running group.
 // Otherwise the rotation goes on.
 spec fn Scheduler.is_followed_by(self, next: Rota) -> Bool {
-  (any job in @urgency.jobs {
+  (any job in @admission.urgency.jobs {
     @is_first_urgent(job) and rota.is_urgent_turn(@rota, next, job)
   })
-    or (rota.is_next_turn(@rota, next)
-      and every job in @urgency.jobs { @waiting.has(job) or not @is_first_urgent(job) })
+    or (rota.is_next_turn(@rota, next) and every job in @admission.urgency.jobs {
+      @admission.waiting.has(job) or not @is_first_urgent(job)
+    })
 }
 
 // Just the jobs that have finished leave the rota.
@@ -394,7 +380,7 @@ fn Scheduler.finish(edit self, job: JobId) {
     @turn.forget_members()
 
     // That starts the window again, and there may be a new job to do so in every trial.
-    if job >= @first_added and not @turn.has_been_judged { @unjudged.extend(@rota.running()) }
+    if @admission.was_added(job) and not @turn.has_been_judged { @unjudged.extend(@rota.running()) }
   }
 
   @rota.finish(job, @grouping.planned, urgent)
@@ -418,21 +404,17 @@ fn Scheduler.prepare_next_turn(edit self, unfinished: [JobId]) -> JobId? {
   claim if result is some(job) {
     (old self).is_first_urgent(job)
   } else {
-    every job in old @urgency.jobs { @waiting.has(job) or not (old self).is_first_urgent(job) }
+    every job in old @admission.urgency.jobs {
+      @admission.waiting.has(job) or not (old self).is_first_urgent(job)
+    }
   }
 
   @turn = Turn.new()
-  @urgency.update(@rota)
-
-  // If the running group would just go on, a job that's waiting to join it waits on.
-  urgent = @urgency.choose(may_go: @is_taking_turns() or not @rota.is_last_turn())
+  urgent = @admission.choose_urgent(@rota, @is_taking_turns())
   if urgent is none and @rota.is_last_turn() {
     @suspicions.clear()
     @knowledge.start_rotation()
-    rested = unfinished.filter(job => {
-      not (@unjudged.has(job) or @waiting.has(job) or @urgency.jobs.has(job))
-    })
-
+    rested = unfinished.filter(job => not (@unjudged.has(job) or @admission.is_pending(job)))
     @grouping.plan_trials(rested, @knowledge)
     @unjudged.clear()
   }
@@ -487,7 +469,7 @@ fn Scheduler.weigh(edit self, group: [JobId], sample: Sample) -> List<Finding> {
   is_first_window = not @turn.has_been_judged
   usages = @turn.observe(sample, @policy) else return []
   @unjudged.retain(job => not group.has(job))
-  joined = replace(edit @joined, []).filter(job => group.has(job))
+  joined = @admission.note_judgment(group)
   if group is [job] {
     if @turn.restless.has(job) { return [] }
     @knowledge.note_alone(job, usages[0])

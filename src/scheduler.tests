@@ -726,7 +726,7 @@ test "if the group finishes first, it starts together with the others that waite
   scheduler.add(1)
   scheduler.add(2, is_urgent: true)
   scheduler.end_jobs([0, 1])
-  expect scheduler.rota.running() == [2, 3, 4] and scheduler.urgency.jobs.is_empty()
+  expect scheduler.rota.running() == [2, 3, 4] and scheduler.admission.urgency.jobs.is_empty()
 }
 
 test "if the group is never judged, it waits as long as the others, and then goes first" {

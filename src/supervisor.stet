@@ -186,7 +186,7 @@ fn Supervisor.step(edit self, edit scheduler: Scheduler) {
     any Scheduler.observe(answered, _) returned _ {
       scheduler.only_adds_to(answered)
         and (identical(answered, scheduler)
-          or not answered.waiting.is_empty()
+          or not answered.admission.waiting.is_empty()
           or Supervisor.admit called)
     }
   }
@@ -231,7 +231,7 @@ fn Supervisor.step(edit self, edit scheduler: Scheduler) {
     @effect.record_turn()
   }
 
-  if not scheduler.waiting.is_empty() { @effect.record_wait() }
+  if not scheduler.admission.waiting.is_empty() { @effect.record_wait() }
 
   for finding in findings {
     if @effect.record_finding(finding) { @progress.learned(finding) }
@@ -258,7 +258,7 @@ fn Supervisor.welcome(
   claim are_in_step(@jobs, scheduler.rota) and scheduler.only_adds_to(old scheduler)
   claim identical(@pauser, old @pauser) and @policy == old @policy
   claim identical(scheduler, old scheduler)
-    or not (old scheduler).waiting.is_empty()
+    or not (old scheduler).admission.waiting.is_empty()
     or Supervisor.admit called
 
   scheduler.place_waiting()
