@@ -25,6 +25,9 @@ pub type Verdict = runs_well | suspected | conflict
 // A verdict on a group, and what its jobs did together in the window that it rests on.
 pub data Finding { verdict: Verdict, jobs: List<JobId>, together: Usage }
 
+// What can leave a turn with no judgment of the jobs that are running.
+type Setback = split | job_ended(JobId) | turn_ended
+
 pub type Scheduler {
   policy: Policy,
   pub readonly rota: Rota,
@@ -34,9 +37,7 @@ pub type Scheduler {
   pub readonly admission: Admission,
   // The groups that were broken up in this rotation, and haven't been proved to conflict.
   suspicions: List<Window> = [],
-  // The jobs of this rotation whose trial, or whose time after a split or after an added job's end,
-  // brought no judgment. They sit out the next trials, or a short --max-turn could leave them only
-  // in groups that thrash.
+  // The jobs whose turn in this rotation had a setback, and has brought no judgment since.
   unjudged: Set<JobId> = Set(),
   // The jobs that have spent a whole turn alone on fetching their memory, while others waited.
   pub readonly short_of_time: Set<JobId> = Set(),
@@ -241,7 +242,7 @@ pub fn Scheduler.observe(edit self, readings: [Reading]) -> List<Finding> {
   findings = @weigh(group, sample)
   proof rota.steps_join(old @rota, unweighed, @rota)
   if @turn.is_over(@policy) {
-    @note_unjudged_trial()
+    @note_setback(:turn_ended)
     @note_short_turn()
     urgent = @prepare_next_turn(@rota.unfinished())
     @rota.next_turn(@grouping.planned, urgent)
@@ -378,18 +379,26 @@ fn Scheduler.finish(edit self, job: JobId) {
     urgent = @prepare_next_turn(@rota.unfinished().filter(other => other != job))
   } else if @rota.standings[job] == :running {
     @turn.forget_members()
-
-    // That starts the window again, and there may be a new job to do so in every trial.
-    if @admission.was_added(job) and not @turn.has_been_judged { @unjudged.extend(@rota.running()) }
+    @note_setback(:job_ended(job))
   }
 
   @rota.finish(job, @grouping.planned, urgent)
 }
 
-// A trial of all the jobs needs no rest, since it goes on in the next turn without a pause.
-fn Scheduler.note_unjudged_trial(edit self) {
-  group = @rota.running()
-  if @grouping.is_on_trial(group) and group != @rota.unfinished() { @unjudged.extend(group) }
+// Unless they're judged later in the turn, the running jobs may have to sit out the next rotation's
+// trials. Otherwise a short --max-turn could leave them only in groups that thrash.
+fn Scheduler.note_setback(edit self, setback: Setback) {
+  sits_out = match setback {
+    :split => true
+
+    // That starts the window again, and there may be a new job to do so in every trial.
+    :job_ended(job) => @admission.was_added(job) and not @turn.has_been_judged
+
+    // A trial of all the jobs needs no rest, since it goes on in the next turn without a pause.
+    :turn_ended => @grouping.is_on_trial(@rota.running()) and not @rota.paused().is_empty()
+  }
+
+  if sits_out { @unjudged.extend(@rota.running()) }
 }
 
 fn Scheduler.note_short_turn(edit self) {
@@ -519,7 +528,7 @@ fn Scheduler.judge(edit self, window: Window, joined: [JobId]) -> Verdict {
 
   @rota.split_turn(@grouping.planned)
   @turn.split()
-  @unjudged.extend(@rota.running())
+  @note_setback(:split)
   if is_proved { :conflict } else { :suspected }
 }
 
