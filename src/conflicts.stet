@@ -34,7 +34,7 @@ pub fn Window.is_faulting(self, policy: Policy) -> Bool {
 // The group is faulting, and not only through jobs that are restless or keep all that they fetch.
 pub spec fn Window.shows_faults(self, policy: Policy) -> Bool {
   @is_faulting(policy) and any job, used in @usages {
-    not @restless.has(job) and used.major_faults > 0 and used.loaded_pages < used.major_faults
+    not @restless.has(job) and used.major_faults > 0 and used.kept_pages < used.major_faults
   }
 }
 
@@ -88,7 +88,7 @@ pub fn Knowledge.is_proved_by(self, window: Window, job: JobId) -> Bool {
   // Nor does a job with no faults, however slow it was, or one that kept all that it fetched.
   claim if result {
     used = window.usages[job]
-    window.is_faulting(@policy) and used.major_faults > 0 and used.loaded_pages < used.major_faults
+    window.is_faulting(@policy) and used.major_faults > 0 and used.kept_pages < used.major_faults
   }
 
   baseline = @baselines.get(job) else return false

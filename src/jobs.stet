@@ -300,7 +300,7 @@ fn Job.update(
       useful_cpu: done.user_cpu,
       kernel_cpu: done.kernel_cpu,
       major_faults: done.major_faults,
-      loaded_pages: seen_loads + min(unseen.major_faults, last_loads),
+      kept_pages: seen_loads + min(unseen.major_faults, last_loads),
     },
     resident_pages: @members.sum(member => member.resident_pages),
     has_resumed: not resumed.is_empty(),

@@ -76,7 +76,7 @@ pub fn Laptop.run(edit self, allowed: [Size]) -> List<Reading> {
   @evict(running)
   var readings = List<Reading>()
   for job, edit task in @tasks {
-    usages[job].loaded_pages = task.look(running.has(job), usages[job].major_faults)
+    usages[job].kept_pages = task.look(running.has(job), usages[job].major_faults)
     readings.push(Reading {
       usage: usages[job],
       resident_pages: task.resident,

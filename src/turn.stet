@@ -1,5 +1,6 @@
 // Follows one group through one turn. It tells warmup from evidence, and decides how long the turn
 // lasts.
+import ./loading
 import ./policy { Policy }
 import ./rota { JobId }
 import ./usage { Usage }
@@ -104,7 +105,7 @@ pub fn Turn.is_warmup(self, sample: Sample, policy: Policy) -> Bool {
 }
 
 // A slow disk can take minutes to bring a job back. That differs from thrashing in that the fetched
-// pages stay, so the group holds more memory than it has yet in this turn.
+// pages stay, so the group holds more memory than it has yet in this turn (see loading.stet).
 fn Turn.is_refilling(self, sample: Sample, policy: Policy) -> Bool {
   total = usage.combined(sample.usages)
   growth = sample.resident_pages - @peak_resident_pages
@@ -112,9 +113,7 @@ fn Turn.is_refilling(self, sample: Sample, policy: Policy) -> Bool {
   // A restless job's faults mustn't make the others' refilling look like thrashing.
   steady = Usage { ..total, major_faults: total.major_faults - sample.restless_faults }
   fetched = if steady.is_faulting(policy) { steady.major_faults } else { total.major_faults }
-
-  // Some of the fetched pages only replace the group's own stale ones, so a quarter is enough.
-  total.is_faulting(policy) and growth * 4 >= fetched
+  total.is_faulting(policy) and loading.is_load(fetched, kept_pages: growth)
 }
 
 // The cost is the time of each warmup look that was faulting, until the group is judged.

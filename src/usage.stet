@@ -1,4 +1,5 @@
 // What a job, or a group of jobs, did over some length of time.
+import ./loading
 import ./policy { Policy }
 
 pub data Usage {
@@ -7,9 +8,8 @@ pub data Usage {
   useful_cpu: Duration = 0s,
   kernel_cpu: Duration = 0s,
   major_faults: Int = 0,
-  // The pages that faults have added to the most that a process has held, less those that were
-  // lost.
-  loaded_pages: Int = 0,
+  // The pages that its processes have loaded, less those that they've lost (see peak.stet).
+  kept_pages: Int = 0,
 }
 
 // The usage over this stretch of time and a later one.
@@ -19,7 +19,7 @@ pub fn Usage.then(self, later: Usage) -> Usage {
     useful_cpu: @useful_cpu + later.useful_cpu,
     kernel_cpu: @kernel_cpu + later.kernel_cpu,
     major_faults: @major_faults + later.major_faults,
-    loaded_pages: @loaded_pages + later.loaded_pages,
+    kept_pages: @kept_pages + later.kept_pages,
   }
 }
 
@@ -40,10 +40,9 @@ pub fn Usage.fault_rate(self) -> F64 { @per_second(F64(@major_faults)) }
 
 pub fn Usage.is_faulting(self, policy: Policy) -> Bool { @fault_rate() >= F64(policy.fault_rate) }
 
-// Whether it has faults, and they aren't a load. Some of a load's pages only replace stale ones, or
-// are gone before the next look, so a quarter is enough.
+// Whether it has faults, and they aren't a load.
 pub fn Usage.is_fetching_again(self) -> Bool {
-  @major_faults > 0 and @loaded_pages * 4 < @major_faults
+  @major_faults > 0 and not loading.is_load(@major_faults, @kept_pages)
 }
 
 // Whether it was waiting for something other than memory, which may be a job that's paused.
