@@ -8,6 +8,15 @@ const count_lag = 64
 // A run of looks with faults is a load once it has raised the peak.
 type Activity = quiet | fetching | loading
 
+// What a look shows of a process's memory.
+type Change =
+  // That hides any load that has begun since. Had it still been fetching, that memory might as well
+  // have been taken from it, so this is only seen after a look without faults.
+  | gave_back
+  | passed_peak
+  | finished_load  // Its last pages were too few to move the count.
+  | no_load
+
 // The most that the process has held, less what it has given back, and its major faults by then.
 pub type Peak {
   resident_pages: Int,
@@ -36,28 +45,30 @@ pub fn Peak.follow(edit self, before: Snapshot, now: Snapshot) {
     return
   }
 
+  change = @change_between(before, now)
   faults = now.own.major_faults - before.own.major_faults
-  faults_since_peak = now.own.major_faults - @major_faults
   fall = before.resident_pages - now.resident_pages
-  is_mapping = now.mapped_bytes != before.mapped_bytes
-  @loaded_pages = if is_mapping and fall >= 0 and @activity == :quiet {
-    // It has given memory back, which hides any load that has begun since. Had it still been
-    // fetching, that memory might as well have been taken from it.
-    @resident_pages -= fall
-    @major_faults = now.own.major_faults
-    faults
-  } else if now.resident_pages > @resident_pages {
-    @major_faults = now.own.major_faults
-    min(now.resident_pages - replace(edit @resident_pages, now.resident_pages), faults_since_peak)
-  } else if @activity == :loading and faults == 0 and faults_since_peak <= count_lag {
-    // The load is over, and its last pages were too few to move the count.
-    @major_faults = now.own.major_faults
-    faults_since_peak
+  @lost_pages = if faults > 0 and now.mapped_bytes == before.mapped_bytes {
+    max(fall, 0)
   } else {
     0
   }
 
-  @lost_pages = if faults > 0 and not is_mapping { max(fall, 0) } else { 0 }
+  @loaded_pages = match change {
+    :gave_back => faults
+    :passed_peak => min(now.resident_pages - @resident_pages, @faults_until(now))
+    :finished_load => @faults_until(now)
+    :no_load => 0
+  }
+
+  // Only now does the peak move, since the load is measured from where it was.
+  if change != :no_load { @major_faults = now.own.major_faults }
+  match change {
+    :gave_back => @resident_pages -= fall
+    :passed_peak => @resident_pages = now.resident_pages
+    :finished_load | :no_load => {}
+  }
+
   @activity = if faults == 0 {
     :quiet
   } else if @loaded_pages > 0 or @activity == :loading {
@@ -66,3 +77,20 @@ pub fn Peak.follow(edit self, before: Snapshot, now: Snapshot) {
     :fetching
   }
 }
+
+fn Peak.change_between(self, before: Snapshot, now: Snapshot) -> Change {
+  is_mapping = now.mapped_bytes != before.mapped_bytes
+  has_faults = now.own.major_faults != before.own.major_faults
+  if is_mapping and now.resident_pages <= before.resident_pages and @activity == :quiet {
+    :gave_back
+  } else if now.resident_pages > @resident_pages {
+    :passed_peak
+  } else if @activity == :loading and not has_faults and @faults_until(now) <= count_lag {
+    :finished_load
+  } else {
+    :no_load
+  }
+}
+
+// The major faults from the peak up to this look.
+fn Peak.faults_until(self, now: Snapshot) -> Int { now.own.major_faults - @major_faults }
