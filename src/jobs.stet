@@ -1,5 +1,5 @@
 // Works out which processes belong to each job, and what they've done between two looks.
-import ./peak { Peak }
+import ./peak { Peaks }
 import ./processes { Counters, ProcessId, Snapshot, Table }
 import ./rota { JobId }
 import ./scheduler { Reading }
@@ -14,7 +14,7 @@ pub type Job {
   pub readonly has_finished: Bool = false,
   // What has been counted of vanished members, and hasn't yet shown up in a parent's totals.
   counted_early: Counters = Counters {},
-  peaks: Map<ProcessId, Peak> = Map(),  // of the members
+  peaks: Peaks = Peaks.new(),
 }
 
 pub fn Job.of_session(session: Int) -> Job { Job { session } }
@@ -271,28 +271,12 @@ fn Job.update(
   claim describes(result, old self, self, time, released) and @members == old members
 
   resumed = resumed_since(@members, members)
-  var earlier = Map.of(@members, member => (member.id, member))
-  for process in inherited { earlier[process.id] = process }
-
-  var own = Counters {}, reaped = Counters {}, peaks = Map<ProcessId, Peak>()
-  for member in members {
-    before = earlier.swap_remove(member.id) else Snapshot { id: member.id }
-    own = own.plus(member.own.beyond(before.own))
-    reaped = reaped.plus(member.reaped.beyond(before.reaped))
-
-    var peak = @peaks.get(member.id) else Peak.new(before)
-    peak.follow(before, member)
-    peaks[member.id] = peak
-  }
-
-  unseen = @not_yet_counted(reaped, vanished: earlier.values())
+  (before, vanished) = @last_seen(members, inherited)
+  (own, reaped) = counted_since(before, members)
+  unseen = @not_yet_counted(reaped, vanished)
   done = own.plus(unseen)
-
-  // A process that has vanished is taken to have gone on loading as it was when last seen.
-  last_loads = earlier.keys().filter_map(id => @peaks.get(id)?.loaded_pages).sum()
-  seen_loads = peaks.values().sum(peak => peak.loaded_pages - peak.lost_pages)
+  kept_pages = @peaks.follow(before, members, vanished, unseen.major_faults)
   @members = members
-  @peaks = peaks
   @has_finished = @eldest() is none
   Reading {
     usage: Usage {
@@ -300,13 +284,37 @@ fn Job.update(
       useful_cpu: done.user_cpu,
       kernel_cpu: done.kernel_cpu,
       major_faults: done.major_faults,
-      kept_pages: seen_loads + min(unseen.major_faults, last_loads),
+      kept_pages,
     },
     resident_pages: @members.sum(member => member.resident_pages),
     has_resumed: not resumed.is_empty(),
     was_disturbed: resumed.any(member => not released.has(member.id)),
     has_finished: @has_finished,
   }
+}
+
+// Returns what was last seen of each of these members, and of the processes that have vanished.
+fn Job.last_seen(
+  self,
+  members: [Snapshot],
+  inherited: [Snapshot],
+) -> (List<Snapshot>, List<Snapshot>) {
+  var earlier = Map.of(@members, member => (member.id, member))
+  for process in inherited { earlier[process.id] = process }
+
+  before = members.map(member => earlier.swap_remove(member.id) else Snapshot { id: member.id })
+  (before, earlier.values())
+}
+
+// Returns how far the members' own counters have risen, and those of the children they've reaped.
+fn counted_since(before: [Snapshot], members: [Snapshot]) -> (Counters, Counters) {
+  var own = Counters {}, reaped = Counters {}
+  for at, member in members {
+    own = own.plus(member.own.beyond(before[at].own))
+    reaped = reaped.plus(member.reaped.beyond(before[at].reaped))
+  }
+
+  (own, reaped)
 }
 
 fn resumed_since(earlier: [Snapshot], members: [Snapshot]) -> List<Snapshot> {

@@ -1,6 +1,6 @@
 // Follows one process's memory, to tell loading from fetching the same pages again. It goes by the
 // process, since neither what another has given back nor what another takes says anything about it.
-import ./processes { Snapshot }
+import ./processes { ProcessId, Snapshot }
 
 // Linux's count of a process's pages moves in steps, and may be this many behind.
 const count_lag = 64
@@ -94,3 +94,32 @@ fn Peak.change_between(self, before: Snapshot, now: Snapshot) -> Change {
 
 // The major faults from the peak up to this look.
 fn Peak.faults_until(self, now: Snapshot) -> Int { now.own.major_faults - @major_faults }
+
+// The peaks of one job's processes.
+pub type Peaks { by_process: Map<ProcessId, Peak> = Map() }
+
+pub fn Peaks.new() -> Peaks { Peaks {} }
+
+// Takes in the next look at the job, and returns the pages that it has loaded, less those that it
+// has lost. `before` has what was last seen of each member, and `unseen_faults` are those of
+// processes that ended before this look could see them.
+pub fn Peaks.follow(
+  edit self,
+  before: [Snapshot],
+  members: [Snapshot],
+  vanished: [Snapshot],
+  unseen_faults: Int,
+) -> Int {
+  // A process that has vanished is taken to have gone on loading as it was when last seen.
+  last_loads = vanished.filter_map(process => @by_process.get(process.id)?.loaded_pages).sum()
+  var peaks = Map<ProcessId, Peak>(), kept_pages = min(unseen_faults, last_loads)
+  for at, member in members {
+    var peak = @by_process.get(member.id) else Peak.new(before[at])
+    peak.follow(before[at], member)
+    kept_pages += peak.loaded_pages - peak.lost_pages
+    peaks[member.id] = peak
+  }
+
+  @by_process = peaks
+  kept_pages
+}
