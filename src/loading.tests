@@ -1,8 +1,8 @@
 // Tells loading from thrashing, all the way from the process table to the verdict.
-import ./helpers { usual }
+import ./bench { Bench }
 import ./jobs { Job }
 import ./processes { Counters, ProcessId, Snapshot }
-import ./scheduler { Scheduler, Verdict }
+import ./scheduler { Verdict }
 
 const disk_pages_per_second = 100
 
@@ -55,23 +55,23 @@ fn allocate(edit process: Snapshot, pages: Int) {
 
 fn compute(edit process: Snapshot) { process.own.user_cpu += 1s }
 
-type Machine { shells: List<Shell>, jobs: List<Job>, scheduler: Scheduler }
+type Machine { shells: List<Shell>, jobs: List<Job>, bench: Bench }
 
 fn Machine.new(scripts: [List<Act>]) -> Machine {
   shells = List.filled_by(scripts.size, job => Shell.new(100 * (job + 1), scripts[job]))
   Machine {
     jobs: shells.map(shell => Job.of_session(shell.own.session)),
     shells,
-    scheduler: Scheduler.new(scripts.size, usual),
+    bench: Bench.new(scripts.size),
   }
 }
 
 // There may be other processes in the shells' sessions.
 fn Machine.run_a_second(edit self, others: [Snapshot] = []) -> List<Verdict> {
-  for job in @scheduler.rota.running() { @shells[job].run_a_second() }
+  for job in @bench.running() { @shells[job].run_a_second() }
   all = @shells.flat_map(shell => [shell.own, shell.child]) + others
   readings = jobs.refresh(edit @jobs, Map.of(all, found => (found.id.pid, found)), 1s)
-  @scheduler.observe(readings).map(found => found.verdict)
+  @bench.look(readings).map(found => found.verdict)
 }
 
 type Times = Int where 1 <= it <= 12
@@ -128,7 +128,7 @@ test "pages that are lost and fetched again are thrashing, whatever else comes a
   var machine = Machine.new([[], [], acts_of(third)]), verdicts = List<Verdict>()
   var rivals = [new_process(102, 0, 100), new_process(202, 0, 200)]
   for now in 0..999 {
-    running = machine.scheduler.rota.running().filter(job => job < 2)
+    running = machine.bench.running().filter(job => job < 2)
     for job in running {
       if running.size == 2 { cycle.play(edit rivals[job], now) } else { compute(edit rivals[job]) }
     }
@@ -175,9 +175,9 @@ test "a rival isn't taken to be loading in the window in which it loses what it 
   var machine = Machine.new([[], []]), verdicts = List<Verdict>()
   var rivals = [new_process(102, 0, 100), new_process(202, 0, 200)]
   for now in 0..25 {
-    for job in machine.scheduler.rota.running() {
+    for job in machine.bench.running() {
       age = if job == 0 { now - 2 } else { now }
-      if machine.scheduler.rota.running() == [job] {
+      if machine.bench.running() == [job] {
         compute(edit rivals[job])
       } else if age >= 0 {
         fetch(edit rivals[job], growth: if age == 10 { -900 } else { 100 })

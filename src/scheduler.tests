@@ -1,22 +1,28 @@
+// The scheduler's turns and verdicts, on readings that are made up.
+import ./bench { Bench, calm, refilling, thrashing }
 import ./helpers { second, usual }
 
 type Minutes = Int where 1 <= it <= 10
+type Seconds = Int where 1 <= it <= 40
+type Gap = Int where 1 <= it <= 14
+type Faults = Int where 0 <= it <= 32
+
+fn Reading.disturbed_if(self, is_disturbed: Bool) -> Reading {
+  Reading { ..self, has_resumed: is_disturbed, was_disturbed: is_disturbed }
+}
+
+// The length of a turn
 
 // Plays jobs that thrash beside any other. After a resume, each first spends its own number of
 // seconds on fetching its memory back. Returns the groups that ran in each second of a rotation.
 fn rotation_of_rivals(warmups: [Int], rotation: Int, policy: Policy) -> List<List<JobId>> {
-  var scheduler = Scheduler.new(warmups.size, policy), groups = List<List<JobId>>()
-  var ran_for = copy warmups
-  while scheduler.rota.rotation <= rotation {
-    running = scheduler.rota.running()
-    if scheduler.rota.rotation == rotation { groups.push(running) }
-    for job, edit seconds in ran_for {
-      seconds = if running.has(job) { seconds + 1 } else { 0 }
-    }
-
-    _ = scheduler.observe(List.filled_by(warmups.size, job => {
-      rival_reading(ran_for[job], warmups[job], is_alone: running.size == 1)
-    }))
+  var bench = Bench.new(warmups.size, policy), ran_for = copy warmups, groups = List<List<JobId>>()
+  for _ in 0..=rotation {
+    groups = bench.play_rotation(scene => {
+      job = scene.job
+      ran_for[job] = if scene.running.has(job) { ran_for[job] + 1 } else { 0 }
+      rival_reading(ran_for[job], warmups[job], is_alone: scene.running.size == 1)
+    })
   }
 
   groups
@@ -38,7 +44,6 @@ test "the job with the costliest warmup gets the longest turn, though its trial 
   expect groups.count(group => group == [1]) == 80 and groups.count(group => group == [2]) == 80
 }
 
-type Seconds = Int where 1 <= it <= 40
 type Warmups = List<Seconds> where 2 <= it.size <= 4
 type Rotation = Int where 1 <= it <= 6
 
@@ -57,32 +62,43 @@ test "in any rotation, each job runs for ten times its warmup without a break, u
 
 test "a job whose turn runs out just as its group is split is still measured alone" {
   // Only the first job suffers, so the conflict can't be proved without it.
-  var scheduler = Scheduler.new(2, Policy { ..usual, min_turn: 11s, max_turn: each(11s, 19s, 20s) })
-  var verdicts = List<Verdict>()
-  for _ in 0..120 {
-    running = scheduler.rota.running()
-    first = if running == [0, 1] { second(1, 100) } else { second(100, 0) }
-    findings = scheduler.observe([Reading { usage: first }, Reading { usage: second(100, 0) }])
-    verdicts.extend(findings.map(found => found.verdict))
-  }
+  var bench = Bench.new(2, Policy { ..usual, min_turn: 11s, max_turn: each(11s, 19s, 20s) })
+  _ = bench.play(120, scene => {
+    if scene.job == 0 and scene.running == [0, 1] { thrashing } else { calm }
+  })
 
-  expect verdicts.has(:conflict)
+  expect bench.verdicts().has(:conflict)
 }
 
-const calm = Reading { usage: second(100, 0) }
-const thrashing = Reading { usage: second(1, 100) }
+// Every job that runs is fetching its memory back for good, once they've all thrashed for a while.
+// The second job finishes in that second. Returns who's short of time after the first turn.
+fn short_after_first_turn(job_count: Size, thrashes_for: Int, finishes_at: Int) -> List<JobId> {
+  var bench = Bench.new(job_count, Policy { ..usual, max_turn: 1m })
+  _ = bench.play(60, scene => {
+    has_finished = scene.job == 1 and scene.now >= finishes_at
+    Reading { ..refilling(max(scene.now - thrashes_for, 0)), has_finished }
+  })
 
-fn Reading.disturbed_if(self, is_disturbed: Bool) -> Reading {
-  Reading { ..self, has_resumed: is_disturbed, was_disturbed: is_disturbed }
+  expect bench.scheduler.turn.is_new()
+  bench.scheduler.short_of_time.keys()
 }
+
+test short_after_first_turn {
+  1, 0, 99  => []  // Nobody is paused.
+  2, 0, 99  => []
+  2, 0, 30  => []
+  2, 10, 99 => []  // It only ran alone after a split.
+}
+
+// Resumes by someone else, and restless jobs
 
 // Someone else resumes one of two calm jobs in each of these seconds. Returns the seconds in which
 // the group is judged. A warmup and a window take 5 seconds each, and a turn takes 30.
 fn judged_at(first_resumes: [Int], second_resumes: [Int]) -> List<Int> {
-  var scheduler = Scheduler.new(2, usual), judged = List<Int>()
+  var bench = Bench.new(2), judged = List<Int>()
   for now in 1..=45 {
     readings = [first_resumes, second_resumes].map(resumes => calm.disturbed_if(resumes.has(now)))
-    if not scheduler.observe(readings).is_empty() { judged.push(now) }
+    if not bench.look(readings).is_empty() { judged.push(now) }
   }
 
   judged
@@ -98,106 +114,76 @@ test judged_at {
   [5, 6, 9], [8, 10, 20] => [18, 23, 28, 40, 45]
 }
 
-test "a restless job that's paused doesn't keep the running one from being judged" {
-  var scheduler = Scheduler.new(2, usual), verdicts = List<Verdict>()
-  for _ in 0..21 {
-    first = if scheduler.rota.running() == [0, 1] { thrashing } else { calm }
-    findings = scheduler.observe([first, calm.disturbed_if(true)])
-    verdicts.extend(findings.map(found => found.verdict))
-  }
-
-  expect verdicts == [:suspected, :conflict]
-}
-
-test "a restless job's turn is as long as its measured warmup earns" {
-  var scheduler = Scheduler.new(1, usual), seconds = 0
-  fetching = each(0, 8, 20)
-  while scheduler.rota.rotation == 0 {
-    seconds += 1
-    reading = Reading { ..thrashing, resident_pages: 100 * min(seconds, fetching) }
-    _ = scheduler.observe([reading.disturbed_if(true)])
-  }
-
-  // The first resume's look and the 5 seconds after it are warmup in any case.
-  expect seconds == 10 * max(fetching, 6)
-}
-
-test "a restless job's faults don't turn another's slow warmup into evidence" {
-  var scheduler = Scheduler.new(2, usual)
-  for seconds in 1..60 {
-    refilling = Reading { ..thrashing, resident_pages: 100 * seconds }
-    restless = Reading { usage: second(1, 9000) }.disturbed_if(true)
-    expect scheduler.observe([refilling, restless]) == []
-  }
-}
-
-type Gap = Int where 1 <= it <= 14
 type Gaps = List<Gap> where it.size <= 40
 
 test "faults just after a resume split no group, however the resumes are spaced" (gaps: Gaps) {
-  var scheduler = Scheduler.new(2, usual)
+  var bench = Bench.new(2)
   for gap in gaps {
     for since_resume in 0..gap {
       first = if since_resume <= 5 { thrashing } else { calm }
-      findings = scheduler.observe([first.disturbed_if(since_resume == 0), calm])
+      findings = bench.look([first.disturbed_if(since_resume == 0), calm])
       expect findings.all(found => found.verdict == :runs_well)
-      expect scheduler.rota.running() == [0, 1]
+      expect bench.running() == [0, 1]
     }
   }
 }
 
-// Every job that runs is fetching its memory back for good, once they've all thrashed for a while.
-// The second job finishes in that second. Returns who's short of time after the first turn.
-fn short_after_first_turn(job_count: Size, thrashes_for: Int, finishes_at: Int) -> List<JobId> {
-  var scheduler = Scheduler.new(job_count, Policy { ..usual, max_turn: 1m })
-  for now in 1..=60 {
-    fetching = Reading { ..thrashing, resident_pages: 100 * max(now - thrashes_for, 0) }
-    _ = scheduler.observe(List.filled_by(job_count, job => {
-      Reading { ..fetching, has_finished: job == 1 and now >= finishes_at }
-    }))
-  }
+test "a restless job that's paused doesn't keep the running one from being judged" {
+  var bench = Bench.new(2)
+  _ = bench.play(21, scene => {
+    if scene.job == 1 { return calm.disturbed_if(true) }
+    if scene.running == [0, 1] { thrashing } else { calm }
+  })
 
-  expect scheduler.turn.is_new()
-  scheduler.short_of_time.keys()
+  expect bench.verdicts() == [:suspected, :conflict]
 }
 
-test short_after_first_turn {
-  1, 0, 99  => []  // Nobody is paused.
-  2, 0, 99  => []
-  2, 0, 30  => []
-  2, 10, 99 => []  // It only ran alone after a split.
+test "a restless job's turn is as long as its measured warmup earns" {
+  var bench = Bench.new(1)
+  fetching = each(0, 8, 20)
+  _ = bench.play_rotation(scene => refilling(min(scene.now, fetching)).disturbed_if(true))
+
+  // The first resume's look and the 5 seconds after it are warmup in any case.
+  expect bench.looks == 10 * max(fetching, 6)
+}
+
+test "a restless job's faults don't turn another's slow warmup into evidence" {
+  var bench = Bench.new(2)
+  restless = Reading { usage: second(1, 9000) }.disturbed_if(true)
+  expect bench.play(59, scene => if scene.job == 0 { refilling(scene.now) } else { restless }) == []
 }
 
 test "what a job did while it was restless proves nothing, even once it's steady and alone" {
-  var scheduler = Scheduler.new(2, usual), verdicts = List<Verdict>()
-  while scheduler.rota.rotation == 0 {
+  var bench = Bench.new(2)
+  _ = bench.play_rotation(scene => {
     // The first job is as slow alone, so only the second could prove the suspicion.
-    other = if scheduler.rota.running() == [0, 1] { thrashing.disturbed_if(true) } else { calm }
-    verdicts.extend(scheduler.observe([thrashing, other]).map(found => found.verdict))
-  }
+    if scene.job == 0 { return thrashing }
+    if scene.running == [0, 1] { thrashing.disturbed_if(true) } else { calm }
+  })
 
-  expect verdicts == [:suspected]
+  expect bench.verdicts() == [:suspected]
 }
 
-type Faults = Int where 0 <= it <= 32
+// Jobs that share the disk
 
 // What a job does in a second beside others. By itself, it only computes.
 data Share { faults: Faults, is_restless: Bool = false }
 
-// Returns the verdicts of the first rotation.
+// Returns the verdicts of the first rotation, once each.
 fn verdicts_on_sharing(shares: [Share]) -> List<Verdict> {
-  var scheduler = Scheduler.new(shares.size, usual), verdicts = List<Verdict>()
-  while scheduler.rota.rotation == 0 {
-    is_alone = scheduler.rota.running().size == 1
-    findings = scheduler.observe(shares.map(share => {
-      reading = if is_alone { calm } else { Reading { usage: second(0, share.faults) } }
-      reading.disturbed_if(share.is_restless)
-    }))
+  var bench = Bench.new(shares.size)
+  _ = bench.play_rotation(scene => {
+    share = shares[scene.job]
+    reading = if scene.running.size == 1 {
+      calm
+    } else {
+      Reading { usage: second(0, share.faults) }
+    }
 
-    for found in findings { verdicts.push_unique(found.verdict) }
-  }
+    reading.disturbed_if(share.is_restless)
+  })
 
-  verdicts
+  Set.of(bench.verdicts()).keys()
 }
 
 test "rivals that share 64 faults a second take turns, however many they are" {
@@ -220,14 +206,14 @@ test "however rivals share the disk, just the sum of their steady faults decides
 }
 
 test "a job that only waits for the disk proves nothing by one tick of useful time" {
-  var scheduler = Scheduler.new(2, usual), verdicts = List<Verdict>()
+  var bench = Bench.new(2)
   other = each(calm, Reading { usage: second(0, 190) })
-  for now in 0..300 {
-    ticks = if scheduler.rota.running() == [0] and now % 5 == 0 { 1 } else { 0 }
-    findings = scheduler.observe([Reading { usage: second(ticks, 190) }, other])
-    verdicts.extend(findings.map(found => found.verdict))
-  }
+  _ = bench.play(300, scene => {
+    ticks = if scene.running == [0] and scene.now % 5 == 1 { 1 } else { 0 }
+    if scene.job == 0 { Reading { usage: second(ticks, 190) } } else { other }
+  })
 
+  var verdicts = bench.verdicts()
   verdicts.dedup()
   expect verdicts == [:suspected, :runs_well]
 }
@@ -249,21 +235,19 @@ test "jobs that do the same in any company are measured once at most, and then s
 ) {
   window = each(100ms, 300ms, 5s, 1m)
   policy = Policy { ..usual, warmup: window, window, min_turn: window * 2 }
-  var scheduler = Scheduler.new(waiters.size, policy), verdicts = List<Verdict>(), looks = 0
-  var counted = List.filled(waiters.size, 0s)
-  while scheduler.rota.rotation < 12 {
-    looks += 1
-    readings = List.filled_by(waiters.size, job => {
-      useful_cpu = max(waiters[job].counted(looks, window / 5) - counted[job], 0s)
-      Reading { usage: Usage { time: window / 5, useful_cpu, major_faults: waiters[job].faults } }
+  var bench = Bench.new(waiters.size, policy), counted = List.filled(waiters.size, 0s)
+  for _ in 0..12 {
+    _ = bench.play_rotation(scene => {
+      waiter = waiters[scene.job]
+      useful_cpu = max(waiter.counted(scene.now, window / 5) - counted[scene.job], 0s)
+      counted[scene.job] += useful_cpu
+      Reading { usage: Usage { time: window / 5, useful_cpu, major_faults: waiter.faults } }
     })
-
-    for job, reading in readings { counted[job] += reading.usage.useful_cpu }
-    verdicts.extend(scheduler.observe(readings).map(found => found.verdict))
   }
 
+  verdicts = bench.verdicts()
   expect verdicts[0] != :conflict and verdicts[1..].all(verdict => verdict == :runs_well)
-  expect not scheduler.is_taking_turns()
+  expect not bench.scheduler.is_taking_turns()
 }
 
 // Plays jobs that run well together, but for the rivals, which thrash beside each other.

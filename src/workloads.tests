@@ -1,37 +1,37 @@
 // Whole workloads on the model laptop: that the right groups are found, and that work gets done.
+import ./bench { Bench }
 import ./helpers { usual }
 import ./laptop { Laptop, Work }
 import ./policy { Policy }
 import ./rota { JobId }
-import ./scheduler { Finding, Scheduler, Verdict }
+import ./scheduler { Verdict }
 
 // The scheduler at work on a model laptop. It checks the rules of fairness at every second.
 type Run {
   laptop: Laptop,
-  scheduler: Scheduler,
-  seconds: Int = 0,
+  bench: Bench,
   seconds_with_a_pause: Int = 0,
-  findings: List<Finding> = [],
   ran_this_rotation: Set<JobId> = Set(),
   added: Set<JobId> = Set(),  // in this rotation
 }
 
 fn Run.new(works: [Work], processors: Int = 2, policy: Policy = usual) -> Run {
-  Run { laptop: Laptop.new(works, processors), scheduler: Scheduler.new(works.size, policy) }
+  Run { laptop: Laptop.new(works, processors), bench: Bench.new(works.size, policy) }
 }
 
+fn Run.seconds(self) -> Int { @bench.looks }
+
 fn Run.step(edit self) {
-  running = @scheduler.rota.running()
-  rotation = @scheduler.rota.rotation
+  running = @bench.running()
+  rotation = @bench.rotation()
   expect not running.is_empty()
   @ran_this_rotation.extend(running)
-  @seconds += 1
-  if running != @scheduler.rota.unfinished() { @seconds_with_a_pause += 1 }
+  if running != @bench.scheduler.rota.unfinished() { @seconds_with_a_pause += 1 }
 
-  @findings.append(@scheduler.observe(@laptop.run(running)))
-  @scheduler.place_waiting()
-  if @scheduler.rota.rotation != rotation {
-    expect @scheduler.rota.unfinished().all(job => @ran_this_rotation.has(job) or @added.has(job))
+  _ = @bench.look(@laptop.run(running))
+  if @bench.rotation() != rotation {
+    expect @bench.scheduler.rota.unfinished()
+      .all(job => @ran_this_rotation.has(job) or @added.has(job))
     @ran_this_rotation = Set()
     @added = Set()
   }
@@ -40,10 +40,10 @@ fn Run.step(edit self) {
 fn Run.add(edit self, works: [Work]) {
   for at, work in works {
     @laptop.add(work)
-    @added.add(@scheduler.rota.standings.size + at)
+    @added.add(@bench.scheduler.rota.standings.size + at)
   }
 
-  @scheduler.add(works.size)
+  @bench.scheduler.add(works.size)
 }
 
 fn Run.play(edit self, seconds: Int) {
@@ -51,18 +51,18 @@ fn Run.play(edit self, seconds: Int) {
 }
 
 fn Run.finishes_within(edit self, seconds: Int) -> Bool {
-  while not @laptop.is_done() and @seconds < seconds { @step() }
+  while not @laptop.is_done() and @seconds() < seconds { @step() }
   @laptop.is_done()
 }
 
 fn Run.groups(self, verdict: Verdict) -> List<List<JobId>> {
-  Set.of(@findings.filter(found => found.verdict == verdict).map(found => found.jobs)).keys()
+  Set.of(@bench.findings.filter(found => found.verdict == verdict).map(found => found.jobs)).keys()
 }
 
 fn run_to_end(works: [Work], processors: Int = 2) -> Run {
   var run = Run.new(works, processors)
   while not run.laptop.is_done() { run.step() }
-  expect run.scheduler.rota.unfinished().is_empty()
+  expect run.bench.scheduler.rota.unfinished().is_empty()
   run
 }
 
@@ -86,7 +86,7 @@ test "three jobs that can't share memory take little longer than in a row" {
   works = jobs_of([7000, 7000, 7000], 1800)
   run = run_to_end(works)
   expect seconds_together(works) > 40 * seconds_in_a_row(works)
-  expect run.seconds * 100 < 115 * seconds_in_a_row(works)
+  expect run.seconds() * 100 < 115 * seconds_in_a_row(works)
   expect run.groups(:conflict).sorted() == [[0, 1], [0, 1, 2], [0, 2], [1, 2]]
   expect run.groups(:runs_well) == []
 }
@@ -95,11 +95,11 @@ test "the two jobs that fit together share a turn, and beat running in a row" {
   works = jobs_of([4000, 8000, 4000], 3600)
   run = run_to_end(works)
   expect run.groups(:runs_well) == [[0, 2]]
-  expect run.seconds * 100 < 81 * seconds_in_a_row(works)
+  expect run.seconds() * 100 < 81 * seconds_in_a_row(works)
 
   // The first job's long turns alone, before the pair is found, matter less to longer jobs.
   longer = jobs_of([4000, 8000, 4000], 7200)
-  expect run_to_end(longer).seconds * 100 < 77 * seconds_in_a_row(longer)
+  expect run_to_end(longer).seconds() * 100 < 77 * seconds_in_a_row(longer)
 }
 
 test "jobs that fit are never paused, however long they warm up" {
@@ -132,13 +132,13 @@ test "a group is split when one of its jobs grows, and rejoined when it shrinks"
 
 test "retrying a conflict counts as a cost of taking turns" {
   var run = Run.new(jobs_of([7000, 7000], 99_999))
-  while not run.scheduler.is_taking_turns() { run.step() }
+  while not run.bench.scheduler.is_taking_turns() { run.step() }
   for _ in 0..3000 {
     run.step()
-    expect run.scheduler.is_taking_turns()
+    expect run.bench.scheduler.is_taking_turns()
   }
 
-  expect run.findings.count(found => found.verdict == :conflict) > 1
+  expect run.bench.verdicts().count(verdict => verdict == :conflict) > 1
 }
 
 type Thousands = Int where 1 <= it <= 9
@@ -151,7 +151,7 @@ test "any mix finishes in good time, and only groups that don't fit are blamed" 
   expect run.groups(:conflict).all(group => group.sum(job => works[job].pages) > 10_000)
 
   // Finding out that the jobs thrash takes one filling of the memory, which is 50 seconds.
-  expect run.seconds <= 60 + seconds_in_a_row(works) * 3 / 2
+  expect run.seconds() <= 60 + seconds_in_a_row(works) * 3 / 2
 }
 
 test "jobs finish though every trial of two is still warming up at --max-turn" {
