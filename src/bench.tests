@@ -14,6 +14,12 @@ pub fn refilling(seconds: Int) -> Reading { Reading { ..thrashing, resident_page
 // What a job's reading may depend on. `now` counts the looks, from 1.
 pub data Scene { job: JobId, now: Int, running: [JobId] }
 
+// The job is calm, unless it's one of the rivals and is running beside another.
+pub fn Scene.among(self, rivals: [JobId]) -> Reading {
+  crowd = @running.filter(job => rivals.has(job))
+  if crowd.size > 1 and crowd.has(@job) { thrashing } else { calm }
+}
+
 pub type Bench {
   pub scheduler: Scheduler,
   pub readonly looks: Int = 0,
@@ -27,6 +33,10 @@ pub fn Bench.new(job_count: Size, policy: Policy = usual) -> Bench {
 pub fn Bench.running(self) -> List<JobId> { @scheduler.rota.running() }
 pub fn Bench.rotation(self) -> Int { @scheduler.rota.rotation }
 pub fn Bench.verdicts(self) -> List<Verdict> { @findings.map(found => found.verdict) }
+
+pub fn Bench.add(edit self, count: Size, is_urgent: Bool = false) {
+  @scheduler.add(count, is_urgent)
+}
 
 // Does what the supervisor does at each look, and returns what was found.
 pub fn Bench.look(edit self, readings: [Reading]) -> List<Finding> {
@@ -62,4 +72,14 @@ pub fn Bench.play_rotation(edit self, reading_in: fn(Scene) -> Reading) -> List<
   }
 
   groups
+}
+
+// Plays jobs that run well together, but for the rivals, which thrash beside each other.
+pub fn Bench.play_rivals(edit self, looks: Int, rivals: [JobId]) -> List<Finding> {
+  @play(looks, scene => scene.among(rivals))
+}
+
+// Takes one look, at which these jobs have finished.
+pub fn Bench.end_jobs(edit self, jobs: [JobId]) {
+  _ = @play(1, scene => Reading { ..calm, has_finished: jobs.has(scene.job) })
 }

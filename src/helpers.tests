@@ -3,6 +3,11 @@ import ./usage { Usage }
 
 pub const usual = Policy { warmup: 5s, window: 5s, min_turn: 30s, max_turn: 15m, fault_rate: 10 }
 
+// Times for the tests to draw. A Gap is in seconds.
+pub type Gap = Int where 1 <= it <= 14
+pub type Seconds = Int where 1 <= it <= 40
+pub type Minutes = Int where 1 <= it <= 10
+
 // One second of a job's life.
 pub fn second(cpu_percent: Int, major_faults: Int) -> Usage {
   Usage { time: 1s, useful_cpu: 10ms * cpu_percent, major_faults }

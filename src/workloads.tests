@@ -1,6 +1,6 @@
 // Whole workloads on the model laptop: that the right groups are found, and that work gets done.
 import ./bench { Bench }
-import ./helpers { usual }
+import ./helpers { Gap, Minutes, Seconds, usual }
 import ./laptop { Laptop, Work }
 import ./policy { Policy }
 import ./rota { JobId }
@@ -43,7 +43,7 @@ fn Run.add(edit self, works: [Work]) {
     @added.add(@bench.scheduler.rota.standings.size + at)
   }
 
-  @bench.scheduler.add(works.size)
+  @bench.add(works.size)
 }
 
 fn Run.play(edit self, seconds: Int) {
@@ -142,7 +142,6 @@ test "retrying a conflict counts as a cost of taking turns" {
 }
 
 type Thousands = Int where 1 <= it <= 9
-type Minutes = Int where 1 <= it <= 10
 type Mix = List<(Thousands, Minutes)> where 1 <= it.size <= 6
 
 test "any mix finishes in good time, and only groups that don't fit are blamed" (mix: Mix) {
@@ -175,8 +174,6 @@ test "if each job has time to work in a turn alone, any mix finishes" (mix: Mix,
   expect run.finishes_within(limit * (2 * turns_alone + works.size + 2))
 }
 
-type Gap = Int where 1 <= it <= 14
-type Seconds = Int where 1 <= it <= 40
 data Arrival { gap: Gap, thousands: Thousands, seconds: Seconds }
 type Arrivals = List<Arrival> where 1 <= it.size <= 12
 
