@@ -24,6 +24,7 @@ pub type Bench {
   pub scheduler: Scheduler,
   pub readonly looks: Int = 0,
   pub readonly findings: List<Finding> = [],
+  pub readonly short_of_time: List<JobId> = [],
 }
 
 pub fn Bench.new(job_count: Size, policy: Policy = usual) -> Bench {
@@ -40,11 +41,12 @@ pub fn Bench.add(edit self, count: Size, is_urgent: Bool = false) {
 
 // Does what the supervisor does at each look, and returns what was found.
 pub fn Bench.look(edit self, readings: [Reading]) -> List<Finding> {
-  findings = @scheduler.observe(readings)
+  news = @scheduler.observe(readings)
   @scheduler.place_waiting()
   @looks += 1
-  @findings.extend(findings)
-  findings
+  @findings.extend(news.findings)
+  if news.short_of_time is some(job) { @short_of_time.push(job) }
+  news.findings
 }
 
 // Returns what was found in these looks.

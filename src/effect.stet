@@ -1,7 +1,7 @@
 // Compares how the jobs did together with how they've done by taking turns.
 import unicode
 import ./rota { JobId }
-import ./scheduler { Finding, Verdict }
+import ./scheduler { Finding, Scheduler, Verdict }
 import ./usage { Usage }
 import ./wording
 
@@ -10,6 +10,7 @@ pub type Effect {
   first_conflict: Finding? = none,
   // This includes the warmups, and the trials of groups that turned out to thrash.
   taking_turns: Usage = Usage {},
+  is_taking_turns: Bool = false,  // since the latest look
   turns: Int = 0,
   warmup_cost: Duration = 0s,
   has_paused_a_newcomer: Bool = false,  // until the running group was judged
@@ -25,13 +26,25 @@ pub fn Effect.record_finding(edit self, finding: Finding) -> Bool {
   is_news
 }
 
-pub fn Effect.record_taking_turns(edit self, used: Usage) {
+// Takes in what all the jobs did since the last look, and how much of that time was warmup. That's
+// added look by look, since a split turn may have begun before any job was paused.
+pub fn Effect.record_look(edit self, used: Usage, warmup: Duration = 0s) {
+  if not @is_taking_turns { return }
   @taking_turns = @taking_turns.then(used)
+  @warmup_cost += warmup
 }
 
-pub fn Effect.record_turn(edit self) { @turns += 1 }
-pub fn Effect.record_wait(edit self) { @has_paused_a_newcomer = true }
-pub fn Effect.record_warmup(edit self, cost: Duration) { @warmup_cost += cost }
+// Takes note of how the jobs will run until the next look.
+pub fn Effect.record_plan(edit self, scheduler: Scheduler) {
+  @record_turns(scheduler.is_taking_turns(), scheduler.turn.is_new())
+  if not scheduler.admission.waiting.is_empty() { @has_paused_a_newcomer = true }
+}
+
+// A turn is counted as it begins, since quitting may cut it short.
+fn Effect.record_turns(edit self, is_taking_turns: Bool, is_new_turn: Bool) {
+  if is_taking_turns and (is_new_turn or not @is_taking_turns) { @turns += 1 }
+  @is_taking_turns = is_taking_turns
+}
 
 pub fn Effect.report(self) -> Text {
   if @turns == 0 {

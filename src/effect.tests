@@ -10,10 +10,10 @@ test "the report sets taking turns beside each group that was tried" {
   expect effect.record_finding(found(:conflict, [0, 1, 2], 4, 200))
   expect effect.record_finding(found(:runs_well, [0, 2], 150, 1))
   expect not effect.record_finding(found(:runs_well, [0, 2], 198, 0))
-  effect.record_taking_turns(Usage { time: 10m, useful_cpu: 13m, major_faults: 12_000 })
-  for cost in [20s, 40s] {
-    effect.record_warmup(cost)
-    effect.record_turn()
+  effect.record_look(second(4, 200), warmup: 1s)  // This is before any job is paused.
+  for warmup in [20s, 40s] {
+    effect.record_turns(is_taking_turns: true, is_new_turn: true)
+    effect.record_look(Usage { time: 5m, useful_cpu: 390s, major_faults: 6000 }, warmup)
   }
 
   expect effect.report() == """
@@ -33,8 +33,8 @@ test "no gain is claimed without a proved conflict and a pace to compare with" {
   expect effect.report() == "No job was paused.\n"
 
   _ = effect.record_finding(found(:suspected, [0, 1], 0, 200))
-  effect.record_turn()
-  effect.record_taking_turns(second(100, 0))
+  effect.record_turns(is_taking_turns: true, is_new_turn: false)
+  effect.record_look(second(100, 0))
   expect effect.report().ends_with("No conflict was proved.\n")
 
   _ = effect.record_finding(found(:conflict, [0, 1], 0, 200))

@@ -5,7 +5,11 @@ import ./rota { JobId, Rota }
 import ./scheduler { Finding }
 import ./wording { job_list }
 
-pub type Progress { is_quiet: Bool, started: MonotonicTime }
+pub type Progress {
+  is_quiet: Bool,
+  started: MonotonicTime,
+  short_of_time: Set<JobId> = Set(),  // the jobs that the user has been warned about
+}
 
 pub fn Progress.new(is_quiet: Bool) -> Progress {
   Progress { is_quiet, started: Clock.monotonic() }
@@ -33,6 +37,16 @@ pub fn Progress.switched(self, rota: Rota) {
   if running.is_empty() { return }
   others = if paused.is_empty() { "" } else { ", with {job_list(paused)} paused" }
   @say("running {job_list(running)}{others}")
+}
+
+// This is given once for each job, even with --quiet.
+pub fn Progress.warn_of_short_turn(edit self, job: JobId) {
+  if @short_of_time.has(job) { return }
+  @short_of_time.add(job)
+  messages.warn(
+    "{job_list([job])} was still fetching its memory back when its turn ended, so it gets little "
+      + "work done. Try a longer --max-turn."
+  )
 }
 
 fn Progress.say(self, message: Str) {

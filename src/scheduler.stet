@@ -25,6 +25,14 @@ pub type Verdict = runs_well | suspected | conflict
 // A verdict on a group, and what its jobs did together in the window that it rests on.
 pub data Finding { verdict: Verdict, jobs: List<JobId>, together: Usage }
 
+// What one look has shown.
+pub data News {
+  findings: List<Finding> = [],
+  warmup: Duration = 0s,  // how much the cost of the turn's warmup has grown, if that turn goes on
+  // A job that has just spent a whole turn alone on fetching its memory, while others waited.
+  short_of_time: JobId? = none,
+}
+
 // What can leave a turn with no judgment of the jobs that are running.
 type Setback = split | job_ended(JobId) | turn_ended
 
@@ -39,8 +47,6 @@ pub type Scheduler {
   suspicions: List<Window> = [],
   // The jobs whose turn in this rotation had a setback, and has brought no judgment since.
   unjudged: Set<JobId> = Set(),
-  // The jobs that have spent a whole turn alone on fetching their memory, while others waited.
-  pub readonly short_of_time: Set<JobId> = Set(),
 }
   claim @knowledge.policy == @policy
 
@@ -151,7 +157,7 @@ pub fn Scheduler.restart_turn(edit self) {
 }
 
 // Takes a reading for every job, and returns what was learned. The rota then says who runs next.
-pub fn Scheduler.observe(edit self, readings: [Reading]) -> List<Finding> {
+pub fn Scheduler.observe(edit self, readings: [Reading]) -> News {
   require readings.size == @rota.standings.size
 
   // No job is skipped, or taken out before it has finished.
@@ -192,7 +198,7 @@ pub fn Scheduler.observe(edit self, readings: [Reading]) -> List<Finding> {
   // A look that sees such a resume, or begins within --warmup of one, teaches nothing, now or
   // later.
   claim if saw_resume(old @turn, readings) or (old @turn).since_resume < (old @policy).warmup {
-    result.is_empty()
+    result.findings.is_empty()
       and @has_learned_nothing_since(old self)
       and (@turn.evidence.is_empty() or not (old @rota).standings.has(:running))
   }
@@ -227,7 +233,7 @@ pub fn Scheduler.observe(edit self, readings: [Reading]) -> List<Finding> {
   @take_out_finished(readings)
 
   // If all that were watched have finished, the readings are from before the current turn.
-  if watched.all(job => readings[job].has_finished) { return [] }
+  if watched.all(job => readings[job].has_finished) { return News {} }
 
   @turn.note_resumes(disturbed_jobs(readings))
   group = @rota.running()
@@ -239,16 +245,18 @@ pub fn Scheduler.observe(edit self, readings: [Reading]) -> List<Finding> {
   }
 
   spec unweighed = @rota
+  earlier_cost = @turn.warmup_cost
   findings = @weigh(group, sample)
   proof rota.steps_join(old @rota, unweighed, @rota)
-  if @turn.is_over(@policy) {
-    @note_setback(:turn_ended)
-    @note_short_turn()
-    urgent = @prepare_next_turn(@rota.unfinished())
-    @rota.next_turn(@grouping.planned, urgent)
+  if not @turn.is_over(@policy) {
+    return News { findings, warmup: @turn.warmup_cost - earlier_cost }
   }
 
-  findings
+  short_of_time = @job_short_of_time()
+  @note_setback(:turn_ended)
+  urgent = @prepare_next_turn(@rota.unfinished())
+  @rota.next_turn(@grouping.planned, urgent)
+  News { findings, short_of_time }
 }
 
 fn disturbed_jobs(readings: [Reading]) -> Set<JobId> {
@@ -401,10 +409,10 @@ fn Scheduler.note_setback(edit self, setback: Setback) {
   if sits_out { @unjudged.extend(@rota.running()) }
 }
 
-fn Scheduler.note_short_turn(edit self) {
-  if @turn.is_too_short(@policy) and @rota.running() != @rota.unfinished() {
-    @short_of_time.extend(@rota.running())
-  }
+// Call this as a turn ends. A turn that's too short has only ever had one job.
+fn Scheduler.job_short_of_time(self) -> JobId? {
+  if not @turn.is_too_short(@policy) or @rota.paused().is_empty() { return none }
+  @rota.running().first()
 }
 
 // Returns the urgent job that takes that turn, if one does.

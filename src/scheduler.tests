@@ -77,7 +77,7 @@ fn short_after_first_turn(job_count: Size, thrashes_for: Int, finishes_at: Int) 
   })
 
   expect bench.scheduler.turn.is_new()
-  bench.scheduler.short_of_time.keys()
+  bench.short_of_time
 }
 
 test short_after_first_turn {

@@ -16,10 +16,9 @@ import ./policy { Policy }
 import ./processes { ProcessId, Table }
 import ./progress { Progress }
 import ./rota { JobId, Rota }
-import ./scheduler { Reading, Scheduler }
+import ./scheduler { News, Reading, Scheduler }
 import ./summary { Outcome, Summary }
 import ./usage
-import ./wording
 
 const looks_per_window = 5
 
@@ -135,7 +134,7 @@ fn Supervisor.rotate(edit self, suspensions: sockets.SignalQueue, is_listening: 
 
   // The summary should cover the time up to quitting.
   readings = as_cleanup(() => @look(processes.read_table()))
-  if scheduler.is_taking_turns() { @effect.record_taking_turns(all_used(readings)) }
+  @effect.record_look(all_used(readings))
 }
 
 fn Supervisor.post_bulletin(self, paused: [JobId]) {
@@ -206,45 +205,27 @@ fn Supervisor.step(edit self, edit scheduler: Scheduler) {
     }
   }
 
-  was_taking_turns = scheduler.is_taking_turns()
-  warmup_cost = scheduler.turn.warmup_cost
-  already_warned = scheduler.short_of_time
   applications = Desk.take_applications()  // The table has to be newer than their processes.
   table = processes.read_table()
   readings = @look(table)
-  findings = scheduler.observe(readings)
+  news = scheduler.observe(readings)
   @welcome(applications, table, edit scheduler)
-  has_changed = @allowed != scheduler.rota.running()
+  has_switched = @allowed != scheduler.rota.running()
   @allow_only(scheduler.rota.running())
 
-  if was_taking_turns {
-    @effect.record_taking_turns(all_used(readings))
+  @tell(readings, news, scheduler)
+  if has_switched { @progress.switched(scheduler.rota) }
+}
 
-    // Warmup is added look by look, since a split turn may have begun before any job was paused.
-    if not scheduler.turn.is_new() {
-      @effect.record_warmup(scheduler.turn.warmup_cost - warmup_cost)
-    }
-  }
-
-  // A turn is counted as it begins, since quitting may cut it short.
-  if scheduler.is_taking_turns() and (scheduler.turn.is_new() or not was_taking_turns) {
-    @effect.record_turn()
-  }
-
-  if not scheduler.admission.waiting.is_empty() { @effect.record_wait() }
-
-  for finding in findings {
+// Passes on what a look has shown, to the summary and to the user.
+fn Supervisor.tell(edit self, readings: [Reading], news: News, scheduler: Scheduler) {
+  @effect.record_look(all_used(readings), news.warmup)
+  @effect.record_plan(scheduler)
+  for finding in news.findings {
     if @effect.record_finding(finding) { @progress.learned(finding) }
   }
 
-  for job in scheduler.short_of_time.difference(already_warned) {
-    messages.warn(
-      "{wording.job_list([job])} was still fetching its memory back when its turn ended, so it "
-        + "gets little work done. Try a longer --max-turn."
-    )
-  }
-
-  if has_changed { @progress.switched(scheduler.rota) }
+  if news.short_of_time is some(job) { @progress.warn_of_short_turn(job) }
 }
 
 // Finds places for the jobs that were waiting, and then for those of each new add in turn.

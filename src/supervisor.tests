@@ -4,6 +4,7 @@ import sim
 import sockets { FakeSignals }
 import system { FakeDisk }
 import unix { FakeProcess }
+import ./wording
 
 with Process, ProcessControl = FakeProcess { live_pids: [own_pid], own_pid }
 with Exec, Scripts = FakeExec.new(), Net = FakeStreams.new()
