@@ -9,6 +9,12 @@ import ./summary { Outcome }
 // It becomes the command's own shell once it has read a line. Bash would give up after TMOUT.
 const held_shell = `TMOUT= read turns_gate && exec /bin/sh -c -- "$1" </dev/null`
 
+// How a job came to the run, which says where its result is to be found.
+pub type Origin =
+  | pid  // It was already running.
+  | command(exec.ChildId)
+  | added_command(ProcessId)  // Its shell is its caller's child.
+
 pub fn start(command_line: Str) -> exec.ChildId {
   start_shell(["-c", "--", command_line], :default)
 }
@@ -75,6 +81,15 @@ pub fn run_agent() -> u8 {
   u8(code)
 }
 
+// Call this once, when the job has finished.
+pub fn outcome_of(origin: Origin) -> Outcome {
+  match origin {
+    :pid => :ended
+    :command(shell) => collect(shell)
+    :added_command(shell) => read_outcome(shell)
+  }
+}
+
 // Reaps the shell, once none of its job's processes is left in the table. Until then, its zombie
 // keeps the session's number from being reused.
 pub fn collect(child: exec.ChildId) -> Outcome {
@@ -89,7 +104,7 @@ pub fn collect(child: exec.ChildId) -> Outcome {
 
 // The same for an added command, whose caller leaves the shell unreaped until it's told that the
 // job has finished. So the run never has to wait for a caller to learn a result.
-pub fn outcome_of(shell: ProcessId) -> Outcome {
+fn read_outcome(shell: ProcessId) -> Outcome {
   status = processes.wait_status(shell) else return :ended
   signal = status & 0x7f
   if signal != 0 { :killed(signal) } else if status == 0 { :done } else { :exited(status >> 8) }

@@ -18,7 +18,7 @@ pub fn Outcome.is_failure(self) -> Bool { self is :exited(_) | :killed(_) | :hid
 data Account {
   title: Text,
   pid: Int,
-  is_added: Bool,
+  is_added_command: Bool,
   outcome: Outcome = :running,
   ran: Usage = Usage {},
   paused: Duration = 0s,
@@ -28,8 +28,8 @@ pub type Summary { accounts: List<Account> = [] }
 
 pub fn Summary.new() -> Summary { Summary {} }
 
-pub fn Summary.add_job(edit self, title: Str, pid: Int, is_added: Bool = false) {
-  @accounts.push(Account { title, pid, is_added })
+pub fn Summary.add_job(edit self, title: Str, pid: Int, is_added_command: Bool) {
+  @accounts.push(Account { title, pid, is_added_command })
 }
 
 pub fn Summary.record(edit self, readings: [Reading], allowed: [JobId]) {
@@ -52,9 +52,9 @@ pub fn Summary.record_outcome(edit self, job: JobId, outcome: Outcome) {
   @accounts[job].outcome = outcome
 }
 
-// An added job's failure is its caller's.
+// An added command's failure is its caller's.
 pub fn Summary.has_failure(self) -> Bool {
-  @accounts.any(account => not account.is_added and account.outcome.is_failure())
+  @accounts.any(account => not account.is_added_command and account.outcome.is_failure())
 }
 
 pub fn Summary.report(self, paused: [JobId]) -> Text {

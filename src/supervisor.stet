@@ -1,7 +1,6 @@
 // The main loop. It looks at the jobs several times in each window, asks the scheduler who should
 // run, and pauses the rest.
 import error
-import exec
 import sockets
 import tasks
 import unix
@@ -9,7 +8,7 @@ import ./attach
 import ./desk { Application, Bulletin, Desk }
 import ./effect { Effect }
 import ./jobs { Job }
-import ./launch
+import ./launch { Origin }
 import ./messages
 import ./pauser { Pauser }
 import ./policy { Policy }
@@ -17,7 +16,7 @@ import ./processes { ProcessId, Table }
 import ./progress { Progress }
 import ./rota { JobId, Rota }
 import ./scheduler { News, Reading, Scheduler }
-import ./summary { Outcome, Summary }
+import ./summary { Summary }
 import ./usage
 
 const looks_per_window = 5
@@ -31,8 +30,7 @@ const least_wait_to_add = 100ms
 pub type Supervisor {
   policy: Policy,
   jobs: List<Job> = [],
-  children: Map<JobId, exec.ChildId> = Map(),
-  added_shells: Map<JobId, ProcessId> = Map(),  // These are their callers' children.
+  origins: List<Origin> = [],  // of the jobs
   pub readonly pauser: Pauser,
   pub readonly summary: Summary = Summary.new(),
   pub readonly effect: Effect = Effect.new(),
@@ -53,9 +51,8 @@ pub fn Supervisor.attach(edit self, pids: [Int]) {
   table = processes.read_table()
   roots = attach.find_roots(pids, table, Process.pid())
   @jobs = jobs.of_processes(roots, table)
-  for job, root in roots {
-    @summary.add_job(root.name, root.id.pid)
-    @progress.added(job, root.name, root.id.pid)
+  for root in roots {
+    @register(root.name, root.id.pid, :pid)
     attach.warn_of_shell(root, table)
   }
 }
@@ -98,10 +95,16 @@ pub fn Supervisor.run(edit self, commands: [Text], is_listening: Bool = false) {
 fn Supervisor.start(edit self, command_line: Str) {
   child = launch.start(command_line)
   pid = Exec.pid(child)
-  @children[@jobs.size] = child
   @jobs.push(Job.of_session(pid))
-  @summary.add_job(command_line, pid)
-  @progress.added(@jobs.size - 1, command_line, pid)
+  @register(command_line, pid, :command(child))
+}
+
+// Call this for each job that has been put in `jobs`, in their order.
+fn Supervisor.register(edit self, title: Str, pid: Int, origin: Origin) {
+  job = @origins.size
+  @origins.push(origin)
+  @summary.add_job(title, pid, is_added_command: origin is :added_command(_))
+  @progress.added(job, title, pid)
 }
 
 fn Supervisor.rotate(edit self, suspensions: sockets.SignalQueue, is_listening: Bool) {
@@ -272,15 +275,12 @@ fn Supervisor.admit(edit self, application: Application, table: Table, edit sche
     return application.refuse(e)
   }
 
-  first = @jobs.size
-  if not application.accept(first) { return }
+  if not application.accept(first: @jobs.size) { return }
   @jobs = all
   scheduler.add(roots.size, application.is_urgent)
-  for at, root in roots {
-    title = root.title(table)
-    if root.command is not none { @added_shells[first + at] = root.id }
-    @summary.add_job(title, root.id.pid, is_added: true)
-    @progress.added(first + at, title, root.id.pid)
+  for root in roots {
+    origin: Origin = if root.command is none { :pid } else { :added_command(root.id) }
+    @register(root.title(table), root.id.pid, origin)
   }
 }
 
@@ -301,16 +301,11 @@ fn Supervisor.look(edit self, table: Table) -> List<Reading> {
   @summary.record(readings, @allowed)
   for job, reading in readings {
     if reading.has_finished and @summary.is_running(job) {
-      @summary.record_outcome(job, @outcome_of(job))
+      @summary.record_outcome(job, launch.outcome_of(@origins[job]))
     }
   }
 
   readings
-}
-
-fn Supervisor.outcome_of(self, job: JobId) -> Outcome {
-  if @children.get(job) is some(child) { return launch.collect(child) }
-  if @added_shells.get(job) is some(shell) { launch.outcome_of(shell) } else { :ended }
 }
 
 fn Supervisor.allow_only(edit self, allowed: [JobId]) {

@@ -4,6 +4,7 @@ import sim
 import sockets { FakeSignals }
 import system { FakeDisk }
 import unix { FakeProcess }
+import ./summary { Outcome }
 import ./wording
 
 with Process, ProcessControl = FakeProcess { live_pids: [own_pid], own_pid }
@@ -394,7 +395,7 @@ fn outcome_of_shell(state: Str, start_time: Int, user: Int, status: Int) -> Outc
   Fs.files["/proc/7/stat"] = line.into_bytes()
   Fs.files["/proc/7/status"] = concat(["Name:\tsh\nUid:\t{user}\n"])
   Fs.files["/proc/{own_pid}/status"] = concat(["Name:\tturns\nUid:\t1000\n"])
-  launch.outcome_of(ProcessId { start_time: 70, pid: 7 })
+  launch.outcome_of(:added_command(ProcessId { start_time: 70, pid: 7 }))
 }
 
 test outcome_of_shell {
