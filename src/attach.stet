@@ -86,7 +86,8 @@ pub fn add_roots(
   all
 }
 
-pub fn warn_of_shell(root: Snapshot, table: Table) {
+// Warns of what pausing this --pid may do, through its shell or its terminal.
+pub fn warn_of_risks(root: Snapshot, table: Table) {
   // As a shell exits, it or the kernel may end its stopped jobs, by SIGTERM as well as SIGHUP. A
   // session's leader has no such shell.
   if not root.leads_session() {

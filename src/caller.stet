@@ -25,21 +25,21 @@ const look_interval = 200ms
 
 pub data NoRun {}
 
-type Line { conn: net.Conn, reader: streams.LineReader }
+type Connection { conn: net.Conn, reader: streams.LineReader }
 
-fn Line.open(path: Path, call: Call) -> Line {
+fn Connection.open(path: Path, call: Call) -> Connection {
   conn = net.connect_at(path) catch _ { fail NoRun {} }
   if not protocol.is_own_user(conn) { fail NoRun {} }
   conn.add(protocol.encode(call)) catch _ { fail NoRun {} }
-  Line { conn, reader: streams.LineReader.new(system.no_limit) }
+  Connection { conn, reader: streams.LineReader.new(system.no_limit) }
 }
 
-fn Line.next(edit self) -> Reply? { protocol.next<Reply>(@conn, edit @reader) }
+fn Connection.next(edit self) -> Reply? { protocol.next<Reply>(@conn, edit @reader) }
 
 pub fn ask_for_summary(path: Path) -> Text {
   with_patience(() => {
-    var line = Line.open(path, :status)
-    protocol.next<Text>(line.conn, edit line.reader) else fail NoRun {}
+    var connection = Connection.open(path, :status)
+    protocol.next<Text>(connection.conn, edit connection.reader) else fail NoRun {}
   })
 }
 
@@ -64,17 +64,17 @@ pub fn add(
     Root { id: found[at].id, command: commands.get(at - pids.size) }
   })
 
-  var (line, first) = apply(path, if is_urgent { :add_next(roots) } else { :add(roots) })
+  var (connection, first) = apply(path, if is_urgent { :add_next(roots) } else { :add(roots) })
   for at, root in roots { progress.added(first + at, root.title(table), root.id.pid) }
-  for process in found[..pids.size] { attach.warn_of_shell(process, table) }
+  for process in found[..pids.size] { attach.warn_of_risks(process, table) }
 
   // By this reply, the run has paused any jobs that have to wait.
-  var reply = line.next(), live = roots.map(root => root.id)
+  var reply = connection.next(), live = roots.map(root => root.id)
   held.release()
   while reply is some(:processes(latest)) {
     live = latest
     if live.is_empty() { break }
-    reply = line.next()
+    reply = connection.next()
   }
 
   if tasks.cancel_reason() is some(reason) { fail reason }
@@ -87,29 +87,29 @@ pub fn add(
 }
 
 // Returns the first of the new jobs. If this fails, the run will never take them in.
-fn apply(path: Path, call: Call) -> (Line, JobId) {
+fn apply(path: Path, call: Call) -> (Connection, JobId) {
   claim before Net.peek(_) { Net.shutdown called }
   claim if succeeds {
-    any Line.next(_) returned reply { reply == Reply.accepted(result.1) }
+    any Connection.next(_) returned reply { reply == Reply.accepted(result.1) }
   }
 
-  var (line, reply) = with_patience(() => {
-    var opened = Line.open(path, call)
+  var (connection, reply) = with_patience(() => {
+    var opened = Connection.open(path, call)
     answer = opened.next()
     (opened, answer)
   })
 
   // The order of these matters (see protocol.stet).
   if reply is none {
-    Net.shutdown(line.conn)
-    if Net.peek(line.conn) == :has_input {
-      reply = tasks.uncanceled(forever, () => with_patience(() => line.next()))
+    Net.shutdown(connection.conn)
+    if Net.peek(connection.conn) == :has_input {
+      reply = tasks.uncanceled(forever, () => with_patience(() => connection.next()))
     }
   }
 
   if reply is not some(:deciding) { fail NoRun {} }
-  match tasks.uncanceled(forever, () => line.next()) {
-    some(:accepted(first)) => (line, first)
+  match tasks.uncanceled(forever, () => connection.next()) {
+    some(:accepted(first)) => (connection, first)
     some(:refused(refusal)) => fail refusal
     else => fail NoRun {}
   }

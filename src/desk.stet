@@ -10,7 +10,7 @@ import ./rota { JobId }
 const changed = tasks.Notify.new()
 
 // An add that has yet to be decided.
-pub data Application { ticket: Int, line: net.ConnId, roots: List<Root>, is_urgent: Bool }
+pub data Application { ticket: Int, conn: net.ConnId, roots: List<Root>, is_urgent: Bool }
 
 // How things stand after a look.
 pub data Bulletin {
@@ -40,9 +40,9 @@ pub shared port Desk = Papers {
 
 default Desk = Papers {}
 
-fn Papers.submit(edit self, line: net.ConnId, take roots: List<Root>, is_urgent: Bool) -> Int {
+fn Papers.submit(edit self, conn: net.ConnId, take roots: List<Root>, is_urgent: Bool) -> Int {
   @tickets += 1
-  @applications.push(Application { ticket: @tickets, line, roots, is_urgent })
+  @applications.push(Application { ticket: @tickets, conn, roots, is_urgent })
   changed.wake_all()
   @tickets
 }
@@ -93,13 +93,13 @@ fn Application.give_verdict(self, verdict: Reply) -> Bool {
   claim before Net.peek(_) { Application.send(self, :deciding) returned true }
   claim before Application.send(_, reply) { reply == :deciding or Net.peek returned :quiet }
 
-  @send(:deciding) and Net.peek(@line) == :quiet and @send(verdict)
+  @send(:deciding) and Net.peek(@conn) == :quiet and @send(verdict)
 }
 
-// These are the first bytes on the line, so there's room for them.
+// These are the first bytes on the connection, so there's room for them.
 fn Application.send(self, reply: Reply) -> Bool {
   message = protocol.encode(reply)
-  Net.write_some(@line, message) == :sent(message.size)
+  Net.write_some(@conn, message) == :sent(message.size)
 }
 
 // The rest are for a caller's task, and return none if that's canceled.
@@ -110,8 +110,8 @@ pub fn wait_for_summary() -> Text? {
 }
 
 // Returns the first of the new jobs, if they're accepted.
-pub fn apply(line: net.ConnId, roots: [Root], is_urgent: Bool) -> JobId? {
-  ticket = Desk.submit(line, roots, is_urgent)
+pub fn apply(conn: net.ConnId, roots: [Root], is_urgent: Bool) -> JobId? {
+  ticket = Desk.submit(conn, roots, is_urgent)
   :ok(:accepted(first)) = changed.wait_for_item(() => Desk.take_decision(ticket)) else return none
   first
 }

@@ -86,31 +86,31 @@ fn most_callers(children: Size) -> Int {
 }
 
 // A caller that makes no sense, or goes away, is just dropped.
-fn serve(take line: net.Conn) {
+fn serve(take conn: net.Conn) {
   claim before protocol.next(_, _) { protocol.is_own_user returned true }
 
-  if not protocol.is_own_user(line) { return }
+  if not protocol.is_own_user(conn) { return }
   var reader = streams.LineReader.new(max_call_bytes)
-  call = protocol.next<Call>(line, edit reader) else return
+  call = protocol.next<Call>(conn, edit reader) else return
   match take call {
     :status => if desk.wait_for_summary() is some(summary) {
-      line.add(protocol.encode(summary)) catch _ {}
+      conn.add(protocol.encode(summary)) catch _ {}
     }
-    :add(roots) => serve_add(line, roots, is_urgent: false)
-    :add_next(roots) => serve_add(line, roots, is_urgent: true)
+    :add(roots) => serve_add(conn, roots, is_urgent: false)
+    :add_next(roots) => serve_add(conn, roots, is_urgent: true)
   }
 }
 
-fn serve_add(line: net.Conn, roots: [Root], is_urgent: Bool) {
-  first = desk.apply(line.id(), roots, is_urgent) else return
-  send_processes(line, first, roots.size) catch _ {}
+fn serve_add(conn: net.Conn, roots: [Root], is_urgent: Bool) {
+  first = desk.apply(conn.id(), roots, is_urgent) else return
+  send_processes(conn, first, roots.size) catch _ {}
 }
 
 // A caller that's stopped gets the rest whenever it goes on.
-fn send_processes(line: net.Conn, first: JobId, count: Size) {
+fn send_processes(conn: net.Conn, first: JobId, count: Size) {
   var sent: List<ProcessId>? = none
   while desk.wait_for_change(first, count, sent) is some(live) {
-    tasks.idle_write_timeout(forever, () => line.add(protocol.encode(Reply.processes(live))))
+    tasks.idle_write_timeout(forever, () => conn.add(protocol.encode(Reply.processes(live))))
     if live.is_empty() { return }
     sent = live
   }

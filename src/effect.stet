@@ -13,7 +13,8 @@ pub type Effect {
   is_taking_turns: Bool = false,  // since the latest look
   turns: Int = 0,
   warmup_cost: Duration = 0s,
-  has_paused_a_newcomer: Bool = false,  // until the running group was judged
+  // Whether an added job has been paused until the running group was judged.
+  has_job_awaited_judgment: Bool = false,
 }
 
 pub fn Effect.new() -> Effect { Effect {} }
@@ -37,7 +38,7 @@ pub fn Effect.record_look(edit self, used: Usage, warmup: Duration = 0s) {
 // Takes note of how the jobs will run until the next look.
 pub fn Effect.record_plan(edit self, scheduler: Scheduler) {
   @record_turns(scheduler.is_taking_turns(), scheduler.turn.is_new())
-  if not scheduler.admission.waiting.is_empty() { @has_paused_a_newcomer = true }
+  if not scheduler.admission.waiting.is_empty() { @has_job_awaited_judgment = true }
 }
 
 // A turn is counted as it begins, since quitting may cut it short.
@@ -48,7 +49,7 @@ fn Effect.record_turns(edit self, is_taking_turns: Bool, is_new_turn: Bool) {
 
 pub fn Effect.report(self) -> Text {
   if @turns == 0 {
-    return if @has_paused_a_newcomer {
+    return if @has_job_awaited_judgment {
       "No jobs had to take turns.\n"
     } else {
       "No job was paused.\n"

@@ -94,7 +94,7 @@ const grace = 30s
 
 const job_failed: u8 = 1
 const bad_usage: u8 = 2
-const cannot_supervise: u8 = 3
+const turns_failed: u8 = 3  // It couldn't supervise, reach a run or print the summary.
 
 fn Options.policy(self) -> Policy {
   Policy {
@@ -142,7 +142,7 @@ fn add_jobs(file: cli.File, options: Options) -> u8 {
   // An accepted command is only released a moment later, and killing the caller mustn't come
   // between the two. So an agent does the work, and stops at a safe point once the caller has gone.
   if Process.program_name() != :ok(launch.agent_name) {
-    return launch.run_agent() catch e { io.report(cannot_supervise, "turns: {e}") }
+    return launch.run_agent() catch e { io.report(turns_failed, "turns: {e}") }
   }
 
   tasks.cancel_when(
@@ -159,7 +159,7 @@ fn act_as_agent(file: cli.File, options: Options) -> u8 {
     outcomes = caller.add(file.path(), options.pids, options.commands, options.next, progress)
     if outcomes.any(outcome => outcome.is_failure()) { job_failed } else { 0 }
   } catch e {
-    if tasks.is_canceled() { return cannot_supervise }
+    if tasks.is_canceled() { return turns_failed }
     match e {
       attach.Refusal(refusal) => report_refusal(refusal)
       caller.NoRun(_) => report_no_run(file)
@@ -178,7 +178,7 @@ fn print_status(file: cli.File) -> u8 {
   }
 
   summary = caller.ask_for_summary(file.path()) catch _ { return report_no_run(file) }
-  io.write_stdout(summary) catch e { return io.report(cannot_supervise, "turns: {e}") }
+  io.write_stdout(summary) catch e { return io.report(turns_failed, "turns: {e}") }
   0
 }
 
@@ -194,12 +194,12 @@ fn report_refusal(refusal: attach.Refusal) -> u8 {
 }
 
 fn report_no_run(file: cli.File) -> u8 {
-  io.report(cannot_supervise, "turns: no run answers at {file}")
+  io.report(turns_failed, "turns: no run answers at {file}")
 }
 
 fn report_trouble(message: Str) -> u8 {
   messages.warn("{system.unquoted_line(message)}")
-  cannot_supervise
+  turns_failed
 }
 
 fn supervise_until_signal(options: Options) -> u8 {

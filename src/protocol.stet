@@ -26,20 +26,20 @@ pub type Reply = deciding | accepted(first: JobId) | refused(Refusal) | processe
 pub Call is Json
 pub Reply is Json
 
-pub fn is_own_user(line: net.Conn) -> Bool {
+pub fn is_own_user(conn: net.Conn) -> Bool {
   claim if result {
     any Sockets.peer_credentials(_) returned found {
       found is :known(peer) and Process.user returned peer.user
     }
   }
 
-  Sockets.peer_credentials(line) is :known(peer) and peer.user == Process.user()
+  Sockets.peer_credentials(conn) is :known(peer) and peer.user == Process.user()
 }
 
 pub fn encode<T: Json>(message: T) -> Text { "{json.encode(message)}\n" }
 
-// Returns none if the line ends, the message is garbled, or the task is canceled.
-pub fn next<T: Json + Owned>(line: net.Conn, edit reader: streams.LineReader) -> T? {
-  has_message = line.next_line(edit reader) catch _ { false }
+// Returns none if the connection ends, the message is garbled, or the task is canceled.
+pub fn next<T: Json + Owned>(conn: net.Conn, edit reader: streams.LineReader) -> T? {
+  has_message = conn.next_line(edit reader) catch _ { false }
   if has_message { json.try_decode<T>(try reader.line().utf8()) } else { none }
 }

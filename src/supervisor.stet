@@ -53,7 +53,7 @@ pub fn Supervisor.attach(edit self, pids: [Int]) {
   @jobs = jobs.of_processes(roots, table)
   for root in roots {
     @register(root.name, root.id.pid, :pid)
-    attach.warn_of_shell(root, table)
+    attach.warn_of_risks(root, table)
   }
 }
 
