@@ -20,10 +20,19 @@ pub type Admission {
 
 pub fn Admission.new(first_added: JobId) -> Admission { Admission { first_added } }
 
-// The job waits until `place` finds it a place.
-pub fn Admission.add(edit self, job: JobId, is_urgent: Bool) {
-  @waiting.add(job)
-  if is_urgent { @urgency.add(job) }
+// Takes in the jobs of one add, which wait until `place` finds them a place.
+pub fn Admission.add(edit self, first: JobId, count: Size, is_urgent: Bool) {
+  claim @joined == old @joined
+  claim every job: JobId {
+    is_new = first <= job < first + count
+    @waiting.has(job) == ((old @waiting).has(job) or is_new)
+      and @urgency.jobs.has(job) == ((old @urgency.jobs).has(job) or (is_urgent and is_new))
+  }
+
+  for job in first..first + count {
+    @waiting.add(job)
+    if is_urgent { @urgency.add(job) }
+  }
 }
 
 pub fn Admission.was_added(self, job: JobId) -> Bool { job >= @first_added }
@@ -31,6 +40,13 @@ pub fn Admission.was_added(self, job: JobId) -> Bool { job >= @first_added }
 // Returns the waiting jobs that join the running group now. If the others are taking turns, the
 // waiting ones are left to the rota instead, which owes them a turn in its next rotation.
 pub fn Admission.place(edit self, rota: Rota, is_taking_turns: Bool) -> List<JobId> {
+  // Beside an earlier job, none joins while the jobs take turns, or once one add has joined.
+  claim every job in 0..rota.standings.size {
+    if rota.is_unfinished(job) and not (old @waiting).has(job) {
+      result.is_empty() or (not is_taking_turns and (old @joined).is_empty())
+    }
+  }
+
   unfinished = rota.unfinished()
   jobs = unfinished.filter(job => @waiting.has(job))
   if jobs.size == unfinished.size {

@@ -55,6 +55,10 @@ pub fn Rota.unfinished(self) -> List<JobId> {
 }
 
 pub fn Rota.paused(self) -> List<JobId> {
+  claim every job: JobId {
+    result.has(job) == (@is_unfinished(job) and not @is_running(job))
+  }
+
   @jobs_where(standing => standing is :newcomer | :due | :served)
 }
 

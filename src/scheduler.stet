@@ -92,15 +92,9 @@ pub fn Scheduler.add(edit self, count: Size, is_urgent: Bool = false) {
     if is_urgent and not @rota.is_running(job) { @admission.urgency.jobs.has(job) }
   }
 
-  first = @rota.standings.size
+  @admission.add(@rota.standings.size, count, is_urgent)
   @rota.add(count)
-  for job in first..first + count {
-    invariant every added in first..job { not is_urgent or @admission.urgency.jobs.has(added) }
-
-    @grouping.add()
-    @admission.add(job, is_urgent)
-  }
-
+  for _ in 0..count { @grouping.add() }
   @place_waiting()
 }
 
@@ -110,6 +104,7 @@ pub fn Scheduler.place_waiting(edit self) {
   claim @only_adds_to(old self)
   claim if (old self).is_closed() { @rota == old @rota and identical(@turn, old @turn) }
   claim if (old @admission.waiting).is_empty() { identical(self, old self) }
+  claim every job in @admission.urgency.jobs { (old @admission.urgency.jobs).has(job) }
   claim every job in old @admission.urgency.jobs {
     @admission.urgency.jobs.has(job) or not @rota.is_unserved(job)
   }
