@@ -1,10 +1,8 @@
-fn process(pid: Int, parent: Int) -> Snapshot {
-  Snapshot { id: ProcessId { start_time: pid, pid }, parent }
-}
+import ./helpers { process, table_of }
 
 // A terminal (10) has a shell (11), which runs this program (12) and two others.
 fn refusal(pids: [Int]) -> Reason? {
-  zombie = Snapshot { ..process(15, 11), state: :exited }
+  zombie = process(15, 11, state: :exited)
   running = [
     process(1, 0),
     process(10, 1),
@@ -14,9 +12,7 @@ fn refusal(pids: [Int]) -> Reason? {
     process(14, 11),
     zombie,
   ]
-  _ = find_roots(pids, Map.of(running, found => (found.id.pid, found)), 12) catch e {
-    return e.reason
-  }
+  _ = find_roots(pids, table_of(running), 12) catch e { return e.reason }
 
   none
 }
@@ -37,9 +33,9 @@ test refusal {
 // Its terminal (10) has another shell (20), with a child (21).
 fn jobs_after_adding(pids: [Int], shells: [Int]) -> List<List<Int>> {
   parents = [(10, 1), (12, 10), (13, 12), (14, 12), (15, 14), (16, 15), (20, 10), (21, 20)]
-  table = Map.of(parents, ((pid, parent)) => (pid, process(pid, parent)))
-  roots = pids.map(pid => Root { id: process(pid, 1).id })
-    + shells.map(pid => Root { id: process(pid, 1).id, command: "true" })
+  table = table_of(parents.map(((pid, parent)) => process(pid, parent)))
+  roots = pids.map(pid => Root { id: process(pid).id })
+    + shells.map(pid => Root { id: process(pid).id, command: "true" })
 
   all = add_roots(
     jobs.of_processes([table[14]], table),
@@ -73,7 +69,7 @@ test refusal_to_add {
 }
 
 test "a process that has reused the pid isn't added, and no job loses its last process" {
-  table = Map.of_pairs([(20, process(20, 1))])
+  table = table_of([process(20)])
   gone = Root { id: ProcessId { start_time: 7, pid: 20 } }
   expect add_roots([], [gone], table, 12, 13) fails Refusal { pid: 20, reason: :missing }
 

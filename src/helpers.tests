@@ -1,4 +1,5 @@
 import ./policy { Policy }
+import ./processes { Counters, ProcessId, Snapshot, Table }
 import ./usage { Usage }
 
 pub const usual = Policy { warmup: 5s, window: 5s, min_turn: 30s, max_turn: 15m, fault_rate: 10 }
@@ -12,6 +13,28 @@ pub type Minutes = Int where 1 <= it <= 10
 pub fn second(cpu_percent: Int, major_faults: Int) -> Usage {
   Usage { time: 1s, useful_cpu: 10ms * cpu_percent, major_faults }
 }
+
+// `faults` are its own, and `reaped` those of the children that it has waited for.
+pub fn process(
+  pid: Int,
+  parent: Int = 1,
+  session: Int = 1,
+  faults: Int = 0,
+  reaped: Int = 0,
+  state: processes.State = :active,
+  start_time: Int? = none,
+) -> Snapshot {
+  Snapshot {
+    id: ProcessId { start_time: start_time else pid, pid },
+    state,
+    parent,
+    session,
+    own: Counters { major_faults: faults },
+    reaped: Counters { major_faults: reaped },
+  }
+}
+
+pub fn table_of(all: [Snapshot]) -> Table { Map.of(all, found => (found.id.pid, found)) }
 
 // A line of /proc/PID/stat.
 pub fn stat_line(

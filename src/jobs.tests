@@ -1,21 +1,21 @@
 import ./attach
-
-fn process(pid: Int, parent: Int, session: Int = 1, faults: Int = 0, reaped: Int = 0) -> Snapshot {
-  Snapshot {
-    id: ProcessId { start_time: pid, pid },
-    parent,
-    session,
-    own: Counters { major_faults: faults },
-    reaped: Counters { major_faults: reaped },
-  }
-}
+import ./helpers { process, table_of }
 
 fn look(edit jobs: List<Job>, processes: [Snapshot]) -> Reading {
-  refresh(edit jobs, Map.of(processes, found => (found.id.pid, found)), 1s)[0]
+  refresh(edit jobs, table_of(processes), 1s)[0]
 }
 
 fn faults(edit jobs: List<Job>, processes: [Snapshot]) -> Int {
   look(edit jobs, processes).usage.major_faults
+}
+
+fn total_faults(edit jobs: List<Job>, processes: [Snapshot]) -> Int {
+  readings = refresh(edit jobs, table_of(processes), 1s)
+  readings.sum(reading => reading.usage.major_faults)
+}
+
+fn attached(roots: [Snapshot], others: [Snapshot] = []) -> List<Job> {
+  of_processes(roots, table_of((copy roots) + others))
 }
 
 fn Job.pids(self) -> List<Int> { @members.map(member => member.id.pid) }
@@ -40,14 +40,14 @@ test "a process that leaves stays a member, but one that reuses its pid isn't" {
   _ = look(edit jobs, [process(10, 2, session: 10), process(11, 10, session: 11)])
   expect not look(edit jobs, [process(11, 1, session: 11)]).has_finished
 
-  stranger = Snapshot { id: ProcessId { start_time: 500, pid: 11 } }
+  stranger = process(11, start_time: 500)
   expect look(edit jobs, [stranger]).has_finished
   expect jobs[0].pids() == []
 }
 
 test "a job of zombies has finished for good" {
   var jobs: List<Job> = [Job.of_session(10)]
-  expect look(edit jobs, [Snapshot { ..process(10, 2, session: 10), state: :exited }]).has_finished
+  expect look(edit jobs, [process(10, 2, session: 10, state: :exited)]).has_finished
   expect look(edit jobs, [process(10, 3, session: 10)]).has_finished
 }
 
@@ -85,7 +85,7 @@ test "a job is disturbed unless this program made every one of its resumes" {
 
   own = each(0..=2)
   released = Set.of(running[..own].map(found => found.id))
-  reading = refresh(edit jobs, Map.of(running, found => (found.id.pid, found)), 1s, released)[0]
+  reading = refresh(edit jobs, table_of(running), 1s, released)[0]
   expect reading.has_resumed and reading.was_disturbed == (own < 2)
 }
 
@@ -96,14 +96,14 @@ test "a job inside another keeps its own descendants, and what came before isn't
     process(12, 11),
     process(13, 10, faults: 7),
   ]
-  var jobs = of_processes(running[..2], Map.of(running, found => (found.id.pid, found)))
+  var jobs = of_processes(running[..2], table_of(running))
   expect faults(edit jobs, running) == 0
   expect jobs[0].pids() == [10, 13] and jobs[1].pids() == [11, 12]
 }
 
 test "a job isn't credited with the work of a job inside it, when it reaps that" {
   running = [process(10, 2), process(11, 10, faults: 900)]
-  var jobs = of_processes(running, Map.of(running, found => (found.id.pid, found)))
+  var jobs = of_processes(running, table_of(running))
   expect faults(edit jobs, [process(10, 2, reaped: 900)]) == 0
 }
 
@@ -112,17 +112,12 @@ type Ending = reaped_at_once | zombie_at_first | with_its_parent
 data Link { is_root: Bool, earlier: Faults, later: Faults, ending: Ending }
 type Chain = List<Link> where 1 <= it.size <= 5
 
-fn total_faults(edit jobs: List<Job>, processes: [Snapshot]) -> Int {
-  readings = refresh(edit jobs, Map.of(processes, found => (found.id.pid, found)), 1s)
-  readings.sum(reading => reading.usage.major_faults)
-}
-
 // Each process is the child of the one before, and they end from the youngest up.
 test "however jobs are nested, each fault since the start counts once" (chain: Chain) {
   var running =
     List.filled_by(chain.size, at => process(10 + at, 9 + at, faults: chain[at].earlier))
   roots = running.filter(found => found.id.pid == 10 or chain[found.id.pid - 10].is_root)
-  var jobs = of_processes(roots, Map.of(running, found => (found.id.pid, found)))
+  var jobs = of_processes(roots, table_of(running))
   for at, link in chain { running[at].own.major_faults += link.later }
 
   var counted = total_faults(edit jobs, running)
@@ -170,8 +165,8 @@ test "a --pid job has its descendants and any session that it leads, but for the
   everyone = family(births)
   at_first = everyone.first_items(max(everyone.size - born_later, 1))
   roots = at_first.filter(found => births[found.id.pid - 10].is_root)
-  var jobs = of_processes(roots, Map.of(at_first, found => (found.id.pid, found)))
-  table = Map.of(everyone, found => (found.id.pid, found))
+  var jobs = of_processes(roots, table_of(at_first))
+  table = table_of(everyone)
   for _ in 0..2 {
     _ = refresh(edit jobs, table, 1s)
     for at, root in roots {
@@ -186,16 +181,12 @@ test "no --pid is accepted whose job would have this program in it, and any othe
   from_last: Earlier,
 ) {
   everyone = family(births)
-  table = Map.of(everyone, found => (found.id.pid, found))
+  table = table_of(everyone)
   own = everyone[max(everyone.size - 1 - from_last, 0)].id.pid
   for root in everyone {
     accepted = attach.find_roots([root.id.pid], table, own) catch _ { [] }
     expect accepted.is_empty() == of_processes([root], table)[0].pids().has(own)
   }
-}
-
-fn attached(roots: [Snapshot], others: [Snapshot] = []) -> List<Job> {
-  of_processes(roots, Map.of((copy roots) + others, found => (found.id.pid, found)))
 }
 
 test "a session's orphan is in its job, even if another job adopts it" {
@@ -217,7 +208,7 @@ test "a stranger's session isn't taken for a --pid job's that had the same numbe
   daemon = process(11, 10, session: 11)
   var jobs = attached([process(10, 2, session: 10)], [daemon])
   stranger = if each(false, true) {
-    Snapshot { id: ProcessId { start_time: 500, pid: 10 }, session: 10 }
+    process(10, session: 10, start_time: 500)
   } else {
     _ = look(edit jobs, [daemon])
     process(12, 1, session: 10)
@@ -241,6 +232,6 @@ test "adding a job counts nothing that came before, and nothing of the others tw
   running = [process(10, 2), process(20, 2, faults: 50), process(21, 20, faults: 60)]
   expect total_faults(edit jobs, running) == 0  // The parent's totals are a look late.
 
-  jobs = with_processes(jobs, [running[1]], Map.of(running, found => (found.id.pid, found)))
+  jobs = with_processes(jobs, [running[1]], table_of(running))
   expect total_faults(edit jobs, [process(10, 2, reaped: 905), running[1], running[2]]) == 5
 }

@@ -1,7 +1,8 @@
 // A model of a laptop with little memory and a slow disk. Each job touches its pages at random, and
 // waits for the disk whenever one is missing. Paused jobs lose their pages first.
+import ./helpers { process }
 import ./peak { Peak }
-import ./processes { Counters, ProcessId, Snapshot }
+import ./processes { Snapshot, State }
 import ./scheduler { Reading }
 import ./usage { Usage }
 
@@ -14,7 +15,7 @@ pub data Work {
   seconds: Int,  // the processor time that it needs
 }
 
-const unborn = Snapshot { id: ProcessId { start_time: 0, pid: 2 } }
+const unborn = process(2)
 
 data Task {
   work: Work,
@@ -44,13 +45,9 @@ fn Task.missing(self) -> Int { @work.pages - @resident }
 
 // Returns how many pages it has loaded since the last look.
 fn Task.look(edit self, is_running: Bool, faults: Int) -> Int {
-  now = Snapshot {
-    id: unborn.id,
-    state: if is_running { :active } else { :stopped },
-    resident_pages: @resident,
-    own: Counters { major_faults: @last_seen.own.major_faults + faults },
-  }
-
+  state: State = if is_running { :active } else { :stopped }
+  all_faults = @last_seen.own.major_faults + faults
+  now = Snapshot { ..process(2, faults: all_faults, state: state), resident_pages: @resident }
   before = replace(edit @last_seen, now)
   @peak.follow(before, now)
   @peak.loaded_pages - @peak.lost_pages

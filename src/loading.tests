@@ -1,7 +1,8 @@
 // Tells loading from thrashing, all the way from the process table to the verdict.
 import ./bench { Bench }
+import ./helpers { table_of }
 import ./jobs { Job }
-import ./processes { Counters, ProcessId, Snapshot }
+import ./processes { Snapshot }
 import ./scheduler { Verdict }
 
 const disk_pages_per_second = 100
@@ -12,8 +13,10 @@ type Act = loads | computes | waits | allocates | frees | loads_the_rest | ends
 // A shell that runs one process after another, and starts its acts again after the last.
 type Shell { own: Snapshot, child: Snapshot, acts: List<Act>, done: Int = 0 }
 
+// A child of that session's shell.
 fn new_process(pid: Int, start_time: Int, session: Int) -> Snapshot {
-  Snapshot { id: ProcessId { start_time, pid }, parent: session, session, resident_pages: 500 }
+  child = helpers.process(pid, parent: session, session: session, start_time: start_time)
+  Snapshot { ..child, resident_pages: 500 }
 }
 
 fn Shell.new(session: Int, acts: [Act]) -> Shell {
@@ -70,7 +73,7 @@ fn Machine.new(scripts: [List<Act>]) -> Machine {
 fn Machine.run_a_second(edit self, others: [Snapshot] = []) -> List<Verdict> {
   for job in @bench.running() { @shells[job].run_a_second() }
   all = @shells.flat_map(shell => [shell.own, shell.child]) + others
-  readings = jobs.refresh(edit @jobs, Map.of(all, found => (found.id.pid, found)), 1s)
+  readings = jobs.refresh(edit @jobs, table_of(all), 1s)
   @bench.look(readings).map(found => found.verdict)
 }
 

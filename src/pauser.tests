@@ -3,8 +3,7 @@ import sim
 import system { FakeDisk }
 import tasks
 import unix { FakeProcess }
-import ./helpers { stat_line }
-import ./processes
+import ./helpers { process, stat_line }
 
 with Process, ProcessControl = FakeProcess { live_pids: [10, 11, 20, 21] }
 with Exec, Scripts = FakeExec.new(), Net = FakeStreams.new()
@@ -15,10 +14,6 @@ fn started() -> Pauser {
   Pauser.start()
 }
 
-fn process(pid: Int, state: processes.State = :active) -> Snapshot {
-  Snapshot { id: ProcessId { start_time: pid, pid }, state }
-}
-
 fn signals() -> Text {
   ProcessControl.sent_signals.map(sent => "{sent.what.name} {sent.pid}").join(", ")
 }
@@ -26,14 +21,14 @@ fn signals() -> Text {
 test "the next group is resumed, children first, before the last is paused, parents first" {
   var pauser = started()
   pauser.pause_only([process(10), process(11)])
-  pauser.pause_only([process(10, :stopped), process(11, :stopped)])
+  pauser.pause_only([process(10, state: :stopped), process(11, state: :stopped)])
   pauser.pause_only([process(20), process(21)])
   expect signals() == "stop 10, stop 11, cont 11, cont 10, stop 20, stop 21"
 }
 
 test "quitting resumes what was paused here, and not what someone else stopped" {
   var pauser = started()
-  pauser.pause_only([process(10), process(11, :stopped), process(20, :exited)])
+  pauser.pause_only([process(10), process(11, state: :stopped), process(20, state: :exited)])
   pauser.resume_all()
   expect signals() == "stop 10, cont 10" and pauser.held.is_empty()
   expect Exec.stdin_of(0) == "hold 10 10\nrelease 10 10\n"
@@ -65,7 +60,7 @@ test "a guardian that dies is replaced, and the new one is told what's held" {
   var pauser = started()
   pauser.pause_only([process(10)])
   _ = tasks.sleep(2s)
-  pauser.pause_only([process(10, :stopped)])
+  pauser.pause_only([process(10, state: :stopped)])
   expect Exec.stdin_of(1) == "hold 10 10\n"
 }
 
@@ -88,7 +83,7 @@ type Family = List<Relative> where it.size <= 5
 
 fn snapshots(family: [Relative]) -> List<Snapshot> {
   List.filled_by(family.size, at => {
-    Snapshot { ..process(first_pid + at), parent: first_pid + at - family[at].steps_to_parent }
+    process(first_pid + at, parent: first_pid + at - family[at].steps_to_parent)
   })
 }
 
@@ -145,7 +140,7 @@ fn seconds_spent_on_parent(state: Str) -> Int {
   publish(10, state)
   var pauser = started()
   began = Clock.monotonic()
-  pauser.pause_only([process(10), Snapshot { ..process(11), parent: 10 }])
+  pauser.pause_only([process(10), process(11, parent: 10)])
   expect signals() == "stop 10, stop 11"
   (Clock.monotonic() - began).seconds()
 }
@@ -157,12 +152,7 @@ test "a parent that doesn't stop holds up its child's pause for a second at most
 
 test "every job's parent is paused before any of them is waited for" {
   var pauser = started()
-  pauser.pause_only([
-    process(10),
-    Snapshot { ..process(11), parent: 10 },
-    process(20),
-    Snapshot { ..process(21), parent: 20 },
-  ])
+  pauser.pause_only([process(10), process(11, parent: 10), process(20), process(21, parent: 20)])
 
   expect signals() == "stop 10, stop 20, stop 11, stop 21"
 }

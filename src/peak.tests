@@ -1,17 +1,12 @@
-import ./processes { Counters, ProcessId }
+import ./helpers { process }
 
 // Each look finds so many pages, and so many faults in all. Returns what was loaded before each.
 fn loads(looks: [(Int, Int)], stopped_at: Int? = none) -> List<Int> {
-  var before = Snapshot { id: ProcessId { start_time: 1, pid: 2 } }, loaded = List<Int>()
+  var before = process(2), loaded = List<Int>()
   var peak = Peak.new(before)
   for at, (resident_pages, major_faults) in looks {
-    now = Snapshot {
-      id: before.id,
-      state: if at == stopped_at { :stopped } else { :active },
-      resident_pages,
-      own: Counters { major_faults },
-    }
-
+    state: processes.State = if at == stopped_at { :stopped } else { :active }
+    now = Snapshot { ..process(2, faults: major_faults, state: state), resident_pages }
     peak.follow(before, now)
     loaded.push(peak.loaded_pages)
     before = now
