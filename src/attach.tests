@@ -1,4 +1,7 @@
-import ./helpers { process, table_of }
+import system { FakeDisk }
+import ./helpers { process, stat_line, table_of, warnings_about }
+
+with Fs, Disk, FileInfo, FileControl = FakeDisk.new()
 
 // A terminal (10) has a shell (11), which runs this program (12) and two others.
 fn refusal(pids: [Int]) -> Reason? {
@@ -76,4 +79,56 @@ test "a process that has reused the pid isn't added, and no job loses its last p
   again = Root { id: table[20].id, command: "true" }
   current = jobs.of_processes([table[20]], table)
   expect add_roots(current, [again], table, 12, 13) fails Refusal { pid: 20, reason: :is_taken }
+}
+
+fn add_process(
+  pid: Int,
+  parent: Int,
+  group: Int,
+  session: Int,
+  foreground: Int,
+  terminal: Int = 0,
+) {
+  shown = Snapshot { ..process(pid, parent, session), group }
+  Fs.files["/proc/{pid}/stat"] = stat_line(shown, terminal: terminal, foreground: foreground)
+}
+
+fn give_to_pid(pid: Int) {
+  table = processes.read_table()
+  for root in find_roots([pid], table, own_pid: 500) { warn_of_risks(root, table) }
+}
+
+test "a --pid is warned of just if its parent has put it in the terminal's foreground" {
+  // A group or a session outside this pid namespace shows as 0, and no terminal as -1.
+  group = each(0, 100, 101)
+  foreground = each(-1, 0, 100, 101)
+  parent = each(100, 99)  // The second has gone.
+  session = each(100, 101)
+  add_process(100, parent: 1, group: 100, session: 100, foreground: foreground)
+  add_process(101, parent, group, session, foreground)
+  give_to_pid(101)
+
+  warnings = warnings_about("foreground")
+  if (group, foreground, parent, session) == (101, 101, 100, 100) {
+    expect warnings is [line] and line.contains("--pid 101: ") and line.contains("--pid 100 ")
+  } else {
+    expect warnings == []
+  }
+}
+
+test "only a --pid with a session of its own and no terminal goes without a warning" {
+  // Linux prints a terminal's device number as a signed one. These are none, tty1 and two ptys.
+  terminal = each(0, 1025, 34816, -2147448832)
+  (group, session) = each((101, 101), (101, 100), (100, 100), (0, 0))
+  foreground = if terminal == 0 { -1 } else { each(0, 100, 101, 102) }
+  add_process(100, parent: 1, group: 100, session: 100, foreground: -1)
+  add_process(101, each(100, 99), group, session, foreground, terminal)
+  give_to_pid(101)
+
+  expect warnings_about("--pid 101: ").is_empty() == (session == 101 and terminal == 0)
+  expect warnings_about("setsid").size == if session == 101 { 0 } else { 1 }
+  expect warnings_about("tmux").size == if session == 101 and terminal != 0 { 1 } else { 0 }
+
+  // Giving a shell to --pid isn't safe on every terminal, so that's never the only advice.
+  expect warnings_about("next command").all(line => line.contains("whole line as a command"))
 }

@@ -1,7 +1,7 @@
 import sockets { FakeSignals }
 import system { FakeDisk, FakeStdin }
 import unix { FakeProcess }
-import ./helpers { stat_line }
+import ./helpers { process, stat_line }
 
 with Process, ProcessControl = FakeProcess {
   parent: 9,
@@ -44,7 +44,7 @@ test "only a release takes a process off its list"
 test "it resumes what's held once while this program is stopped, and stays on watch"
     with Stdin = FakeStdin.new("hold 10 100\nhold 11 110\nrelease 11 110\n") {
   (state, meanwhile) = each(("T", 1), ("S", 0))
-  Fs.files["/proc/9/stat"] = stat_line(9, "turns", state).into_bytes()
+  Fs.files["/proc/9/stat"] = stat_line(process(9), state)
   Stdin.after(1m, "hold 12 120\n")
   serve()
   expect resumed() == List.filled(meanwhile, 10) + [12, 10]

@@ -1,3 +1,4 @@
+import ./messages
 import ./policy { Policy }
 import ./processes { Counters, ProcessId, Snapshot, Table }
 import ./usage { Usage }
@@ -36,16 +37,31 @@ pub fn process(
 
 pub fn table_of(all: [Snapshot]) -> Table { Map.of(all, found => (found.id.pid, found)) }
 
-// A line of /proc/PID/stat.
+// The process's line in /proc/PID/stat. The other arguments are the raw fields from which the rest
+// of a Snapshot is worked out, and the fields that nothing reads have numbers that stand out.
 pub fn stat_line(
-  pid: Int,
-  name: Str,
-  state: Str = "S",
+  shown: Snapshot,
+  letter: Str = "S",
   threads: Int = 1,
+  terminal: Int = 0,
+  foreground: Int = -1,
   blocked: Int = 0,
   caught: Int = 0,
-) -> Text {
-  "{pid} ({name}) {state} 40 41 39 0 -1 4194304 99 98 12 13 140 15 160 17 20 0 {threads} 0 8493 "
-    + "3133440 413 18446744073709551615 94185738403840 0 0 0 0 0 "
-    + "{blocked} 0 {caught} 0 17 1 0 0 0 0 0\n"
+  wait_status: Int = 0,
+) -> List<u8> {
+  concat([
+    "{shown.id.pid} ({shown.name}) {letter} {shown.parent} {shown.group} {shown.session} ",
+    "{terminal} {foreground} 4194304 99 98 {shown.own.major_faults} {shown.reaped.major_faults} ",
+    "{ticks(shown.own)} {ticks(shown.reaped)} 20 0 {threads} 0 {shown.id.start_time} ",
+    "{shown.mapped_bytes} {shown.resident_pages} 18446744073709551615 94185738403840 0 0 0 0 0 ",
+    "{blocked} 0 {caught} 0 17 1{" 0".repeat(14)} {wait_status}\n",
+  ])
+}
+
+fn ticks(used: Counters) -> Text { "{used.user_cpu.ms() / 10} {used.kernel_cpu.ms() / 10}" }
+
+// The lines for standard error so far that mention this.
+pub fn warnings_about(topic: Str) -> List<Text> {
+  lines = messages.Outbox.add.calls.map(call => call.args.line.text)
+  lines.filter(line => line.contains(topic))
 }

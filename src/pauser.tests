@@ -88,8 +88,8 @@ fn snapshots(family: [Relative]) -> List<Snapshot> {
 }
 
 fn publish(pid: Int, state: Str, hearing: Hearing = :nothing) {
-  line = stat_line(pid, "a", state, blocked: hearing.blocked, caught: hearing.caught)
-  Fs.files["/proc/{pid}/stat"] = line.into_bytes()
+  line = stat_line(process(pid), state, blocked: hearing.blocked, caught: hearing.caught)
+  Fs.files["/proc/{pid}/stat"] = line
 }
 
 // Plays the kernel until the whole family has stopped. It keeps only the first SIGCHLD that a

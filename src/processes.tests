@@ -1,29 +1,29 @@
 import system { FakeDisk }
-import ./helpers { stat_line }
+import ./helpers { process, stat_line }
 
-test "each field is read from its place" {
-  expect parse_stat(stat_line(42, "lame")) == Snapshot {
-    id: ProcessId { start_time: 8493, pid: 42 },
-    name: "lame",
-    parent: 40,
-    group: 41,
-    session: 39,
-    mapped_bytes: 3133440,
-    resident_pages: 413,
-    own: Counters { user_cpu: 1400ms, kernel_cpu: 150ms, major_faults: 12 },
-    reaped: Counters { user_cpu: 1600ms, kernel_cpu: 170ms, major_faults: 13 },
-  }
+const lame = Snapshot {
+  id: ProcessId { start_time: 8493, pid: 42 },
+  name: "lame",
+  parent: 40,
+  group: 41,
+  session: 39,
+  mapped_bytes: 3133440,
+  resident_pages: 413,
+  own: Counters { user_cpu: 1400ms, kernel_cpu: 150ms, major_faults: 12 },
+  reaped: Counters { user_cpu: 1600ms, kernel_cpu: 170ms, major_faults: 13 },
 }
+
+test "each field is read from its place" { expect parse_stat(stat_line(lame)) == lame }
 
 test "no name can pass for other fields" (generated: Text) {
   for name in [generated, "", "a) T 1 (b", "two\nlines"] {
-    snapshot = parse_stat(stat_line(42, name)) else panic("it should parse")
+    snapshot = parse_stat(stat_line(Snapshot { ..lame, name })) else panic("it should parse")
     expect snapshot.name == name and snapshot.state == :active and snapshot.parent == 40
   }
 }
 
 fn parsed_state(letter: Str, threads: Int) -> State? {
-  parse_stat(stat_line(42, "a", letter, threads))?.state
+  parse_stat(stat_line(lame, letter, threads))?.state
 }
 
 test parsed_state {
@@ -37,13 +37,13 @@ test parsed_state {
 }
 
 test "a line that's cut short is refused" {
-  line = stat_line(42, "a")
-  expect parse_stat(line[..each(0..70)]) is none
+  line = stat_line(lame)
+  expect parse_stat(line[..each(0..73)]) is none
 }
 
 test "the table skips what isn't a process, and fails on a line that it can't read"
     with Fs, Disk, FileInfo, FileControl = FakeDisk.new() {
-  Fs.files["/proc/42/stat"] = copy stat_line(42, "a").bytes
+  Fs.files["/proc/42/stat"] = stat_line(lame)
   Fs.files["/proc/43/gone"] = []
   Fs.files["/proc/meminfo"] = []
   expect read_table().keys() == [42]
@@ -54,23 +54,23 @@ test "the table skips what isn't a process, and fails on a line that it can't re
 
 test "a process whose first thread has ended is stopped if its other threads are"
     with Fs, Disk, FileInfo, FileControl = FakeDisk.new() {
-  first = stat_line(42, "a", "Z", threads: 2)
-  Fs.files["/proc/42/stat"] = copy first.bytes
+  first = stat_line(lame, "Z", threads: 2)
+  Fs.files["/proc/42/stat"] = first
   expect read_table()[42].state == :active  // Its threads went before they could be listed.
 
-  Fs.files["/proc/42/task/42/stat"] = copy first.bytes
-  Fs.files["/proc/42/task/43/stat"] = copy stat_line(43, "a", "S", threads: 2).bytes
+  Fs.files["/proc/42/task/42/stat"] = first
+  Fs.files["/proc/42/task/43/stat"] = stat_line(process(43), "S", threads: 2)
   expect read_table()[42].state == :active
 
-  Fs.files["/proc/42/task/43/stat"] = copy stat_line(43, "a", "T", threads: 2).bytes
+  Fs.files["/proc/42/task/43/stat"] = stat_line(process(43), "T", threads: 2)
   expect read_table()[42].state == :stopped
 }
 
 test "a line that's about another pid is skipped, and an impossible count is refused"
     with Fs, Disk, FileInfo, FileControl = FakeDisk.new() {
-  Fs.files["/proc/42/stat"] = copy stat_line(0, "a").bytes
+  Fs.files["/proc/42/stat"] = stat_line(process(0))
   expect read_table().is_empty()
 
   count = each(Int.min_value(), Int.max_value())
-  expect parse_stat(stat_line(42, "a").replace(each(" 12 ", " 413 "), " {count} ")) is none
+  expect parse_stat(stat_line(lame).replace(each(" 12 ", " 413 "), " {count} ")) is none
 }

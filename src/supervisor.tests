@@ -4,7 +4,8 @@ import sim
 import sockets { FakeSignals }
 import system { FakeDisk }
 import unix { FakeProcess }
-import ./summary { Outcome }
+import ./helpers { process, stat_line, warnings_about }
+import ./processes { Counters, Snapshot }
 import ./wording
 
 with Process, ProcessControl = FakeProcess { live_pids: [own_pid], own_pid }
@@ -61,10 +62,13 @@ fn Computer.publish(self) {
   for pid, task in @tasks {
     // This is only written once a tick, and a process that showed as "R" would be waited for.
     state = if task.is_stopped { "T" } else { "D" }
-    line = "{pid} (a) {state} {task.parent} 1 1 0 -1 0 0 0 {task.faults} 0 {task.cpu_ticks} 0 0 0 "
-      + "20 0 1 0 {pid} 0 {9 + 100 * (task.warmup - task.missing)} 0 0 0 0 0 0 0 0 1 0"
+    shown = Snapshot {
+      ..process(pid, task.parent),
+      resident_pages: 9 + 100 * (task.warmup - task.missing),
+      own: Counters { user_cpu: 10ms * task.cpu_ticks, major_faults: task.faults },
+    }
 
-    Fs.files["/proc/{pid}/stat"] = line.into_bytes()
+    Fs.files["/proc/{pid}/stat"] = stat_line(shown, state)
   }
 }
 
@@ -307,64 +311,9 @@ test "the resume that begins a turn doesn't count toward making its job restless
   })
 }
 
-fn warnings_about(topic: Str) -> List<Text> {
-  lines = messages.Outbox.add.calls.map(call => call.args.line.text)
-  lines.filter(line => line.contains(topic))
-}
-
-fn add_process(
-  pid: Int,
-  parent: Int,
-  group: Int,
-  session: Int,
-  foreground: Int,
-  terminal: Int = 0,
-) {
-  line = "{pid} (a) S {parent} {group} {session} {terminal} {foreground} 0 0 0 0 0 0 0 0 0 "
-    + "20 0 1 0 {pid} 0 9 0 0 0 0 0 0 0 0 1 0"
-
-  Fs.files["/proc/{pid}/stat"] = line.into_bytes()
-}
-
-test "a --pid is warned of just if its parent has put it in the terminal's foreground" {
-  // A group or a session outside this pid namespace shows as 0, and no terminal as -1.
-  group = each(0, 100, 101)
-  foreground = each(-1, 0, 100, 101)
-  parent = each(100, 99)  // The second has gone.
-  session = each(100, 101)
-  add_process(100, parent: 1, group: 100, session: 100, foreground: foreground)
-  add_process(101, parent, group, session, foreground)
-
-  Exec.register("/proc/self/exe", Script { steps: [:read_to_end] })
-  var supervisor = Supervisor.new(quick, Progress.new(true))
-  supervisor.attach([101])
-
-  warnings = warnings_about("foreground")
-  if (group, foreground, parent, session) == (101, 101, 100, 100) {
-    expect warnings is [line] and line.contains("--pid 101: ") and line.contains("--pid 100 ")
-  } else {
-    expect warnings == []
-  }
-}
-
-test "only a --pid with a session of its own and no terminal goes without a warning" {
-  // Linux prints a terminal's device number as a signed one. These are none, tty1 and two ptys.
-  terminal = each(0, 1025, 34816, -2147448832)
-  (group, session) = each((101, 101), (101, 100), (100, 100), (0, 0))
-  foreground = if terminal == 0 { -1 } else { each(0, 100, 101, 102) }
-  add_process(100, parent: 1, group: 100, session: 100, foreground: -1)
-  add_process(101, each(100, 99), group, session, foreground, terminal)
-
-  Exec.register("/proc/self/exe", Script { steps: [:read_to_end] })
-  var supervisor = Supervisor.new(quick, Progress.new(true))
-  supervisor.attach([101])
-
-  expect warnings_about("--pid 101: ").is_empty() == (session == 101 and terminal == 0)
-  expect warnings_about("setsid").size == if session == 101 { 0 } else { 1 }
-  expect warnings_about("tmux").size == if session == 101 and terminal != 0 { 1 } else { 0 }
-
-  // Giving a shell to --pid isn't safe on every terminal, so that's never the only advice.
-  expect warnings_about("next command").all(line => line.contains("whole line as a command"))
+test "each --pid is checked for risks as it's attached" {
+  supervise((edit computer) => { _ = computer.play(1) })
+  expect roots.all(root => warnings_about("--pid {root}: leaving").size == 1)
 }
 
 type Warmup = Int where 0 <= it <= 45
@@ -386,23 +335,4 @@ test "just the jobs whose warmup fills a whole turn are warned of, once each" (
     wanted = if tick * warmup >= quick.max_turn { 1 } else { 0 }
     expect warnings.count(line => line.contains("job {job + 1} ")) == wanted
   }
-}
-
-// What's learned of an added command's shell, which has this state, user and wait status.
-fn outcome_of_shell(state: Str, start_time: Int, user: Int, status: Int) -> Outcome {
-  line =
-    "7 (sh) {state} 1 7 7 0 -1 0 0 0 0 0 0 0 0 0 20 0 1 0 {start_time}{" 0".repeat(29)} {status}"
-  Fs.files["/proc/7/stat"] = line.into_bytes()
-  Fs.files["/proc/7/status"] = concat(["Name:\tsh\nUid:\t{user}\n"])
-  Fs.files["/proc/{own_pid}/status"] = concat(["Name:\tturns\nUid:\t1000\n"])
-  launch.outcome_of(:added_command(ProcessId { start_time: 70, pid: 7 }))
-}
-
-test outcome_of_shell {
-  "Z", 70, 1000, 0     => :done
-  "Z", 70, 1000, 0x700 => :exited(7)
-  "Z", 70, 1000, 0x8b  => :killed(11)  // It dumped core.
-  "Z", 70, 0, 0        => :ended
-  "Z", 71, 1000, 0     => :ended
-  "S", 70, 1000, 0     => :ended
 }
