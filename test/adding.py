@@ -11,7 +11,7 @@ answer = call("--add", "nowhere", "echo ran")
 check(f"there's no run: {answer}", (answer.returncode, answer.stdout) == (3, ""))
 check("it says so", "no run" in answer.stderr)
 
-turns = listen("echo $$ > a.new; mv a.new a.pid; " + until_there_is("end"))
+turns = listen(f"{note_pid('a')}; {until_there_is('end')}")
 os.mkdir("books")
 answer = call("--add", "../door", 'echo $BOOK; basename "$(pwd -P)"; exit 7', cwd="books",
               env={**os.environ, "BOOK": "owl"})
@@ -70,5 +70,4 @@ for job, number in (4, signal.SIGINT), (5, signal.SIGKILL):
         os.remove(name)
 
 check("the run stays", turns.poll() is None)
-turns.terminate()
-check("until it's told to quit", turns.wait(10) == -signal.SIGTERM and inner in read("out"))
+check("until it's told to quit", quit_run(turns, 10) == -signal.SIGTERM and inner in read("out"))

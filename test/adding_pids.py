@@ -53,8 +53,7 @@ check("it owns up to the pause", "No jobs had to take turns." in read("out"))
 # Only the run has seen that the sleep belongs to the job.
 for number in signal.SIGTERM, signal.SIGKILL:
     turns = listen()
-    parent = start(["sh", "-c", until_there_is("go") + "; sleep 120 & "
-                    "echo $! > a.new; mv a.new a.pid; sleep 1"])
+    parent = start(["sh", "-c", f"{until_there_is('go')}; sleep 120 & {note_pid('a', '$!')}; sleep 1"])
     add = start_add("--quiet", f"--pid={parent.pid}")
     wait_until("it's added", lambda: row(1))
     touch("go")

@@ -16,8 +16,7 @@ ctypes.CDLL(None).pthread_exit(None)
 
 skip_unless_faults_are_real()
 
-a = start("exec " + worker("a", 60, "b"), shell=True)
-b = start("exec " + worker("b", 60, "a"), shell=True)
+a, b = (start("exec " + rival, shell=True) for rival in two_rivals())
 stopped_by_hand = start(["sleep", "120"])
 headless = start([sys.executable, "-c", ENDS_ITS_FIRST_THREAD])
 bystander = start(["sleep", "120"])
@@ -37,8 +36,7 @@ killed_at = time.monotonic()
 wait_until("the second job runs", lambda: is_running(b.pid))
 check("it doesn't wait for the next look", time.monotonic() - killed_at < 0.8)
 
-turns.terminate()
-turns.wait(30)
+quit_run(turns)
 check("the first job has ended", re.search(r"^1 +ended ", read("out"), re.M))
 check("the job that was stopped by hand stays so", is_paused(stopped_by_hand.pid))
 check("so does one whose first thread has ended", is_paused(other_thread))

@@ -1,26 +1,17 @@
 #!/usr/bin/env python3
 """Turns go on in the background under `stty tostop`, where a write would suspend the program."""
-import fcntl
 import os
-import pty
 import shlex
-import termios
 
 from harness import *
 
+SH = "/bin/sh", "-i"
+
 skip_unless_faults_are_real()
 
-
-def start_shell():
-    keyboard, terminal = pty.openpty()
-    start(["/bin/sh", "-i"], stdin=terminal, stdout=terminal, stderr=terminal,
-          start_new_session=True, preexec_fn=lambda: fcntl.ioctl(0, termios.TIOCSCTTY, 0))
-    return keyboard
-
-
-keyboard = start_shell()
-command = shlex.join([os.environ["PROGRAM"], *QUICK, worker("a", 60, "b"), worker("b", 60, "a")])
-os.write(keyboard, f"stty tostop; {command} & echo $! > new; mv new turns.pid; fg\n".encode())
+_, keyboard = start_shell(SH)
+command = shlex.join([os.environ["PROGRAM"], *QUICK, *two_rivals()])
+os.write(keyboard, f"stty tostop; {command} & {note_pid('turns', '$!')}; fg\n".encode())
 turns, a, b = pid_of("turns"), pid_of("a"), pid_of("b")
 read_until(keyboard, "running job 1, with job 2 paused")
 
@@ -35,8 +26,8 @@ read_until(keyboard, "running job 2, with job 1 paused")
 
 # When another program in its pipeline writes, the kernel stops the whole pipeline.
 end_everything()
-keyboard = start_shell()
-named = "sh -c 'echo $$ > new; mv new turns.pid; exec \"$@\"' sh"
+_, keyboard = start_shell(SH)
+named = f"sh -c '{note_pid('turns')}; exec \"$@\"' sh"
 os.write(keyboard, f"stty tostop; {named} {command} 2>&1 | cat\n".encode())
 turns, a, b = pid_of("turns"), pid_of("a"), pid_of("b")
 read_until(keyboard, "running job 1, with job 2 paused")

@@ -24,16 +24,17 @@ def terminal_after_ctrl_s():
     return reader, writer
 
 
-def start_rivals(*options, **streams):
-    turns = start_turns(*options, worker("a", 60, "b"), "exec " + worker("b", 60, "a"), **streams)
-    a, b = pid_of("a"), pid_of("b")
+def await_first_turn(*options, **streams):
+    first, second = two_rivals()
+    turns = start_turns(*options, first, "exec " + second, **streams)
+    a, b = rival_pids()
     wait_until("the first job has its turn", lambda: is_running(a) and is_paused(b))
     return turns, a, b
 
 
 # The pipe fills up in mid-run, and then the only running job finishes.
 reader, writer = os.pipe()
-turns, a, b = start_rivals(stderr=writer)
+turns, a, b = await_first_turn(stderr=writer)
 fill(writer)
 wait_until("the second job has its turn", lambda: is_running(b) and is_paused(a), seconds=10)
 os.kill(b, signal.SIGKILL)
@@ -43,7 +44,7 @@ end_everything()
 
 for blocked in full_pipe, full_socket, terminal_after_ctrl_s:
     reader, writer = blocked()
-    turns, a, b = start_rivals("--min-turn=1m", "--max-turn=1m", stdout=writer, stderr=writer)
+    turns, a, b = await_first_turn("--min-turn=1m", "--max-turn=1m", stdout=writer, stderr=writer)
     turns.send_signal(signal.SIGINT)
     wait_until(f"quitting resumes behind a {blocked.__name__}", lambda: is_running(b), seconds=3)
     end_everything()

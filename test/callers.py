@@ -58,8 +58,7 @@ for add in adds[::2]:
     add.kill()
 check("the others succeed", all(add.wait(60) == 0 for add in adds[1::2]))
 wait_until("every job finishes", lambda: "as pid" not in call("--status", "door").stdout)
-turns.terminate()
-turns.wait(10)
+quit_run(turns, 10)
 for n in range(30):
     expect_all_or_nothing(f"crowd{n}", read("out"))
 for n in range(1, 30, 2):
@@ -139,25 +138,23 @@ def expect_turns():
         wait_until("turns go on", lambda: is_paused(pid), seconds=20)
 
 
-turns = listen(worker("a", 60, "b"), worker("b", 60, "a"))
-pids = [pid_of("a"), pid_of("b")]
+turns = listen(*two_rivals())
+pids = rival_pids()
 garbled = [b"", b"\xff\0\n", b'{"add":[{"id"', b'"status"\n', b'{"add":[]}\n', b"[" * 50000 + b"\n",
            b'{"add":[{"id":{"start_time":-1,"pid":-1}}]}\n']
 lines = [connect(first_bytes) for first_bytes in garbled]
 threading.Thread(target=babble, daemon=True).start()
 expect_turns()
 check("it still answers, and has added nothing", row(2) and not row(3))
-turns.terminate()
-check("it quits at once", turns.wait(5) == -signal.SIGTERM and all(map(is_running, pids)))
+check("it quits at once", quit_run(turns, 5) == -signal.SIGTERM and all(map(is_running, pids)))
 end_everything()
 
 # There are more silent callers than it may have open files.
 few_files = lambda: resource.setrlimit(resource.RLIMIT_NOFILE, (64, 64))
 with open("err", "w") as err:
-    rivals = worker("a", 60, "b"), worker("b", 60, "a")
-    command = [os.environ["PROGRAM"], *QUICK, "--listen", "door", *rivals]
+    command = [os.environ["PROGRAM"], *QUICK, "--listen", "door", *two_rivals()]
     turns = start(command, stdout=err, stderr=err, preexec_fn=few_files)
-pids = [pid_of("a"), pid_of("b")]
+pids = rival_pids()
 lines = [connect() for _ in range(100)]
 expect_turns()
 lines.clear()

@@ -8,17 +8,14 @@ from harness import *
 
 shell, keyboard = start_shell()
 
-with open("job", "w") as file:
-    file.write('echo $$ > $1.new; mv $1.new $1.pid; [ -z "$2" ] || sh job $2; exec sleep 120')
-
+write("job", note_pid("$1") + '; [ -z "$2" ] || sh job $2; exec sleep 120')
 os.write(keyboard, b"sh job behind & sh job first child; sh job second\n")
 behind, first, child = pid_of("behind"), pid_of("first"), pid_of("child")
 
 for options in [], ["--quiet"]:
     turns = start_turns(*options, *(f"--pid={pid}" for pid in (shell.pid, behind, first, child)))
     wait_until("it warns", lambda: "foreground" in read("err"), seconds=10)
-    turns.terminate()
-    turns.wait(30)
+    quit_run(turns)
     lines = [line for line in read("err").splitlines() if "foreground" in line]
     check("there's one such line", len(lines) == 1)
     pattern = rf"--pid {first}: .*foreground command.* next command .*first pause.* {shell.pid} "

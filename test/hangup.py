@@ -41,8 +41,7 @@ for quits in False, True:
     turns = start_turns("--quiet", f"--pid={process.pid}", "echo begun", stderr=writer)
     wait_until("the command starts", lambda: "begun" in read("out"))
     if quits:
-        turns.terminate()
-        check("quitting doesn't wait for the reader", turns.wait(10) == -signal.SIGTERM)
+        check("quitting doesn't wait for the reader", quit_run(turns, 10) == -signal.SIGTERM)
     else:
         process.kill()
         wait_until("the summary is printed", lambda: "ended" in read("out"))

@@ -21,6 +21,16 @@ def worker(name, cpu_seconds, *rivals):
     return f"'{sys.executable}' '{WORKER}' {name} {cpu_seconds} {' '.join(rivals)}".strip()
 
 
+def two_rivals():
+    """Two commands that thrash beside each other. Their workers are called a and b."""
+    return worker("a", 60, "b"), worker("b", 60, "a")
+
+
+def note_pid(name, pid="$$"):
+    """A command that writes the file for pid_of(name), which is never seen half written."""
+    return f"echo {pid} > {name}.new; mv {name}.new {name}.pid"
+
+
 def until_there_is(name):
     """A command that waits for a file. It gives up if a failed test leaves it behind."""
     return f"n=0; until test -e {name} || test $((n += 1)) -gt 2400; do sleep 0.05; done"
@@ -30,20 +40,30 @@ def touch(name):
     open(name, "w").close()
 
 
+def write(path, text):
+    with open(path, "w") as file:
+        file.write(text)
+
+
+def write_sleeping_job():
+    """After this, `sh job NAME` notes its pid and sleeps."""
+    write("job", f"{note_pid('$1')}; exec sleep 120")
+
+
 def start(command, **options):
     started.append(subprocess.Popen(command, **options))
     return started[-1]
 
 
-def start_shell():
-    """Returns a bash that leads a new terminal's session, and that terminal's keyboard."""
+def start_shell(command=("bash", "--norc", "+o", "history", "-i")):
+    """Returns a shell that leads a new terminal's session, and that terminal's keyboard."""
     def take_terminal():
         restore_signals()
         fcntl.ioctl(0, termios.TIOCSCTTY, 0)
 
     keyboard, terminal = pty.openpty()
-    shell = start(["bash", "--norc", "+o", "history", "-i"], stdin=terminal, stdout=terminal,
-                  stderr=terminal, start_new_session=True, preexec_fn=take_terminal)
+    shell = start(command, stdin=terminal, stdout=terminal, stderr=terminal,
+                  start_new_session=True, preexec_fn=take_terminal)
     return shell, keyboard
 
 
@@ -53,6 +73,17 @@ def start_turns(*arguments, stdout=None, stderr=None):
         command = [os.environ["PROGRAM"], *QUICK, *arguments]
         return start(command, stdout=stdout or out, stderr=stderr or err, start_new_session=True,
                      preexec_fn=restore_signals)
+
+
+def quit_run(turns, seconds=30):
+    """Returns its exit code."""
+    turns.terminate()
+    return turns.wait(seconds)
+
+
+def quit_and_end(turns):
+    quit_run(turns)
+    end_everything()
 
 
 def call(*arguments, **options):
@@ -122,6 +153,10 @@ def read_until(reader, text):
 def pid_of(name):
     wait_until(f"{name} starts", lambda: os.path.exists(f"{name}.pid"))
     return int(read(f"{name}.pid"))
+
+
+def rival_pids():
+    return [pid_of("a"), pid_of("b")]
 
 
 def state(pid):

@@ -11,7 +11,7 @@ skip_unless_faults_are_real()
 jobs = worker("a", 5, "b"), worker("b", 5, "a", "c"), worker("c", 5, "b")
 turns = start_turns("--max-turn=1m", *("UNTIL=learned " + job for job in jobs))
 wait_until("the pair is found", lambda: "jobs 1 and 3 run well together" in read("err"), seconds=60)
-open("learned", "w").close()
+touch("learned")
 check("every job finishes", turns.wait(50) == 0)
 
 out = read("out")

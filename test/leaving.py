@@ -7,8 +7,7 @@ import time
 
 from harness import *
 
-with open("job", "w") as file:
-    file.write("echo $$ > $1.new; mv $1.new $1.pid; exec sleep 120")
+write_sleeping_job()
 
 # The ways in which people shield a job from its shell, in every combination.
 shields = list(itertools.product(["", "nohup", "setsid", "setsid nohup"],

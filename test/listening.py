@@ -48,8 +48,7 @@ turns.kill()
 turns.wait(10)
 expect_no_run()
 
-with open("notes", "w") as notes:
-    notes.write("keep")
+write("notes", "keep")
 os.mkdir("folder")
 os.mkfifo("pipe")
 os.symlink("door", "link")
@@ -72,17 +71,14 @@ check("that leaves nothing", not os.path.lexists("door"))
 first = listen()
 os.remove("door")
 second = listen()
-first.terminate()
-check("it ends when told to", first.wait(10) == -signal.SIGTERM)
+check("it ends when told to", quit_run(first, 10) == -signal.SIGTERM)
 check("another run's path is left alone", call("--status", "door").returncode == 0)
-second.terminate()
-second.wait(10)
+quit_run(second, 10)
 check("quitting removes the path", not os.path.lexists("door"))
 
 skip_unless_faults_are_real()
-turns = listen("--min-turn=1m", "--max-turn=1m", worker("a", 60, "b"), worker("b", 60, "a"), "true")
+turns = listen("--min-turn=1m", "--max-turn=1m", *two_rivals(), "true")
 wait_until("the second job is paused", lambda: "paused as pid" in row(2))
 check("the others are shown", "running as pid" in row(1) and " done " in row(3))
-turns.terminate()
-turns.wait(10)
+quit_run(turns, 10)
 check("in the end none is paused", read("out").count("running as pid") == 2)

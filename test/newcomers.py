@@ -9,7 +9,7 @@ from harness import *
 skip_unless_faults_are_real()
 
 # While jobs take turns, it runs nothing until the next rotation.
-turns = listen("--min-turn=1m", "--max-turn=1m", worker("a", 60, "b"), worker("b", 60, "a"))
+turns = listen("--min-turn=1m", "--max-turn=1m", *two_rivals())
 wait_until("they take turns", lambda: "running job 1, with job 2 paused" in read("err"))
 add = start_add("touch ran")
 wait_until("it's paused", lambda: "paused as pid" in row(3))
@@ -47,7 +47,7 @@ for number in signal.SIGTERM, signal.SIGKILL:
     end_everything()
 
 # Jobs that arrive faster than a group can be judged don't hide its thrashing, and all finish.
-turns = listen(worker("a", 60, "b"), worker("b", 60, "a"))
+turns = listen(*two_rivals())
 adds = []
 while "push each other out of memory" not in read("err"):
     check("the thrashing is noticed", len(adds) < 100)

@@ -15,11 +15,9 @@ def beside_a_rival(command):
 
 # With job control, a shell that sees its command stop goes on to the next one. Whether it sees that
 # is a race, so there are several such shells, each waiting for the next.
-with open("step0", "w") as file:
-    file.write(worker("b", 3, "a"))
+write("step0", worker("b", 3, "a"))
 for depth in range(1, 9):
-    with open(f"step{depth}", "w") as file:
-        file.write(f"set -m; bash step{depth - 1}; echo $? >> results")
+    write(f"step{depth}", f"set -m; bash step{depth - 1}; echo $? >> results")
 
 check("the jobs finish", beside_a_rival("bash step8").wait(60) == 0)
 check("they took turns", "running job 1, with job 2 paused" in read("err"))
@@ -27,7 +25,7 @@ check("each shell waited for its command to end", read("results").split() == ["0
 
 # When `script` hears that its command has stopped, it stops itself, and waits for a shell's `fg`.
 if shutil.which("script"):
-    recorded = "echo $$ > new; mv new script.pid; exec script -qec 'bash step0' /dev/null"
+    recorded = f"{note_pid('script')}; exec script -qec 'bash step0' /dev/null"
     for ending in None, signal.SIGTERM, signal.SIGKILL:
         end_everything()
         turns = beside_a_rival(recorded)

@@ -11,9 +11,9 @@ skip_unless_faults_are_real()
 resource.setrlimit(resource.RLIMIT_CORE, (0, 0))  # SIGQUIT would dump core.
 
 
-def start_rivals():
-    turns = start_turns(worker("a", 60, "b") + "; true", worker("b", 60, "a") + "; true")
-    pids = [pid_of("a"), pid_of("b")]
+def await_a_pause():
+    turns = start_turns(*(rival + "; true" for rival in two_rivals()))
+    pids = rival_pids()
     pids += [os.getsid(pid) for pid in pids]  # Their shells.
     wait_until("a job is paused", lambda: any(map(is_paused, pids)))
     return turns, pids
@@ -21,7 +21,7 @@ def start_rivals():
 
 # The guardian is stopped, so that it can't be what resumes them.
 for number in signal.SIGINT, signal.SIGTERM, signal.SIGHUP, signal.SIGQUIT:
-    turns, pids = start_rivals()
+    turns, pids = await_a_pause()
     guardian = guardian_of(turns)
     os.kill(guardian, signal.SIGSTOP)
     os.killpg(turns.pid, number)
@@ -34,7 +34,7 @@ for number in signal.SIGINT, signal.SIGTERM, signal.SIGHUP, signal.SIGQUIT:
     end_everything()
 
 # The first guardian starts before the jobs do. If they inherited its pipe, that would never end.
-turns, pids = start_rivals()
+turns, pids = await_a_pause()
 turns.kill()
 turns.wait(30)
 wait_until("every job runs after SIGKILL", lambda: all(map(is_running, pids)), seconds=10)
@@ -45,12 +45,11 @@ turns = start_turns("--window=5m", "--max-turn=1h", worker("a", 60), "exec " + w
 pid_of("a")
 second_job = pid_of("b")
 wait_until("the second job finishes", lambda: not is_running(second_job))
-turns.terminate()
-turns.wait(30)
+quit_run(turns)
 check("the summary is up to date", re.search(r"^2 +done ", read("out"), re.M))
 end_everything()
 
-turns, pids = start_rivals()
+turns, pids = await_a_pause()
 os.killpg(turns.pid, signal.SIGTSTP)
 wait_until("Ctrl-Z suspends it", lambda: is_paused(turns.pid))
 check("every job runs meanwhile", all(map(is_running, pids)))

@@ -7,7 +7,7 @@ import time
 from harness import *
 
 LIMITER = os.path.join(os.path.dirname(WORKER), "limiter.py")
-SLEEPER = "sh -c 'echo $$ > new; mv new sleeper.pid; exec sleep 120'"
+SLEEPER = f"sh -c '{note_pid('sleeper')}; exec sleep 120'"
 
 skip_unless_faults_are_real()
 
@@ -16,19 +16,12 @@ def limited(when, command):
     return f"'{sys.executable}' '{LIMITER}' {when} {command}"
 
 
-def quit_and_end(turns):
-    turns.terminate()
-    turns.wait(30)
-    end_everything()
-
-
-turns = start_turns("--max-turn=1m", worker("a", 60, "b"), worker("b", 60, "a"),
-                    limited("now", SLEEPER))
+turns = start_turns("--max-turn=1m", *two_rivals(), limited("now", SLEEPER))
 wait_until("the others' conflict is proved", lambda: "push each other" in read("err"), seconds=30)
 quit_and_end(turns)
 
-turns = start_turns("--max-turn=1m", worker("a", 60, "b"),
-                    limited("later", SLEEPER) + " & " + worker("b", 60, "a"))
+first, second = two_rivals()
+turns = start_turns("--max-turn=1m", first, limited("later", SLEEPER) + " & " + second)
 a = pid_of("a")
 wait_until("the limited job has its turn", lambda: is_paused(a))
 wait_until("it gives the turn up", lambda: is_running(a), seconds=20)

@@ -14,8 +14,7 @@ turns = start_turns(f"--pid={script.pid}", worker("b", 60, "a"))
 wait_until("it has attached", lambda: "job 2 is pid" in read("err"))
 script.communicate()
 wait_until("the worker that was left behind is paused", lambda: is_paused(a), seconds=20)
-turns.terminate()
-turns.wait(30)
+quit_run(turns)
 check("the job hasn't ended", "ended" not in read("out"))
 end_everything()
 

@@ -28,20 +28,19 @@ check("its turn grows with its warmup", seconds_after_first_resume("5s") > 2.2)
 check("its turn is still limited", seconds_after_first_resume("1s") < 2.2)
 
 # The first turn's warmup comes before any job is paused, so it's no part of taking turns.
-turns = start_turns("--max-turn=1m", "WARMUP=2 " + worker("a", 60, "b"), worker("b", 60, "a"))
+a, b = two_rivals()
+turns = start_turns("--max-turn=1m", "WARMUP=2 " + a, b)
 os.kill(pid_of("a"), signal.SIGCONT)
 wait_until("the group is split", lambda: is_paused(pid_of("b")))
 wait_until("the conflict is proved", lambda: "push each other" in read("err"))
-turns.terminate()
-turns.wait(30)
+quit_run(turns)
 took, warming = map(float, re.search(r"took (\S+)s, of which (\S+)s", read("out")).groups())
 check("the summary's warmup is a part of its time", warming < took)
 
 # The next look is a second away.
 end_everything()
-turns = start_turns("--window=5s", "--max-turn=1m", worker("a", 60, "b"), worker("b", 60, "a"))
+turns = start_turns("--window=5s", "--max-turn=1m", *two_rivals())
 second = pid_of("b")
 wait_until("the group is split", lambda: is_paused(second))
-turns.terminate()
-turns.wait(30)
+quit_run(turns)
 check("the summary has the turn that quitting cut short", "\n1 turn took " in read("out"))

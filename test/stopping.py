@@ -18,9 +18,9 @@ def as_a_shells_job():
 
 
 with open("err", "w") as err:
-    command = [os.environ["PROGRAM"], *QUICK, worker("a", 60, "b"), worker("b", 60, "a")]
+    command = [os.environ["PROGRAM"], *QUICK, *two_rivals()]
     turns = start(command, stdout=err, stderr=err, preexec_fn=as_a_shells_job)
-pids = [pid_of("a"), pid_of("b")]
+pids = rival_pids()
 
 for number in STOPS:
     wait_until("they take turns", lambda: sum(map(is_paused, pids)) == 1)

@@ -8,8 +8,7 @@ import subprocess
 
 from harness import *
 
-with open("job", "w") as file:
-    file.write("echo $$ > $1.new; mv $1.new $1.pid; exec sleep 120")
+write_sleeping_job()
 
 
 def leaders():
@@ -34,8 +33,7 @@ def check_warning(log, pid):
 for pid in leaders():
     turns = start_turns("--quiet", f"--pid={pid}")
     wait_until("the run warns", lambda: read("err"), seconds=10)
-    turns.terminate()
-    turns.wait(30)
+    quit_run(turns)
     check_warning("err", pid)
     check("it's still supervised", f"running as pid {pid}" in read("out"))
 
@@ -47,5 +45,4 @@ for pid in leaders():
     check("the exit code is unchanged", add.wait(30) == 0)
     check_warning("add.err", pid)
     check("the run doesn't warn too", read("err") == "")
-    turns.terminate()
-    turns.wait(30)
+    quit_run(turns)

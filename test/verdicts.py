@@ -16,9 +16,7 @@ def progress(*arguments, until, and_seconds=0):
     turns = start_turns("--window=300ms", "--min-turn=500ms", *arguments)
     wait_until(f"it says {until!r}", lambda: until in read("err"), seconds=20)
     time.sleep(and_seconds)
-    turns.terminate()
-    turns.wait(30)
-    end_everything()
+    quit_and_end(turns)
     return read("err")
 
 
@@ -35,7 +33,7 @@ for jobs in (f"{BOOK}; {BOOK}", computes), (BOOK, f"{frees}; {computes}"):
     check("they stay together", RUNS_WELL in seen and "paused" not in seen)
 
 # But pages that keep being lost are thrashing, even if each climb outlasts three windows.
-climbers = ["PAGES=200 " + worker("a", 60, "b"), "PAGES=200 " + worker("b", 60, "a")]
+climbers = ["PAGES=200 " + rival for rival in two_rivals()]
 check("they take turns", "paused" in progress(*climbers, until=CONFLICT))
 
 # A job that's its own rival only waits for the disk, whatever else runs.
