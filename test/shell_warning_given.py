@@ -1,5 +1,8 @@
 #!/usr/bin/env python3
-"""Warns at the start of each --pid that leaving its shell could end, and of no other."""
+"""Warns at the start of each --pid that leaving its shell could end, and of no other.
+
+This checks the warning itself. shell_really_left.py checks that it's given where it's needed.
+"""
 import re
 import signal
 
