@@ -12,13 +12,18 @@ import sys
 import termios
 import time
 
-WORKER = os.path.join(os.path.dirname(os.path.abspath(__file__)), "worker.py")
+FOLDER = os.path.dirname(os.path.abspath(__file__))
 QUICK = "--warmup 300ms --window 500ms --min-turn 1s --max-turn 2s".split()
 started = []
 
 
+def python(script):
+    """A command that runs one of the jobs in this folder."""
+    return f"'{sys.executable}' '{os.path.join(FOLDER, script)}'"
+
+
 def worker(name, cpu_seconds, *rivals):
-    return f"'{sys.executable}' '{WORKER}' {name} {cpu_seconds} {' '.join(rivals)}".strip()
+    return f"{python('worker.py')} {name} {cpu_seconds} {' '.join(rivals)}".strip()
 
 
 def two_rivals():

@@ -9,8 +9,11 @@ skip_unless_faults_are_real()
 # The second job can't run beside either of the others. Any judgment may come late, since Linux's
 # count of a job's memory wavers, so neither a job nor a turn may end before it.
 jobs = worker("a", 5, "b"), worker("b", 5, "a", "c"), worker("c", 5, "b")
-turns = start_turns("--max-turn=1m", *("UNTIL=learned " + job for job in jobs))
+turns = listen("--max-turn=1m", *("UNTIL=learned " + job for job in jobs))
 wait_until("the pair is found", lambda: "jobs 1 and 3 run well together" in read("err"), seconds=60)
+so_far = call("--status", "door").stdout
+check("--status has just that pair", re.findall(r"^(.*) ran well", so_far, re.M) == ["jobs 1 and 3"])
+check("and what thrashed", "thrashed together" in so_far)
 touch("learned")
 check("every job finishes", turns.wait(50) == 0)
 

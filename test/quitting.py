@@ -65,3 +65,20 @@ wait_until("turns go on", lambda: any(is_paused(pid) for pid in pids if pid not 
 os.killpg(turns.pid, signal.SIGKILL)
 wait_until("the guardian leaves", lambda: not is_running(second))
 check("every job runs after SIGKILL", all(map(is_running, pids)))
+end_everything()
+
+# The first job has been stopped by hand, so the second has the turn, and keeps it through Ctrl-Z.
+mine = start(["sleep", "120"], start_new_session=True)
+mine.send_signal(signal.SIGSTOP)
+wait_until("it stops", lambda: is_paused(mine.pid))
+turns = start_turns("--min-turn=1m", "--max-turn=1m", f"--pid={mine.pid}", *two_rivals())
+pids = [mine.pid, *rival_pids()]
+stopped = lambda: list(map(is_paused, pids))
+wait_until("the second job has the turn", lambda: stopped() == [True, False, True])
+turns.send_signal(signal.SIGTSTP)
+wait_until("Ctrl-Z suspends it", lambda: is_paused(turns.pid))
+check("just what it paused runs meanwhile", stopped() == [True, False, False])
+turns.send_signal(signal.SIGCONT)
+wait_until("the same job has the turn", lambda: stopped() == [True, False, True], seconds=10)
+check("it quits", quit_run(turns) == -signal.SIGTERM)
+check("that resumes just what it paused", stopped() == [True, False, False])

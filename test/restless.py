@@ -1,19 +1,16 @@
 #!/usr/bin/env python3
 """A job under a CPU limiter hides no thrashing, doesn't keep its turn, and isn't blamed."""
-import os
-import sys
 import time
 
 from harness import *
 
-LIMITER = os.path.join(os.path.dirname(WORKER), "limiter.py")
 SLEEPER = f"sh -c '{note_pid('sleeper')}; exec sleep 120'"
 
 skip_unless_faults_are_real()
 
 
 def limited(when, command):
-    return f"'{sys.executable}' '{LIMITER}' {when} {command}"
+    return f"{python('limiter.py')} {when} {command}"
 
 
 turns = start_turns("--max-turn=1m", *two_rivals(), limited("now", SLEEPER))

@@ -23,7 +23,9 @@ expect_line err 'job 1 is pid [0-9]+: echo printed$'
 expect_exit 0 --quiet true
 test ! -s err
 
-expect_exit 1 'exit 7' 'kill -9 $$' true
+expect_exit 1 --quiet 'exit 7' 'kill -9 $$' true
+test ! -s err
+expect_line out '^No job was paused\.$'
 expect_line out '^1 +exit code 7 '
 expect_line out '^2 +killed by signal 9 '
 expect_line out '^3 +done '

@@ -1,6 +1,7 @@
 #!/usr/bin/env python3
 """Tells thrashing from what only looks like it, by real major faults."""
 import os
+import signal
 import sys
 import time
 
@@ -9,7 +10,7 @@ from harness import *
 skip_unless_faults_are_real()
 
 CONFLICT, RUNS_WELL = "push each other out of memory", "run well together"
-BOOK = f"'{sys.executable}' '{os.path.join(os.path.dirname(WORKER), 'book.py')}'"
+BOOK = python("book.py")
 
 
 def progress(*arguments, until, and_seconds=0):
@@ -31,6 +32,19 @@ computes = f"exec {worker('a', 60)}"
 for jobs in (f"{BOOK}; {BOOK}", computes), (BOOK, f"{frees}; {computes}"):
     seen = progress(jobs[0] + "; echo loaded >&2", jobs[1], until="\nloaded")
     check("they stay together", RUNS_WELL in seen and "paused" not in seen)
+
+# Nor does fetching it back after a resume in the middle of a turn, though that takes five windows.
+turns = start_turns("--window=300ms", "--min-turn=1m", "--max-turn=1m",
+                    f"{note_pid('refill')}; exec {python('refill.py')}", computes)
+wait_until("they're judged", lambda: RUNS_WELL in read("err"), seconds=20)
+refill = pid_of("refill")
+os.kill(refill, signal.SIGTSTP)
+wait_until("it stops", lambda: is_paused(refill))
+time.sleep(0.5)
+os.kill(refill, signal.SIGCONT)
+time.sleep(2.5)
+quit_and_end(turns)
+check("they stay together", "paused" not in read("err"))
 
 # But pages that keep being lost are thrashing, even if each climb outlasts three windows.
 climbers = ["PAGES=200 " + rival for rival in two_rivals()]
