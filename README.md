@@ -92,9 +92,10 @@ away. For something that you need now, add `--next`:
     turns --add ~/turns.door --next './make-thumbnail.sh cover.tif'
 
 That makes all the jobs of the add *urgent*. The current turn runs its course, and then each gets a turn
-to itself, in the order of their numbers, though [two cases](#adding-jobs) take longer. Afterward the
-round goes on where it left off, and any that haven't finished are ordinary jobs. To see how things are
-going:
+to itself, in the order of their numbers. Afterward the round goes on where it left off, and any that
+haven't finished are ordinary jobs. Step 8 below and [Limits](#adding-jobs) say when one waits longer.
+
+To see how things are going, ask for the summary so far:
 
     $ turns --status ~/turns.door
     job  result                  ran  paused  useful CPU  major faults  command
